@@ -1,0 +1,45 @@
+# Notes
+
+## Open questions
+The brief leaves these open. Each says what the app does today.
+
+1. **Does the current month count?** No. This month's supplies are taken as bought, so a gift is used from the month after it's agreed. A gift that's agreed on December 28 then can't be credited with all of December. Months change at midnight UTC.
+2. **Can a new gift push an accepted one into later months?** No. Gifts take the earliest months that are free, in the order that they were agreed. A long-dated gift can therefore crowd out a short-dated one, so staff are shown what accepting an offer would cost the other open offers.
+3. **Can two gifts share a month?** Yes, but never the same units. If 100 are needed and one gift covers 60, another can be credited with 40.
+4. **What is the monthly storage cost a cost of?** One unit that's still on the shelf at the end of a month. Units that won't be used are stored to the end of their use-by month, so they lower the saving. Throwing them away is taken to be free.
+5. **Does a smaller amount cost less to collect?** No. The collection cost is for the trip.
+6. **Does asking for a smaller amount hold its months?** No. Only an agreement does. A request stands until it's answered or staff change it, even if another gift is accepted meanwhile.
+
+## Rules that always hold
+
+### Value
+- Units that wouldn't be used by their date add nothing to the saving.
+- Two gifts never get credit for the same month's need. Together, a month's gifts are never credited with more than the charity uses in it.
+- Accepting a gift never takes anything from one that was agreed before it.
+
+### Agreements
+- A reduced quantity becomes an agreement only when the donor approves that exact number, while staff are still asking for it.
+- Staff can only accept an offer whole, on the terms that the donor gave.
+- Nobody decides on their own offer, even if they've since joined the staff.
+- Only the donor can change an offer's terms, and only until it's settled. What was agreed never changes.
+- Nothing is agreed once it's too late to use any of it.
+- An offer is never deleted, and its history is never rewritten.
+
+### Who may see and do what
+| Who | Sees | Does |
+|-|-|-|
+| A visitor | The board: the goods that are wanted, their prices, how much is covered, and the appeal's totals | Joins as a donor |
+| A donor | The board, and their own offers. Never who else has offered, or what | Makes, changes and withdraws their offers, and approves or turns down a smaller amount |
+| Staff | Everything | List and edit goods. Accept, decline or ask for less. Record that a gift arrived or fell through. Invite and disable donors |
+| An admin | Everything | The same as staff, and gives out roles |
+
+## Other rules
+- A decision is refused if the offer or its value has changed since the person saw it.
+- A use-by month can be from next month to five years ahead. An offer that's still open when that month begins has lapsed, until the donor gives a later one.
+- A change to a good's monthly use applies from next month, and the agreed gifts are spread again. Earlier months keep the figure that they had.
+- Savings use a good's prices as they're listed now, so correcting a price corrects every figure.
+- A good is closed, never deleted. It then leaves the board and takes no new offers, but its open offers can still be settled.
+- A good's unit can't change once it has offers, since that would change what their numbers mean.
+- If a donor changes an offer while a smaller amount is asked for, that request ends.
+- A gift that falls through counts for nothing, and later gifts move up into its months.
+- Amounts are in US dollars, to the cent.
