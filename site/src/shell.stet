@@ -1,0 +1,56 @@
+// The bar along the top, and the two widths of page that go under it.
+import avatar { Avatar }
+import icons { Icon }
+import router
+import ../../src/account
+import ./layout { Layout }
+
+view Shell(children: view()) in Layout {
+  live viewer = await Server.account.viewer()
+
+  task live {
+    run while @viewer is not none
+
+    await Server.follow_changes()
+  }
+
+  <div class="shell">
+    <header>
+      <a class="brand" href="/"><Icon name={icons.hand_heart}/>"Gifts Worth Collecting"</a>
+      if @viewer is some(viewer) {
+        <nav>
+          <a href="/" aria-current={if is_in("") or is_in("goods") { "page" }}>
+            <Icon name={icons.layout_grid}/>"Board"
+          </a>
+          if viewer.is_staff {
+            <a href="/people" aria-current={if is_in("people") { "page" }}>
+              <Icon name={icons.users}/>"People"
+            </a>
+          }
+        </nav>
+        <div class="row end">
+          <a class="account-link" href="/account" aria-label="Account of {viewer.name}">
+            <Avatar name={viewer.name}/>
+            <span class="wide-only">{viewer.name}</span>
+          </a>
+          <button
+            class="ghost icon"
+            aria-label="Sign out"
+            data-tip="Sign out"
+            on.click={Server.sign_out("/")}
+          >
+            <Icon name={icons.log_out}/>
+          </button>
+        </div>
+      } else {
+        <a class="button end" href="/account">"Sign in or join"</a>
+      }
+    </header>
+    children()
+  </div>
+}
+
+fn is_in(section: Str) -> Bool { (router.segments().first() else "") == section }
+
+pub view WidePage(children: view()) in Shell { <main class="flow">children()</main> }
+pub view NarrowPage(children: view()) in Shell { <main class="flow narrow">children()</main> }
