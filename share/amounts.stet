@@ -9,5 +9,8 @@ pub type UnitPrice = Money where 0.01 <= it <= 100_000, "Enter a price from 0.01
 pub type Cost = Money where 0 <= it <= 100_000, "Enter a cost from 0 to 100,000."
 pub type Quantity = Int where 1 <= it <= 1_000_000, "Enter a whole number from 1 to 1,000,000."
 
+// A quantity that may be nothing.
+pub type Units = Int where 0 <= it <= 1_000_000
+
 // What one unit of a good costs to buy, and to keep for a month.
 pub data Prices { unit_price: UnitPrice, storage_cost: Cost }

@@ -1,0 +1,75 @@
+// What a gift would really save. The server and the page both use this, so the estimate that a
+// donor sees as they type is the one that staff decide on.
+//
+// A gift's `room` is the need that no other gift covers, in each month from the first in which it
+// can be used to its use-by month.
+import ./amounts { Cost, Money, Prices, Quantity, Units }
+
+pub data Estimate {
+  uses: List<Units>,  // There's one for each month of the room.
+  used: Int,
+  unused: Int,
+  purchases_avoided: Money,
+  storage: Money,
+  collection: Money,
+  saving: Money,
+}
+
+// Returns how many units would be used in each month.
+pub fn spread(quantity: Quantity, room: [Units]) -> List<Units> {
+  // Each month takes what it needs, for as long as the gift lasts.
+  claim result.size == room.size
+  claim every i in 0..room.size { result[i] == min(room[i], quantity - result[..i].sum()) }
+
+  // No month gets more than it needs, no unit is used twice, and none is wasted while there's room.
+  claim every i in 0..room.size { result[i] <= room[i] }
+  claim result.sum() == min(quantity, room.sum())
+
+  var uses = List<Units>(), left: Units = quantity
+  for needed in room {
+    used = min(needed, left)
+    uses.push(used)
+    left -= used
+  }
+
+  uses
+}
+
+pub fn estimate(quantity: Quantity, room: [Units], prices: Prices, collection: Cost) -> Estimate {
+  claim result.used == min(quantity, room.sum()) and result.used + result.unused == quantity
+  claim result.purchases_avoided == prices.unit_price * result.used
+  claim result.saving == result.purchases_avoided - result.storage - collection
+
+  // However large a gift is, it never saves more than the charity would have spent by its date.
+  claim result.saving.units <= prices.unit_price.units * room.sum()
+
+  uses = spread(quantity, room)
+  used: Int = uses.sum()
+  purchases_avoided = prices.unit_price * used
+  storage = prices.storage_cost * months_on_shelf(quantity, uses)
+  saving = purchases_avoided - storage - collection
+  Estimate { uses, used, unused: quantity - used, purchases_avoided, storage, collection, saving }
+}
+
+// Adds up the units that are left at the end of each month, including those that are never used.
+fn months_on_shelf(quantity: Quantity, uses: [Units]) -> Int {
+  var left: Int = quantity, total = 0
+  for used in uses {
+    left -= used
+    total += left
+  }
+
+  total
+}
+
+// Returns the smallest amount, up to `offered`, that saves the most. That's 0 if none would be
+// used.
+pub fn best_quantity(offered: Quantity, room: [Units], prices: Prices) -> Units {
+  var best: Units = 0
+  for months_stored, needed in room {
+    if prices.storage_cost * months_stored >= prices.unit_price { break }
+    best = min(offered, best + needed)
+  }
+
+  best
+}

@@ -1,0 +1,84 @@
+const rice = Prices { unit_price: 4, storage_cost: 0.25 }
+
+test "a gift that's all used saves its price, less storage and collection" {
+  // 150 bags are left after the first month, and 50 after the second.
+  expect estimate(250, [100, 100, 100, 100], rice, 30) == Estimate {
+    uses: [100, 100, 50, 0],
+    used: 250,
+    unused: 0,
+    purchases_avoided: 1000,
+    storage: 50,
+    collection: 30,
+    saving: 920,
+  }
+}
+
+test "units that outlast their date save nothing, and still have to be stored" {
+  // 500, 460 and 360 bags are left at the ends of the months.
+  result = estimate(500, [0, 40, 100], rice, 0)
+  expect result.used == 140 and result.unused == 360
+  expect result.purchases_avoided == 560 and result.storage == 330 and result.saving == 230
+}
+
+test "a gift with no room is a loss" {
+  expect estimate(10, [], rice, 30).saving == -30
+  expect estimate(10, [0, 0], rice, 30).saving == -35
+}
+
+test "the largest gift at the highest prices doesn't overflow" {
+  dearest = Prices { unit_price: 100_000, storage_cost: 100_000 }
+  room: List<Units> = List.filled(60, 0)
+  expect estimate(1_000_000, room, dearest, 100_000).saving == -6_000_000_100_000
+}
+
+test "the best amount stops where storing a unit costs as much as buying it" {
+  bulky = Prices { unit_price: 4, storage_cost: 2 }
+  expect best_quantity(900, [100, 100, 100, 100], bulky) == 200
+  expect best_quantity(900, [100, 100, 100, 100], rice) == 400
+  expect best_quantity(150, [100, 100, 100, 100], rice) == 150
+  expect best_quantity(900, [0, 0, 100], bulky) == 0
+}
+
+type Few = Int where 1 <= it <= 40
+type Small = Int where 0 <= it <= 9
+
+fn in_cents(price: Few, storage: Small) -> Prices {
+  Prices { unit_price: Money.units(price), storage_cost: Money.units(storage) }
+}
+
+test "the saving matches a model that follows each unit" (
+  quantity: Few,
+  needs: List<Small>,
+  price: Few,
+  storage: Small,
+) {
+  room: List<Units> = needs.map(it => Units(it))
+  var unmet = copy room, cents = -700
+  for _ in 0..quantity {
+    if unmet.find_where(it => it > 0) is some(month) {
+      unmet[month] -= 1
+      cents += price - storage * month
+    } else {
+      cents -= storage * room.size
+    }
+  }
+
+  expect estimate(quantity, room, in_cents(price, storage), 7).saving.units == cents
+}
+
+test "no amount saves more than the best, and every smaller one saves less" (
+  offered: Few,
+  needs: List<Small>,
+  price: Few,
+  storage: Small,
+) {
+  room: List<Units> = needs.map(it => Units(it))
+  prices = in_cents(price, storage)
+  best = best_quantity(offered, room, prices)
+  most: Money = if best == 0 { 0 } else { estimate(best, room, prices, 0).saving }
+  expect best <= offered
+  for quantity in 1..=offered {
+    saving = estimate(quantity, room, prices, 0).saving
+    expect if quantity < best { saving < most } else { saving <= most }
+  }
+}
