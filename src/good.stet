@@ -1,5 +1,6 @@
 // Something that the charity expects to buy.
 import ../share/amounts { Prices, Quantity }
+import ../share/months { Month }
 
 pub type GoodName = Text
   where not it.is_blank() and it.char_count() <= 60, "Enter a name of up to 60 characters."
@@ -15,5 +16,22 @@ pub data Good {
   description: Note = "",
   prices: Prices,
   monthly_use: Quantity,
+  earlier_use: List<EarlierUse> = [],  // The oldest is first.
   is_open: Bool = true,
+}
+
+// The monthly use that applied before a month in which it changed.
+pub data EarlierUse { before: Month, monthly_use: Quantity }
+
+pub fn Good.need_in(self, month: Month) -> Quantity {
+  @earlier_use.first_where(it => month < it.before)?.monthly_use else @monthly_use
+}
+
+// Earlier months keep their figure, since a gift can't be used in a month that has passed.
+pub fn Good.set_monthly_use(edit self, monthly_use: Quantity, from: Month) {
+  if monthly_use != @monthly_use and @earlier_use.all(it => it.before < from) {
+    @earlier_use.push(EarlierUse { before: from, monthly_use: @monthly_use })
+  }
+
+  @monthly_use = monthly_use
 }
