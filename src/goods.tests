@@ -1,0 +1,89 @@
+import test_tabs { css, open_tab }
+import server/scenarios { TestClient, anonymous }
+import ./account { joined, signed_in }
+import ./board
+import ./main { play }
+
+with scenarios
+
+pub fn rice() -> Details {
+  Details {
+    name: "Rice",
+    unit: "bags",
+    prices: Prices { unit_price: 4, storage_cost: 0.25 },
+    monthly_use: 100,
+  }
+}
+
+// Returns a member of staff, and the id of the rice that they've listed.
+pub fn staff_with_rice() -> (TestClient, Text) {
+  staff = signed_in("admin")
+  id = staff.send(Server.goods.add(rice()))
+  (staff, id)
+}
+
+pub fn change_good(staff: TestClient, id: Str, changed: Details) {
+  _ = staff.send(Server.goods.update(id, Edit.of(staff.send(Server.goods.details(id)), changed)))
+}
+
+test "staff list a good, after being told of a mistake" with test_tabs {
+  play(() => {
+    staff = signed_in("admin")
+    tab = staff.open_tab("/")
+    tab.click("Add a good")
+    tab.type("Name", "Rice")
+    tab.type("Unit", "bags")
+    tab.type("Monthly use", "100")
+    tab.type("Unit price ($)", "0")
+    tab.type("Monthly storage cost ($)", "0.25")
+    tab.click("Add to the board")
+    expect tab.is_visible("Enter a price from 0.01 to 100,000.")
+
+    tab.type("Unit price ($)", "4")
+    tab.click("Add to the board")
+    expect open_tab("/", browser: "visitor").texts(css(".goods h3")) == ["Rice"]
+    expect anonymous().send(Server.board.list())[0].details == rice()
+  })
+}
+
+test "a closed good leaves the public board, but staff still see it" with test_tabs {
+  play(() => {
+    (staff, id) = staff_with_rice()
+    tab = staff.open_tab("/goods/{id}/edit")
+    tab.click("Open to new offers")
+    tab.click("Save")
+    expect tab.is_visible("Rice") and tab.is_visible("Closed")
+    expect joined("ann").send(Server.board.list()).is_empty()
+  })
+}
+
+test "a good can't be listed twice, however it's spelled" {
+  play(() => {
+    (staff, _) = staff_with_rice()
+    again = Details { ..rice(), name: " RICE " }
+    expect staff.send(Server.goods.add(again)) fails e and e.message.contains("already listed")
+    beans = staff.send(Server.goods.add(Details { ..rice(), name: "Beans" }))
+    expect change_good(staff, beans, again) fails e and e.message.contains("already listed")
+  })
+}
+
+test "an edit from a screen that's behind doesn't undo a colleague's" {
+  play(() => {
+    (staff, id) = staff_with_rice()
+    change_good(staff, id, Details { ..rice(), monthly_use: 80 })
+    behind = Edit.of(rice(), Details { ..rice(), monthly_use: 120 })
+    expect staff.send(Server.goods.update(id, behind)) fails e and e.code == "changed_elsewhere"
+    expect staff.send(Server.goods.details(id)).monthly_use == 80
+  })
+}
+
+test "a donor can't add or edit a good" with test_tabs {
+  play(() => {
+    ((_, id), ann) = (staff_with_rice(), joined("ann"))
+    expect not ann.open_tab("/").is_visible("Add a good")
+    expect ann.open_tab("/new-good").is_visible("Only staff can add goods.")
+    expect ann.send(Server.goods.add(rice())) fails e and e.kind is :forbidden
+    expect ann.send(Server.goods.update(id, Edit.of(rice(), rice()))) fails e
+      and e.kind is :forbidden
+  })
+}
