@@ -1,0 +1,121 @@
+// A business's offer of stock, and the moves that take it to an agreement or a refusal.
+import calls
+import ../share/amounts { Cost, Quantity }
+import ../share/months { Month, horizon }
+import ./good { Note }
+
+pub data Terms { quantity: Quantity, use_by: Month, collection_cost: Cost = 0, note: Note = "" }
+
+// Agreements sort by `sequence` in the order that they were made.
+pub data Agreement { quantity: Quantity, first_month: Month, sequence: Text }
+
+pub type Status =
+  | waiting
+  | asked(Quantity)
+  | agreed(Agreement)
+  | received(Agreement)
+  | declined
+  | withdrawn
+  | fell_through
+
+pub type Party = donor | staff
+
+pub type Move =
+  | propose(Terms)
+  | withdraw
+  | approve(Quantity)
+  | keep_whole
+  | accept
+  | ask(Quantity)
+  | decline
+  | receive
+  | undo_receipt
+  | cancel
+
+pub data Event { move: Move, message: Note, user_id: Text, at: Moment }
+
+pub data Offer { good_id: Text, terms: Terms, status: Status = :waiting, history: List<Event> = [] }
+
+pub fn Offer.is_open(self) -> Bool { @status is :waiting | :asked(_) }
+
+pub fn Offer.agreement(self) -> Agreement? {
+  match @status {
+    :agreed(agreement) | :received(agreement) => agreement
+    else => none
+  }
+}
+
+pub fn Move.party(self) -> Party {
+  match self {
+    :propose(_) | :withdraw | :approve(_) | :keep_whole => :donor
+    :accept | :ask(_) | :decline | :receive | :undo_receipt | :cancel => :staff
+  }
+}
+
+table can_follow(status: Status, move: Move) -> Bool {
+  :waiting or :asked(_) | :propose(_) or :withdraw       => true
+  :waiting or :asked(_) | :accept or :ask(_) or :decline => true
+  :asked(_)             | :approve(_) or :keep_whole     => true
+  :agreed(_)            | :receive or :cancel            => true
+  :received(_)          | :undo_receipt                  => true
+  _                     | _                              => false
+}
+
+table why_not(status: Status) -> Str {
+  :waiting      => "This offer is waiting for staff to decide."
+  :asked(_)     => "This offer is waiting for the donor's answer."
+  :agreed(_)    => "This gift has already been agreed."
+  :received(_)  => "This gift has already arrived."
+  :declined     => "This offer has been declined."
+  :withdrawn    => "This offer has been withdrawn."
+  :fell_through => "This gift has fallen through."
+}
+
+// Makes a move, or fails with the reason that it can't be made. `first_month` is the first in which
+// a gift could now be used, and `sequence` sorts after that of every earlier agreement.
+pub fn Offer.apply(edit self, event: Event, first_month: Month, sequence: Str) {
+  // The donor can approve exactly the number that's being asked for, until the offer lapses.
+  claim if event.move is :approve(approved) {
+    succeeds == (old @status == :asked(approved) and first_month <= old @terms.use_by)
+  }
+
+  claim if succeeds and event.move is :approve(approved) { @agreement()?.quantity == approved }
+
+  // Nobody is ever held to a number that they didn't give.
+  claim if succeeds and old @agreement() is none and @agreement() is some(made) {
+    event.move == :approve(made.quantity) or made.quantity == old @terms.quantity
+  }
+
+  if not can_follow(@status, event.move) { fail calls.invalid(why_not(@status)) }
+  @check_figures(event.move, first_month)
+  if event.move is :propose(terms) { @terms = terms }
+  @status = match event.move {
+    :propose(_) | :keep_whole => :waiting
+    :ask(quantity) => :asked(quantity)
+    :accept => :agreed(Agreement { quantity: @terms.quantity, first_month, sequence })
+    :approve(quantity) => :agreed(Agreement { quantity, first_month, sequence })
+    :receive => :received(@agreement() else panic("only an agreed gift can arrive"))
+    :undo_receipt => :agreed(@agreement() else panic("only an agreed gift has arrived"))
+    :decline => :declined
+    :withdraw => :withdrawn
+    :cancel => :fell_through
+  }
+
+  @history.push(event)
+}
+
+fn Offer.check_figures(self, move: Move, first_month: Month) {
+  if move is :accept | :ask(_) | :approve(_) and @terms.use_by < first_month {
+    fail calls.invalid("This offer has lapsed, since it's too late to use any of it by its date.")
+  }
+
+  match move {
+    :propose(terms) if not (first_month <= terms.use_by < first_month + horizon) =>
+      fail calls.invalid("Choose a use-by month from next month to five years ahead.")
+    :ask(quantity) if quantity >= @terms.quantity =>
+      fail calls.invalid("Ask for fewer than the {@terms.quantity.with_commas()} on offer.")
+    :approve(quantity) if @status != :asked(quantity) =>
+      fail calls.invalid("That isn't the amount that staff are asking for.")
+    else => {}
+  }
+}
