@@ -43,6 +43,13 @@ export mutation update(
   entered = change.over(Details.of(good))
   Details { name, unit, description, prices, monthly_use, is_open } = entered
   check_name_is_free(db, id, name)
+  if unit != good.unit and db.has_offers(id) {
+    fail calls.invalid(
+      "Offers have been made in {good.unit}, so the unit can't change.",
+      field: "unit",
+    )
+  }
+
   good.set_monthly_use(monthly_use, from: months.first_usable(tx.now))
   db.goods.put(id, Good { ..good, name, unit, description, prices, is_open })
   entered

@@ -1,0 +1,103 @@
+// The part of `State.rules` that's about offers. These look only at a row before and after a
+// change, and not at the move that was made, so they hold for any mutation that's added later.
+import server/private_rows { Private }
+import server/saved_state { Tx }
+import ../share/months
+import ./offer { Offer }
+import ./roles { Role }
+import ./state { State }
+
+pub fn check(before: State, after: State, edit tx: Tx) {
+  stays_with_donor = after.offers.all_changes(before.offers, (_, old_row, new_row) => {
+    saved = new_row else return false
+    if old_row is some(previous) { return saved.owner == previous.owner }
+    made = opened(saved)
+    saved.owner == tx.user_id and made.status is :waiting and after.goods.has(made.good_id)
+  })
+
+  kept_donor =
+    tx.keeps_rule("an offer is made by its donor, and is never deleted", stays_with_donor)
+  proved require kept_donor
+
+  kept_consent =
+    tx.keeps_rule("both sides consent to an agreement", all_edits(before, after, tx, has_consent))
+  proved require kept_consent
+
+  kept_sides = tx.keeps_rule(
+    "only staff ask or decline, and only the donor changes the terms",
+    all_edits(before, after, tx, is_by_right_side),
+  )
+  proved require kept_sides
+
+  kept_record = tx.keeps_rule(
+    "what was agreed or recorded never changes",
+    all_edits(before, after, tx, keeps_the_record),
+  )
+  proved require kept_record
+
+  kept_dates = tx.keeps_rule(
+    "nothing is agreed once it's too late to use",
+    all_edits(before, after, tx, is_in_time),
+  )
+  proved require kept_dates
+}
+
+// A change to an offer that was already there. A donor who has joined the staff isn't `by_staff`.
+data OfferEdit { was: Offer, now: Offer, by_donor: Bool, by_staff: Bool, at: Moment }
+
+fn has_consent(change: OfferEdit) -> Bool {
+  made = change.now.agreement() else return true
+  if change.was.agreement() is not none { return true }
+  is_accepted =
+    change.by_staff and change.was.is_open() and made.quantity == change.was.terms.quantity
+  is_approved = change.by_donor and change.was.status == :asked(made.quantity)
+  (is_accepted or is_approved) and change.now.terms == change.was.terms
+}
+
+fn is_by_right_side(change: OfferEdit) -> Bool {
+  if change.now.terms != change.was.terms {
+    return change.by_donor and change.now.status is :waiting
+  }
+
+  match change.now.status {
+    :waiting | :withdrawn => change.by_donor
+    :asked(_) | :declined | :received(_) | :fell_through => change.by_staff
+    :agreed(_) => change.by_staff or (change.by_donor and change.was.is_open())
+  }
+}
+
+fn keeps_the_record(change: OfferEdit) -> Bool {
+  OfferEdit { was, now, .. } = change
+  keeps_history =
+    was.history.size <= now.history.size and now.history[..was.history.size] == was.history
+  stays_settled = not now.is_open()
+    and now.terms == was.terms
+    and (now.agreement() == was.agreement() or now.status is :fell_through)
+  now.good_id == was.good_id and keeps_history and (was.is_open() or stays_settled)
+}
+
+fn is_in_time(change: OfferEdit) -> Bool {
+  made = change.now.agreement() else return true
+  if change.was.agreement() is not none { return true }
+  made.first_month == months.first_usable(change.at) and made.first_month <= change.now.terms.use_by
+}
+
+fn all_edits(before: State, after: State, tx: Tx, is_allowed: fn(OfferEdit) -> Bool) -> Bool {
+  after.offers.all_changes(before.offers, (_, old_row, new_row) => {
+    previous = old_row else return true
+    saved = new_row else return true
+    by_donor = previous.owner == tx.user_id
+    by_staff = not by_donor and tx.role >= Role.staff.rank()
+    is_allowed(OfferEdit {
+      was: opened(previous),
+      now: opened(saved),
+      by_donor,
+      by_staff,
+      at: tx.now,
+    })
+  })
+}
+
+fn opened(stored: Private<Offer>) -> Offer {
+  stored.read(private_rows.read_as(stored.owner)) else panic("its owner can read it")
+}

@@ -1,0 +1,90 @@
+// These tests break each rule on purpose, as no mutation does. Ann is the donor, Bo is another, and
+// Sam is on the staff.
+import ../share/amounts { Prices, Quantity }
+import ./good { Good, Unit }
+import ./offer { Agreement, Event, Status, Terms }
+
+const next_month = months.of(1970, 2)
+
+fn offer_that_is(status: Status) -> Offer {
+  terms = Terms { quantity: 500, use_by: next_month }
+  made = Event { move: :propose(terms), message: "", user_id: "ann", at: Moment.epoch() }
+  Offer { good_id: "rice", terms, status, history: [made] }
+}
+
+fn agreed(quantity: Quantity) -> Offer {
+  offer_that_is(:agreed(Agreement { quantity, first_month: next_month, sequence: "1" }))
+}
+
+fn rice_in(unit: Unit) -> Good {
+  Good { name: "Rice", unit, prices: Prices { unit_price: 4, storage_cost: 0 }, monthly_use: 100 }
+}
+
+fn passes(user_id: Str, was: Offer?, is_promoted: Bool = false, make_edit: fn(edit State)) -> Bool {
+  role = if user_id == "sam" or is_promoted { Role.staff } else { Role.donor }
+  var before = State {}
+  before.goods.insert("rice", rice_in("bags"))
+  if was is some(offer) { before.offers.insert("1", Private("ann", offer)) }
+  var after = copy before, tx = saved_state.fake_tx(user_id, Moment.epoch(), role.rank())
+  make_edit(edit after)
+  saved_state.run_rules(before, after, edit tx)
+  tx.broken_rule is none
+}
+
+fn may(user_id: Str, was: Offer?, now: Offer, is_promoted: Bool = false) -> Bool {
+  passes(user_id, was, is_promoted, db => db.offers.put("1", Private("ann", now)))
+}
+
+test "an offer is made by its donor, and is never deleted or given away" {
+  waiting = offer_that_is(:waiting)
+  expect may("ann", none, waiting)
+  expect not may("sam", none, waiting) and not may("ann", none, agreed(500))
+  expect not may("ann", none, Offer { ..waiting, good_id: "gold" })
+  expect not passes(each("ann", "sam"), waiting, db => db.offers.remove("1"))
+  expect not passes("ann", waiting, db => db.offers.put("1", Private("bo", waiting)))
+}
+
+test "a reduced quantity is agreed only by its donor, at the number that was asked for" {
+  asked = offer_that_is(:asked(200))
+  expect may("ann", asked, agreed(200))
+  expect not may("sam", asked, agreed(200)) and not may("bo", asked, agreed(200))
+  expect not may("ann", asked, agreed(each(199, 201, 500)))
+  expect not may("ann", offer_that_is(:waiting), agreed(200))
+}
+
+test "staff accept an open offer whole, unless it's their own" {
+  expect may("sam", offer_that_is(:waiting), agreed(500))
+  expect not may("sam", offer_that_is(:waiting), agreed(499))
+  expect not may("sam", offer_that_is(:withdrawn), agreed(500))
+  expect not may("ann", offer_that_is(:waiting), agreed(500), is_promoted: true)
+}
+
+test "only staff ask for less, and only the donor changes the terms" {
+  (waiting, asked) = (offer_that_is(:waiting), offer_that_is(:asked(200)))
+  expect may("sam", waiting, asked) and not may("ann", waiting, asked)
+
+  terms = Terms { ..waiting.terms, collection_cost: 900 }
+  expect may("ann", asked, Offer { ..waiting, terms })
+  expect not may("ann", asked, Offer { ..asked, terms })
+  expect not may("ann", asked, Offer { ..agreed(200), terms })
+  expect not may(each("sam", "bo"), waiting, Offer { ..waiting, terms })
+}
+
+test "what was agreed or recorded never changes" {
+  expect may("sam", agreed(500), offer_that_is(:fell_through))
+  expect not may("sam", agreed(500), agreed(200))
+  expect not may("ann", agreed(500), offer_that_is(:waiting))
+  expect not may("sam", agreed(500), Offer { ..agreed(500), history: [] })
+}
+
+test "nothing is agreed once it's too late to use, even by backdating it" {
+  terms = Terms { quantity: 500, use_by: next_month - 1 }
+  lapsed = Offer { ..offer_that_is(:waiting), terms }
+  agreement = Agreement { quantity: 500, first_month: next_month - each(0, 1), sequence: "1" }
+  expect not may("sam", lapsed, Offer { ..lapsed, status: :agreed(agreement) })
+}
+
+test "a good's unit doesn't change once it has offers" {
+  expect passes("sam", none, db => db.goods.put("rice", rice_in("tons")))
+  expect not passes("sam", agreed(500), db => db.goods.put("rice", rice_in("tons")))
+}
