@@ -2,7 +2,10 @@
 // test the user themselves.
 import calls
 import server/backend { User }
+import server/private_rows { Private }
 import ./good { Good }
+import ./offer { Move, Offer, Party }
+import ./plan { Gift, Plan }
 import ./roles { Role }
 import ./state { State }
 
@@ -17,4 +20,82 @@ pub fn listed_goods(db: State, user: User?) -> List<(Text, Good)> {
 // Anyone may read a good, even a closed one, since their offer may be for it.
 pub fn good(db: State, id: Str) -> Good {
   db.goods.get(id) else fail calls.not_found("That isn't on the board.")
+}
+
+// ## Offers
+
+// An offer that someone may see, and the side of it that they're on.
+pub data Found { id: Text, donor_id: Text, offer: Offer, party: Party }
+
+// Returns none unless the user made this offer or is on the staff.
+pub fn open(user: User, id: Str, stored: Private<Offer>) -> Found? {
+  claim (result is not none) == (stored.owner == user.id or user.role >= Role.staff.rank())
+  claim if result is some(found) { (found.party is :donor) == (stored.owner == user.id) }
+
+  party: Party = if stored.owner == user.id {
+    :donor
+  } else if is_staff(user) {
+    :staff
+  } else {
+    return none
+  }
+
+  Found {
+    id,
+    donor_id: stored.owner,
+    offer: try stored.read(private_rows.read_as(stored.owner)),
+    party,
+  }
+}
+
+pub fn offer(db: State, user: User, id: Str) -> Found {
+  if db.offers.get(id) is some(stored) and open(user, id, stored) is some(found) { return found }
+  fail calls.not_found("There's no such offer.")
+}
+
+pub fn offer_to_move(db: State, user: User, id: Str, move: Move) -> Found {
+  found = offer(db, user, id)
+  if found.party == move.party() { return found }
+  fail calls.forbidden(match found.party {
+    :donor => "You can't decide on your own offer."
+    :staff => "Only the donor can do that."
+  })
+}
+
+// Staff get every offer, and a donor gets their own. The oldest is first.
+pub fn offers(db: State, user: User) -> List<Found> {
+  rows = if is_staff(user) {
+    db.offers.all().to_list()
+  } else {
+    db.offers.all_with_key(it => it.donor, user.id).to_list()
+  }
+
+  rows.filter_map(((id, stored)) => open(user, id, stored))
+}
+
+pub fn check_may_offer(db: State, user: User, good_id: Str) {
+  if is_staff(user) {
+    fail calls.forbidden("Offers come from donors' accounts, and not from staff.")
+  }
+
+  if not good(db, good_id).is_open {
+    fail calls.invalid("Thank you, but we're no longer taking offers of this.")
+  }
+}
+
+// Anyone's estimate depends on every agreed gift, so this reads them all. It leaves out who gave
+// them, and what they wrote.
+pub fn plan(db: State, good_id: Str) -> Plan {
+  var gifts = List<(Text, Gift)>()
+  for row in db.offers.all_with_key(it => it.good, good_id) {
+    stored = row.value()
+    saved = stored.read(private_rows.read_as(stored.owner)) else panic("its owner can read it")
+    agreed = saved.agreement() else continue
+    gifts.push(
+      (agreed.sequence, Gift.of(row.key(), saved.terms, agreed.quantity, agreed.first_month))
+    )
+  }
+
+  gifts.sort_by(it => it.0)
+  Plan(good(db, good_id), gifts.map(it => it.1))
 }

@@ -4,6 +4,7 @@ import ../share/amounts { Cost, Quantity, Units }
 import ../share/months { Month }
 import ../share/valuation { Estimate }
 import ./good { Good }
+import ./offer { Terms }
 
 // What a plan needs to know of an offer, which leaves out who made it.
 pub data Gift {
@@ -12,6 +13,16 @@ pub data Gift {
   first_month: Month,
   use_by: Month,
   collection_cost: Cost,
+}
+
+pub fn Gift.of(offer_id: Str, terms: Terms, quantity: Quantity, first_month: Month) -> Gift {
+  Gift {
+    offer_id,
+    quantity,
+    first_month,
+    use_by: terms.use_by,
+    collection_cost: terms.collection_cost,
+  }
 }
 
 pub data Credit { gift: Gift, estimate: Estimate }
@@ -62,4 +73,14 @@ pub fn Plan.room_for(self, gift: Gift) -> List<Units> {
   claim every i in 0..result.size { result[i] == @uncovered(gift.first_month + i) }
 
   List.filled_by(max(0, gift.use_by - gift.first_month + 1), i => @uncovered(gift.first_month + i))
+}
+
+pub data MonthNeed { key month: Month, need: Quantity, uncovered: Units }
+
+pub fn Plan.outlook(self, from: Month, month_count: Size) -> List<MonthNeed> {
+  List.filled_by(month_count, i => MonthNeed {
+    month: from + i,
+    need: @good.need_in(from + i),
+    uncovered: @uncovered(from + i),
+  })
 }

@@ -4,7 +4,9 @@ import server/http
 import ./account
 import ./account_mail
 import ./board
+import ./giving
 import ./goods
+import ./offers
 import ./people
 import ./reset
 import ./state { database }
@@ -20,7 +22,9 @@ pub fn config() -> http.Config {
 pub fn add(edit router: backend.Router) {
   account.add_routes(edit router)
   board.add_routes(edit router)
+  giving.add_routes(edit router)
   goods.add_routes(edit router)
+  offers.add_routes(edit router)
   people.add_routes(edit router)
   reset.add_routes(edit router)
   backend.add_sign_out(edit router, database)

@@ -1,0 +1,37 @@
+// Where an offer stands today, and what it's worth.
+import ../share/amounts { Quantity }
+import ../share/months { Month }
+import ./access { Found }
+import ./offer { Offer }
+import ./plan { Credit, Gift, Plan }
+
+pub type Stage = waiting | asked | agreed | received | lapsed | declined | withdrawn | fell_through
+
+pub fn stage(offer: Offer, first_month: Month) -> Stage {
+  if offer.is_open() and offer.terms.use_by < first_month { return :lapsed }
+  match offer.status {
+    :waiting => :waiting
+    :asked(_) => :asked
+    :agreed(_) => :agreed
+    :received(_) => :received
+    :declined => :declined
+    :withdrawn => :withdrawn
+    :fell_through => :fell_through
+  }
+}
+
+// The quantity that has been agreed, or else is being asked for, or else was offered.
+pub fn quantity(offer: Offer) -> Quantity {
+  if offer.status is :asked(asked) { return asked }
+  offer.agreement()?.quantity else offer.terms.quantity
+}
+
+// Returns an agreed gift's credit, or what an open offer would get if it were agreed now. An offer
+// that has ended or lapsed has none.
+pub fn credit(found: Found, plan: Plan, first_month: Month) -> Credit? {
+  if stage(found.offer, first_month) is :waiting | :asked {
+    return plan.credit_for(Gift.of(found.id, found.offer.terms, quantity(found.offer), first_month))
+  }
+
+  plan.credits.first_where(it => it.gift.offer_id == found.id)
+}

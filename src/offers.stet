@@ -1,0 +1,58 @@
+// Offers as the page shows them, to their donors and to staff.
+import fields
+import server/backend { Now, User }
+import ../share/amounts { Money, Quantity }
+import ../share/months { Month }
+import ./access { Found }
+import ./account
+import ./appraisal { Stage }
+import ./plan { Plan }
+import ./state { State }
+
+// `used` and `saving` are for `quantity`, which is less than `offered` if staff have asked for
+// less.
+pub data Summary {
+  key id: Text,
+  donor: Text,
+  good_id: Text,
+  good: Text,
+  unit: Text,
+  stage: Stage,
+  offered: Quantity,
+  quantity: Quantity,
+  use_by: Month,
+  used: Int?,
+  saving: Money?,
+}
+
+pub Summary is fields.Fields
+
+fn summarize(db: State, found: Found, plan: Plan, first_month: Month) -> Summary {
+  credit = appraisal.credit(found, plan, first_month)
+  Summary {
+    id: found.id,
+    donor: account.name_of(db, found.donor_id),
+    good_id: found.offer.good_id,
+    good: plan.good.name,
+    unit: plan.good.unit,
+    stage: appraisal.stage(found.offer, first_month),
+    offered: found.offer.terms.quantity,
+    quantity: appraisal.quantity(found.offer),
+    use_by: found.offer.terms.use_by,
+    used: credit?.estimate.used,
+    saving: credit?.estimate.saving,
+  }
+}
+
+// The newest is first.
+export query list(user: User, db: State, now: Now) -> List<Summary> {
+  var plans = Map<Text, Plan>(), summaries = List<Summary>()
+  for found in access.offers(db, user).reversed() {
+    good_id = found.offer.good_id
+    if not plans.has(good_id) { plans[good_id] = access.plan(db, good_id) }
+    plan = plans.get(good_id) else panic("it has just been added")
+    summaries.push(summarize(db, found, plan, months.first_usable(now)))
+  }
+
+  summaries
+}
