@@ -6,6 +6,7 @@ import ../share/months { Month }
 import ./access { Found }
 import ./account
 import ./appraisal { Stage }
+import ./moves { Standing }
 import ./plan { Plan }
 import ./state { State }
 
@@ -55,4 +56,12 @@ export query list(user: User, db: State, now: Now) -> List<Summary> {
   }
 
   summaries
+}
+
+pub data Review { summary: Summary, standing: Standing }
+
+export query one(user: User, db: State, now: Now, id: Text) -> Review {
+  found = access.offer(db, user, id)
+  (plan, first_month) = (access.plan(db, found.offer.good_id), months.first_usable(now))
+  Review { summary: summarize(db, found, plan, first_month), standing: moves.standing(found, plan, first_month) }
 }

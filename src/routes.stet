@@ -4,6 +4,7 @@ import server/http
 import ./account
 import ./account_mail
 import ./board
+import ./deciding
 import ./giving
 import ./goods
 import ./offers
@@ -22,6 +23,7 @@ pub fn config() -> http.Config {
 pub fn add(edit router: backend.Router) {
   account.add_routes(edit router)
   board.add_routes(edit router)
+  deciding.add_routes(edit router)
   giving.add_routes(edit router)
   goods.add_routes(edit router)
   offers.add_routes(edit router)

@@ -1,0 +1,160 @@
+import tasks
+import server/scenarios { TestClient, kill, start, wait }
+import ./account { joined, signed_in }
+import ./giving { april, june, may, offer_of, summary_of }
+import ./goods { Details, change_good, rice, staff_with_rice }
+import ./main { play }
+import ./offers
+import ./people { invited }
+
+with scenarios
+
+// The offer as someone's page would show it now.
+pub fn seen_by(client: TestClient, id: Str) -> Seen<Standing> {
+  Seen.of(client.send(Server.offers.one(id)).standing)
+}
+
+pub fn accept_now(staff: TestClient, id: Str) {
+  staff.send(Server.deciding.accept(seen_by(staff, id)))
+}
+
+pub fn ask_now(staff: TestClient, id: Str, quantity: Quantity) {
+  staff.send(Server.deciding.ask_for_less(seen_by(staff, id), quantity))
+}
+
+test "gifts are credited in the order that they're agreed, and move up if one falls through" {
+  play(() => {
+    ((staff, rice_id), ann) = (staff_with_rice(), joined("ann"))
+    (older, newer) = (offer_of(ann, rice_id, 200, june), offer_of(ann, rice_id, 260, june))
+    accept_now(staff, newer)
+    expect summary_of(staff, older).used == 40
+    accept_now(staff, older)
+    expect summary_of(staff, newer).used == 260 and summary_of(staff, older).used == 40
+
+    staff.send(Server.deciding.cancel(seen_by(staff, newer)))
+    expect summary_of(staff, newer).saving is none and summary_of(staff, older).used == 200
+  })
+}
+
+test "a donor can't approve a number that staff have replaced, or one of their own" {
+  play(() => {
+    ((staff, rice_id), ann) = (staff_with_rice(), joined("ann"))
+    id = offer_of(ann, rice_id, 500, june)
+    ask_now(staff, id, 300)
+    behind = seen_by(ann, id)
+    ask_now(staff, id, 200)
+    forged = Seen.of(Standing { ..seen_by(ann, id).value, quantity: 201 })
+    for seen in [behind, forged] {
+      expect ann.send(Server.giving.approve(seen)) fails e and e.code == "changed_elsewhere"
+    }
+
+    ann.send(Server.giving.approve(seen_by(ann, id)))
+    expect summary_of(staff, id).stage is :agreed and summary_of(staff, id).quantity == 200
+  })
+}
+
+test "each side can make only its own moves, and a stranger can make none" {
+  play(() => {
+    ((staff, rice_id), (ann, ann_id), bo) = (staff_with_rice(), invited("ann"), joined("bo"))
+    id = offer_of(ann, rice_id, 500, june)
+    ask_now(staff, id, 300)
+    seen = seen_by(staff, id)
+    for call in [
+      Server.giving.approve(seen),
+      Server.giving.keep_whole(seen),
+      Server.giving.withdraw(seen),
+    ] {
+      expect staff.send(call) fails e and e.message == "Only the donor can do that."
+      expect bo.send(call) fails e and e.kind is :not_found
+    }
+
+    // It makes no difference if the donor has joined the staff.
+    staff.send(Server.people.set_role(ann_id, each(:donor, :staff)))
+    for call in [
+      Server.deciding.accept(seen),
+      Server.deciding.ask_for_less(seen, 5),
+      Server.deciding.decline(seen),
+      Server.deciding.set_received(seen, true),
+      Server.deciding.cancel(seen),
+    ] {
+      expect ann.send(call) fails e and e.message == "You can't decide on your own offer."
+      expect bo.send(call) fails e and e.kind is :not_found
+    }
+  })
+}
+
+test "when two staff accept rival offers at once, one is told that the figures have changed" {
+  play(() => {
+    ((admin, rice_id), (sam, _), ann) = (staff_with_rice(), invited("sam", :staff), joined("ann"))
+    staff = [admin, sam]
+    accepts = staff.map(it => Server.deciding.accept(seen_by(it, offer_of(ann, rice_id, 200, may))))
+    simulate(only: [], () => {
+      replies = tasks.map_index(2, i => staff[i].post_call(accepts[i]))
+      expect replies.count(it => it.status() == 200) == 1
+      expect replies.count(it => it.contains("What this offer would save has changed")) == 1
+    })
+  })
+}
+
+test "when an approval crosses with a new request, just one of them stands" {
+  play(() => {
+    ((staff, rice_id), ann) = (staff_with_rice(), joined("ann"))
+    id = offer_of(ann, rice_id, 500, june)
+    ask_now(staff, id, 300)
+    approving = Server.giving.approve(seen_by(ann, id))
+    asking = Server.deciding.ask_for_less(seen_by(staff, id), 200)
+    simulate(only: [], () => {
+      replies = tasks.map_index(2, i => if i == 0 {
+        ann.post_call(approving)
+      } else {
+        staff.post_call(asking)
+      })
+
+      expect replies.count(it => it.status() == 200) == 1
+    })
+
+    outcome = summary_of(ann, id)
+    expect (outcome.stage, outcome.quantity) is (:agreed, 300) | (:asked, 200)
+  })
+}
+
+test "an approval is saved once, even if the server crashes or its disk fails" {
+  play(() => {
+    ((staff, rice_id), ann) = (staff_with_rice(), joined("ann"))
+    id = offer_of(ann, rice_id, 500, june)
+    ask_now(staff, id, 300)
+    approving = Server.giving.approve(seen_by(ann, id))
+    same_call = ann.with_header("idempotency-key", "approval")
+    _ = simulate(() => same_call.post_call(approving))
+    same_call.send(approving)
+    kill()
+    start([])
+    expect seen_by(ann, id).value.revision == 3
+    expect summary_of(staff, id).stage is :agreed and summary_of(staff, id).used == 300
+  })
+}
+
+test "as months pass, an open offer lapses and an agreed gift keeps its credit" {
+  play(() => {
+    ((staff, rice_id), ann) = (staff_with_rice(), joined("ann"))
+    (gift, late) = (offer_of(ann, rice_id, 300, june), offer_of(ann, rice_id, 500, april))
+    ask_now(staff, late, 100)
+    accept_now(staff, gift)
+    approving = Server.giving.approve(seen_by(ann, late))
+    let_a_month_pass()
+
+    (staff_later, ann_later) = (signed_in("admin"), signed_in("ann"))
+    expect ann_later.send(approving) fails e and e.message.contains("lapsed")
+    expect summary_of(ann_later, late).stage is :lapsed and summary_of(ann_later, gift).used == 300
+
+    // April has begun, so only May and June are cut.
+    change_good(staff_later, rice_id, Details { ..rice(), monthly_use: 10 })
+    expect summary_of(ann_later, gift).used == 120
+  })
+}
+
+pub fn let_a_month_pass() {
+  kill()
+  wait(24h * 31)
+  start([])
+}
