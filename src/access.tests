@@ -1,9 +1,14 @@
 import server/access_test { Customer }
-import server/scenarios { anonymous }
+import server/scenarios { TestClient, anonymous }
 import server/two_worlds
 import ./account { joined, signed_in }
+import ./deciding { accept_now, ask_now, seen_by }
+import ./giving { june, offer_of }
+import ./goods { Details, rice, staff_with_rice }
 import ./main { play }
+import ./offer { Terms }
 import ./people { invited }
+import ./board
 
 // This fails if a user can see or change what's another's, or use what's only for staff. It finds
 // each export by itself. What the app is meant to share is listed here.
@@ -13,12 +18,12 @@ test "each route keeps users apart" with scenarios {
     :shared("/_calls/account/join"),
     :shared("/_calls/reset/*"),
     :shared("/_calls/board/*"),
+    :shared_input("POST /_calls/giving/make_offer", "good_id"),  // Anyone may offer any good.
   ])
 }
 
 // The test above lets a `:shared` route send anything. This one plays a scene twice, changing only
-// a secret, and fails if any route then sends an outsider something different. Copy it for each
-// thing that your app hides, such as a private title or a bid.
+// a secret, and fails if any route then sends an outsider something different.
 test "only staff can tell what a member's email address is" with scenarios {
   set_time_limit(5m)
   two_worlds.run(play, worlds => {
@@ -29,6 +34,29 @@ test "only staff can tell what a member's email address is" with scenarios {
       () => admin.post_call(Server.people.invite("Ann", "ann@example.com", :donor)),
       () => admin.post_call(Server.people.invite("Ann", "amy@example.com", :donor)),
     )
+  })
+}
+
+test "nobody else can tell what a donor has offered" with scenarios {
+  set_time_limit(5m)
+  two_worlds.run(play, worlds => {
+    ((_, rice_id), ann, bo) = (staff_with_rice(), joined("ann"), joined("bo"))
+    small = Terms { quantity: 20, use_by: june, note: "Dented boxes" }
+    large = Terms {
+      quantity: 900,
+      use_by: june + 1,
+      collection_cost: 75,
+      note: "We're closing down",
+    }
+
+    _ = worlds.secretly_either(
+      owner: ann,
+      outsiders: [bo, anonymous()],
+      () => ann.post_call(Server.giving.make_offer(rice_id, small)),
+      () => ann.post_call(Server.giving.make_offer(rice_id, large)),
+    )
+
+    _ = offer_of(bo, rice_id, 100, june)
   })
 }
 
@@ -45,6 +73,7 @@ fn set_up_users(name: Str) -> Customer {
   expect signed_out.post("/_calls/sign_out", "").status() == 204
   ((clerk, _), (leaver, leaver_id)) =
     (invited("clerk-{name}", :staff), invited("left-{name}", :staff))
+  make_offers(user, name, admin)
   Customer {
     people: [user],
     staff: [copy admin, copy clerk],  // They may see every user's data.
@@ -52,4 +81,16 @@ fn set_up_users(name: Str) -> Customer {
     refused: [(signed_out, "/_calls/account/my_name"), (clerk, only_for_admins)],
     leavers: [(leaver, admin.new_call(Server.people.set_disabled(leaver_id, true)))],
   }
+}
+
+// Leaves an offer at each stage that has moves. Each donor's are for a good of their own, since a
+// gift that's agreed is meant to change the estimates for that good.
+fn make_offers(donor: TestClient, name: Str, staff: TestClient) {
+  listed = staff.send(Server.board.list()).size
+  good_id = staff.send(Server.goods.add(Details { ..rice(), name: "Good {listed}" }))
+  offering =
+    Server.giving.make_offer(good_id, Terms { quantity: 90, use_by: june, note: "From {name}" })
+  _ = donor.send(offering)
+  ask_now(staff, donor.send(offering), 80)
+  accept_now(staff, donor.send(offering))
 }
