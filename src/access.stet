@@ -11,10 +11,9 @@ import ./state { State }
 
 pub fn is_staff(user: User) -> Bool { user.role >= Role.staff.rank() }
 
-// The goods on someone's board, with their ids. Only staff are shown the closed ones.
-pub fn listed_goods(db: State, user: User?) -> List<(Text, Good)> {
-  sees_closed = user is some(member) and is_staff(member)
-  db.goods.all().to_list().filter(((_, good)) => good.is_open or sees_closed)
+// Only staff have closed goods on their board.
+pub fn is_listed_for(user: User?, listed: Good) -> Bool {
+  listed.is_open or (user is some(member) and is_staff(member))
 }
 
 // Anyone may read a good, even a closed one, since their offer may be for it.
@@ -99,3 +98,6 @@ pub fn plan(db: State, good_id: Str) -> Plan {
   gifts.sort_by(it => it.0)
   Plan(good(db, good_id), gifts.map(it => it.1))
 }
+
+// Every good's plan, by its id.
+pub fn plans(db: State) -> Map<Text, Plan> { Map.of(db.goods.all().keys(), id => (id, plan(db, id))) }

@@ -86,7 +86,7 @@ fn set_up_users(name: Str) -> Customer {
 // Leaves an offer at each stage that has moves. Each donor's are for a good of their own, since a
 // gift that's agreed is meant to change the estimates for that good.
 fn make_offers(donor: TestClient, name: Str, staff: TestClient) {
-  listed = staff.send(Server.board.list()).size
+  listed = staff.send(Server.board.overview()).goods.size
   good_id = staff.send(Server.goods.add(Details { ..rice(), name: "Good {listed}" }))
   offering =
     Server.giving.make_offer(good_id, Terms { quantity: 90, use_by: june, note: "From {name}" })

@@ -1,11 +1,28 @@
-// The public side of the appeal, which anyone can read.
-import server/backend { User }
+// The public side of the appeal, which anyone can read. It has totals, but never a single offer.
+import server/backend { Now, User }
+import ../share/amounts { Money }
+import ../share/months
 import ./access
 import ./goods { Details }
+import ./plan { MonthNeed }
 import ./state { State }
 
-pub data Wanted { key id: Text, details: Details }
+// The outlook begins with next month.
+pub data Wanted { key id: Text, details: Details, outlook: List<MonthNeed> }
 
-export query list(user: User?, db: State) -> List<Wanted> by anyone {
-  access.listed_goods(db, user).map(((id, good)) => Wanted { id, details: Details.of(good) })
+// The totals include goods that have been closed.
+pub data Board { goods: List<Wanted> = [], saving: Money = 0, gift_count: Int = 0 }
+
+export query overview(user: User?, db: State, now: Now) -> Board by anyone {
+  var board = Board {}
+  for id, plan in access.plans(db) {
+    board.saving += plan.credits.sum(it => it.estimate.saving)
+    board.gift_count += plan.credits.size
+    if access.is_listed_for(user, plan.good) {
+      outlook = plan.outlook(months.first_usable(now), 12)
+      board.goods.push(Wanted { id, details: Details.of(plan.good), outlook })
+    }
+  }
+
+  board
 }

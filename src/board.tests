@@ -1,6 +1,9 @@
-import test_tabs { open_tab }
+import test_tabs { css, open_tab }
 import server/scenarios
-import ./account { join_by_form }
+import ./account { join_by_form, joined }
+import ./deciding { accept_now }
+import ./giving { june, offer_of }
+import ./goods { change_good, rice, staff_with_rice }
 import ./main { play }
 
 with scenarios, test_tabs
@@ -19,5 +22,29 @@ test "a visitor joins, and a sign-out clears every tab" {
     expect tab.is_visible("Your account")
     open_tab("/").click("Sign out")
     expect tab.is_visible("Sign in") and not tab.is_visible("ann")
+  })
+}
+
+test "the board counts only agreed gifts, and puts the greatest need first" {
+  play(() => {
+    ((staff, rice_id), ann) = (staff_with_rice(), joined("ann"))
+    _ = staff.send(Server.goods.add(Details { ..rice(), name: "Beans", monthly_use: 90 }))
+    accept_now(staff, offer_of(ann, rice_id, 260, june, collection_cost: 30))
+    _ = offer_of(ann, rice_id, 1000, june + 6)
+
+    // The saving is 260 bags at $4, less 160 and then 60 stored at $0.25, less $30.
+    tab = open_tab("/")
+    expect tab.texts(css(".hero dd")) == ["$955", "1", "$8,080"]
+    expect tab.texts(css(".goods h3")) == ["Beans", "Rice"]
+    expect tab.texts(css(".rate"))[1] == "We buy 100 bags a month at $4.00"
+    expect tab.texts(css(".needed")) == ["1,080 bags to go", "940 bags to go"]
+    june_bar = css(`[aria-label="Jun 2027: 60 of 100 covered"] .own`)
+    expect tab.attribute(june_bar, "style") == "height: 60%;"
+
+    change_good(staff, rice_id, Details { ..rice(), is_open: false })
+    tab.reload()
+    for board in [tab, staff.open_tab("/")] {
+      expect board.texts(css(".hero dd")) == ["$955", "1", "$4,320"]
+    }
   })
 }

@@ -42,7 +42,7 @@ test "staff list a good, after being told of a mistake" with test_tabs {
     tab.type("Unit price ($)", "4")
     tab.click("Add to the board")
     expect open_tab("/", browser: "visitor").texts(css(".goods h3")) == ["Rice"]
-    expect anonymous().send(Server.board.list())[0].details == rice()
+    expect anonymous().send(Server.board.overview()).goods[0].details == rice()
   })
 }
 
@@ -53,7 +53,7 @@ test "a closed good leaves the public board, but staff still see it" with test_t
     tab.click("Open to new offers")
     tab.click("Save")
     expect tab.is_visible("Rice") and tab.is_visible("Closed")
-    expect joined("ann").send(Server.board.list()).is_empty()
+    expect joined("ann").send(Server.board.overview()).goods.is_empty()
   })
 }
 

@@ -1,4 +1,5 @@
 // What the screens share.
+import widgets/tooltips
 import ./sign_in { SignInAgain }
 
 // Goes around every screen.
@@ -8,6 +9,7 @@ pub view Layout(children: view()) {
 
   // An invisible screen keeps its typing and its scroll position.
   <div class.signed-out={Server.session_ended}>children()</div>
+  <tooltips.Tooltips/>
 
   // The last title wins, and the screen's may be private.
   if Server.session_ended { <title>"Sign in again"</title> }
