@@ -16,3 +16,11 @@
 fieldset[name=code] { display: contents }
 
 .field-pair { display: grid; gap: 1rem; grid-template-columns: repeat(auto-fit, minmax(min(14rem, 100%), 1fr)) }
+
+/* A wide column of figures, and a narrow one to act in. */
+.workbench { display: grid; gap: 1.5rem; align-items: start; grid-template-columns: minmax(0, 1fr) }
+main { overflow-wrap: break-word }
+
+@media (min-width: 56rem) {
+  .workbench { grid-template-columns: 22rem minmax(0, 1fr) }
+}

@@ -100,4 +100,6 @@ pub fn plan(db: State, good_id: Str) -> Plan {
 }
 
 // Every good's plan, by its id.
-pub fn plans(db: State) -> Map<Text, Plan> { Map.of(db.goods.all().keys(), id => (id, plan(db, id))) }
+pub fn plans(db: State) -> Map<Text, Plan> {
+  Map.of(db.goods.all().keys(), id => (id, plan(db, id)))
+}

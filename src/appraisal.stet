@@ -3,7 +3,7 @@ import ../share/amounts { Quantity }
 import ../share/months { Month }
 import ./access { Found }
 import ./offer { Offer }
-import ./plan { Credit, Gift, Plan }
+import ./plan { Credit, Gift, MonthNeed, Plan }
 
 pub type Stage = waiting | asked | agreed | received | lapsed | declined | withdrawn | fell_through
 
@@ -33,5 +33,15 @@ pub fn credit(found: Found, plan: Plan, first_month: Month) -> Credit? {
     return plan.credit_for(Gift.of(found.id, found.offer.terms, quantity(found.offer), first_month))
   }
 
-  plan.credits.first_where(it => it.gift.offer_id == found.id)
+  plan.credit_of(found.id)
+}
+
+// What every other gift leaves uncovered, from the first month in which this one can be used.
+pub fn outlook_without(found: Found, plan: Plan, first_month: Month) -> List<MonthNeed> {
+  var outlook = plan.outlook(found.offer.agreement()?.first_month else first_month, months.horizon)
+  if plan.credit_of(found.id) is some(own) {
+    for edit month in outlook { month.uncovered += own.units_in(month.month) }
+  }
+
+  outlook
 }

@@ -26,12 +26,24 @@ export mutation make_offer(
 }
 
 // The number that's approved is the one that was on the donor's screen.
-export mutation approve(user: User, edit db: State, edit tx: Tx, seen: Seen<Standing>, message: Note = "") {
+export mutation approve(
+  user: User,
+  edit db: State,
+  edit tx: Tx,
+  seen: Seen<Standing>,
+  message: Note = "",
+) {
   moves.make(edit db, edit tx, user, seen, :approve(seen.value.quantity), message)
 }
 
 // Turns down a smaller amount, which puts the whole offer back before staff.
-export mutation keep_whole(user: User, edit db: State, edit tx: Tx, seen: Seen<Standing>, message: Note = "") {
+export mutation keep_whole(
+  user: User,
+  edit db: State,
+  edit tx: Tx,
+  seen: Seen<Standing>,
+  message: Note = "",
+) {
   moves.make(edit db, edit tx, user, seen, :keep_whole, message)
 }
 

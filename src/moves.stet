@@ -19,19 +19,34 @@ pub data Standing { id: Text, revision: Int, quantity: Quantity, value: Estimate
 pub fn standing(found: Found, plan: Plan, first_month: Month) -> Standing {
   Found { id, offer, party, .. } = found
   whole = Gift.of(id, offer.terms, offer.terms.quantity, first_month)
-  value = if party is :staff and offer.is_open() { some(plan.credit_for(whole).estimate) } else { none }
+  value = if party is :staff and offer.is_open() {
+    some(plan.credit_for(whole).estimate)
+  } else {
+    none
+  }
+
   Standing { id, revision: offer.history.size, quantity: appraisal.quantity(offer), value }
 }
 
 // Makes a move, if the offer still stands as the user saw it.
-pub fn make(edit db: State, edit tx: Tx, user: User, seen: Seen<Standing>, move: Move, message: Note = "") {
+pub fn make(
+  edit db: State,
+  edit tx: Tx,
+  user: User,
+  seen: Seen<Standing>,
+  move: Move,
+  message: Note = "",
+) {
   found = access.offer_to_move(db, user, seen.value.id, move)
   current = standing(found, access.plan(db, found.offer.good_id), months.first_usable(tx.now))
-  seen.check_unchanged(current, if seen.value.revision == current.revision {
-    "What this offer would save has changed since you saw it. Check the new figures, and decide again."
-  } else {
-    "This offer has changed since you saw it. Check how it stands now, and decide again."
-  })
+  seen.check_unchanged(
+    current,
+    if seen.value.revision == current.revision {
+      "What this offer would save has changed since you saw it. Check the new figures, and decide again."
+    } else {
+      "This offer has changed since you saw it. Check how it stands now, and decide again."
+    },
+  )
 
   save(edit db, edit tx, found, move, message)
 }

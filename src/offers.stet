@@ -1,13 +1,15 @@
 // Offers as the page shows them, to their donors and to staff.
 import fields
 import server/backend { Now, User }
-import ../share/amounts { Money, Quantity }
+import ../share/amounts { Money, Prices, Quantity }
 import ../share/months { Month }
+import ../share/valuation { Estimate }
 import ./access { Found }
 import ./account
 import ./appraisal { Stage }
 import ./moves { Standing }
-import ./plan { Plan }
+import ./offer { Move, Party, Terms }
+import ./plan { MonthNeed, Plan }
 import ./state { State }
 
 // `used` and `saving` are for `quantity`, which is less than `offered` if staff have asked for
@@ -58,10 +60,35 @@ export query list(user: User, db: State, now: Now) -> List<Summary> {
   summaries
 }
 
-pub data Review { summary: Summary, standing: Standing }
+pub data Entry { author: Text, move: Move, message: Text, at: Moment }
+
+pub data Review {
+  summary: Summary,
+  standing: Standing,
+  party: Party,
+  terms: Terms,
+  prices: Prices,
+  estimate: Estimate?,
+  outlook: List<MonthNeed>,
+  history: List<Entry>,
+}
 
 export query one(user: User, db: State, now: Now, id: Text) -> Review {
   found = access.offer(db, user, id)
   (plan, first_month) = (access.plan(db, found.offer.good_id), months.first_usable(now))
-  Review { summary: summarize(db, found, plan, first_month), standing: moves.standing(found, plan, first_month) }
+  Review {
+    summary: summarize(db, found, plan, first_month),
+    standing: moves.standing(found, plan, first_month),
+    party: found.party,
+    terms: found.offer.terms,
+    prices: plan.good.prices,
+    estimate: appraisal.credit(found, plan, first_month)?.estimate,
+    outlook: appraisal.outlook_without(found, plan, first_month),
+    history: found.offer.history.map(event => Entry {
+      author: account.name_of(db, event.user_id),
+      move: event.move,
+      message: event.message,
+      at: event.at,
+    }),
+  }
 }

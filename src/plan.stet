@@ -54,6 +54,10 @@ fn Plan.add(edit self, gift: Gift) {
 pub fn Plan.covered(self, month: Month) -> Units { @credits.sum(it => it.units_in(month)) }
 pub fn Plan.uncovered(self, month: Month) -> Units { @good.need_in(month) - @covered(month) }
 
+pub fn Plan.credit_of(self, offer_id: Str) -> Credit? {
+  @credits.first_where(it => it.gift.offer_id == offer_id)
+}
+
 // Returns the credit that a gift would get if it were agreed next.
 pub fn Plan.credit_for(self, gift: Gift) -> Credit {
   claim every month: Month { result.units_in(month) <= @uncovered(month) }
@@ -68,7 +72,7 @@ pub fn Plan.credit_for(self, gift: Gift) -> Credit {
   }
 }
 
-pub fn Plan.room_for(self, gift: Gift) -> List<Units> {
+fn Plan.room_for(self, gift: Gift) -> List<Units> {
   claim result.size == max(0, gift.use_by - gift.first_month + 1)
   claim every i in 0..result.size { result[i] == @uncovered(gift.first_month + i) }
 

@@ -11,7 +11,8 @@ view BoardScreen() at "/" in WidePage {
   live viewer = await Server.account.viewer()
   live overview = await Server.board.overview()
   live is_staff = @viewer?.is_staff == true
-  live most_needed_first = @overview.goods.sorted_by(it => (not it.details.is_open, -left_to_buy(it)))
+  live most_needed_first =
+    @overview.goods.sorted_by(it => (not it.details.is_open, -left_to_buy(it)))
 
   <Hero overview={@overview}/>
   <header>
@@ -37,10 +38,14 @@ view Hero(overview: Board) {
     <div class="stack">
       <p class="eyebrow">"Year-end appeal"</p>
       <h1>"Give us what we'd otherwise have to buy."</h1>
-      <p>"Offer your surplus stock, and see straight away how much we could use before its date, and what that would really save us."</p>
+      <p>
+        "Offer your surplus stock, and see straight away how much we could use before its date, and what that would really save us."
+      </p>
     </div>
     <dl>
-      <div class="lead"><dt>"Saved, after collection and storage"</dt><dd>{whole_money(overview.saving)}</dd></div>
+      <div class="lead">
+        <dt>"Saved, after collection and storage"</dt><dd>{whole_money(overview.saving)}</dd>
+      </div>
       <div><dt>"Gifts agreed"</dt><dd>{overview.gift_count.with_commas()}</dd></div>
       <div>
         <dt>"Left to buy in 12 months"</dt>
@@ -57,7 +62,9 @@ view GoodCard(wanted: Wanted, is_staff: Bool) {
   <li class="card">
     <div>
       <h3>{@good.name}</h3>
-      <p class="rate muted">"We buy {units(@good.monthly_use, @good.unit)} a month at {money(@good.prices.unit_price)}"</p>
+      <p class="rate muted">
+        "We buy {units(@good.monthly_use, @good.unit)} a month at {money(@good.prices.unit_price)}"
+      </p>
     </div>
     <p class="description">{@good.description}</p>
     <CoverageStrip outlook={wanted.outlook}/>
@@ -70,7 +77,9 @@ view GoodCard(wanted: Wanted, is_staff: Bool) {
         <p class="needed"><strong>{units(@needed, @good.unit)}</strong>" to go"</p>
       }
       if is_staff {
-        <a class="button end" href="/goods/{wanted.id}/edit" aria-label="Edit {@good.name}">"Edit"</a>
+        <a class="button end" href="/goods/{wanted.id}/edit" aria-label="Edit {@good.name}">
+          "Edit"
+        </a>
       }
     </div>
   </li>

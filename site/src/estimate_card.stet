@@ -1,0 +1,59 @@
+// What a gift would save, with the working that leads there.
+import ../../share/amounts { Money, Prices, Units }
+import ../../share/months { Month }
+import ../../share/valuation { Estimate }
+import ../../src/plan { MonthNeed }
+import ./need_chart { GiftChart }
+import ./words { money, units }
+
+// The room that a gift with this date has, as share/valuation.stet takes it.
+pub fn room_until(outlook: [MonthNeed], use_by: Month) -> List<Units> {
+  outlook.filter(it => it.month <= use_by).map(it => it.uncovered)
+}
+
+pub view EstimateCard(
+  title: Str,
+  estimate: Estimate,
+  outlook: List<MonthNeed>,
+  prices: Prices,
+  unit: Str,
+) {
+  <div class="card stack estimate">
+    <h2>{title}</h2>
+    <dl class="headline">
+      <div>
+        <dt>"Real saving"</dt>
+        <dd class={if estimate.saving > 0 { "gain" } else { "danger" }}>
+          {money(estimate.saving)}
+        </dd>
+      </div>
+      <div><dt>"Used in time"</dt><dd>{estimate.used.with_commas()}</dd></div>
+      <div>
+        <dt>"Left over"</dt>
+        <dd class.warning={estimate.unused > 0}>{estimate.unused.with_commas()}</dd>
+      </div>
+    </dl>
+    <GiftChart outlook={outlook} estimate={estimate}/>
+    <dl class="working">
+      <Line
+        label="Purchases avoided"
+        detail="{units(estimate.used, unit)} at {money(prices.unit_price)}"
+        amount={estimate.purchases_avoided}
+      />
+      if estimate.unused > 0 {
+        <Line label="Not used by their date" detail={units(estimate.unused, unit)} amount={0}/>
+      }
+      <Line
+        label="Storage"
+        detail="{money(prices.storage_cost)} for each one that's left at a month's end"
+        amount={-estimate.storage}
+      />
+      <Line label="Collection" amount={-estimate.collection}/>
+      <Line label="Real saving" amount={estimate.saving}/>
+    </dl>
+  </div>
+}
+
+view Line(label: Str, detail: Str = "", amount: Money) {
+  <div><dt>{label} <small class="muted">{detail}</small></dt><dd>{money(amount)}</dd></div>
+}

@@ -1,0 +1,16 @@
+.history { margin: 0; padding: 0; list-style: none }
+li { position: relative; margin: 0 4px; padding: 0 1.25rem 1rem; border-inline-start: 2px solid var(--border) }
+li:last-child { padding-bottom: 0 }
+
+li::before {
+  content: "";
+  position: absolute;
+  top: .35rem;
+  inset-inline-start: -6px;
+  width: 10px;
+  height: 10px;
+  border-radius: 50%;
+  background: var(--primary);
+}
+
+blockquote { margin: .25rem 0; padding: .5rem .75rem; border: 0; border-radius: var(--radius); background: var(--muted); color: inherit; white-space: pre-line }
