@@ -64,7 +64,7 @@ fn months_on_shelf(quantity: Quantity, uses: [Units]) -> Int {
 
 // Returns the smallest amount, up to `offered`, that saves the most. That's 0 if none would be
 // used.
-pub fn best_quantity(offered: Quantity, room: [Units], prices: Prices) -> Units {
+fn best_quantity(offered: Quantity, room: [Units], prices: Prices) -> Units {
   var best: Units = 0
   for months_stored, needed in room {
     if prices.storage_cost * months_stored >= prices.unit_price { break }
@@ -72,4 +72,18 @@ pub fn best_quantity(offered: Quantity, room: [Units], prices: Prices) -> Units 
   }
 
   best
+}
+
+pub type Advice = take_all | take_fewer(quantity: Quantity, saving: Money) | take_none
+
+pub fn advise(offered: Quantity, room: [Units], prices: Prices, collection: Cost) -> Advice {
+  best = Quantity.of(best_quantity(offered, room, prices)) else return :take_none
+  saving = estimate(best, room, prices, collection).saving
+  if saving <= 0 {
+    :take_none
+  } else if best < offered {
+    :take_fewer(best, saving)
+  } else {
+    :take_all
+  }
 }

@@ -82,3 +82,10 @@ test "no amount saves more than the best, and every smaller one saves less" (
     expect if quantity < best { saving < most } else { saving <= most }
   }
 }
+
+test "the advice is to take nothing unless some amount pays for its collection" {
+  expect advise(100, [100], rice, 399.99) is :take_all
+  expect advise(100, [100], rice, 400) is :take_none
+  expect advise(101, [100], rice, 30) == :take_fewer(100, 370)
+  expect advise(100, [0], rice, 0) is :take_none
+}

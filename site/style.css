@@ -24,3 +24,5 @@ main { overflow-wrap: break-word }
 @media (min-width: 56rem) {
   .workbench { grid-template-columns: 22rem minmax(0, 1fr) }
 }
+
+.advice { display: flex; flex-wrap: wrap; align-items: center; justify-content: space-between; gap: .5rem }

@@ -4,7 +4,7 @@ import calls
 import server/backend { User }
 import server/private_rows { Private }
 import ./good { Good }
-import ./offer { Move, Offer, Party }
+import ./offer { Offer, Party }
 import ./plan { Gift, Plan }
 import ./roles { Role }
 import ./state { State }
@@ -52,9 +52,9 @@ pub fn offer(db: State, user: User, id: Str) -> Found {
   fail calls.not_found("There's no such offer.")
 }
 
-pub fn offer_to_move(db: State, user: User, id: Str, move: Move) -> Found {
+pub fn offer_as(party: Party, db: State, user: User, id: Str) -> Found {
   found = offer(db, user, id)
-  if found.party == move.party() { return found }
+  if found.party == party { return found }
   fail calls.forbidden(match found.party {
     :donor => "You can't decide on your own offer."
     :staff => "Only the donor can do that."

@@ -26,3 +26,12 @@ export query overview(user: User?, db: State, now: Now) -> Board by anyone {
 
   board
 }
+
+export query wanted(_: User?, db: State, now: Now, id: Text) -> Wanted by anyone {
+  plan = access.plan(db, id)
+  Wanted {
+    id,
+    details: Details.of(plan.good),
+    outlook: plan.outlook(months.first_usable(now), months.horizon),
+  }
+}

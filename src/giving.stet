@@ -1,5 +1,5 @@
 // What a donor does.
-import calls { Seen }
+import calls { Edit, Seen }
 import server/backend { Tx, User }
 import server/private_rows { Private }
 import ../share/months
@@ -23,6 +23,21 @@ export mutation make_offer(
   made.apply(event, months.first_usable(tx.now), id)
   db.offers.insert(id, Private(user.id, made))
   id
+}
+
+export mutation revise(
+  user: User,
+  edit db: State,
+  edit tx: Tx,
+  id: Text,
+  change: Edit<Terms>,
+) -> Terms {
+  found = access.offer_as(:donor, db, user, id)
+  terms = change.over(found.offer.terms)
+
+  // Saving the form as it was mustn't end a request for a smaller amount.
+  if terms != found.offer.terms { moves.save(edit db, edit tx, found, :propose(terms)) }
+  terms
 }
 
 // The number that's approved is the one that was on the donor's screen.

@@ -1,11 +1,13 @@
 // Scenes start on March 1, 2027, so gifts are used from April.
-import server/scenarios { TestClient, anonymous }
+import test_tabs { css, open_tab }
+import server/scenarios { TestClient, anonymous, wait }
 import ../share/amounts { Cost, Quantity }
 import ../share/months { Month }
-import ./account { joined }
+import ./account { join_by_form, joined }
+import ./deciding { accept_now, ask_now }
 import ./goods { Details, change_good, rice, staff_with_rice }
 import ./main { play }
-import ./offers { Summary }
+import ./offers { Summary, headline }
 
 with scenarios
 
@@ -60,5 +62,79 @@ test "a good's unit can't change under an offer" {
     _ = offer_of(joined("ann"), rice_id, 10, may)
     expect change_good(staff, rice_id, Details { ..rice(), unit: "tons" }) fails e
       and e.message == "Offers have been made in bags, so the unit can't change."
+  })
+}
+
+// ## Through the page
+
+test "a visitor joins, sees what their stock would save, and offers the best amount"
+    with test_tabs {
+  play(() => {
+    (staff, rice_id) = staff_with_rice()
+    accept_now(staff, offer_of(joined("bo"), rice_id, 160, june))
+    tab = open_tab("/")
+    tab.click("Offer Rice")
+    join_by_form(tab, "ann")
+    tab.type("How many bags", "500")
+    tab.type("Use by the end of", "Jun 2027")
+    tab.type("Collection cost ($)", "30")
+    expect headline(tab) == ["$200.00", "140", "360"]
+    expect tab.has_text(css(".advice"), "140 bags would save us more: $470.00.")
+
+    tab.click("Offer 140 instead")
+    expect headline(tab) == ["$470.00", "140", "0"]
+    tab.click("Send offer")
+    expect tab.is_visible("With the charity") and headline(tab) == ["$470.00", "140", "0"]
+  })
+}
+
+test "an offer is made once, whatever the network does" with test_tabs {
+  play(() => {
+    ((_, rice_id), ann) = (staff_with_rice(), joined("ann"))
+    tab = ann.open_tab("/goods/{rice_id}/offer")
+    tab.type("How many bags", "0")
+    tab.type("Use by the end of", "Apr 2027")
+    tab.click("Send offer")
+    expect tab.is_visible("Enter a whole number from 1 to 1,000,000.")
+
+    tab.type("How many bags", "50")
+    tab.set_network(each(:lost_request(1), :lost_reply(1), :repeat(5s)))
+    tab.click("Send offer")
+    wait(45s)
+    expect ann.send(Server.offers.list()).size == 1 and tab.is_visible("With the charity")
+  })
+}
+
+test "changing an offer ends a request for less, but saving it as it was doesn't" with test_tabs {
+  play(() => {
+    ((staff, rice_id), ann) = (staff_with_rice(), joined("ann"))
+    id = offer_of(ann, rice_id, 500, june)
+    ask_now(staff, id, 300)
+    tab = ann.open_tab("/offers/{id}/edit")
+    tab.click("Save changes")
+    expect tab.is_visible("Needs your answer")
+
+    tab.visit("/offers/{id}/edit")
+    tab.type("Use by the end of", "Aug 2027")
+    tab.click("Save changes")
+    expect tab.is_visible("With the charity") and headline(tab) == ["$1,750.00", "500", "0"]
+  })
+}
+
+test "staff can't change an offer, and nor can its donor once it's accepted" with test_tabs {
+  play(() => {
+    ((staff, rice_id), ann) = (staff_with_rice(), joined("ann"))
+    id = offer_of(ann, rice_id, 500, june)
+    fewer = Edit.of(Terms { quantity: 500, use_by: june }, Terms { quantity: 5, use_by: june })
+    expect staff.send(Server.giving.revise(id, fewer)) fails e and e.kind is :forbidden
+
+    tab = ann.open_tab("/offers/{id}/edit")
+    tab.type("Collection cost ($)", "900")
+    tab.set_network(:late_request(2s))
+    tab.click("Save changes")
+    accept_now(staff, id)
+    wait(5s)
+    expect tab.has_text(css("body"), "This gift has already been agreed.")
+    expect ann.send(Server.offers.one(id)).terms.collection_cost == 0
   })
 }

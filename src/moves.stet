@@ -37,7 +37,7 @@ pub fn make(
   move: Move,
   message: Note = "",
 ) {
-  found = access.offer_to_move(db, user, seen.value.id, move)
+  found = access.offer_as(move.party(), db, user, seen.value.id)
   current = standing(found, access.plan(db, found.offer.good_id), months.first_usable(tx.now))
   seen.check_unchanged(
     current,

@@ -6,6 +6,7 @@ import ./account_screen
 import ./board_screen
 import ./good_editor
 import ./layout { Layout }
+import ./offer_editor
 import ./offer_screen
 import ./people_screen
 import ./reset_screens

@@ -80,6 +80,15 @@ view GoodCard(wanted: Wanted, is_staff: Bool) {
         <a class="button end" href="/goods/{wanted.id}/edit" aria-label="Edit {@good.name}">
           "Edit"
         </a>
+      } else {
+        <a
+          class="button end"
+          class.primary={@needed > 0}
+          href="/goods/{wanted.id}/offer"
+          aria-label="Offer {@good.name}"
+        >
+          "Offer"
+        </a>
       }
     </div>
   </li>

@@ -1,4 +1,5 @@
 // What the screens share.
+import widgets/toasts
 import widgets/tooltips
 import ./sign_in { SignInAgain }
 
@@ -9,6 +10,7 @@ pub view Layout(children: view()) {
 
   // An invisible screen keeps its typing and its scroll position.
   <div class.signed-out={Server.session_ended}>children()</div>
+  <toasts.ToastList/>
   <tooltips.Tooltips/>
 
   // The last title wins, and the screen's may be private.

@@ -1,0 +1,141 @@
+// The screens where a donor makes an offer and changes one. Each values it as they type.
+import editing { Draft }
+import icons { Icon }
+import router
+import widgets/toasts
+import ../../share/amounts { Prices }
+import ../../share/valuation
+import ../../src/account
+import ../../src/board
+import ../../src/giving
+import ../../src/offer { Terms }
+import ../../src/offers
+import ../../src/plan { MonthNeed }
+import ./estimate_card { EstimateCard, room_until }
+import ./layout { Field }
+import ./shell { WidePage }
+import ./words { money, units }
+
+view NewOffer(id: Text) at "/goods/{id}/offer" in WidePage {
+  live donor = await Server.account.my_name()
+  live wanted = await Server.board.wanted(id)
+  live good = @wanted.details
+  var draft = Draft<Terms>.blank()
+
+  <title>"Offer {@good.name}"</title>
+  <hgroup><h1>{@good.name}</h1><p>{@good.description}</p></hgroup>
+  <div class="workbench">
+    <form
+      class="card"
+      edits={edit @draft}
+      key={id}
+      on.submit={
+        offer_id = await Server.giving.make_offer(id, form)
+        toasts.show("Thank you. Your offer has been sent.", kind: :success)
+        router.push("/offers/{offer_id}")
+      }
+    >
+      <h2>"An offer from {@donor}"</h2>
+      <TermsFields terms={edit @draft} outlook={@wanted.outlook} unit={@good.unit}/>
+      <footer>
+        <button class="primary">"Send offer"</button>
+        <button type="button" on.click={router.push("/")}>"Cancel"</button>
+      </footer>
+    </form>
+    <Preview terms={edit @draft} outlook={@wanted.outlook} prices={@good.prices} unit={@good.unit}/>
+  </div>
+}
+
+view EditOffer(id: Text) at "/offers/{id}/edit" in WidePage {
+  live review = await Server.offers.one(id)
+  live unit = @review.summary.unit
+  var draft = Draft.of(@review.terms)
+
+  <title>"Change your offer"</title>
+  <hgroup>
+    <h1>{@review.summary.good}</h1>
+    <p>"If you change your offer, staff will decide on it afresh."</p>
+  </hgroup>
+  <div class="workbench">
+    <form
+      class="card"
+      edits={edit @draft}
+      key={id}
+      on.submit={
+        await Server.giving.revise(id, form)
+        router.push("/offers/{id}")
+      }
+    >
+      <h2>"Change your offer"</h2>
+      <TermsFields terms={edit @draft} outlook={@review.outlook} unit={@unit}/>
+      <footer>
+        <button class="primary">"Save changes"</button>
+        <button type="button" on.click={router.push("/offers/{id}")}>"Cancel"</button>
+      </footer>
+    </form>
+    <Preview terms={edit @draft} outlook={@review.outlook} prices={@review.prices} unit={@unit}/>
+  </div>
+}
+
+view TermsFields(edit terms: Draft<Terms>, outlook: List<MonthNeed>, unit: Str) {
+  <Field label="How many {unit}" inputmode="numeric" value={edit @terms.quantity} required/>
+  <div>
+    <label>
+      "Use by the end of"
+      <select aria-label="Use by the end of" value={edit @terms.use_by} required>
+        <option value="">"Choose a month"</option>
+        for choice in outlook {
+          <option value="{choice.month}">{words.month(choice.month)}</option>
+        }
+      </select>
+      <small>"If it keeps for years, choose the last month."</small>
+    </label>
+  </div>
+  <Field
+    label="Collection cost ($)"
+    hint="What we'd pay to fetch it, or 0 if you'll deliver."
+    inputmode="decimal"
+    value={edit @terms.collection_cost}
+  />
+  <label>
+    "Anything else we should know (optional)"
+    <textarea
+      value={edit @terms.note}
+      placeholder="Its brand and condition, and where to collect it"
+    ></textarea>
+  </label>
+}
+
+view Preview(edit terms: Draft<Terms>, outlook: List<MonthNeed>, prices: Prices, unit: Str) {
+  live collection = @terms.collection_cost.value() else 0
+
+  <div class="stack">
+    if @terms.quantity.value() is some(quantity) and @terms.use_by.value() is some(use_by) {
+      room = room_until(outlook, use_by)
+      match valuation.advise(quantity, room, prices, @collection) {
+        :take_all => {}
+        :take_fewer(best, saving) => <div class="alert warning advice">
+          <p>"{units(best, unit)} would save us more: {money(saving)}."</p>
+          <button class="small" on.click={@terms.quantity.set(best)}>
+            "Offer {best.with_commas()} instead"
+          </button>
+        </div>
+        :take_none => <p class="alert warning advice">
+          "On these terms, neither this nor a smaller amount would save us money."
+        </p>
+      }
+      <EstimateCard
+        title="What it would save us"
+        estimate={valuation.estimate(quantity, room, prices, @collection)}
+        outlook={outlook}
+        prices={prices}
+        unit={unit}
+      />
+    } else {
+      <div class="empty">
+        <Icon name={icons.calculator}/>
+        <p>"Give a quantity and a date, and we'll show what it would save us."</p>
+      </div>
+    }
+  </div>
+}
