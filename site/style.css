@@ -26,3 +26,14 @@ main { overflow-wrap: break-word }
 }
 
 .advice { display: flex; flex-wrap: wrap; align-items: center; justify-content: space-between; gap: .5rem }
+
+blockquote.message {
+  margin: .25rem 0;
+  padding: .5rem .75rem;
+  border: 0;
+  border-radius: var(--radius);
+  background: var(--muted);
+  color: inherit;
+  white-space: pre-line;
+  overflow-wrap: anywhere;
+}

@@ -4,7 +4,6 @@ import server/backend { Tx, User }
 import server/private_rows { Private }
 import ../share/months
 import ./access
-import ./good { Note }
 import ./moves { Standing }
 import ./offer { Event, Offer, Terms }
 import ./state { State }
@@ -41,25 +40,13 @@ export mutation revise(
 }
 
 // The number that's approved is the one that was on the donor's screen.
-export mutation approve(
-  user: User,
-  edit db: State,
-  edit tx: Tx,
-  seen: Seen<Standing>,
-  message: Note = "",
-) {
-  moves.make(edit db, edit tx, user, seen, :approve(seen.value.quantity), message)
+export mutation approve(user: User, edit db: State, edit tx: Tx, seen: Seen<Standing>) {
+  moves.make(edit db, edit tx, user, seen, :approve(seen.value.quantity))
 }
 
 // Turns down a smaller amount, which puts the whole offer back before staff.
-export mutation keep_whole(
-  user: User,
-  edit db: State,
-  edit tx: Tx,
-  seen: Seen<Standing>,
-  message: Note = "",
-) {
-  moves.make(edit db, edit tx, user, seen, :keep_whole, message)
+export mutation keep_whole(user: User, edit db: State, edit tx: Tx, seen: Seen<Standing>) {
+  moves.make(edit db, edit tx, user, seen, :keep_whole)
 }
 
 export mutation withdraw(user: User, edit db: State, edit tx: Tx, seen: Seen<Standing>) {

@@ -68,7 +68,7 @@ pub data Review {
   party: Party,
   terms: Terms,
   prices: Prices,
-  estimate: Estimate?,
+  agreed_value: Estimate?,
   outlook: List<MonthNeed>,
   history: List<Entry>,
 }
@@ -82,7 +82,7 @@ export query one(user: User, db: State, now: Now, id: Text) -> Review {
     party: found.party,
     terms: found.offer.terms,
     prices: plan.good.prices,
-    estimate: appraisal.credit(found, plan, first_month)?.estimate,
+    agreed_value: plan.credit_of(id)?.estimate,
     outlook: appraisal.outlook_without(found, plan, first_month),
     history: found.offer.history.map(event => Entry {
       author: account.name_of(db, event.user_id),

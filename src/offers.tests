@@ -1,10 +1,10 @@
-// These read an offer's figures back from the page. Rice is $4 a bag, and $0.25 a month to store.
+// These use an offer's screen, and read its figures. Rice is $4 a bag, and $0.25 a month to store.
 // The charity uses 100 bags a month.
 import test_tabs { BrowserTab, css }
-import server/scenarios
+import server/scenarios { becomes_true, wait }
 import ./account { joined }
 import ./deciding { accept_now, ask_now }
-import ./giving { june, offer_of }
+import ./giving { april, june, offer_of, summary_of }
 import ./goods { staff_with_rice }
 import ./main { play }
 
@@ -18,8 +18,10 @@ test "an offer's screen shows what's left for it after an agreed gift" {
     ((staff, rice_id), ann) = (staff_with_rice(), joined("ann"))
     accept_now(staff, offer_of(ann, rice_id, 160, june))
     tab = staff.open_tab("/offers/{offer_of(ann, rice_id, 500, june, collection_cost: 30)}")
+    expect tab.is_visible("If we take 140 bags") and headline(tab) == ["$470.00", "140", "0"]
 
-    // 500, 460 and 360 bags are left at the ends of April, May and June.
+    // Of the whole offer, 500, 460 and 360 bags are left at the ends of April, May and June.
+    tab.click("Accept")
     expect headline(tab) == ["$200.00", "140", "360"]
     expect tab.texts(css(".working dd")) == ["$560.00", "$0.00", "-$330.00", "-$30.00", "$200.00"]
     expect tab.is_visible("ann offered 500 bags, to use by Jun 2027")
@@ -48,5 +50,81 @@ test "an agreed gift's screen doesn't count it among the others" {
     ]
 
     expect joined("bo").open_tab("/offers/{id}").is_visible("There's no such offer.")
+  })
+}
+
+test "staff try a smaller amount and ask for it, and the donor approves" {
+  play(() => {
+    ((staff, rice_id), ann) = (staff_with_rice(), joined("ann"))
+    address = "/offers/{offer_of(ann, rice_id, 500, june)}"
+    (office, shop) = (staff.open_tab(address), ann.open_tab(address))
+    expect office.is_visible("The best amount is 300 bags, which saves $1,125.00.")
+    expect office.value("How many bags") == "300" and not shop.is_visible("Your decision")
+    office.type("How many bags", "500")
+    office.click("Send request")
+    expect office.is_visible("Ask for fewer than the 500 on offer.")
+
+    office.type("How many bags", "250")
+    expect headline(office) == ["$950.00", "250", "0"]
+    office.type("Message to the donor (optional)", "Our van holds 250.")
+    office.click("Send request")
+    expect office.is_visible("With the donor") and not office.is_visible("Approve 250 bags")
+    expect office.value("Message to the donor (optional)") == ""
+      and office.value("How many bags") == "250"
+    expect becomes_true(15s, () => shop.has_text(css(".next-step"), "Our van holds 250."))
+    shop.click("Approve 250 bags")
+    expect shop.is_visible("250 bags agreed") and headline(shop) == ["$950.00", "250", "0"]
+    expect becomes_true(15s, () => office.is_visible("250 bags agreed"))
+  })
+}
+
+test "a donor whose screen is behind is shown the new number, and nothing is agreed" {
+  play(() => {
+    ((staff, rice_id), ann) = (staff_with_rice(), joined("ann"))
+    id = offer_of(ann, rice_id, 500, june)
+    ask_now(staff, id, 300)
+    shop = ann.open_tab("/offers/{id}")
+    shop.set_network(:late_request(2s))
+    shop.click("Approve 300 bags")
+    ask_now(staff, id, 20)
+    wait(10s)
+    expect shop.has_text(css("body"), "This offer has changed since you saw it.")
+    expect shop.is_visible("Approve 20 bags") and summary_of(ann, id).stage is :asked
+  })
+}
+
+test "a donor insists on the whole offer, and staff accept it and follow it up" {
+  play(() => {
+    ((staff, rice_id), ann) = (staff_with_rice(), joined("ann"))
+    id = offer_of(ann, rice_id, 500, june)
+    ask_now(staff, id, 300)
+    ann.open_tab("/offers/{id}").click("No, it has to be all 500")
+    office = staff.open_tab("/offers/{id}")
+    office.click("Accept")
+    expect headline(office) == ["$975.00", "300", "200"]
+    office.click("Accept all 500")
+    office.click("It has arrived")
+    expect office.is_visible("500 bags received") and headline(office) == ["$975.00", "300", "200"]
+
+    office.click("It hasn't arrived yet")
+    office.click("It fell through")
+    office.click("It has")
+    expect office.is_visible("This gift fell through") and headline(office).is_empty()
+  })
+}
+
+test "staff decline an offer that costs more than it saves, and a donor withdraws another" {
+  play(() => {
+    ((staff, rice_id), ann) = (staff_with_rice(), joined("ann"))
+    office = staff.open_tab("/offers/{offer_of(ann, rice_id, 10, april, collection_cost: 55)}")
+    expect office.is_visible("No amount of this would save money.")
+    expect headline(office) == ["-$15.00", "10", "0"]
+    office.click("Decline offer")
+    expect office.is_visible("This offer was declined")
+
+    shop = ann.open_tab("/offers/{offer_of(ann, rice_id, 10, april)}")
+    shop.click("Withdraw")
+    shop.click("Withdraw it")
+    expect shop.is_visible("This offer was withdrawn") and not shop.is_visible("Change offer")
   })
 }

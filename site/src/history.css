@@ -12,5 +12,3 @@ li::before {
   border-radius: 50%;
   background: var(--primary);
 }
-
-blockquote { margin: .25rem 0; padding: .5rem .75rem; border: 0; border-radius: var(--radius); background: var(--muted); color: inherit; white-space: pre-line }

@@ -12,7 +12,7 @@ pub view History(entries: List<Entry>, unit: Str) {
         said = if entry.move is :propose(terms) { Text(terms.note) } else { Text(entry.message) }
         <li>
           <p><strong>{entry.author}</strong>" {describe(entry.move, unit)}"</p>
-          if not said.is_blank() { <blockquote>{said}</blockquote> }
+          if not said.is_blank() { <blockquote class="message">{said}</blockquote> }
           <small class="muted"><RelativeTime at={entry.at} is_past={true}/></small>
         </li>
       }

@@ -1,4 +1,5 @@
 // What the screens share.
+import widgets/dialog
 import widgets/toasts
 import widgets/tooltips
 import ./sign_in { SignInAgain }
@@ -10,6 +11,7 @@ pub view Layout(children: view()) {
 
   // An invisible screen keeps its typing and its scroll position.
   <div class.signed-out={Server.session_ended}>children()</div>
+  <dialog.ConfirmDialog/>
   <toasts.ToastList/>
   <tooltips.Tooltips/>
 

@@ -1,7 +1,11 @@
 // One offer, for its donor or for staff.
+import ../../share/amounts { Quantity }
+import ../../share/valuation
 import ../../src/offers { Review }
-import ./estimate_card { EstimateCard }
+import ./decision_form { DecisionForm, Intent }
+import ./estimate_card { EstimateCard, room_until }
 import ./history { History }
+import ./next_step { NextStep }
 import ./shell { WidePage }
 import ./stage_badge { StageBadge }
 import ./words { units }
@@ -9,6 +13,13 @@ import ./words { units }
 view OfferScreen(id: Text) at "/offers/{id}" in WidePage {
   live review = await Server.offers.one(id)
   live summary = @review.summary
+  var intent = Intent.suggested(@review)
+  live is_deciding = @review.party is :staff and @summary.stage is :waiting | :asked
+  live quantity: Quantity = if @is_deciding {
+    @intent.quantity(@summary.offered)
+  } else {
+    @summary.quantity
+  }
 
   <title>"{@summary.good} from {@summary.donor}"</title>
   <header>
@@ -20,19 +31,39 @@ view OfferScreen(id: Text) at "/offers/{id}" in WidePage {
     </hgroup>
     <StageBadge stage={@summary.stage} party={@review.party}/>
   </header>
-  <Figures review={@review}/>
-  <History entries={@review.history} unit={@summary.unit}/>
+  <div class="workbench">
+    if @is_deciding {
+      <DecisionForm review={@review} intent={edit @intent}/>
+    } else {
+      <NextStep review={@review}/>
+    }
+    <div class="stack">
+      <Figures review={@review} quantity={@quantity}/>
+      <History entries={@review.history} unit={@summary.unit}/>
+    </div>
+  </div>
 }
 
-view Figures(review: Review) {
-  live amount = units(review.summary.quantity, review.summary.unit)
-  live title: Text = match review.summary.stage {
-    :waiting => "If we take all {@amount}"
-    :asked => "If we take {@amount}"
-    else => "The {@amount} agreed"
+// An open offer is valued here, so that the figures follow a quantity as it's typed.
+view Figures(review: Review, quantity: Quantity) {
+  live amount = units(quantity, review.summary.unit)
+  live is_open = review.summary.stage is :waiting | :asked
+  live room = room_until(review.outlook, review.terms.use_by)
+  live estimate = if @is_open {
+    some(valuation.estimate(quantity, @room, review.prices, review.terms.collection_cost))
+  } else {
+    review.agreed_value
   }
 
-  if review.estimate is some(estimate) {
+  live title: Text = if not @is_open {
+    "What it saves"
+  } else if quantity == review.terms.quantity {
+    "If we take all {@amount}"
+  } else {
+    "If we take {@amount}"
+  }
+
+  if @estimate is some(estimate) {
     <EstimateCard
       title={@title}
       estimate={estimate}
