@@ -37,3 +37,6 @@ blockquote.message {
   white-space: pre-line;
   overflow-wrap: anywhere;
 }
+
+.under { display: block; color: var(--muted-foreground); font-weight: 400 }
+.count { margin-inline-start: .4em; padding: 0 .45em; border-radius: 1em; background: #f3cf7a; color: #3b2c05; font-size: .85em; font-weight: 700 }

@@ -20,6 +20,7 @@ pub data Summary {
   good_id: Text,
   good: Text,
   unit: Text,
+  party: Party,
   stage: Stage,
   offered: Quantity,
   quantity: Quantity,
@@ -38,6 +39,7 @@ fn summarize(db: State, found: Found, plan: Plan, first_month: Month) -> Summary
     good_id: found.offer.good_id,
     good: plan.good.name,
     unit: plan.good.unit,
+    party: found.party,
     stage: appraisal.stage(found.offer, first_month),
     offered: found.offer.terms.quantity,
     quantity: appraisal.quantity(found.offer),
@@ -49,15 +51,19 @@ fn summarize(db: State, found: Found, plan: Plan, first_month: Month) -> Summary
 
 // The newest is first.
 export query list(user: User, db: State, now: Now) -> List<Summary> {
-  var plans = Map<Text, Plan>(), summaries = List<Summary>()
-  for found in access.offers(db, user).reversed() {
-    good_id = found.offer.good_id
-    if not plans.has(good_id) { plans[good_id] = access.plan(db, good_id) }
-    plan = plans.get(good_id) else panic("it has just been added")
-    summaries.push(summarize(db, found, plan, months.first_usable(now)))
-  }
+  plans = access.plans(db)
+  access.offers(db, user).reversed().map(found => {
+    plan = plans.get(found.offer.good_id) else panic("a good is never deleted")
+    summarize(db, found, plan, months.first_usable(now))
+  })
+}
 
-  summaries
+// How many offers are waiting for this user.
+export query count_to_answer(user: User, db: State, now: Now) -> Int {
+  access.offers(db, user).count(found => {
+    (appraisal.stage(found.offer, months.first_usable(now)), found.party) is (:waiting, :staff)
+      | (:asked, :donor)
+  })
 }
 
 pub data Entry { author: Text, move: Move, message: Text, at: Moment }
@@ -65,7 +71,6 @@ pub data Entry { author: Text, move: Move, message: Text, at: Moment }
 pub data Review {
   summary: Summary,
   standing: Standing,
-  party: Party,
   terms: Terms,
   prices: Prices,
   agreed_value: Estimate?,
@@ -79,7 +84,6 @@ export query one(user: User, db: State, now: Now, id: Text) -> Review {
   Review {
     summary: summarize(db, found, plan, first_month),
     standing: moves.standing(found, plan, first_month),
-    party: found.party,
     terms: found.offer.terms,
     prices: plan.good.prices,
     agreed_value: plan.credit_of(id)?.estimate,

@@ -128,3 +128,32 @@ test "staff decline an offer that costs more than it saves, and a donor withdraw
     expect shop.is_visible("This offer was withdrawn") and not shop.is_visible("Change offer")
   })
 }
+
+fn column(tab: BrowserTab, number: Int) -> List<Text> {
+  tab.texts(css("tbody tr > :nth-child({number})"))
+}
+
+test "the list gives staff the best offer first, and a donor the one that needs an answer" {
+  play(() => {
+    ((staff, rice_id), ann, bo) = (staff_with_rice(), joined("ann"), joined("bo"))
+    expect ann.open_tab("/offers").is_visible("You haven't offered anything yet.")
+    ask_now(staff, offer_of(ann, rice_id, 500, june), 150)
+    _ = offer_of(bo, rice_id, 120, april)
+    _ = offer_of(ann, rice_id, 10, april, collection_cost: 55)
+    accept_now(staff, offer_of(bo, rice_id, 20, june))
+
+    office = staff.open_tab("/offers")
+    expect office.texts(css("[role=tab]"))
+      == ["To decide (2)", "With donors (1)", "Agreed (1)", "Ended (0)"]
+    expect column(office, 5) == ["80", "10"] and column(office, 6) == ["$310.00", "-$15.00"]
+    expect office.texts(css(".count")) == ["2"]
+    office.click("Agreed (1)")
+    expect column(office, 6) == ["$80.00"]
+
+    shop = ann.open_tab("/offers")
+    expect column(shop, 2) == ["Needs your answer", "With the charity"]
+    expect column(shop, 3) == ["150 bags of 500 offered", "10 bags"]
+    expect column(shop, 4) == ["Jun 2027", "Apr 2027"] and column(shop, 6) == ["$582.50", "-$15.00"]
+    expect shop.texts(css(".count")) == ["1"]
+  })
+}

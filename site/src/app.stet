@@ -8,6 +8,7 @@ import ./good_editor
 import ./layout { Layout }
 import ./offer_editor
 import ./offer_screen
+import ./offers_screen
 import ./people_screen
 import ./reset_screens
 import ./sign_in { SignInForm }

@@ -14,8 +14,8 @@ pub view NextStep(review: Review) {
 
   <div class="card stack next-step">
     <h2>{heading(@stage, @amount)}</h2>
-    <p>{explanation(@stage, review.party)}</p>
-    match review.party {
+    <p>{explanation(@stage, review.summary.party)}</p>
+    match review.summary.party {
       :donor => <DonorButtons review={review}/>
       :staff => <StaffButtons review={review}/>
     }

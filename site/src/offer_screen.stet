@@ -14,7 +14,7 @@ view OfferScreen(id: Text) at "/offers/{id}" in WidePage {
   live review = await Server.offers.one(id)
   live summary = @review.summary
   var intent = Intent.suggested(@review)
-  live is_deciding = @review.party is :staff and @summary.stage is :waiting | :asked
+  live is_deciding = @review.summary.party is :staff and @summary.stage is :waiting | :asked
   live quantity: Quantity = if @is_deciding {
     @intent.quantity(@summary.offered)
   } else {
@@ -29,7 +29,7 @@ view OfferScreen(id: Text) at "/offers/{id}" in WidePage {
         "{@summary.donor} offered {units(@summary.offered, @summary.unit)}, to use by {words.month(@summary.use_by)}"
       </p>
     </hgroup>
-    <StageBadge stage={@summary.stage} party={@review.party}/>
+    <StageBadge stage={@summary.stage} party={@review.summary.party}/>
   </header>
   <div class="workbench">
     if @is_deciding {

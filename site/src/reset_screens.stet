@@ -37,7 +37,7 @@ view ChoosePassword() at "/reset" in NarrowPage {
   if @is_set and router.fragment().is_empty() {
     <p role="status">"Your password has been set."</p>
     // Someone else may be signed in on this browser.
-    <button class="primary" autofocus on.click={Server.sign_out("/account")}>
+    <button class="primary" autofocus on.click={Server.sign_out("/offers")}>
       "Sign in with it"
     </button>
   } else {

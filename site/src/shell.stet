@@ -3,6 +3,7 @@ import avatar { Avatar }
 import icons { Icon }
 import router
 import ../../src/account
+import ../../src/offers
 import ./layout { Layout }
 
 view Shell(children: view()) in Layout {
@@ -22,6 +23,7 @@ view Shell(children: view()) in Layout {
           <a href="/" aria-current={if is_in("") or is_in("goods") { "page" }}>
             <Icon name={icons.layout_grid}/>"Board"
           </a>
+          <OffersLink/>
           if viewer.is_staff {
             <a href="/people" aria-current={if is_in("people") { "page" }}>
               <Icon name={icons.users}/>"People"
@@ -43,11 +45,25 @@ view Shell(children: view()) in Layout {
           </button>
         </div>
       } else {
-        <a class="button end" href="/account">"Sign in or join"</a>
+        <a class="button end" href="/offers">"Sign in or join"</a>
       }
     </header>
     children()
   </div>
+}
+
+view OffersLink() {
+  live count = Server.offers.count_to_answer()
+
+  <a href="/offers" aria-current={if is_in("offers") { "page" }}>
+    <Icon name={icons.inbox}/>
+    <span>
+      "Offers"
+      if @count is some(count) and count > 0 {
+        <span class="count">"{count}"</span><span class="sr-only">" to answer"</span>
+      }
+    </span>
+  </a>
 }
 
 fn is_in(section: Str) -> Bool { (router.segments().first() else "") == section }
