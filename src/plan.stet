@@ -44,7 +44,7 @@ pub fn Plan.new(good: Good, gifts: [Gift]) -> Plan {
   plan
 }
 
-fn Plan.add(edit self, gift: Gift) {
+pub fn Plan.add(edit self, gift: Gift) {
   // A gift takes nothing from those that were agreed before it.
   claim every i, earlier in old @credits { @credits[i] == earlier }
 

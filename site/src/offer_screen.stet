@@ -6,6 +6,7 @@ import ./decision_form { DecisionForm, Intent }
 import ./estimate_card { EstimateCard, room_until }
 import ./history { History }
 import ./next_step { NextStep }
+import ./rivals_card { RivalsCard }
 import ./shell { WidePage }
 import ./stage_badge { StageBadge }
 import ./words { units }
@@ -33,7 +34,10 @@ view OfferScreen(id: Text) at "/offers/{id}" in WidePage {
   </header>
   <div class="workbench">
     if @is_deciding {
-      <DecisionForm review={@review} intent={edit @intent}/>
+      <div class="stack">
+        <DecisionForm review={@review} intent={edit @intent}/>
+        if @intent.choice is not :decline { <RivalsCard summary={@summary} quantity={@quantity}/> }
+      </div>
     } else {
       <NextStep review={@review}/>
     }

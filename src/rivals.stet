@@ -1,0 +1,44 @@
+// Open offers for the same good compete for its months, so the order of agreeing them matters.
+import server/backend { Now, User }
+import ../share/amounts { Money, Quantity }
+import ../share/months { Month }
+import ./access
+import ./account
+import ./appraisal
+import ./plan { Gift }
+import ./state { State }
+
+pub data Rival {
+  key id: Text,
+  donor: Text,
+  quantity: Quantity,
+  use_by: Month,
+  is_asked: Bool,
+  saving_now: Money,
+  saving_after: Money,
+}
+
+// The open offers that would save less if this quantity of another were agreed first.
+export query list(user: User, db: State, now: Now, id: Text, quantity: Quantity) -> List<Rival> {
+  chosen = access.offer_as(:staff, db, user, id).offer
+  first_month = months.first_usable(now)
+  plan_now = access.plan(db, chosen.good_id)
+  var plan_after = copy plan_now
+  plan_after.add(Gift.of(id, chosen.terms, quantity, first_month))
+
+  access.offers(db, user).filter_map(other => {
+    if other.id == id or other.offer.good_id != chosen.good_id { return none }
+    before = try appraisal.credit(other, plan_now, first_month)
+    after = try appraisal.credit(other, plan_after, first_month)
+    if after.estimate.saving == before.estimate.saving { return none }
+    Rival {
+      id: other.id,
+      donor: account.name_of(db, other.donor_id),
+      quantity: before.gift.quantity,
+      use_by: before.gift.use_by,
+      is_asked: other.offer.status is :asked(_),
+      saving_now: before.estimate.saving,
+      saving_after: after.estimate.saving,
+    }
+  })
+}

@@ -1,0 +1,33 @@
+import test_tabs { css }
+import server/scenarios
+import ./account { joined }
+import ./deciding { ask_now }
+import ./giving { april, june, may, offer_of }
+import ./goods { Details, rice, staff_with_rice }
+import ./main { play }
+
+with scenarios, test_tabs
+
+test "staff are warned of just the offers that would lose by this one" {
+  play(() => {
+    ((staff, rice_id), ann, bo) = (staff_with_rice(), joined("ann"), joined("bo"))
+    beans_id = staff.send(Server.goods.add(Details { ..rice(), name: "Beans" }))
+    _ = offer_of(bo, beans_id, 100, april)
+    _ = offer_of(bo, rice_id, 60, april)
+    ask_now(staff, offer_of(bo, rice_id, 500, may), 100)
+    id = offer_of(ann, rice_id, 150, june)
+    tab = staff.open_tab("/offers/{id}")
+    expect tab.texts(css(".rivals a")) == ["bo, 60 bags", "bo, 100 bags"]
+    expect tab.texts(css(".rivals small")) == [
+      "Its saving would fall from $240.00 to -$15.00.",
+      "Its date is sooner, so consider it first.",
+      "Its saving would fall from $400.00 to $162.50.",
+      "You've asked for it, so its donor could still approve.",
+    ]
+
+    tab.click("Ask for less")
+    tab.type("How many bags", "40")
+    expect tab.texts(css(".rivals a")) == ["bo, 100 bags"]
+    expect ann.send(Server.rivals.list(id, 40)) fails e and e.kind is :forbidden
+  })
+}
