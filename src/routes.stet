@@ -11,6 +11,7 @@ import ./offers
 import ./people
 import ./reset
 import ./rivals
+import ./savings
 import ./state { database }
 
 // To keep one user from filling the server, add `calls_per_tenant` (`stet doc OVERLOAD`).
@@ -31,6 +32,8 @@ pub fn add(edit router: backend.Router) {
   people.add_routes(edit router)
   reset.add_routes(edit router)
   rivals.add_routes(edit router)
+  savings.add_routes(edit router)
+  savings.add_download(edit router)
   backend.add_sign_out(edit router, database)
   router.background(() => account_mail.send_codes(database))
   router.background(() => account_mail.send_links(database))

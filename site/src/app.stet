@@ -11,6 +11,7 @@ import ./offer_screen
 import ./offers_screen
 import ./people_screen
 import ./reset_screens
+import ./savings_screen
 import ./sign_in { SignInForm }
 
 // The page's settings, which an ordinary app leaves as they are.

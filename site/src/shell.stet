@@ -25,6 +25,9 @@ view Shell(children: view()) in Layout {
           </a>
           <OffersLink/>
           if viewer.is_staff {
+            <a href="/savings" aria-current={if is_in("savings") { "page" }}>
+              <Icon name={icons.piggy_bank}/>"Savings"
+            </a>
             <a href="/people" aria-current={if is_in("people") { "page" }}>
               <Icon name={icons.users}/>"People"
             </a>
