@@ -9,6 +9,7 @@ import ./access { Found }
 import ./appraisal
 import ./good { Note }
 import ./offer { Event, Move }
+import ./offer_mail
 import ./plan { Gift, Plan }
 import ./state { State }
 
@@ -56,4 +57,5 @@ pub fn save(edit db: State, edit tx: Tx, found: Found, move: Move, message: Note
   event = Event { move, message, user_id: tx.user_id, at: tx.now }
   moved.apply(event, months.first_usable(tx.now), tx.new_id())
   db.offers.put(found.id, Private(found.donor_id, moved))
+  offer_mail.queue(edit tx, found, access.good(db, moved.good_id), move, message)
 }

@@ -7,6 +7,7 @@ import ./board
 import ./deciding
 import ./giving
 import ./goods
+import ./offer_mail
 import ./offers
 import ./people
 import ./reset
@@ -37,6 +38,7 @@ pub fn add(edit router: backend.Router) {
   backend.add_sign_out(edit router, database)
   router.background(() => account_mail.send_codes(database))
   router.background(() => account_mail.send_links(database))
+  router.background(() => offer_mail.send_notices())
 }
 
 // Says who sent each request.
