@@ -27,20 +27,22 @@ test "each route keeps users apart" with scenarios {
 test "only staff can tell what a member's email address is" with scenarios {
   set_time_limit(5m)
   two_worlds.run(play, worlds => {
-    (admin, (bo, _)) = (signed_in("admin"), invited("bo"))
+    ((admin, rice_id), (bo, _)) = (staff_with_rice(), invited("bo"))
     _ = worlds.secretly_either(
       owner: admin,
       outsiders: [bo, anonymous()],
       () => admin.post_call(Server.people.invite("Ann", "ann@example.com", :donor)),
       () => admin.post_call(Server.people.invite("Ann", "amy@example.com", :donor)),
     )
+
+    _ = offer_of(bo, rice_id, 100, june)
   })
 }
 
 test "nobody else can tell what a donor has offered" with scenarios {
   set_time_limit(5m)
   two_worlds.run(play, worlds => {
-    ((_, rice_id), ann, bo) = (staff_with_rice(), joined("ann"), joined("bo"))
+    ((_, rice_id), ann, (bo, _)) = (staff_with_rice(), joined("ann"), invited("bo"))
     small = Terms { quantity: 20, use_by: june, note: "Dented boxes" }
     large = Terms {
       quantity: 900,
@@ -77,7 +79,10 @@ fn set_up_users(name: Str) -> Customer {
   Customer {
     people: [user],
     staff: [copy admin, copy clerk],  // They may see every user's data.
-    staff_only: ["/_calls/people/*", "/_calls/goods/*", "/_calls/savings/*", "/savings.csv"],
+    staff_only: [
+      "/_calls/people/*", "/_calls/goods/*", "/_calls/deciding/*", "/_calls/rivals/*",
+      "/_calls/savings/*", "/savings.csv",
+    ],
     refused: [(signed_out, "/_calls/account/my_name"), (clerk, only_for_admins)],
     leavers: [(leaver, admin.new_call(Server.people.set_disabled(leaver_id, true)))],
   }
@@ -93,4 +98,10 @@ fn make_offers(donor: TestClient, name: Str, staff: TestClient) {
   _ = donor.send(offering)
   ask_now(staff, donor.send(offering), 80)
   accept_now(staff, donor.send(offering))
+
+  answered = donor.send(offering)
+  ask_now(staff, answered, 80)
+  donor.send(Server.giving.keep_whole(seen_by(donor, answered)))
+  ask_now(staff, answered, 85)
+  donor.send(Server.giving.approve(seen_by(donor, answered)))
 }

@@ -6,6 +6,7 @@ import ./goods { Details, change_good, rice, staff_with_rice }
 import ./main { play }
 import ./offers
 import ./people { invited }
+import ./roles { Role }
 
 with scenarios
 
@@ -69,7 +70,11 @@ test "each side can make only its own moves, and a stranger can make none" {
     }
 
     // It makes no difference if the donor has joined the staff.
-    staff.send(Server.people.set_role(ann_id, each(:donor, :staff)))
+    (role, refusal) = each(
+      (Role.donor, "You don't have permission to do that."),
+      (Role.staff, "You can't decide on your own offer."),
+    )
+    staff.send(Server.people.set_role(ann_id, role))
     for call in [
       Server.deciding.accept(seen),
       Server.deciding.ask_for_less(seen, 5),
@@ -77,8 +82,8 @@ test "each side can make only its own moves, and a stranger can make none" {
       Server.deciding.set_received(seen, true),
       Server.deciding.cancel(seen),
     ] {
-      expect ann.send(call) fails e and e.message == "You can't decide on your own offer."
-      expect bo.send(call) fails e and e.kind is :not_found
+      expect ann.send(call) fails e and e.message == refusal
+      expect bo.send(call) fails e and e.kind is :forbidden
     }
   })
 }

@@ -1,5 +1,5 @@
 // Open offers for the same good compete for its months, so the order of agreeing them matters.
-import server/backend { Now, User }
+import server/backend { Now, Staff, User }
 import ../share/amounts { Money, Quantity }
 import ../share/months { Month }
 import ./access
@@ -19,7 +19,8 @@ pub data Rival {
 }
 
 // The open offers that would save less if this quantity of another were agreed first.
-export query list(user: User, db: State, now: Now, id: Text, quantity: Quantity) -> List<Rival> {
+export query list(staff: Staff, db: State, now: Now, id: Text, quantity: Quantity) -> List<Rival> {
+  user = User.of_staff(staff)
   chosen = access.offer_as(:staff, db, user, id).offer
   first_month = months.first_usable(now)
   plan_now = access.plan(db, chosen.good_id)
