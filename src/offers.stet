@@ -71,6 +71,7 @@ pub data Entry { author: Text, move: Move, message: Text, at: Moment }
 pub data Review {
   summary: Summary,
   standing: Standing,
+  donor_id: Text,
   terms: Terms,
   prices: Prices,
   agreed_value: Estimate?,
@@ -84,6 +85,7 @@ export query one(user: User, db: State, now: Now, id: Text) -> Review {
   Review {
     summary: summarize(db, found, plan, first_month),
     standing: moves.standing(found, plan, first_month),
+    donor_id: found.donor_id,
     terms: found.offer.terms,
     prices: plan.good.prices,
     agreed_value: plan.credit_of(id)?.estimate,

@@ -25,6 +25,7 @@ test "an offer's screen shows what's left for it after an agreed gift" {
     expect headline(tab) == ["$200.00", "140", "360"]
     expect tab.texts(css(".working dd")) == ["$560.00", "$0.00", "-$330.00", "-$30.00", "$200.00"]
     expect tab.is_visible("ann offered 500 bags, to use by Jun 2027")
+    expect tab.is_visible("ann@example.com")
 
     may_bar = `[aria-label="May 2027: 40 from this gift, 60 from others, 0 to buy"]`
     expect tab.attribute(css("{may_bar} .own"), "style") == "height: 40%;"

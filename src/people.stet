@@ -4,6 +4,7 @@
 //
 // Nothing here sets a password or an address, since whoever can do that can sign in as anyone, and
 // read what's private to them. People choose their own passwords, by a link that's mailed to them.
+import calls
 import server/backend { After, Staff, Tx }
 import server/members
 import server/password_reset
@@ -47,6 +48,10 @@ export query list(staff: Staff) -> List<Person> {
     may_change: member.role < staff.role
       or (member.role == staff.role and staff.role >= Role.admin.rank() and member.id != staff.id),
   })
+}
+
+export query email_of(_: Staff, id: Text) -> Text {
+  database.members().get(id)?.name else fail calls.not_found()
 }
 
 // Adds a member, and mails them a link. Until they've used it, inviting them again sends a new one.

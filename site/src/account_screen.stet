@@ -1,4 +1,6 @@
 // A user's own account.
+import editing { Draft }
+import widgets/toasts
 import ../../src/account
 import ./layout { Field }
 import ./shell { NarrowPage }
@@ -8,7 +10,8 @@ view AccountScreen() at "/account" in NarrowPage {
   var is_changed = false
 
   <title>"Your account"</title>
-  <hgroup><h1>"Your account"</h1><p>{@name}</p></hgroup>
+  <h1>"Your account"</h1>
+  <NameForm name={@name}/>
   <form
     class="card"
     on.submit={
@@ -36,5 +39,27 @@ view AccountScreen() at "/account" in NarrowPage {
     <p role="status">
       if @is_changed { "Your password has been changed." }
     </p>
+  </form>
+}
+
+view NameForm(name: account.UserName) {
+  var draft = Draft.of(name)
+
+  <form
+    class="card"
+    edits={edit @draft}
+    key={1}
+    on.submit={
+      await Server.account.rename(form)
+      toasts.show("Your name has been saved.", kind: :success)
+    }
+  >
+    <Field
+      label="Name"
+      hint="This is shown on offers and in their history."
+      value={edit @draft}
+      required
+    />
+    <button>"Save name"</button>
   </form>
 }

@@ -1,7 +1,9 @@
 // One offer, for its donor or for staff.
+import icons { Icon }
 import ../../share/amounts { Quantity }
 import ../../share/valuation
 import ../../src/offers { Review }
+import ../../src/people
 import ./decision_form { DecisionForm, Intent }
 import ./estimate_card { EstimateCard, room_until }
 import ./history { History }
@@ -15,7 +17,7 @@ view OfferScreen(id: Text) at "/offers/{id}" in WidePage {
   live review = await Server.offers.one(id)
   live summary = @review.summary
   var intent = Intent.suggested(@review)
-  live is_deciding = @review.summary.party is :staff and @summary.stage is :waiting | :asked
+  live is_deciding = @summary.party is :staff and @summary.stage is :waiting | :asked
   live quantity: Quantity = if @is_deciding {
     @intent.quantity(@summary.offered)
   } else {
@@ -30,7 +32,12 @@ view OfferScreen(id: Text) at "/offers/{id}" in WidePage {
         "{@summary.donor} offered {units(@summary.offered, @summary.unit)}, to use by {words.month(@summary.use_by)}"
       </p>
     </hgroup>
-    <StageBadge stage={@summary.stage} party={@review.summary.party}/>
+    <div class="row">
+      <StageBadge stage={@summary.stage} party={@summary.party}/>
+      if @summary.party is :staff {
+        <MailLink donor_id={@review.donor_id}/>
+      }
+    </div>
   </header>
   <div class="workbench">
     if @is_deciding {
@@ -75,5 +82,13 @@ view Figures(review: Review, quantity: Quantity) {
       prices={review.prices}
       unit={review.summary.unit}
     />
+  }
+}
+
+view MailLink(donor_id: Text) {
+  live email = Server.people.email_of(donor_id)
+
+  if @email is some(email) {
+    <a class="button ghost" href="mailto:{email}"><Icon name={icons.mail}/>{email}</a>
   }
 }
