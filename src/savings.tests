@@ -27,10 +27,12 @@ test "the savings add up by gift, by good and in all" with test_tabs {
     tab = staff_with_gifts().open_tab("/savings")
     expect tab.texts(css(".stats dd"))
       == ["$1,240.00", "$345.00", "$85.00", "$810.00", "$185.00 of it is yet to arrive"]
-    expect tab.texts(css("tbody tr > :last-child"))
-      == ["-$15.00", "-$15.00", "$825.00", "$625.00", "$200.00"]
-    expect tab.texts(css("tbody tr:has(a) > *"))[14..]
-      == ["bo", "140 bags", "360", "$560.00", "$330.00", "$30.00", "$200.00"]
+    expect tab.texts(css("tbody tr > :last-child")) == ["$625.00", "$200.00", "-$15.00"]
+    expect tab.texts(css("tbody tr:nth-child(2) > *"))
+      == ["Rice", "bo", "140 bags", "360", "$560.00", "$330.00", "$30.00", "$200.00"]
+
+    tab.type("Search", "rice")
+    expect tab.texts(css(".stats dd"))[3] == "$825.00"
   })
 }
 
