@@ -59,7 +59,9 @@ test "staff try a smaller amount and ask for it, and the donor approves" {
     ((staff, rice_id), ann) = (staff_with_rice(), joined("ann"))
     address = "/offers/{offer_of(ann, rice_id, 500, june)}"
     (office, shop) = (staff.open_tab(address), ann.open_tab(address))
-    expect office.is_visible("The best amount is 300 bags, which saves $1,125.00.")
+    expect office.is_visible(
+      "The best amount is 300 bags, which saves $1,125.00. The whole offer comes to $975.00."
+    )
     expect office.value("How many bags") == "300" and not shop.is_visible("Your decision")
     office.type("How many bags", "500")
     office.click("Send request")
@@ -120,6 +122,9 @@ test "staff decline an offer that costs more than it saves, and a donor withdraw
     office = staff.open_tab("/offers/{offer_of(ann, rice_id, 10, april, collection_cost: 55)}")
     expect office.is_visible("No amount of this would save money.")
     expect headline(office) == ["-$15.00", "10", "0"]
+    office.click("Accept")
+    expect office.is_visible("Accept all 10 at a loss")
+    office.click("Decline")
     office.click("Decline offer")
     expect office.is_visible("This offer was declined")
 
@@ -147,7 +152,7 @@ test "the list gives staff the best offer first, and a donor the one that needs 
     expect office.texts(css("[role=tab]"))
       == ["To decide (2)", "With donors (1)", "Agreed (1)", "Ended (0)"]
     expect column(office, 5) == ["80", "10"] and column(office, 6) == ["$310.00", "-$15.00"]
-    expect office.texts(css(".count")) == ["2"]
+    expect office.texts(css(".to-answer")) == ["2"]
     office.click("Agreed (1)")
     expect column(office, 6) == ["$80.00"]
 
@@ -155,6 +160,6 @@ test "the list gives staff the best offer first, and a donor the one that needs 
     expect column(shop, 2) == ["Needs your answer", "With the charity"]
     expect column(shop, 3) == ["150 bags of 500 offered", "10 bags"]
     expect column(shop, 4) == ["Jun 2027", "Apr 2027"] and column(shop, 6) == ["$582.50", "-$15.00"]
-    expect shop.texts(css(".count")) == ["1"]
+    expect shop.texts(css(".to-answer")) == ["1"]
   })
 }

@@ -20,7 +20,7 @@ const config = site.Config {}
 // This takes a screen's place if there's no such address, or if a query that the screen awaits is
 // refused.
 view ErrorPage(error: CallError) at else in Layout {
-  <main class="flow narrow">
+  <div class="stack refusal">
     // If a session has just ended, the layout is already offering a sign-in.
     if error.kind is :signed_out and not Server.session_ended {
       <SignInForm/>
@@ -28,5 +28,5 @@ view ErrorPage(error: CallError) at else in Layout {
       <h1>{error.message}</h1>
       <a href="/">"Go to the board"</a>
     }
-  </main>
+  </div>
 }

@@ -24,7 +24,9 @@ view BoardScreen() at "/" in WidePage {
       <a class="button primary" href="/new-good"><Icon name={icons.plus}/>"Add a good"</a>
     }
   </header>
-  if @overview.goods.is_empty() { <p class="empty">"Nothing is listed yet."</p> }
+  if @overview.goods.is_empty() {
+    <div class="empty"><Icon name={icons.package_open}/><p>"Nothing is listed yet."</p></div>
+  }
   <ul class="goods">
     for wanted in @most_needed_first { <GoodCard wanted={wanted} is_staff={@is_staff}/> }
   </ul>
@@ -44,7 +46,8 @@ view Hero(overview: Board) {
     </div>
     <dl>
       <div class="lead">
-        <dt>"Saved, after collection and storage"</dt><dd>{whole_money(overview.saving)}</dd>
+        <dt>"Saved by agreed gifts, after collection and storage"</dt>
+        <dd>{whole_money(overview.saving)}</dd>
       </div>
       <div><dt>"Gifts agreed"</dt><dd>{overview.gift_count.with_commas()}</dd></div>
       <div>

@@ -1,7 +1,7 @@
 // Where staff accept an open offer, ask for less or decline it.
 import calls
 import widgets/tabs
-import ../../share/amounts { Quantity }
+import ../../share/amounts { Money, Quantity }
 import ../../share/valuation { Advice }
 import ../../src/deciding
 import ../../src/offers { Review }
@@ -47,9 +47,10 @@ fn advice_on(review: Review) -> Advice {
 pub view DecisionForm(review: Review, edit intent: Intent) {
   live decision = calls.deciding_on(review.standing)
   live summary = review.summary
+  live whole_saving: Money = review.standing.value?.saving else 0
 
   <form
-    class="card"
+    class="card decision"
     on.submit={
       match @intent.choice {
         :accept => await Server.deciding.accept(@decision.seen, form)
@@ -66,7 +67,7 @@ pub view DecisionForm(review: Review, edit intent: Intent) {
         "You've asked for {units(@summary.quantity, @summary.unit)}, and are waiting for the donor."
       </p>
     }
-    <AdviceNote advice={advice_on(review)} unit={@summary.unit}/>
+    <AdviceNote advice={advice_on(review)} whole_saving={@whole_saving} unit={@summary.unit}/>
     <tabs.Tabs
       id="decision"
       aria-label="Decision"
@@ -89,6 +90,9 @@ pub view DecisionForm(review: Review, edit intent: Intent) {
       }
       <label>"Message to the donor (optional)" <textarea name="message"></textarea></label>
       match @intent.choice {
+        :accept if @whole_saving < 0 => <button class="danger">
+          "Accept all {@summary.offered.with_commas()} at a loss"
+        </button>
         :accept => <button class="primary">"Accept all {@summary.offered.with_commas()}"</button>
         :ask => <button class="primary">"Send request"</button>
         :decline => <button class="danger">"Decline offer"</button>
@@ -97,11 +101,11 @@ pub view DecisionForm(review: Review, edit intent: Intent) {
   </form>
 }
 
-view AdviceNote(advice: Advice, unit: Str) {
+view AdviceNote(advice: Advice, whole_saving: Money, unit: Str) {
   match advice {
     :take_all => <p class="alert success advice">"All of this is worth collecting."</p>
     :take_fewer(best, saving) => <p class="alert warning advice">
-      "The best amount is {units(best, unit)}, which saves {money(saving)}."
+      "The best amount is {units(best, unit)}, which saves {money(saving)}. The whole offer comes to {money(whole_saving)}."
     </p>
     :take_none => <p class="alert danger advice">"No amount of this would save money."</p>
   }

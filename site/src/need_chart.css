@@ -14,6 +14,7 @@
 .bar { display: flex; flex-direction: column-reverse; border-radius: 4px; overflow: hidden }
 .strip .bar { height: 2.5rem }
 .track { display: grid; align-items: end; height: 9rem }
+.gift-chart li { min-width: 2.3em }
 .gift-chart b { height: 1lh; color: var(--foreground) }
 
 .bar, .to-buy { background: color-mix(in srgb, var(--primary) 14%, var(--card)) }

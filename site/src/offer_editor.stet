@@ -24,6 +24,9 @@ view NewOffer(id: Text) at "/goods/{id}/offer" in WidePage {
 
   <title>"Offer {@good.name}"</title>
   <hgroup><h1>{@good.name}</h1><p>{@good.description}</p></hgroup>
+  if not @good.is_open {
+    <p class="alert warning">"We're no longer taking offers of this."</p>
+  }
   <div class="workbench">
     <form
       class="card"
@@ -88,7 +91,7 @@ view TermsFields(edit terms: Draft<Terms>, outlook: List<MonthNeed>, unit: Str) 
           <option value="{choice.month}">{words.month(choice.month)}</option>
         }
       </select>
-      <small>"If it keeps for years, choose the last month."</small>
+      <small>"We'd start on it next month. If it keeps for years, choose the last month."</small>
     </label>
   </div>
   <Field

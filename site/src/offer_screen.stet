@@ -39,6 +39,9 @@ view OfferScreen(id: Text) at "/offers/{id}" in WidePage {
       }
     </div>
   </header>
+  if @summary.party is :staff and not @review.terms.note.is_blank() {
+    <blockquote class="message">{@review.terms.note}</blockquote>
+  }
   <div class="workbench">
     if @is_deciding {
       <div class="stack">

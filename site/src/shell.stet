@@ -63,7 +63,7 @@ view OffersLink() {
     <span>
       "Offers"
       if @count is some(count) and count > 0 {
-        <span class="count">"{count}"</span><span class="sr-only">" to answer"</span>
+        <span class="to-answer">"{count}"</span><span class="sr-only">" to answer"</span>
       }
     </span>
   </a>

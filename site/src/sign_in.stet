@@ -9,7 +9,7 @@ pub view SignInForm() {
 
   <div class="card stack sign-in">
     <hgroup>
-      <h1>"Gifts Worth Collecting"</h1>
+      <h1>"Welcome"</h1>
       <p>"Sign in to offer surplus stock, or to see what became of an offer."</p>
     </hgroup>
     if @is_joining {
