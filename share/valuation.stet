@@ -37,6 +37,7 @@ pub fn spread(quantity: Quantity, room: [Units]) -> List<Units> {
 
 pub fn estimate(quantity: Quantity, room: [Units], prices: Prices, collection: Cost) -> Estimate {
   claim result.used == min(quantity, room.sum()) and result.used + result.unused == quantity
+  claim result.used == result.uses.sum()
   claim result.purchases_avoided == prices.unit_price * result.used
   claim result.saving == result.purchases_avoided - result.storage - collection
 

@@ -2,13 +2,13 @@ import server/access_test { Customer }
 import server/scenarios { TestClient, anonymous }
 import server/two_worlds
 import ./account { joined, signed_in }
+import ./board
 import ./deciding { accept_now, ask_now, seen_by }
 import ./giving { june, offer_of }
 import ./goods { Details, rice, staff_with_rice }
 import ./main { play }
 import ./offer { Terms }
-import ./people { invited }
-import ./board
+import ./people { id_of, invited }
 
 // This fails if a user can see or change what's another's, or use what's only for staff. It finds
 // each export by itself. What the app is meant to share is listed here.
@@ -75,6 +75,8 @@ fn set_up_users(name: Str) -> Customer {
   expect signed_out.post("/_calls/sign_out", "").status() == 204
   ((clerk, _), (leaver, leaver_id)) =
     (invited("clerk-{name}", :staff), invited("left-{name}", :staff))
+  admin.send(Server.people.invite("Guest", "guest-{name}@example.com", :donor))
+  admin.send(Server.people.withdraw(id_of(admin, "guest-{name}")))
   make_offers(user, name, admin)
   Customer {
     people: [user],

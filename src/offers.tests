@@ -2,8 +2,8 @@
 // The charity uses 100 bags a month.
 import test_tabs { BrowserTab, css }
 import server/scenarios { becomes_true, wait }
-import ./account { joined }
-import ./deciding { accept_now, ask_now }
+import ./account { joined, signed_in }
+import ./deciding { accept_now, ask_now, let_a_month_pass }
 import ./giving { april, june, offer_of, summary_of }
 import ./goods { staff_with_rice }
 import ./main { play }
@@ -132,6 +132,42 @@ test "staff decline an offer that costs more than it saves, and a donor withdraw
     shop.click("Withdraw")
     shop.click("Withdraw it")
     expect shop.is_visible("This offer was withdrawn") and not shop.is_visible("Change offer")
+  })
+}
+
+test "staff who are watching an offer are stopped once if a colleague's decision changes its value" {
+  play(() => {
+    ((staff, rice_id), ann) = (staff_with_rice(), joined("ann"))
+    id = offer_of(ann, rice_id, 100, april)
+    office = staff.open_tab("/offers/{id}")
+    accept_now(staff, offer_of(ann, rice_id, 80, april))
+    expect becomes_true(15s, () => headline(office) == ["$60.00", "20", "80"])
+    office.click("Accept all 100")
+    expect office.has_text(css("body"), "has changed since")
+      and summary_of(ann, id).stage is :waiting
+    office.click("Accept all 100")
+    expect office.is_visible("100 bags agreed")
+  })
+}
+
+test "a month later, a gift's chart starts where it did, and a lapsed offer can be given a new date" {
+  play(() => {
+    ((staff, rice_id), ann) = (staff_with_rice(), joined("ann"))
+    (gift, late) = (offer_of(ann, rice_id, 160, june), offer_of(ann, rice_id, 50, april))
+    accept_now(staff, gift)
+    let_a_month_pass()
+
+    office = signed_in("admin").open_tab("/offers/{gift}")
+    expect office.texts(css(".gift-chart b"))[..2] == ["100", "60"]
+    expect office.texts(css(".gift-chart span"))[..2] == ["Apr", "2027"]
+    office.visit("/offers/{late}")
+    expect office.is_visible("This offer has lapsed") and office.count(css(".to-answer")) == 0
+
+    shop = signed_in("ann").open_tab("/offers/{late}")
+    shop.click("Change offer")
+    shop.type("Use by the end of", "May 2027")
+    shop.click("Save changes")
+    expect shop.is_visible("With the charity") and headline(shop) == ["$157.50", "40", "10"]
   })
 }
 
