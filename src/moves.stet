@@ -38,6 +38,9 @@ pub fn make(
   move: Move,
   message: Note = "",
 ) {
+  // The rules go by `tx`, and a proof can't tell that a `User.of_staff` is the same person.
+  require user.id == tx.user_id and user.role == tx.role
+
   found = access.offer_as(move.party(), db, user, seen.value.id)
   current = standing(found, access.plan(db, found.offer.good_id), months.first_usable(tx.now))
   seen.check_unchanged(

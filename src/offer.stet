@@ -86,6 +86,13 @@ pub fn Offer.apply(edit self, event: Event, first_month: Month, sequence: Str) {
     event.move == :approve(made.quantity) or made.quantity == old @terms.quantity
   }
 
+  // Accepting an offer takes all of it, and no move by staff changes its terms.
+  claim if succeeds and event.move is :accept {
+    @status is :agreed(whole) and whole.quantity == old @terms.quantity
+  }
+
+  claim if event.move.party() is :staff { identical(@terms, old @terms) }
+
   if not can_follow(@status, event.move) { fail calls.invalid(why_not(@status)) }
   @check_figures(event.move, first_month)
   if event.move is :propose(terms) { @terms = terms }
