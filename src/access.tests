@@ -75,9 +75,9 @@ fn set_up_users(name: Str) -> Customer {
   expect signed_out.post("/_calls/sign_out", "").status() == 204
   ((clerk, _), (leaver, leaver_id)) =
     (invited("clerk-{name}", :staff), invited("left-{name}", :staff))
+  make_offers(user, name, admin)
   admin.send(Server.people.invite("Guest", "guest-{name}@example.com", :donor))
   admin.send(Server.people.withdraw(id_of(admin, "guest-{name}")))
-  make_offers(user, name, admin)
   Customer {
     people: [user],
     staff: [copy admin, copy clerk],  // They may see every user's data.

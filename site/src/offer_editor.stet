@@ -87,6 +87,9 @@ view TermsFields(edit terms: Draft<Terms>, outlook: List<MonthNeed>, unit: Str) 
       "Use by the end of"
       <select aria-label="Use by the end of" value={edit @terms.use_by} required>
         <option value="">"Choose a month"</option>
+        if @terms.use_by.value() is some(given) and outlook.all(it => it.month > given) {
+          <option value="{given}">"{words.month(given)} (too soon)"</option>
+        }
         for choice in outlook {
           <option value="{choice.month}">{words.month(choice.month)}</option>
         }
