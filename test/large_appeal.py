@@ -1,0 +1,67 @@
+#!/usr/bin/env python3
+"""Runs a large appeal through the built server.
+
+A plan's cost grows with the square of one good's gifts, so this agrees 500 for one good, each of the
+largest quantity and with the latest date. It checks the total, and that the board is still quick.
+"""
+import json, os, re, subprocess, time, urllib.request
+
+GIFTS, MONTHS, MILLION = 500, 60, 1_000_000
+
+
+def client():
+    opener = urllib.request.build_opener(
+        urllib.request.ProxyHandler({}), urllib.request.HTTPCookieProcessor()
+    )
+
+    def call(export, **arguments):
+        headers = {"content-type": "application/json", "origin": os.environ["URL"]}
+        address = f"{os.environ['URL']}/_calls/{export}"
+        request = urllib.request.Request(address, json.dumps(arguments).encode(), headers)
+        return json.load(opener.open(request, timeout=30))
+
+    return call
+
+
+def logged(pattern):
+    for _ in range(300):
+        with open("server.log") as log:
+            if found := re.search(pattern, log.read()):
+                return found
+        time.sleep(0.1)
+    raise SystemExit(f"The server never logged {pattern}")
+
+
+def run_appeal():
+    staff, donor = client(), client()
+    staff("account/sign_in", email="admin@example.com", password="a-password")
+    ann = {"name": "Ann", "email": "ann@example.com", "password": "a-password"}
+    donor("account/join", **ann)
+    donor("account/join", **ann, code=logged(r"mail: +(\w{4}-\w{4}-\w{4})")[1])
+
+    prices = {"unit_price": 100_000, "storage_cost": 0}
+    rice = {"name": "Rice", "unit": "bags", "prices": prices, "monthly_use": MILLION}
+    good_id = staff("goods/add", entered=rice)
+    use_by = donor("board/wanted", id=good_id)["outlook"][MONTHS - 1]["month"]
+    for _ in range(GIFTS):
+        terms = {"quantity": MILLION, "use_by": use_by, "collection_cost": 1}
+        offer_id = donor("giving/make_offer", good_id=good_id, terms=terms)
+        staff("deciding/accept", seen=staff("offers/one", id=offer_id)["standing"])
+
+    started = time.monotonic()
+    board = client()("board/overview")
+    seconds = time.monotonic() - started
+    print(f"The board took {seconds:.3f} s with {GIFTS} gifts.")
+    assert board["saving"] == MONTHS * MILLION * 100_000 - GIFTS, board["saving"]
+    assert seconds < 2, seconds
+
+
+settings = {"SMTP": "log", "ADMIN_EMAIL": "admin@example.com", "ADMIN_PASSWORD": "a-password"}
+with open("server.log", "w") as log:
+    server = subprocess.Popen([os.environ["PROGRAM"]], env=os.environ | settings, stdout=log, stderr=log)
+try:
+    logged("listening on")
+    run_appeal()
+finally:
+    server.terminate()
+    server.wait()
