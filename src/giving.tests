@@ -75,6 +75,7 @@ test "a visitor joins, sees what their stock would save, and offers the best amo
     tab = open_tab("/")
     tab.click("Offer Rice")
     join_by_form(tab, "ann")
+    expect tab.is_visible("We still need 1,040 bags in the next 12 months")
     tab.type("How many bags", "500")
     tab.type("Use by the end of", "Jun 2027")
     tab.type("Collection cost ($)", "30")

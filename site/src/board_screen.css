@@ -17,7 +17,7 @@
 .hero .lead { grid-column: 1 / -1; padding-bottom: 1rem; border-bottom: 1px solid #fff3 }
 .hero .lead dd { color: var(--gold); font-size: 3rem }
 
-header { margin-top: 1rem }
+header { margin-top: 2rem }
 h2 { font: 600 1.6rem var(--font-heading) }
 
 .goods {

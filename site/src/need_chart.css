@@ -17,7 +17,7 @@
 .gift-chart li { min-width: 2.3em }
 .gift-chart b { height: 1lh; color: var(--foreground) }
 
-.bar, .to-buy { background: color-mix(in srgb, var(--primary) 14%, var(--card)) }
+.bar, .to-buy { background: color-mix(in srgb, var(--primary-text) 17%, var(--card)) }
 .own { background: var(--primary) }
 .others { background: #d9b45b }
 .late { background: repeating-linear-gradient(135deg, var(--border) 0 2px, transparent 2px 6px) }

@@ -1,6 +1,5 @@
 // The screens where a donor makes an offer and changes one. Each values it as they type.
 import editing { Draft }
-import icons { Icon }
 import router
 import widgets/toasts
 import ../../share/amounts { Prices }
@@ -13,6 +12,7 @@ import ../../src/offers
 import ../../src/plan { MonthNeed }
 import ./estimate_card { EstimateCard, room_until }
 import ./layout { Field }
+import ./need_chart { CoverageStrip }
 import ./shell { WidePage }
 import ./words { money, units }
 
@@ -138,9 +138,14 @@ view Preview(edit terms: Draft<Terms>, outlook: List<MonthNeed>, prices: Prices,
         unit={unit}
       />
     } else {
-      <div class="empty">
-        <Icon name={icons.calculator}/>
-        <p>"Give a quantity and a date, and we'll show what it would save us."</p>
+      <div class="card stack">
+        <h2>
+          "We still need {units(outlook[..12].sum(it => it.uncovered), unit)} in the next 12 months"
+        </h2>
+        <CoverageStrip outlook={outlook[..12].list()}/>
+        <p class="muted">
+          "Give a quantity and a date, and we'll show how much of it we could use, and what that would save us."
+        </p>
       </div>
     }
   </div>
