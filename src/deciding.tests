@@ -29,6 +29,8 @@ test "gifts are credited in the order that they're agreed, and move up if one fa
     (older, newer) = (offer_of(ann, rice_id, 200, june), offer_of(ann, rice_id, 260, june))
     accept_now(staff, newer)
     expect summary_of(staff, older).used == 40
+    kill()
+    start([])
     accept_now(staff, older)
     expect summary_of(staff, newer).used == 260 and summary_of(staff, older).used == 40
 
