@@ -29,12 +29,13 @@ The brief leaves these open. Each says what the app does today.
 | Who | Sees | Does |
 |-|-|-|
 | A visitor | The board: the goods that are wanted, their prices, how much is covered, and the appeal's totals | Joins as a donor |
-| A donor | The board, and their own offers. Never who else has offered, or what | Makes, changes and withdraws their offers, and approves or turns down a smaller amount |
+| A donor | The board, and their own offers. Never anyone else's | Makes, changes and withdraws their offers, and approves or turns down a smaller amount |
 | Staff | Everything | List and edit goods. Accept, decline or ask for less. Record that a gift arrived or fell through. Invite and disable donors |
 | An admin | Everything | The same as staff, and gives out roles |
 
 ## Other rules
-- A decision is refused if the offer or its value has changed since the person saw it.
+- A decision is refused if the offer has changed since the person saw it. For staff, a change in what an open offer would save counts too.
+- Staff may accept an offer that loses money, and the button says so. They may also accept the whole of one while they're asking for less.
 - A use-by month can be from next month to five years ahead. An offer that's still open when that month begins has lapsed, until the donor gives a later one.
 - A change to a good's monthly use applies from next month, and the agreed gifts are spread again. Earlier months keep the figure that they had.
 - Savings use a good's prices as they're listed now, so correcting a price corrects every figure.
@@ -42,4 +43,9 @@ The brief leaves these open. Each says what the app does today.
 - A good's unit can't change once it has offers, since that would change what their numbers mean.
 - If a donor changes an offer while a smaller amount is asked for, that request ends.
 - A gift that falls through counts for nothing, and later gifts move up into its months.
+- A gift counts from when it's agreed, whether or not it has arrived.
+- Two goods can't have the same name, since their gifts could then be credited with the same need.
+- The board's totals are public, so someone who watches them can work out the size and value of a gift as it's agreed, but not who gave it.
+- A donor is mailed when staff accept, decline, ask for less or record that a gift fell through. Staff get no mail, but see a count of the offers to decide.
+- Staff can't make offers.
 - Amounts are in US dollars, to the cent.
