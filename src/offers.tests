@@ -3,7 +3,7 @@
 import test_tabs { BrowserTab, css }
 import server/scenarios { becomes_true, wait }
 import ./account { joined, signed_in }
-import ./deciding { accept_now, ask_now, let_a_month_pass }
+import ./deciding { accept_now, ask_now, let_a_month_pass, seen_by }
 import ./giving { april, june, offer_of, summary_of }
 import ./goods { staff_with_rice }
 import ./main { play }
@@ -197,5 +197,22 @@ test "the list gives staff the best offer first, and a donor the one that needs 
     expect column(shop, 3) == ["150 bags of 500 offered", "10 bags"]
     expect column(shop, 4) == ["Jun 2027", "Apr 2027"] and column(shop, 6) == ["$582.50", "-$15.00"]
     expect shop.texts(css(".to-answer")) == ["1"]
+  })
+}
+
+test "a gift that has arrived stays among the agreed, and a declined offer has no value" {
+  play(() => {
+    ((staff, rice_id), ann) = (staff_with_rice(), joined("ann"))
+    (arrived, declined) = (offer_of(ann, rice_id, 20, june), offer_of(ann, rice_id, 30, june))
+    accept_now(staff, arrived)
+    staff.send(Server.deciding.set_received(seen_by(staff, arrived), true))
+    staff.send(Server.deciding.decline(seen_by(staff, declined)))
+
+    office = staff.open_tab("/offers")
+    expect office.is_visible("There's nothing to decide.")
+    office.click("Agreed (1)")
+    expect column(office, 2) == ["Received"] and column(office, 6) == ["$80.00"]
+    office.click("Ended (1)")
+    expect column(office, 2) == ["Declined"] and column(office, 6) == ["—"]
   })
 }
