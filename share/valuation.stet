@@ -24,6 +24,7 @@ pub fn spread(quantity: Quantity, room: [Units]) -> List<Units> {
   // No month gets more than it needs, no unit is used twice, and none is wasted while there's room.
   claim every i in 0..room.size { result[i] <= room[i] }
   claim result.sum() == min(quantity, room.sum())
+  claim if quantity >= room.sum() { result == room }
 
   var uses = List<Units>(), left: Units = quantity
   for needed in room {
@@ -37,12 +38,15 @@ pub fn spread(quantity: Quantity, room: [Units]) -> List<Units> {
 
 pub fn estimate(quantity: Quantity, room: [Units], prices: Prices, collection: Cost) -> Estimate {
   claim result.used == min(quantity, room.sum()) and result.used + result.unused == quantity
-  claim result.used == result.uses.sum()
+  claim result.uses == spread(quantity, room) and result.used == result.uses.sum()
   claim result.purchases_avoided == prices.unit_price * result.used
+  claim result.storage.units == prices.storage_cost.units * unit_months(quantity, result.uses)
+  claim result.collection == collection
   claim result.saving == result.purchases_avoided - result.storage - collection
 
   // However large a gift is, it never saves more than the charity would have spent by its date.
   claim result.saving.units <= prices.unit_price.units * room.sum()
+  claim result.storage >= 0
 
   uses = spread(quantity, room)
   used: Int = uses.sum()
@@ -52,8 +56,42 @@ pub fn estimate(quantity: Quantity, room: [Units], prices: Prices, collection: C
   Estimate { uses, used, unused: quantity - used, purchases_avoided, storage, collection, saving }
 }
 
-// Adds up the units that are left at the end of each month, including those that are never used.
+// Storage is paid on each unit that's left at the end of each month, even if it's never used.
+spec fn unit_months(quantity: Int, uses: [Units]) -> Int {
+  if uses.is_empty() { return 0 }
+  unit_months(quantity, uses[..uses.size - 1]) + (quantity - uses.sum())
+}
+
+// Once a gift fills its room, more units never raise its saving. Each one lowers it by the cost of
+// storing it until its date.
+pub proof fn unused_units_add_nothing(
+  enough: Quantity,
+  more: Quantity,
+  room: [Units],
+  prices: Prices,
+  collection: Cost,
+) {
+  require room.sum() <= enough <= more
+
+  spec smaller = estimate(enough, room, prices, collection)
+  spec larger = estimate(more, room, prices, collection)
+  claim larger.saving <= smaller.saving
+  claim smaller.saving.units - larger.saving.units
+    == prices.storage_cost.units * (more - enough) * room.size
+
+  prove smaller.uses == room and larger.uses == room
+  extra_units_stay(enough, more, room)
+}
+
+proof fn extra_units_stay(fewer: Int, more: Int, uses: [Units]) {
+  claim unit_months(more, uses) == unit_months(fewer, uses) + (more - fewer) * uses.size
+
+  if not uses.is_empty() { extra_units_stay(fewer, more, uses[..uses.size - 1]) }
+}
+
 fn months_on_shelf(quantity: Quantity, uses: [Units]) -> Int {
+  claim result == unit_months(quantity, uses)
+
   var left: Int = quantity, total = 0
   for used in uses {
     left -= used
