@@ -57,7 +57,7 @@ pub fn estimate(quantity: Quantity, room: [Units], prices: Prices, collection: C
 }
 
 // Storage is paid on each unit that's left at the end of each month, even if it's never used.
-spec fn unit_months(quantity: Int, uses: [Units]) -> Int {
+pub spec fn unit_months(quantity: Int, uses: [Units]) -> Int {
   if uses.is_empty() { return 0 }
   unit_months(quantity, uses[..uses.size - 1]) + (quantity - uses.sum())
 }

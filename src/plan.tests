@@ -1,5 +1,3 @@
-import ../share/amounts { Prices }
-
 fn rice(monthly_use: Quantity) -> Good {
   Good {
     name: "Rice",
