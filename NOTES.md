@@ -16,6 +16,7 @@ The brief leaves these open. Each says what the app does today.
 - Units that wouldn't be used by their date add nothing to the saving.
 - Two gifts never get credit for the same month's need. Together, a month's gifts are never credited with more than the charity uses in it.
 - Accepting a gift never takes anything from one that was agreed before it.
+- A change to a good's monthly use applies from next month. Earlier months keep the figure that they had.
 
 ### Agreements
 - A reduced quantity becomes an agreement only when the donor approves that exact number, while staff are still asking for it.
@@ -37,7 +38,7 @@ The brief leaves these open. Each says what the app does today.
 - A decision is refused if the offer has changed since the person saw it. For staff, a change in what an open offer would save counts too.
 - Staff may accept an offer that loses money, and the button says so. They may also accept the whole of one while they're asking for less.
 - A use-by month can be from next month to five years ahead. An offer that's still open when that month begins has lapsed, until the donor gives a later one.
-- A change to a good's monthly use applies from next month, and the agreed gifts are spread again. Earlier months keep the figure that they had.
+- When a good's monthly use changes, the agreed gifts are spread again. The change replaces any that hasn't begun, such as one made while the server's clock ran ahead.
 - Savings use a good's prices as they're listed now, so correcting a price corrects every figure.
 - A good is closed, never deleted. It then leaves the board and takes no new offers, but its open offers can still be settled.
 - A good's unit can't change once it has offers, since that would change what their numbers mean.

@@ -24,12 +24,28 @@ pub data Good {
 pub data EarlierUse { before: Month, monthly_use: Quantity }
 
 pub fn Good.need_in(self, month: Month) -> Quantity {
+  claim if @earlier_use.all(it => it.before <= month) { result == @monthly_use }
+
   @earlier_use.first_where(it => month < it.before)?.monthly_use else @monthly_use
 }
 
 // Earlier months keep their figure, since a gift can't be used in a month that has passed.
 pub fn Good.set_monthly_use(edit self, monthly_use: Quantity, from: Month) {
-  if monthly_use != @monthly_use and @earlier_use.all(it => it.before < from) {
+  claim @monthly_use == monthly_use
+  claim every month: Month {
+    if month < from or monthly_use == old @monthly_use {
+      @need_in(month) == (old self).need_in(month)
+    } else {
+      @need_in(month) == monthly_use
+    }
+  }
+
+  if monthly_use == @monthly_use { return }
+  if @earlier_use.find_where(it => it.before >= from) is some(at) {
+    // This replaces the changes that haven't begun, even one made while the clock ran ahead.
+    @earlier_use.truncate(at + 1)
+    @earlier_use[at].before = from
+  } else {
     @earlier_use.push(EarlierUse { before: from, monthly_use: @monthly_use })
   }
 

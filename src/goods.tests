@@ -1,5 +1,5 @@
 import test_tabs { css, open_tab }
-import server/scenarios { TestClient, anonymous }
+import server/scenarios { TestClient, anonymous, day, move_clock }
 import ./account { joined, signed_in }
 import ./board
 import ./main { play }
@@ -74,6 +74,17 @@ test "an edit from a screen that's behind doesn't undo a colleague's" {
     behind = Edit.of(rice(), Details { ..rice(), monthly_use: 120 })
     expect staff.send(Server.goods.update(id, behind)) fails e and e.code == "changed_elsewhere"
     expect staff.send(Server.goods.details(id)).monthly_use == 80
+  })
+}
+
+test "a change of monthly use applies from next month, even after one made while the clock ran ahead" {
+  play(() => {
+    (_, id) = staff_with_rice()
+    move_clock(day * 366)
+    change_good(signed_in("admin"), id, Details { ..rice(), monthly_use: 80 })
+    move_clock(day * -366)
+    change_good(signed_in("admin"), id, Details { ..rice(), monthly_use: 30 })
+    expect anonymous().send(Server.board.wanted(id)).outlook.all(it => it.need == 30)
   })
 }
 

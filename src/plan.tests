@@ -42,18 +42,27 @@ test "a change of monthly use leaves earlier months as they were" {
 
 type Few = Int where 1 <= it <= 12
 
+// The changes of monthly use can come in any order, since a clock that ran ahead may be put right.
 test "a plan matches a model that hands out one unit at a time" (
   monthly_use: Few,
+  changes: List<(Few, Few)>,
   drawn: List<(Few, Few, Few)>,
 ) {
+  var good = rice(monthly_use), needs = List.filled(14, Int(monthly_use))
+  for (new_use, from) in changes {
+    good.set_monthly_use(new_use, from)
+    if new_use == needs[13] { continue }  // Saving the listed figure again isn't a change.
+    for month in from..14 { needs[month] = new_use }
+  }
+
   gifts = drawn.map(((quantity, first_month, use_by)) => gift_of(quantity, first_month, use_by))
-  plan = Plan(rice(monthly_use), gifts)
+  plan = Plan(good, gifts)
   var taken = List.filled(14, 0)
   for i, gift in gifts {
     var left: Int = gift.quantity
     for month in 0..14 {
       var given = 0
-      while gift.first_month <= month <= gift.use_by and left > 0 and taken[month] < monthly_use {
+      while gift.first_month <= month <= gift.use_by and left > 0 and taken[month] < needs[month] {
         taken[month] += 1
         given += 1
         left -= 1
@@ -64,4 +73,6 @@ test "a plan matches a model that hands out one unit at a time" (
 
     expect plan.credits[i].estimate.unused == left
   }
+
+  for month in 0..14 { expect plan.uncovered(month) == needs[month] - taken[month] }
 }
