@@ -4,6 +4,7 @@ import server/members
 import server/private_rows { Private }
 import server/saved_state
 import server/store
+import ../share/months
 import ./good { Good }
 import ./offer { Offer }
 import ./offer_rules
@@ -76,6 +77,14 @@ pub State is saved_state.Stored {
 
     kept_units = tx.keeps_rule("a good's unit doesn't change once it has offers", units_stay)
     proved require kept_units
+
+    past_stays = goods.all_changes(before.goods, (_, old_good, new_good) => {
+      (some(was), some(now)) = (old_good, new_good) else return true
+      every month in 0..months.first_usable(tx.now) { now.need_in(month) == was.need_in(month) }
+    })
+
+    kept_past = tx.keeps_rule("months that have begun keep their monthly use", past_stays)
+    proved require kept_past
 
     offer_rules.check(before, after, edit tx)
   }

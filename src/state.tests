@@ -1,6 +1,7 @@
 // These tests break each rule in `State.rules` on purpose. The mutations never do, so nothing else
 // would notice if a rule were weakened or removed.
 import ../share/amounts { Prices }
+import ../share/months { Month }
 
 // Returns whether the rules let `user_id` make this edit, starting from a State that lists
 // rice.
@@ -35,4 +36,16 @@ test "only staff change goods, and nobody deletes one" {
   expect is_allowed("sam", staff, current => current.goods.put(id, closed))
   expect not is_allowed("ann", current => current.goods.put(id, closed))
   expect not is_allowed("sam", staff, current => current.goods.remove("rice"))
+}
+
+fn may_change_use(from: Month) -> Bool {
+  var good = rice()
+  good.set_monthly_use(each(99, 101), from)
+  is_allowed("sam", Role.staff.rank(), current => current.goods.put("rice", good))
+}
+
+// It's January 1970.
+test "months that have begun keep their monthly use" {
+  expect may_change_use(from: months.of(1970, 2))
+  expect not may_change_use(from: each(months.of(1970, 1), months.of(1969, 6), 0))
 }
