@@ -3,6 +3,7 @@
 import calls
 import server/backend { User }
 import server/private_rows { Private }
+import ./crediting { AgreedGift, saved_gift }
 import ./good { Good }
 import ./offer { Offer, Party }
 import ./plan { Gift, Plan }
@@ -84,22 +85,48 @@ pub fn check_may_offer(db: State, user: User, good_id: Str) {
 
 // Anyone's estimate depends on every agreed gift, so this reads them all. It leaves out who gave
 // them, and what they wrote.
-pub fn plan(db: State, good_id: Str) -> Plan {
-  var gifts = List<(Text, Gift)>()
+pub fn agreed_gifts(db: State, good_id: Str) -> List<AgreedGift> {
+  claim every it in result { saved_gift(db, good_id, it.gift.offer_id) == it }
+  claim every id: Text {
+    saved_gift(db, good_id, id) is none or any it in result { it.gift.offer_id == id }
+  }
+
+  claim result.all_distinct(it => it.gift.offer_id)
+
+  var gifts = List<AgreedGift>()
   for row in db.offers.all_with_key(it => it.good, good_id) {
+    invariant every it in gifts { saved_gift(db, good_id, it.gift.offer_id) == it }
+    invariant every it in gifts { _rest.rows_left().get(it.gift.offer_id) is none }
+    invariant gifts.all_distinct(it => it.gift.offer_id)
+    invariant every id: Text {
+      saved_gift(db, good_id, id) is none
+        or _rest.rows_left().get(id) is not none
+        or any it in gifts { it.gift.offer_id == id }
+    }
+
     stored = row.value()
     saved = stored.read(private_rows.read_as(stored.owner)) else panic("its owner can read it")
     agreed = saved.agreement() else continue
-    gifts.push(
-      (agreed.sequence, Gift.of(row.key(), saved.terms, agreed.quantity, agreed.first_month))
-    )
+    gift = Gift.of(row.key(), saved.terms, agreed.quantity, agreed.first_month)
+    gifts.push(AgreedGift { sequence: agreed.sequence, gift })
   }
 
-  gifts.sort_by(it => it.0)
-  Plan(good(db, good_id), gifts.map(it => it.1))
+  gifts
+}
+
+pub fn plan(db: State, good_id: Str) -> Plan {
+  claim succeeds == (db.goods.row(good_id) is not none)
+  claim if succeeds { crediting.is_plan_of(result, db, good_id) }
+
+  var gifts = agreed_gifts(db, good_id)
+  gifts.sort_by(it => (it.sequence[..], it.gift.offer_id[..]))
+  Plan(good(db, good_id), gifts.map(it => it.gift))
 }
 
 // Every good's plan, by its id.
 pub fn plans(db: State) -> Map<Text, Plan> {
+  claim succeeds and every id: Text { result.has(id) == (db.goods.row(id) is not none) }
+  claim succeeds and every id, found in result { crediting.is_plan_of(found, db, id) }
+
   Map.of(db.goods.all().keys(), id => (id, plan(db, id)))
 }

@@ -1,0 +1,54 @@
+// Which saved offers a good's plan has to credit, and in what order. This is only for proofs. It
+// doesn't call `Offer.agreement` or `Gift.of`, or a slip in those would change the rule too.
+import server/private_rows
+import ./plan { Gift, Plan }
+import ./state { State }
+
+pub data AgreedGift { sequence: Text, gift: Gift }
+
+// Returns none unless this offer is an agreed gift of this good.
+pub spec fn saved_gift(db: State, good_id: Str, id: Str) -> AgreedGift? {
+  stored = try db.offers.row(id)
+  saved = try stored.read(private_rows.read_as(stored.owner))
+  if saved.good_id != good_id { return none }
+  match saved.status {
+    :agreed(agreement) | :received(agreement) => AgreedGift {
+      sequence: agreement.sequence,
+      gift: Gift {
+        offer_id: id,
+        quantity: agreement.quantity,
+        first_month: agreement.first_month,
+        use_by: saved.terms.use_by,
+        collection_cost: saved.terms.collection_cost,
+      },
+    }
+    else => none
+  }
+}
+
+// Whether the plan credits each agreed gift of the good once, as it was agreed and in that order,
+// and no other offer.
+pub spec fn is_plan_of(plan: Plan, db: State, good_id: Str) -> Bool {
+  has_no_others = every credit in plan.credits {
+    saved_gift(db, good_id, credit.gift.offer_id)?.gift == credit.gift
+  }
+
+  has_all = every id: Text {
+    saved_gift(db, good_id, id) is none or any credit in plan.credits { credit.gift.offer_id == id }
+  }
+
+  is_in_order = every j in 0..plan.credits.size {
+    every i in 0..j {
+      comes_before(db, good_id, plan.credits[i].gift.offer_id, plan.credits[j].gift.offer_id)
+    }
+  }
+
+  db.goods.row(good_id) == plan.good and has_no_others and has_all and is_in_order
+}
+
+// No gift comes before itself, so none is in a plan twice.
+pub spec fn comes_before(db: State, good_id: Str, first_id: Str, second_id: Str) -> Bool {
+  first = saved_gift(db, good_id, first_id) else return false
+  second = saved_gift(db, good_id, second_id) else return false
+  first.sequence < second.sequence or (first.sequence == second.sequence and first_id < second_id)
+}
