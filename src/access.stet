@@ -27,6 +27,17 @@ pub fn good(db: State, id: Str) -> Good {
 // An offer that someone may see, and the side of it that they're on.
 pub data Found { id: Text, donor_id: Text, offer: Offer, party: Party }
 
+// Whether this is the offer that's saved, and the person is on that side of it.
+pub spec fn Found.is_for(self, db: State, user_id: Str, role: Int) -> Bool {
+  stored = db.offers.row(@id) else return false
+  is_on_side = match @party {
+    :donor => stored.owner == user_id
+    :staff => stored.owner != user_id and role >= Role.staff.rank()
+  }
+
+  is_on_side and identical(stored, Private(@donor_id, @offer))
+}
+
 // Returns none unless the user made this offer or is on the staff.
 pub fn open(user: User, id: Str, stored: Private<Offer>) -> Found? {
   claim (result is not none) == (stored.owner == user.id or user.role >= Role.staff.rank())
@@ -54,6 +65,10 @@ pub fn offer(db: State, user: User, id: Str) -> Found {
 }
 
 pub fn offer_as(party: Party, db: State, user: User, id: Str) -> Found {
+  claim if succeeds {
+    result.id == id and result.party == party and result.is_for(db, user.id, user.role)
+  }
+
   found = offer(db, user, id)
   if found.party == party { return found }
   fail calls.forbidden(match found.party {

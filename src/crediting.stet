@@ -52,3 +52,11 @@ pub spec fn comes_before(db: State, good_id: Str, first_id: Str, second_id: Str)
   second = saved_gift(db, good_id, second_id) else return false
   first.sequence < second.sequence or (first.sequence == second.sequence and first_id < second_id)
 }
+
+pub spec fn is_after_all(db: State, good_id: Str, sequence: Str) -> Bool {
+  opaque
+
+  every id: Text {
+    if saved_gift(db, good_id, id) is some(earlier) { earlier.sequence < sequence }
+  }
+}

@@ -7,9 +7,11 @@ import ../share/months { Month }
 import ../share/valuation { Estimate }
 import ./access { Found }
 import ./appraisal
+import ./crediting
 import ./good { Note }
-import ./offer { Event, Move }
+import ./offer { Event, Move, Offer }
 import ./offer_mail
+import ./offer_rules { OfferEdit }
 import ./plan { Gift, Plan }
 import ./state { State }
 
@@ -40,9 +42,15 @@ pub fn make(
 ) {
   // The rules go by `tx`, and a proof can't tell that a `User.of_staff` is the same person.
   require user.id == tx.user_id and user.role == tx.role
+  claim if succeeds { offer_rules.is_allowed_edit(old db, db, tx, seen.value.id) }
 
   found = access.offer_as(move.party(), db, user, seen.value.id)
-  current = standing(found, access.plan(db, found.offer.good_id), months.first_usable(tx.now))
+  check_as_seen(db, found, seen, months.first_usable(tx.now))
+  save(edit db, edit tx, found, move, message)
+}
+
+fn check_as_seen(db: State, found: Found, seen: Seen<Standing>, first_month: Month) {
+  current = standing(found, access.plan(db, found.offer.good_id), first_month)
   seen.check_unchanged(
     current,
     if seen.value.revision == current.revision {
@@ -51,14 +59,38 @@ pub fn make(
       "This offer has changed since you saw it. Check how it stands now, and decide again."
     },
   )
-
-  save(edit db, edit tx, found, move, message)
 }
 
 pub fn save(edit db: State, edit tx: Tx, found: Found, move: Move, message: Note = "") {
-  var moved = copy found.offer
+  spec may_move = found.is_for(old db, old tx.user_id, old tx.role) and found.party == move.party()
+  claim if succeeds and may_move { offer_rules.is_allowed_edit(old db, db, tx, found.id) }
+
   event = Event { move, message, user_id: tx.user_id, at: tx.now }
-  moved.apply(event, months.first_usable(tx.now), tx.new_id())
+  moved = after_event(db, found.offer, event, tx.new_id())
   db.offers.put(found.id, Private(found.donor_id, moved))
   offer_mail.queue(edit tx, found, access.good(db, moved.good_id), move, message)
+}
+
+fn after_event(db: State, was: Offer, event: Event, new_id: Str) -> Offer {
+  spec by_donor = event.move.party() is :donor
+  claim if succeeds {
+    OfferEdit { was, now: result, by_donor, by_staff: not by_donor, at: event.at }.is_allowed(db)
+  }
+
+  var moved = copy was
+  moved.apply(event, months.first_usable(event.at), next_sequence(db, was.good_id, new_id))
+  moved
+}
+
+// A new id sorts after this store's earlier ones, but a proof starts from any saved rows at all. So
+// if one of those isn't earlier, this goes just past it.
+fn next_sequence(db: State, good_id: Str, new_id: Str) -> Text {
+  claim crediting.is_after_all(db, good_id, result)
+
+  var sequence = Text(new_id)
+  for earlier in access.agreed_gifts(db, good_id) {
+    if earlier.sequence >= sequence { sequence = earlier.sequence + "0" }
+  }
+
+  sequence
 }

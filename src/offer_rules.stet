@@ -3,6 +3,8 @@
 import server/private_rows { Private }
 import server/saved_state { Tx }
 import ../share/months
+import ./access
+import ./crediting
 import ./offer { Offer }
 import ./roles { Role }
 import ./state { State }
@@ -40,10 +42,28 @@ pub fn check(before: State, after: State, edit tx: Tx) {
     all_edits(before, after, tx, is_in_time),
   )
   proved require kept_dates
+
+  kept_order = tx.keeps_rule(
+    "a new agreement sorts after its good's earlier ones",
+    all_edits(before, after, tx, change => is_last_in_line(change, before)),
+  )
+  proved require kept_order
 }
 
 // A change to an offer that was already there. A donor who has joined the staff isn't `by_staff`.
-data OfferEdit { was: Offer, now: Offer, by_donor: Bool, by_staff: Bool, at: Moment }
+pub data OfferEdit { was: Offer, now: Offer, by_donor: Bool, by_staff: Bool, at: Moment }
+
+fn OfferEdit.of(
+  was: Private<Offer>,
+  now: Private<Offer>,
+  user_id: Str,
+  role: Int,
+  at: Moment,
+) -> OfferEdit {
+  by_donor = was.owner == user_id
+  by_staff = not by_donor and role >= Role.staff.rank()
+  OfferEdit { was: opened(was), now: opened(now), by_donor, by_staff, at }
+}
 
 fn has_consent(change: OfferEdit) -> Bool {
   made = change.now.agreement() else return true
@@ -82,20 +102,45 @@ fn is_in_time(change: OfferEdit) -> Bool {
   made.first_month == months.first_usable(change.at) and made.first_month <= change.now.terms.use_by
 }
 
+fn is_last_in_line(change: OfferEdit, before: State) -> Bool {
+  made = change.now.agreement() else return true
+  if change.was.agreement() is not none { return true }
+  sorts_last(before, change.now.good_id, made.sequence)
+}
+
+fn sorts_last(db: State, good_id: Str, sequence: Str) -> Bool {
+  claim result == crediting.is_after_all(db, good_id, sequence)
+
+  access.agreed_gifts(db, good_id).all(earlier => earlier.sequence < sequence)
+}
+
 fn all_edits(before: State, after: State, tx: Tx, is_allowed: fn(OfferEdit) -> Bool) -> Bool {
   after.offers.all_changes(before.offers, (_, old_row, new_row) => {
     previous = old_row else return true
     saved = new_row else return true
-    by_donor = previous.owner == tx.user_id
-    by_staff = not by_donor and tx.role >= Role.staff.rank()
-    is_allowed(OfferEdit {
-      was: opened(previous),
-      now: opened(saved),
-      by_donor,
-      by_staff,
-      at: tx.now,
-    })
+    is_allowed(OfferEdit.of(previous, saved, tx.user_id, tx.role, tx.now))
   })
+}
+
+// Whether a change edits just this offer, and as the rules allow. Proving that once, of the
+// function that makes moves, keeps each mutation's proof short.
+pub spec fn is_allowed_edit(before: State, after: State, tx: Tx, id: Str) -> Bool {
+  previous = before.offers.row(id) else return false
+  saved = after.offers.row(id) else return false
+  change = OfferEdit.of(previous, saved, tx.user_id, tx.role, tx.now)
+  after.offers.differs_only_at(before.offers, id)
+    and saved.owner == previous.owner
+    and change.is_allowed(before)
+}
+
+pub spec fn OfferEdit.is_allowed(self, before: State) -> Bool {
+  opaque
+
+  has_consent(self)
+    and is_by_right_side(self)
+    and keeps_the_record(self)
+    and is_in_time(self)
+    and is_last_in_line(self, before)
 }
 
 fn opened(stored: Private<Offer>) -> Offer {

@@ -12,19 +12,26 @@ fn offer_that_is(status: Status) -> Offer {
   Offer { good_id: "rice", terms, status, history: [made] }
 }
 
-fn agreed(quantity: Quantity) -> Offer {
-  offer_that_is(:agreed(Agreement { quantity, first_month: next_month, sequence: "1" }))
+fn agreed(quantity: Quantity, sequence: Str = "1") -> Offer {
+  offer_that_is(:agreed(Agreement { quantity, first_month: next_month, sequence }))
 }
 
 fn rice_in(unit: Unit) -> Good {
   Good { name: "Rice", unit, prices: Prices { unit_price: 4, storage_cost: 0 }, monthly_use: 100 }
 }
 
-fn passes(user_id: Str, was: Offer?, is_promoted: Bool = false, make_edit: fn(edit State)) -> Bool {
+fn passes(
+  user_id: Str,
+  was: Offer?,
+  is_promoted: Bool = false,
+  others: [Offer] = [],
+  make_edit: fn(edit State),
+) -> Bool {
   role = if user_id == "sam" or is_promoted { Role.staff } else { Role.donor }
   var before = State {}
   before.goods.insert("rice", rice_in("bags"))
   if was is some(offer) { before.offers.insert("1", Private("ann", offer)) }
+  for i, other in others { before.offers.insert("other {i}", Private("bo", other)) }
   var after = copy before, tx = saved_state.fake_tx(user_id, Moment.epoch(), role.rank())
   make_edit(edit after)
   saved_state.run_rules(before, after, edit tx)
@@ -73,6 +80,8 @@ test "only staff ask for less, and only the donor changes the terms" {
 test "what was agreed or recorded never changes" {
   expect may("sam", agreed(500), offer_that_is(:fell_through))
   expect not may("sam", agreed(500), agreed(200))
+  expect not may("sam", agreed(500), agreed(500, sequence: "0"))
+  expect not may("sam", agreed(500), Offer { ..agreed(500), good_id: "beans" })
   expect not may("ann", agreed(500), offer_that_is(:waiting))
   expect not may("sam", agreed(500), Offer { ..agreed(500), history: [] })
 }
@@ -82,6 +91,23 @@ test "nothing is agreed once it's too late to use, even by backdating it" {
   lapsed = Offer { ..offer_that_is(:waiting), terms }
   agreement = Agreement { quantity: 500, first_month: next_month - each(0, 1), sequence: "1" }
   expect not may("sam", lapsed, Offer { ..lapsed, status: :agreed(agreement) })
+}
+
+fn may_accept_as(sequence: Str, others: [Offer]) -> Bool {
+  accepted = Private("ann", agreed(500, sequence))
+  passes("sam", offer_that_is(:waiting), others: others, db => db.offers.put("1", accepted))
+}
+
+test "a new agreement sorts after its good's earlier ones, even those that have arrived" {
+  latest = Agreement { quantity: 500, first_month: next_month, sequence: "5" }
+  others = [
+    offer_that_is(each(Status.agreed(latest), Status.received(latest))),
+    agreed(500, "2"),
+    Offer { ..agreed(500, "9"), good_id: "beans" },
+  ]
+
+  expect may_accept_as("6", others)
+  expect not may_accept_as(each("", "1", "3", "5"), others)
 }
 
 test "a good's unit doesn't change once it has offers" {
