@@ -60,3 +60,62 @@ pub spec fn is_after_all(db: State, good_id: Str, sequence: Str) -> Bool {
     if saved_gift(db, good_id, id) is some(earlier) { earlier.sequence < sequence }
   }
 }
+
+// Whether the good's gifts are all as they were, apart from new ones that come after them.
+pub spec fn only_adds_gifts(before: State, after: State, good_id: Str) -> Bool {
+  opaque
+
+  every id: Text {
+    match (saved_gift(before, good_id, id), saved_gift(after, good_id, id)) {
+      (none, some(added)) => is_after_all(before, good_id, added.sequence)
+      (was, now) => now == was
+    }
+  }
+}
+
+// Accepting a gift never takes anything from one that was agreed before it. Each keeps its place,
+// its months and its saving.
+pub proof fn earlier_gifts_keep_their_credit(
+  before: State,
+  after: State,
+  good_id: Str,
+  was: Plan,
+  now: Plan,
+) {
+  require is_plan_of(was, before, good_id) and is_plan_of(now, after, good_id)
+  require only_adds_gifts(before, after, good_id) and now.good == was.good
+
+  claim was.credits.size <= now.credits.size and now.credits[..was.credits.size] == was.credits
+
+  gifts_keep_their_places(before, after, good_id, was, now, was.credits.size)
+  plan.later_gifts_take_nothing(was, now, was.credits.size)
+}
+
+proof fn gifts_keep_their_places(
+  before: State,
+  after: State,
+  good_id: Str,
+  was: Plan,
+  now: Plan,
+  count: Size,
+) {
+  require is_plan_of(was, before, good_id) and is_plan_of(now, after, good_id)
+  require only_adds_gifts(before, after, good_id) and count <= was.credits.size
+
+  claim count <= now.credits.size
+  claim every i in 0..count { now.credits[i].gift == was.credits[i].gift }
+
+  if count > 0 {
+    gifts_keep_their_places(before, after, good_id, was, now, count - 1)
+    spec id = was.credits[count - 1].gift.offer_id
+    prove saved_gift(after, good_id, id) == saved_gift(before, good_id, id)
+    prove every i in 0..count - 1 { now.credits[i].gift.offer_id != id }
+    prove count <= now.credits.size
+    spec rival = now.credits[count - 1].gift.offer_id
+    prove rival == id or comes_before(after, good_id, rival, id)
+    prove saved_gift(before, good_id, rival) == saved_gift(after, good_id, rival)
+    prove every i in 0..count - 1 { was.credits[i].gift.offer_id != rival }
+    prove rival == id or comes_before(before, good_id, id, rival)
+    prove rival == id
+  }
+}

@@ -43,6 +43,7 @@ pub fn make(
   // The rules go by `tx`, and a proof can't tell that a `User.of_staff` is the same person.
   require user.id == tx.user_id and user.role == tx.role
   claim if succeeds { offer_rules.is_allowed_edit(old db, db, tx, seen.value.id) }
+  claim identical(db.goods, old db.goods)
 
   found = access.offer_as(move.party(), db, user, seen.value.id)
   check_as_seen(db, found, seen, months.first_usable(tx.now))

@@ -48,6 +48,21 @@ pub fn check(before: State, after: State, edit tx: Tx) {
     all_edits(before, after, tx, change => is_last_in_line(change, before)),
   )
   proved require kept_order
+
+  // Together, these rules give `crediting.earlier_gifts_keep_their_credit` what it needs.
+  if not tx.skips_proof {
+    proved require cancels_a_gift(before, after)
+      or every good_id: Text { crediting.only_adds_gifts(before, after, good_id) }
+  }
+}
+
+spec fn cancels_a_gift(before: State, after: State) -> Bool {
+  any id: Text {
+    before.offers.row(id) is some(was)
+      and opened(was).status is not :fell_through
+      and after.offers.row(id) is some(now)
+      and opened(now).status is :fell_through
+  }
 }
 
 // A change to an offer that was already there. A donor who has joined the staff isn't `by_staff`.
