@@ -29,6 +29,18 @@ pub fn quantity(offer: Offer) -> Quantity {
 // Returns an agreed gift's credit, or what an open offer would get if it were agreed now. An offer
 // that has ended or lapsed has none.
 pub fn credit(found: Found, plan: Plan, first_month: Month) -> Credit? {
+  spec terms = found.offer.terms
+  spec in_question = if found.offer.status is :asked(fewer) { fewer } else { terms.quantity }
+  claim if found.offer.status is :waiting | :asked(_) and first_month <= terms.use_by {
+    result is some(next)
+      and next.is_due(plan.good, plan.credits)
+      and next.gift == Gift.of(found.id, terms, in_question, first_month)
+  } else if result is some(own) {
+    own.gift.offer_id == found.id and plan.credits.has(own)
+  } else {
+    plan.credits.all(it => it.gift.offer_id != found.id)
+  }
+
   if stage(found.offer, first_month) is :waiting | :asked {
     return plan.credit_for(Gift.of(found.id, found.offer.terms, quantity(found.offer), first_month))
   }

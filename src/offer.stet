@@ -86,12 +86,20 @@ pub fn Offer.apply(edit self, event: Event, first_month: Month, sequence: Str) {
     event.move == :approve(made.quantity) or made.quantity == old @terms.quantity
   }
 
+  // An open offer can be accepted until it lapses.
+  claim if event.move is :accept {
+    succeeds == (old @status is :waiting | :asked(_) and first_month <= old @terms.use_by)
+  }
+
   // Accepting an offer takes all of it, and no move by staff changes its terms.
   claim if succeeds and event.move is :accept {
     @status is :agreed(whole) and whole.quantity == old @terms.quantity
   }
 
   claim if event.move.party() is :staff { identical(@terms, old @terms) }
+
+  // Each move is added to the history.
+  claim if succeeds { @history == old @history + [event] }
 
   if not can_follow(@status, event.move) { fail calls.invalid(why_not(@status)) }
   @check_figures(event.move, first_month)

@@ -152,6 +152,13 @@ fn Plan.room_for(self, gift: Gift) -> List<Units> {
 pub data MonthNeed { key month: Month, need: Quantity, uncovered: Units }
 
 pub fn Plan.outlook(self, from: Month, month_count: Size) -> List<MonthNeed> {
+  claim result.size == month_count
+  claim every i, it in result {
+    it.month == from + i
+      and it.need == @good.need_in(it.month)
+      and it.uncovered == need_left(@good, @credits, it.month)
+  }
+
   List.filled_by(month_count, i => MonthNeed {
     month: from + i,
     need: @good.need_in(from + i),
