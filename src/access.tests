@@ -1,14 +1,20 @@
+import calls { Edit, Seen }
 import server/access_test { Customer }
-import server/scenarios { TestClient, anonymous }
+import server/scenarios { Reply, TestClient, anonymous }
 import server/two_worlds
+import ../share/amounts { Quantity }
 import ./account { joined, signed_in }
 import ./board
 import ./deciding { accept_now, ask_now, seen_by }
 import ./giving { june, offer_of }
+import ./good { Note }
 import ./goods { Details, rice, staff_with_rice }
 import ./main { play }
+import ./moves { Standing }
 import ./offer { Terms }
 import ./people { id_of, invited }
+import ./offers
+import ./rivals
 
 // This fails if a user can see or change what's another's, or use what's only for staff. It finds
 // each export by itself. What the app is meant to share is listed here.
@@ -59,6 +65,113 @@ test "nobody else can tell what a donor has offered" with scenarios {
     )
 
     _ = offer_of(bo, rice_id, 100, june)
+  })
+}
+
+// What only staff and an offer's donor may know. Each part differs between the two worlds.
+data Haggle { offered: Quantity, asked: Quantity, note: Note, message: Note }
+
+const modest = Haggle { offered: 70, asked: 50, note: "Dented boxes", message: "Our van is small." }
+const grand = Haggle { offered: 900, asked: 650, note: "We're closing down", message: "Call Sam." }
+
+// Returns the id of a new offer, of which staff are asking for less.
+fn haggle_over(staff: TestClient, donor: TestClient, good_id: Str, haggle: Haggle) -> Text {
+  terms = Terms { quantity: haggle.offered, use_by: june, note: haggle.note }
+  id = donor.send(Server.giving.make_offer(good_id, terms))
+  staff.send(Server.deciding.ask_for_less(seen_by(staff, id), haggle.asked, haggle.message))
+  id
+}
+
+// One gift of 40 is approved, and another is accepted and arrives. The board shows those sizes, so
+// they're the same in both worlds.
+fn agree_gifts(staff: TestClient, donors: [TestClient], good_id: Str, haggle: Haggle) -> Reply {
+  approved = haggle_over(staff, donors[0], good_id, haggle)
+  staff.send(Server.deciding.ask_for_less(seen_by(staff, approved), 40, haggle.message))
+  donors[0].send(Server.giving.approve(seen_by(donors[0], approved)))
+
+  terms = Terms { quantity: 40, use_by: june, note: haggle.note }
+  accepted = donors[1].send(Server.giving.make_offer(good_id, terms))
+  staff.send(Server.deciding.accept(seen_by(staff, accepted), haggle.message))
+  staff.post_call(Server.deciding.set_received(seen_by(staff, accepted), true))
+}
+
+// These guesses are right in just one world, so a refusal that came after comparing them would
+// tell.
+fn guess(staff: TestClient, outsiders: [TestClient]) {
+  terms = Terms { quantity: modest.offered, use_by: june, note: modest.note }
+  for summary in staff.send(Server.offers.list()) {
+    seen = Seen.of(Standing { id: summary.id, revision: 2, quantity: modest.asked, value: none })
+    for outsider in outsiders {
+      for call in [
+        Server.giving.approve(seen),
+        Server.giving.keep_whole(seen),
+        Server.giving.withdraw(seen),
+        Server.deciding.cancel(seen),
+      ] {
+        _ = outsider.post_call(call)
+      }
+
+      _ = outsider.post_call(Server.giving.revise(summary.id, Edit.of(terms, terms)))
+      _ = outsider.post_call(Server.rivals.list(summary.id, modest.asked))
+    }
+  }
+
+  for outsider in outsiders {
+    _ = outsider.post_call(Server.account.rename(Edit.of("bo", "ann")))
+  }
+}
+
+// An outsider's own offers are valued after the secret ones, so they have one agreed and one open.
+fn compete(staff: TestClient, outsider: TestClient, good_id: Str) {
+  id = offer_of(outsider, good_id, 100, june)
+  ask_now(staff, id, 60)
+  outsider.send(Server.giving.approve(seen_by(outsider, id)))
+  _ = offer_of(outsider, good_id, 300, june)
+}
+
+test "nobody else can tell who gave an agreed gift, or what was said and asked for on the way"
+    with scenarios {
+  set_time_limit(10m)
+  two_worlds.run(play, worlds => {
+    ((admin, rice_id), (bo, _)) = (staff_with_rice(), invited("bo"))
+    (ann, cy, di) = (joined("ann"), joined("cy"), joined("di"))
+    _ = worlds.secretly_either(
+      owner: admin,
+      outsiders: [bo, anonymous()],
+      () => agree_gifts(admin, [ann, ann], rice_id, modest),
+      () => agree_gifts(admin, [cy, di], rice_id, grand),
+    )
+
+    guess(admin, [bo, anonymous()])
+    compete(admin, bo, rice_id)
+  })
+}
+
+// Leaves one offer declined, one fallen through, and one of which staff are asking for less.
+fn agree_nothing(staff: TestClient, donor: TestClient, good_id: Str, haggle: Haggle) -> Reply {
+  declined = haggle_over(staff, donor, good_id, haggle)
+  staff.send(Server.deciding.decline(seen_by(staff, declined), haggle.message))
+
+  canceled = haggle_over(staff, donor, good_id, haggle)
+  donor.send(Server.giving.approve(seen_by(donor, canceled)))
+  staff.send(Server.deciding.cancel(seen_by(staff, canceled)))
+  donor.post_call(Server.offers.one(haggle_over(staff, donor, good_id, haggle)))
+}
+
+test "nobody else can tell what staff are asking for, or what they said of an offer that has ended"
+    with scenarios {
+  set_time_limit(10m)
+  two_worlds.run(play, worlds => {
+    ((admin, rice_id), ann, (bo, _)) = (staff_with_rice(), joined("ann"), invited("bo"))
+    _ = worlds.secretly_either(
+      owner: ann,
+      outsiders: [bo, anonymous()],
+      () => agree_nothing(admin, ann, rice_id, modest),
+      () => agree_nothing(admin, ann, rice_id, grand),
+    )
+
+    guess(admin, [bo, anonymous()])
+    compete(admin, bo, rice_id)
   })
 }
 
