@@ -1,12 +1,15 @@
+import calls { Edit }
 import tasks
-import server/scenarios { TestClient, kill, start, wait }
+import server/scenarios { Reply, TestClient, kill, set_disk_fault, start, wait }
 import ./account { joined, signed_in }
 import ./giving { april, june, may, offer_of, summary_of }
 import ./goods { Details, change_good, rice, staff_with_rice }
 import ./main { play }
+import ./offer { Terms }
 import ./offers
 import ./people { invited }
 import ./roles { Role }
+import ./savings
 
 with scenarios
 
@@ -90,38 +93,87 @@ test "each side can make only its own moves, and a stranger can make none" {
   })
 }
 
+// Makes two calls at once. `simulate` tries only about a dozen orders of a whole server's tasks, so
+// it's run for each head start, and again with a disk that leaves the first change unsynced.
+fn race(send: concurrent fn(Int) -> Reply) -> List<Reply> {
+  lead = each(-4..=4)
+  starts = [max(0, -lead), max(0, lead)]
+  if each(false, true) { set_disk_fault(:slow(20ms)) }
+  simulate(only: [], () => tasks.map_index(2, i => {
+    wait(1ms * starts[i])
+    send(i)
+  }))
+}
+
 test "when two staff accept rival offers at once, one is told that the figures have changed" {
+  set_time_limit(5m)
   play(() => {
     ((admin, rice_id), (sam, _), ann) = (staff_with_rice(), invited("sam", :staff), joined("ann"))
     staff = [admin, sam]
-    accepts = staff.map(it => Server.deciding.accept(seen_by(it, offer_of(ann, rice_id, 200, may))))
-    simulate(only: [], () => {
-      replies = tasks.map_index(2, i => staff[i].post_call(accepts[i]))
-      expect replies.count(it => it.status() == 200) == 1
-      expect replies.count(it => it.contains("What this offer would save has changed")) == 1
-    })
+    ids = staff.map(_ => offer_of(ann, rice_id, 200, may))
+    accepts = ids.map(id => Server.deciding.accept(seen_by(admin, id)))
+    replies = race(i => staff[i].post_call(accepts[i]))
+    expect replies.count(it => it.status() == 200) == 1
+    expect replies.count(it => it.contains("What this offer would save has changed")) == 1
+    for i, id in ids {
+      outcome = summary_of(ann, id)
+      expect (replies[i].status(), outcome.stage, outcome.used) is (200, :agreed, some(200))
+        | (400, :waiting, some(0))
+    }
   })
 }
 
 test "when an approval crosses with a new request, just one of them stands" {
+  set_time_limit(5m)
   play(() => {
     ((staff, rice_id), ann) = (staff_with_rice(), joined("ann"))
     id = offer_of(ann, rice_id, 500, june)
     ask_now(staff, id, 300)
     approving = Server.giving.approve(seen_by(ann, id))
     asking = Server.deciding.ask_for_less(seen_by(staff, id), 200)
-    simulate(only: [], () => {
-      replies = tasks.map_index(2, i => if i == 0 {
-        ann.post_call(approving)
-      } else {
-        staff.post_call(asking)
-      })
-
-      expect replies.count(it => it.status() == 200) == 1
-    })
+    replies = race(i => if i == 0 { ann.post_call(approving) } else { staff.post_call(asking) })
+    expect replies.count(it => it.status() == 200) == 1
+    expect replies.count(it => it.contains("This offer has changed since you saw it")) == 1
 
     outcome = summary_of(ann, id)
-    expect (outcome.stage, outcome.quantity) is (:agreed, 300) | (:asked, 200)
+    expect (replies[0].status(), outcome.stage, outcome.quantity) is (200, :agreed, 300)
+      | (400, :asked, 200)
+  })
+}
+
+test "when two donors approve at once, both are agreed, but the need is only credited once" {
+  set_time_limit(5m)
+  play(() => {
+    ((staff, rice_id), donors) = (staff_with_rice(), [joined("ann"), joined("bo")])
+    approvals = donors.map(donor => {
+      id = offer_of(donor, rice_id, 500, may)
+      ask_now(staff, id, 150)
+      Server.giving.approve(seen_by(donor, id))
+    })
+
+    expect race(i => donors[i].post_call(approvals[i])).all(it => it.status() == 200)
+    expect staff.send(Server.savings.report()).map(it => (it.used, it.unused))
+      == [(150, 0), (50, 100)]
+  })
+}
+
+test "when an acceptance crosses with new terms, staff aren't held to terms that they didn't see" {
+  set_time_limit(5m)
+  play(() => {
+    ((staff, rice_id), ann) = (staff_with_rice(), joined("ann"))
+    id = offer_of(ann, rice_id, 200, may)
+    free = Terms { quantity: 200, use_by: may }
+    accepting = Server.deciding.accept(seen_by(staff, id))
+    revising = Server.giving.revise(id, Edit.of(free, Terms { ..free, collection_cost: 900 }))
+    replies = race(i => if i == 0 { staff.post_call(accepting) } else { ann.post_call(revising) })
+    expect replies.count(it => it.status() == 200) == 1
+
+    outcome = ann.send(Server.offers.one(id))
+    expect (replies[0].status(), outcome.summary.stage, outcome.terms == free) is (
+      200,
+      :agreed,
+      true,
+    ) | (400, :waiting, false)
   })
 }
 
