@@ -1,10 +1,14 @@
+import random
 import test_tabs { css }
 import server/scenarios { TestClient, anonymous }
+import ../share/amounts { Prices }
 import ./account { joined, signed_in }
-import ./deciding { accept_now, ask_now, seen_by }
-import ./giving { april, june, offer_of }
-import ./goods { Details, rice, staff_with_rice }
+import ./deciding { accept_now, ask_now, let_a_month_pass, seen_by }
+import ./giving { april, june, offer_of, summary_of }
+import ./goods { Details, change_good, rice, staff_with_rice }
 import ./main { play }
+import ./offers
+import ./board
 
 with scenarios
 
@@ -46,5 +50,141 @@ test "only staff can download the savings" {
 
     expect signed_in("ann").get("/savings.csv").status() == 403
     expect anonymous().get("/savings.csv").status() == 401
+  })
+}
+
+// ## The whole appeal against a plain model
+
+// A model's months count from March 2027, when a scene starts. Its money is in cents.
+const month_count = 30
+
+data ModelGood { id: Text, price: Int, storage: Int, needs: List<Int> }
+data ModelOffer { id: Text, good: Int, quantity: Int, use_by: Int, collection: Int, first: Int = 0 }
+
+data Appeal {
+  month: Int = 0,
+  goods: List<ModelGood> = [],
+  open: List<ModelOffer> = [],
+  gifts: List<ModelOffer> = [],  // in the order that they were agreed
+}
+
+// Takes each unit's month out of the good's needs. Returns how many are used, and what they save.
+fn hand_out(edit good: ModelGood, gift: ModelOffer) -> (Int, Int) {
+  var used = 0, cents = -gift.collection
+  for _ in 0..gift.quantity {
+    for month in gift.first..=gift.use_by {
+      if good.needs[month] > 0 {
+        good.needs[month] -= 1
+        used += 1
+        cents += good.price
+        break
+      }
+
+      cents -= good.storage
+    }
+  }
+
+  (used, cents)
+}
+
+fn Appeal.compare(self, staff: TestClient) {
+  (lines, listed) = (staff.send(Server.savings.report()), staff.send(Server.offers.list()))
+  var unmet = copy @goods, values = List<(Text, Int, Int)>()
+  for gift in @gifts {
+    (used, cents) = hand_out(edit unmet[gift.good], gift)
+    values.push((gift.id, used, cents))
+  }
+
+  expect lines.map(it => (it.id, it.used, it.saving.units)).sorted() == values.sorted()
+
+  overview = anonymous().send(Server.board.overview())
+  expect overview.gift_count == @gifts.size and overview.saving.units == values.sum(it => it.2)
+  for i, good in unmet {
+    expect overview.goods[i].outlook.map(it => Int(it.uncovered)) == good.needs[@month + 1..][..12]
+  }
+
+  for open in @open {
+    var good = copy unmet[open.good]
+    (used, cents) = hand_out(edit good, ModelOffer { ..open, first: @month + 1 })
+    values.push((open.id, used, cents))
+  }
+
+  expect listed.filter_map(it => some((it.id, try it.used, (try it.saving).units))).sorted()
+    == values.sorted()
+}
+
+fn Appeal.make_offer(edit self, edit rng: random.Rng, donor: TestClient) {
+  (good, quantity) = (rng.below(2), 2 + rng.below(250))
+  (use_by, collection) = (@month + 1 + rng.below(5), rng.below(5000))
+  id = offer_of(donor, @goods[good].id, quantity, april - 1 + use_by, Money.units(collection))
+  @open.push(ModelOffer { id, good, quantity, use_by, collection })
+}
+
+fn Appeal.agree(edit self, edit rng: random.Rng, staff: TestClient, donor: TestClient) {
+  var gift = ModelOffer { ..@open.remove(rng.below(@open.size)), first: @month + 1 }
+  if rng.below(2) == 0 {
+    accept_now(staff, gift.id)
+  } else {
+    gift.quantity = 1 + rng.below(gift.quantity - 1)
+    ask_now(staff, gift.id, gift.quantity)
+    donor.send(Server.giving.approve(seen_by(donor, gift.id)))
+  }
+
+  if rng.below(2) == 0 {
+    staff.send(Server.deciding.set_received(seen_by(staff, gift.id), true))
+  }
+
+  @gifts.push(gift)
+}
+
+fn Appeal.lose_gift(edit self, edit rng: random.Rng, staff: TestClient) {
+  id = @gifts.remove(rng.below(@gifts.size)).id
+  if summary_of(staff, id).stage is :received {
+    staff.send(Server.deciding.set_received(seen_by(staff, id), false))
+  }
+
+  staff.send(Server.deciding.cancel(seen_by(staff, id)))
+}
+
+fn Appeal.edit_good(edit self, edit rng: random.Rng, staff: TestClient) {
+  (first, monthly_use) = (@month + 1, 1 + rng.below(150))
+  edit good = @goods[rng.below(2)]
+  (good.price, good.storage) = (1 + rng.below(500), rng.below(100))
+  for month in first..month_count { good.needs[month] = monthly_use }
+  prices = Prices { unit_price: Money.units(good.price), storage_cost: Money.units(good.storage) }
+  listed = staff.send(Server.goods.details(good.id))
+  change_good(staff, good.id, Details { ..listed, prices, monthly_use })
+}
+
+test "through a long appeal, the report, the board and the offers match a plain model" (seed: u64) {
+  set_time_limit(5m)
+  play(() => {
+    var staff = signed_in("admin"), ann = joined("ann"), appeal = Appeal {}, rng = random.new(seed)
+    for name in ["Rice", "Beans"] {
+      id = staff.send(Server.goods.add(Details { ..rice(), name }))
+      appeal.goods.push(ModelGood {
+        id,
+        price: 400,
+        storage: 25,
+        needs: List.filled(month_count, 100),
+      })
+    }
+
+    for _ in 0..40 {
+      match rng.below(12) {
+        0..=3 if not appeal.open.is_empty() => appeal.agree(edit rng, staff, ann)
+        4 if not appeal.gifts.is_empty() => appeal.lose_gift(edit rng, staff)
+        5 | 6 => appeal.edit_good(edit rng, staff)
+        7 if appeal.month < 12 => {
+          let_a_month_pass()
+          appeal.month += 1
+          appeal.open.retain(it => it.use_by > appeal.month)  // The others have lapsed.
+          (staff, ann) = (signed_in("admin"), signed_in("ann"))
+        }
+        else => appeal.make_offer(edit rng, ann)
+      }
+
+      appeal.compare(staff)
+    }
   })
 }
