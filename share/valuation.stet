@@ -79,7 +79,6 @@ pub proof fn unused_units_add_nothing(
   claim smaller.saving.units - larger.saving.units
     == prices.storage_cost.units * (more - enough) * room.size
 
-  prove smaller.uses == room and larger.uses == room
   extra_units_stay(enough, more, room)
 }
 

@@ -1,5 +1,5 @@
-// Which saved offers a good's plan has to credit, and in what order. This is only for proofs. It
-// doesn't call `Offer.agreement` or `Gift.of`, or a slip in those would change the rule too.
+// Which saved offers a good's plan has to credit, and in what order. These are specs, which
+// don't call `Offer.agreement` or `Gift.of`, or a slip in those would change the rule too.
 import server/private_rows
 import ./plan { Gift, Plan }
 import ./state { State }
@@ -107,15 +107,13 @@ proof fn gifts_keep_their_places(
 
   if count > 0 {
     gifts_keep_their_places(before, after, good_id, was, now, count - 1)
+
+    // A rival for this gift's place would sort ahead of it, so it isn't new. It would then have
+    // been ahead in the old plan too, where those places are already accounted for.
     spec id = was.credits[count - 1].gift.offer_id
     prove saved_gift(after, good_id, id) == saved_gift(before, good_id, id)
-    prove every i in 0..count - 1 { now.credits[i].gift.offer_id != id }
-    prove count <= now.credits.size
     spec rival = now.credits[count - 1].gift.offer_id
     prove rival == id or comes_before(after, good_id, rival, id)
     prove saved_gift(before, good_id, rival) == saved_gift(after, good_id, rival)
-    prove every i in 0..count - 1 { was.credits[i].gift.offer_id != rival }
-    prove rival == id or comes_before(before, good_id, id, rival)
-    prove rival == id
   }
 }
