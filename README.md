@@ -21,21 +21,38 @@ That command and the tests need Node 22.15 or later, and one script needs Python
 | Rule | Where | What's only tested |
 |-|-|-|
 | A reduced quantity is agreed only by its donor, at exactly the number that staff are asking for. Staff can only accept an open offer whole, and never their own | Every mutation, in src/offer_rules.stet | That this is the number on the donor's screen |
-| Only the donor changes an offer's terms, and not once it's settled. An agreement can fall through, but can't be altered. No offer is deleted, and its history only grows | The same | That each move is added to the history |
-| Nothing is agreed once it's too late to use | The same | Finding next month from the clock |
+| Until it lapses, an open offer can be accepted, and the number that's asked for can be approved | `Offer.apply`, in src/offer.stet | That the routes let such a request through, and refuse one from a screen that's out of date |
+| Only the donor changes an offer's terms, and not once it's settled. An agreement can fall through, but can't be altered. No offer is deleted, and its history only grows. Each move is added to it | Every mutation, in src/offer_rules.stet. The last is of `Offer.apply` | That an entry has the right author and message |
+| Nothing is agreed once it's too late to use | Every mutation, in src/offer_rules.stet | Finding next month from the clock |
 | Only staff change goods, nobody deletes one, and its unit doesn't change once it has offers | Every mutation, in src/state.stet | That a name can't be listed twice |
-| A good's gifts are never credited with more than a month's need, or with a month after their date. Adding one takes nothing from the earlier ones | Every plan, in src/plan.stet | Finding the agreed gifts and their order, and each month's need after the monthly use has changed |
-| A gift is credited with as many units as there's room for by its date, and the rest avoid no purchases. Its saving is those units' price, less storage and collection | share/valuation.stet | The storage cost and the best amount, against models that try each unit and each amount |
-| An offer is opened only for its donor or for staff. Apart from that, only the rules and the plan can look inside one | src/access.stet and src/main.stet | That no reply passes on what the plan has read, beyond the board's totals |
+| Months that have begun keep their monthly use. A new figure applies to every month from the one that it's set for | Every mutation, in src/state.stet. The second is in src/good.stet | Finding next month, and that the edit form's figure is set for it |
+| A good's plan credits each of its agreed or received gifts once, at the agreed quantity and in the order of agreement, and no other offer | `access.plan`, against src/crediting.stet | That each reply uses the right good's plan, and the totals on the board and in the report |
+| A good's gifts are never credited with more than a month's need. Each gets all the need that earlier gifts leave, from its first month to its date, for as long as it lasts. Its saving counts just those units | Every plan, in src/plan.stet | The charts |
+| An open offer is valued as if it were agreed next, at the quantity that's asked for or else offered | `appraisal.credit` | The page's estimate as someone types, which picks its own months for the proved arithmetic, and the warning about rivals |
+| A new agreement comes after its good's earlier ones. Unless a gift falls through or the good is edited, a change leaves each earlier gift its months and its saving. No decision edits a good | Every mutation, in src/offer_rules.stet, with the lemma in src/crediting.stet. The last is of `moves.make` | That staff's button marks a gift as fallen through |
+| A gift is credited with as many units as there's room for by its date. Its saving is those units' price, less collection, and less storage on every unit that's left at each month's end. A further unit never raises the saving, and lowers it by just its storage | share/valuation.stet | The best amount, against a model that tries each amount |
+| An offer is opened only for its donor or for staff. Apart from that, only the rules, the index by good and `access.agreed_gifts` look inside one. That gives out no donor, note or message | src/access.stet and src/main.stet | That no reply tells an outsider more than the board's totals do |
+
+The proofs cover calls that return, and take Stet's store on trust. Those about every mutation say how rows may change, and nothing of rows that were saved before the rule was added.
+
+## What's checked at run time
+
+Each rule on saved data is also checked before a change is saved. Two things are checked and not proved: that only staff set someone else's name, and that the user who is passed to `moves.make` is the one whom the change is for.
 
 ## What's only tested
 
-Everything on the page, the totals, the download, the mail and accounts. Scenes read back the figures and charts, and try stale screens, people acting at once, lost replies, crashes, lapsed offers, and strangers who call the server directly. A script runs 500 gifts of one good through the built server.
+Everything on the page, the totals, the download, the mail and accounts.
+
+- **Scenes** read back the figures and charts, and try stale screens, lost replies, crashes, lapsed offers, a clock that's put back, and strangers who call the server directly.
+- **A plain model** follows each unit through generated appeals of 40 steps, in which months pass, goods are edited and gifts fall through. The report, the board and the list of offers have to match it after each step.
+- **Privacy** is tested by playing a scene in two worlds, and comparing all that another donor or a visitor is sent. The worlds differ in a waiting offer's terms, who gave an agreed gift, the notes, staff's messages and the numbers that are asked for. Timing and mail aren't compared.
+- **Four races** each run nearly 300 times, with different head starts, disk speeds and orders of tasks. That's a sample of the orders, and not all of them.
+- **A script** runs 500 gifts of one good through the built server.
 
 ## Where things are
 
 - share/ has the arithmetic, which the server and the page both use.
-- In src/, start with good, offer and plan, which hold the ideas. state and offer_rules guard what's saved, and access says who sees what. The page calls board, goods, giving, offers, deciding, rivals and savings.
+- In src/, start with good, offer and plan, which hold the ideas. state and offer_rules guard what's saved, crediting says which gifts a plan has to have, and access says who sees what. The page calls board, goods, giving, offers, deciding, rivals and savings.
 - site/src/ has the screens, starting from app.stet.
 
 The page uses Stet's look, data_table, tabs, dialog, toasts, tooltips, relative_time, avatar and icons. The charts are drawn here, since Stet has no part for them. An estimate's working is a definition list and not a data_table, since its lines are a sum that mustn't be sorted. The use-by month is a plain select and not a combobox, since months are in a known order and a phone has its own picker. People is the starter's list. No screen has enough commands for menus or shortcuts.
