@@ -38,7 +38,7 @@ The brief leaves these open. Each says what the app does today.
 - A decision is refused if the offer has changed since the person saw it. For staff, a change in what an open offer would save counts too.
 - Staff may accept an offer that loses money, and the button says so. They may also accept the whole of one while they're asking for less.
 - A use-by month can be from next month to five years ahead. An offer that's still open when that month begins has lapsed, until the donor gives a later one.
-- When a good's monthly use changes, the agreed gifts are spread again. The change replaces any that hasn't begun, such as one made while the server's clock ran ahead.
+- When a good's monthly use changes, the agreed gifts are spread again. The change replaces any that hasn't begun, such as one made while the server's clock ran ahead. Saving the same figure again changes nothing.
 - Savings use a good's prices as they're listed now, so correcting a price corrects every figure.
 - A good is closed, never deleted. It then leaves the board and takes no new offers, but its open offers can still be settled.
 - A good's unit can't change once it has offers, since that would change what their numbers mean.
