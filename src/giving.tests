@@ -106,6 +106,20 @@ test "an offer is made once, whatever the network does" with test_tabs {
   })
 }
 
+test "an offer that was typed in bags isn't saved in pallets" with test_tabs {
+  play(() => {
+    ((staff, rice_id), ann) = (staff_with_rice(), joined("ann"))
+    tab = ann.open_tab("/goods/{rice_id}/offer")
+    tab.type("How many bags", "500")
+    tab.type("Use by the end of", "Jun 2027")
+    tab.set_network(:late_request(2s))
+    tab.click("Send offer")
+    change_good(staff, rice_id, Details { ..rice(), unit: "pallets" })
+    wait(10s)
+    expect ann.send(Server.offers.list()).map(it => "{it.offered} {it.unit}") == []
+  })
+}
+
 test "changing an offer ends a request for less, but saving it as it was doesn't" with test_tabs {
   play(() => {
     ((staff, rice_id), ann) = (staff_with_rice(), joined("ann"))
