@@ -42,6 +42,7 @@ The brief leaves these open. Each says what the app does today.
 - Savings use a good's prices as they're listed now, so correcting a price corrects every figure.
 - A good is closed, never deleted. It then leaves the board and takes no new offers, but its open offers can still be settled.
 - A good's unit can't change once it has offers, since that would change what their numbers mean.
+- If a good's name or unit changes while a donor is making an offer, they're told, and have to send it again.
 - If a donor changes an offer while a smaller amount is asked for, that request ends.
 - A gift that falls through counts for nothing, and later gifts move up into its months.
 - A gift counts from when it's agreed, whether or not it has arrived.

@@ -23,6 +23,7 @@ That command and the tests need Node 22.15 or later, and one script needs Python
 | A reduced quantity is agreed only by its donor, at exactly the number that staff are asking for. Staff can only accept an open offer whole, and never their own | Every mutation, in src/offer_rules.stet | That this is the number on the donor's screen |
 | Until it lapses, an open offer can be accepted, and the number that's asked for can be approved | `Offer.apply`, in src/offer.stet | That the routes let such a request through, and refuse one from a screen that's out of date |
 | Only the donor changes an offer's terms, and not once it's settled. An agreement can fall through, but can't be altered. No offer is deleted, and its history only grows. Each move is added to it | Every mutation, in src/offer_rules.stet. The last is of `Offer.apply` | That an entry has the right author and message |
+| A new offer is refused unless its good still has the name and unit that came with it | `giving.make_offer` | That those are the ones on the donor's screen |
 | Nothing is agreed once it's too late to use | Every mutation, in src/offer_rules.stet | Finding next month from the clock |
 | Only staff change goods, nobody deletes one, and its unit doesn't change once it has offers | Every mutation, in src/state.stet | That a name can't be listed twice |
 | Months that have begun keep their monthly use. A new figure applies to every month from the one that it's set for | Every mutation, in src/state.stet. The second is in src/good.stet | Finding next month, and that the edit form's figure is set for it |
@@ -46,7 +47,7 @@ Everything on the page, the totals, the download, the mail and accounts.
 - **Scenes** read back the figures and charts, and try stale screens, lost replies, crashes, lapsed offers, a clock that's put back, and strangers who call the server directly.
 - **A plain model** follows each unit through generated appeals of 40 steps, in which months pass, goods are edited and gifts fall through. The report, the board and the list of offers have to match it after each step.
 - **Privacy** is tested by playing a scene in two worlds, and comparing all that another donor or a visitor is sent. The worlds differ in a waiting offer's terms, who gave an agreed gift, the notes, staff's messages and the numbers that are asked for. Timing and mail aren't compared.
-- **Four races** each run nearly 300 times, with different head starts, disk speeds and orders of tasks. That's a sample of the orders, and not all of them.
+- **Five races** each run nearly 300 times, with different head starts, disk speeds and orders of tasks. That's a sample of the orders, and not all of them.
 - **A script** runs 500 gifts of one good through the built server.
 
 ## Where things are

@@ -6,7 +6,7 @@ import ../share/amounts { Quantity }
 import ./account { joined, signed_in }
 import ./board
 import ./deciding { accept_now, ask_now, seen_by }
-import ./giving { june, offer_of }
+import ./giving { item_seen_by, june, offer_of }
 import ./good { Note }
 import ./goods { Details, rice, staff_with_rice }
 import ./main { play }
@@ -24,7 +24,7 @@ test "each route keeps users apart" with scenarios {
     :shared("/_calls/account/join"),
     :shared("/_calls/reset/*"),
     :shared("/_calls/board/*"),
-    :shared_input("POST /_calls/giving/make_offer", "good_id"),  // Anyone may offer any good.
+    :shared_input("POST /_calls/giving/make_offer", "seen.good_id"),  // Anyone may offer any good.
   ])
 }
 
@@ -60,8 +60,8 @@ test "nobody else can tell what a donor has offered" with scenarios {
     _ = worlds.secretly_either(
       owner: ann,
       outsiders: [bo, anonymous()],
-      () => ann.post_call(Server.giving.make_offer(rice_id, small)),
-      () => ann.post_call(Server.giving.make_offer(rice_id, large)),
+      () => ann.post_call(Server.giving.make_offer(item_seen_by(ann, rice_id), small)),
+      () => ann.post_call(Server.giving.make_offer(item_seen_by(ann, rice_id), large)),
     )
 
     _ = offer_of(bo, rice_id, 100, june)
@@ -77,7 +77,7 @@ const grand = Haggle { offered: 900, asked: 650, note: "We're closing down", mes
 // Returns the id of a new offer, of which staff are asking for less.
 fn haggle_over(staff: TestClient, donor: TestClient, good_id: Str, haggle: Haggle) -> Text {
   terms = Terms { quantity: haggle.offered, use_by: june, note: haggle.note }
-  id = donor.send(Server.giving.make_offer(good_id, terms))
+  id = donor.send(Server.giving.make_offer(item_seen_by(donor, good_id), terms))
   staff.send(Server.deciding.ask_for_less(seen_by(staff, id), haggle.asked, haggle.message))
   id
 }
@@ -90,7 +90,7 @@ fn agree_gifts(staff: TestClient, donors: [TestClient], good_id: Str, haggle: Ha
   donors[0].send(Server.giving.approve(seen_by(donors[0], approved)))
 
   terms = Terms { quantity: 40, use_by: june, note: haggle.note }
-  accepted = donors[1].send(Server.giving.make_offer(good_id, terms))
+  accepted = donors[1].send(Server.giving.make_offer(item_seen_by(donors[1], good_id), terms))
   staff.send(Server.deciding.accept(seen_by(staff, accepted), haggle.message))
   staff.post_call(Server.deciding.set_received(seen_by(staff, accepted), true))
 }
@@ -208,8 +208,8 @@ fn set_up_users(name: Str) -> Customer {
 fn make_offers(donor: TestClient, name: Str, staff: TestClient) {
   listed = staff.send(Server.board.overview()).goods.size
   good_id = staff.send(Server.goods.add(Details { ..rice(), name: "Good {listed}" }))
-  offering =
-    Server.giving.make_offer(good_id, Terms { quantity: 90, use_by: june, note: "From {name}" })
+  terms = Terms { quantity: 90, use_by: june, note: "From {name}" }
+  offering = Server.giving.make_offer(item_seen_by(donor, good_id), terms)
   _ = donor.send(offering)
   ask_now(staff, donor.send(offering), 80)
   accept_now(staff, donor.send(offering))

@@ -2,7 +2,7 @@ import calls { Edit }
 import tasks
 import server/scenarios { Reply, TestClient, kill, set_disk_fault, start, wait }
 import ./account { joined, signed_in }
-import ./giving { april, june, may, offer_of, summary_of }
+import ./giving { april, item_seen_by, june, may, offer_of, summary_of }
 import ./goods { Details, change_good, rice, staff_with_rice }
 import ./main { play }
 import ./offer { Terms }
@@ -174,6 +174,22 @@ test "when an acceptance crosses with new terms, staff aren't held to terms that
       :agreed,
       true,
     ) | (400, :waiting, false)
+  })
+}
+
+test "when a good's first offer crosses with a new unit, just one of them stands" {
+  set_time_limit(5m)
+  play(() => {
+    ((staff, rice_id), ann) = (staff_with_rice(), joined("ann"))
+    terms = Terms { quantity: 200, use_by: may }
+    offering = Server.giving.make_offer(item_seen_by(ann, rice_id), terms)
+    editing = Server.goods.update(rice_id, Edit.of(rice(), Details { ..rice(), unit: "pallets" }))
+    replies = race(i => if i == 0 { ann.post_call(offering) } else { staff.post_call(editing) })
+    expect replies.count(it => it.status() == 200) == 1
+
+    offer_count = ann.send(Server.offers.list()).size
+    unit = copy staff.send(Server.goods.details(rice_id)).unit
+    expect (replies[0].status(), offer_count, unit[..]) is (200, 1, "bags") | (400, 0, "pallets")
   })
 }
 

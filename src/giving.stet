@@ -8,14 +8,31 @@ import ./moves { Standing }
 import ./offer { Event, Offer, Terms }
 import ./state { State }
 
+// What an offer is of, which gives its quantity a meaning. Staff can edit a good while a donor is
+// typing, so the page sends this back.
+pub data Item { good_id: Text, name: Text, unit: Text }
+
 export mutation make_offer(
   user: User,
   edit db: State,
   edit tx: Tx,
-  good_id: Text,
+  seen: Seen<Item>,
   terms: Terms,
 ) -> Text {
+  claim if succeeds {
+    db.goods.row(seen.value.good_id) is some(listed)
+      and listed.name == seen.value.name
+      and listed.unit == seen.value.unit
+  }
+
+  good_id = seen.value.good_id
   access.check_may_offer(db, user, good_id)
+  good = access.good(db, good_id)
+  seen.check_unchanged(
+    Item { good_id, name: good.name, unit: good.unit },
+    "This has changed to {good.unit} of {good.name}. Check your offer, and send it again.",
+  )
+
   id = tx.new_id()
   var made = Offer { good_id, terms }
   event = Event { move: :propose(terms), message: "", user_id: user.id, at: tx.now }

@@ -4,6 +4,7 @@ import server/scenarios { TestClient, anonymous, wait }
 import ../share/amounts { Cost, Quantity }
 import ../share/months { Month }
 import ./account { join_by_form, joined }
+import ./board
 import ./deciding { accept_now, ask_now }
 import ./goods { Details, change_good, rice, staff_with_rice }
 import ./main { play }
@@ -15,6 +16,12 @@ pub const april = months.of(2027, 4)
 pub const may = months.of(2027, 5)
 pub const june = months.of(2027, 6)
 
+// The good as a donor's form would show it now.
+pub fn item_seen_by(client: TestClient, good_id: Str) -> Seen<Item> {
+  good = client.send(Server.board.wanted(good_id)).details
+  Seen.of(Item { good_id, name: good.name, unit: good.unit })
+}
+
 pub fn offer_of(
   donor: TestClient,
   good_id: Str,
@@ -22,7 +29,8 @@ pub fn offer_of(
   use_by: Month,
   collection_cost: Cost = 0,
 ) -> Text {
-  donor.send(Server.giving.make_offer(good_id, Terms { quantity, use_by, collection_cost }))
+  terms = Terms { quantity, use_by, collection_cost }
+  donor.send(Server.giving.make_offer(item_seen_by(donor, good_id), terms))
 }
 
 pub fn summary_of(client: TestClient, id: Str) -> Summary {
@@ -50,7 +58,9 @@ test "an offer is refused if it's too late, from staff, or for something that is
     ((staff, rice_id), ann) = (staff_with_rice(), joined("ann"))
     expect offer_of(ann, rice_id, 10, april - 1) fails e and e.message.contains("from next month")
     expect offer_of(staff, rice_id, 10, may) fails e and e.kind is :forbidden
-    expect offer_of(ann, "gold", 10, may) fails e and e.kind is :not_found
+    gold = Seen.of(Item { good_id: "gold", name: "Gold", unit: "bars" })
+    expect ann.send(Server.giving.make_offer(gold, Terms { quantity: 10, use_by: may })) fails e
+      and e.kind is :not_found
     change_good(staff, rice_id, Details { ..rice(), is_open: false })
     expect offer_of(ann, rice_id, 10, may) fails e and e.message.contains("no longer taking offers")
   })

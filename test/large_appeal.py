@@ -43,9 +43,10 @@ def run_appeal():
     rice = {"name": "Rice", "unit": "bags", "prices": prices, "monthly_use": MILLION}
     good_id = staff("goods/add", entered=rice)
     use_by = donor("board/wanted", id=good_id)["outlook"][MONTHS - 1]["month"]
+    item = {"good_id": good_id, "name": "Rice", "unit": "bags"}
     for _ in range(GIFTS):
         terms = {"quantity": MILLION, "use_by": use_by, "collection_cost": 1}
-        offer_id = donor("giving/make_offer", good_id=good_id, terms=terms)
+        offer_id = donor("giving/make_offer", seen=item, terms=terms)
         staff("deciding/accept", seen=staff("offers/one", id=offer_id)["standing"])
 
     started = time.monotonic()

@@ -1,4 +1,5 @@
 // The screens where a donor makes an offer and changes one. Each values it as they type.
+import calls
 import editing { Draft }
 import router
 import widgets/toasts
@@ -6,7 +7,7 @@ import ../../share/amounts { Prices }
 import ../../share/valuation
 import ../../src/account
 import ../../src/board
-import ../../src/giving
+import ../../src/giving { Item }
 import ../../src/offer { Terms }
 import ../../src/offers
 import ../../src/plan { MonthNeed }
@@ -20,6 +21,7 @@ view NewOffer(id: Text) at "/goods/{id}/offer" in WidePage {
   live donor = await Server.account.my_name()
   live wanted = await Server.board.wanted(id)
   live good = @wanted.details
+  live decision = calls.deciding_on(Item { good_id: id, name: @good.name, unit: @good.unit })
   var draft = Draft<Terms>.blank()
 
   <title>"Offer {@good.name}"</title>
@@ -33,7 +35,7 @@ view NewOffer(id: Text) at "/goods/{id}/offer" in WidePage {
       edits={edit @draft}
       key={id}
       on.submit={
-        offer_id = await Server.giving.make_offer(id, form)
+        offer_id = await Server.giving.make_offer(@decision.seen, form)
         toasts.show("Thank you. Your offer has been sent.", kind: :success)
         router.push("/offers/{offer_id}")
       }
