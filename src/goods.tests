@@ -67,6 +67,15 @@ test "a good can't be listed twice, however it's spelled" {
   })
 }
 
+test "a second space doesn't make another good" {
+  play(() => {
+    staff = signed_in("admin")
+    _ = staff.send(Server.goods.add(Details { ..rice(), name: "Brown rice" }))
+    again = Details { ..rice(), name: "Brown  rice" }
+    expect staff.send(Server.goods.add(again)) fails e and e.message.contains("already listed")
+  })
+}
+
 test "an edit from a screen that's behind doesn't undo a colleague's" {
   play(() => {
     (staff, id) = staff_with_rice()
