@@ -76,6 +76,47 @@ test "a second space doesn't make another good" {
   })
 }
 
+// Spaces and invisible characters, as come with a name that's pasted from a page or a spreadsheet.
+table Gap  | text: Str {
+  space    | " "
+  tab      | "\t"
+  line     | "\n"
+  no_break | "\u{a0}"
+  narrow   | "\u{202f}"
+}
+
+table Invisible | text: Str {
+  nothing       | ""
+  zero_width    | "\u{200b}"
+  soft_hyphen   | "\u{ad}"
+  direction     | "\u{200e}"
+  order_mark    | "\u{feff}"
+}
+
+test "names that read alike are one good, and names that don't are two" (
+  gaps: List<(Gap, Invisible)>,
+  hidden: Invisible,
+  is_upper: Bool,
+) {
+  var db = State {}
+  db.goods.insert("rice", Good {
+    name: "Brown rice",
+    unit: "bags",
+    prices: rice().prices,
+    monthly_use: 100,
+  })
+
+  gap = gaps.map(it => "{it.0.text}{it.1.text}").join("")
+  brown = if is_upper { "BRO{hidden.text}WN" } else { "bro{hidden.text}wn" }
+  check_name_is_free(db, "new", "{brown}{gap}rice{gap}flour")
+  if gaps.is_empty() {
+    check_name_is_free(db, "new", "{brown}rice")
+  } else {
+    again: Text = each("{brown}{gap}rice", "{gap}{brown}{gap}rice{gap}")
+    expect check_name_is_free(db, "new", again) fails e and e.message.contains("already listed")
+  }
+}
+
 test "an edit from a screen that's behind doesn't undo a colleague's" {
   play(() => {
     (staff, id) = staff_with_rice()
