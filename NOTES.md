@@ -46,7 +46,7 @@ The brief leaves these open. Each says what the app does today.
 - If a donor changes an offer while a smaller amount is asked for, that request ends.
 - A gift that falls through counts for nothing, and later gifts move up into its months.
 - A gift counts from when it's agreed, whether or not it has arrived.
-- Two goods can't have the same name, since their gifts could then be credited with the same need.
+- Two goods can't have the same name, since their gifts could then be credited with the same need. Case, extra spaces and invisible characters don't make a name different.
 - The board's totals are public, so someone who watches them can work out the size and value of a gift as it's agreed, but not who gave it.
 - A donor is mailed when staff accept, decline, ask for less or record that a gift fell through. Staff get no mail, but see a count of the offers to decide.
 - Staff can't make offers.

@@ -57,9 +57,22 @@ export mutation update(
 
 // If a good were listed twice, two gifts could each be credited with the same need.
 fn check_name_is_free(db: State, id: Str, name: Str) {
+  // If two saved goods are already alike, staff can still edit them, so as to close one.
+  if db.goods.get(id)?.name == name { return }
+  key = as_read(name)
   for row in db.goods.all() {
-    if row.key() != id and unicode.name_key(row.value().name) == unicode.name_key(name) {
+    if row.key() != id and as_read(row.value().name) == key {
       fail calls.invalid("That's already listed. Edit or reopen it from the board.", field: "name")
     }
   }
+}
+
+// A name without its case, its spacing or its invisible characters, which don't tell goods apart.
+fn as_read(name: Str) -> Text {
+  var visible = ""
+  for c in name.chars {
+    if not unicode.is_default_ignorable(c) { visible.push_char(c) }
+  }
+
+  unicode.name_key(unicode.words(visible).join(" "))
 }

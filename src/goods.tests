@@ -93,19 +93,22 @@ table Invisible | text: Str {
   order_mark    | "\u{feff}"
 }
 
+// Each good's id is its name.
+fn listing(names: [Str]) -> State {
+  var db = State {}
+  for name in names {
+    db.goods.insert(name, Good { name, unit: "bags", prices: rice().prices, monthly_use: 100 })
+  }
+
+  db
+}
+
 test "names that read alike are one good, and names that don't are two" (
   gaps: List<(Gap, Invisible)>,
   hidden: Invisible,
   is_upper: Bool,
 ) {
-  var db = State {}
-  db.goods.insert("rice", Good {
-    name: "Brown rice",
-    unit: "bags",
-    prices: rice().prices,
-    monthly_use: 100,
-  })
-
+  db = listing(["Brown rice"])
   gap = gaps.map(it => "{it.0.text}{it.1.text}").join("")
   brown = if is_upper { "BRO{hidden.text}WN" } else { "bro{hidden.text}wn" }
   check_name_is_free(db, "new", "{brown}{gap}rice{gap}flour")
@@ -115,6 +118,12 @@ test "names that read alike are one good, and names that don't are two" (
     again: Text = each("{brown}{gap}rice", "{gap}{brown}{gap}rice{gap}")
     expect check_name_is_free(db, "new", again) fails e and e.message.contains("already listed")
   }
+}
+
+test "a good that was saved beside its like can keep its name, but no third can join them" {
+  db = listing(["Brown rice", "Brown  rice"])
+  check_name_is_free(db, "Brown  rice", "Brown  rice")
+  expect check_name_is_free(db, "new", "Brown  rice") fails _
 }
 
 test "an edit from a screen that's behind doesn't undo a colleague's" {
