@@ -1,7 +1,7 @@
 // Scenes start on March 1, 2027, so gifts are used from April.
 import test_tabs { css, open_tab }
 import server/scenarios { TestClient, anonymous, wait }
-import ../share/amounts { Cost, Quantity }
+import ../share/amounts { Cost, Prices, Quantity }
 import ../share/months { Month }
 import ./account { join_by_form, joined }
 import ./board
@@ -96,6 +96,19 @@ test "a visitor joins, sees what their stock would save, and offers the best amo
     expect headline(tab) == ["$470.00", "140", "0"]
     tab.click("Send offer")
     expect tab.is_visible("With the charity") and headline(tab) == ["$470.00", "140", "0"]
+  })
+}
+
+test "a donor isn't told that fewer would save more, if they'd save the same" with test_tabs {
+  play(() => {
+    (staff, rice_id) = staff_with_rice()
+    free_to_store = Prices { unit_price: 4, storage_cost: 0 }
+    change_good(staff, rice_id, Details { ..rice(), prices: free_to_store })
+    tab = joined("ann").open_tab("/goods/{rice_id}/offer")
+    tab.type("How many bags", "500")
+    tab.type("Use by the end of", "Jun 2027")
+    expect headline(tab) == ["$1,200.00", "300", "200"]
+    expect tab.texts(css(".advice p")) == ["300 bags would save us just as much: $1,200.00."]
   })
 }
 
