@@ -115,6 +115,15 @@ fn best_quantity(offered: Quantity, room: [Units], prices: Prices) -> Units {
 pub type Advice = take_all | take_fewer(quantity: Quantity, saving: Money) | take_none
 
 pub fn advise(offered: Quantity, room: [Units], prices: Prices, collection: Cost) -> Advice {
+  // The figures bear out any amount that's advised.
+  spec whole = estimate(offered, room, prices, collection).saving
+  claim if result is :take_all { whole > 0 }
+  claim if result is :take_fewer(fewer, more) {
+    fewer < offered
+      and more == estimate(fewer, room, prices, collection).saving
+      and more > max(0, whole)
+  }
+
   best = Quantity.of(best_quantity(offered, room, prices)) else return :take_none
   saving = estimate(best, room, prices, collection).saving
   if saving <= 0 {

@@ -83,6 +83,24 @@ test "no amount saves more than the best, and every smaller one saves less" (
   }
 }
 
+test "the advice matches a model that tries each amount" (
+  offered: Few,
+  needs: List<Small>,
+  price: Few,
+  storage: Small,
+  trip: Few,
+) {
+  room: List<Units> = needs.map(it => Units(it))
+  (prices, collection) = (in_cents(price, storage), Money.units(trip - 1))
+  savings = List.filled_by(offered, i => estimate(i + 1, room, prices, collection).saving)
+  most = savings.max() else panic("something is offered")
+  fewest = (savings.find(most) else panic("it's one of them")) + 1
+  advice = advise(offered, room, prices, collection)
+  expect (advice is :take_none) == (most <= 0)
+  expect (advice is :take_all) == (most > 0 and fewest == offered)
+  expect (advice == :take_fewer(fewest, most)) == (most > 0 and most > savings[offered - 1])
+}
+
 test "the advice is to take nothing unless some amount pays for its collection" {
   expect advise(100, [100], rice, 399.99) is :take_all
   expect advise(100, [100], rice, 400) is :take_none
