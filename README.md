@@ -31,7 +31,8 @@ That command and the tests need Node 22.15 or later, and one script needs Python
 | A good's gifts are never credited with more than a month's need. Each gets all the need that earlier gifts leave, from its first month to its date, for as long as it lasts. Its saving counts just those units | Every plan, in src/plan.stet | The charts |
 | An open offer is valued as if it were agreed next, at the quantity that's asked for or else offered | `appraisal.credit` | The page's estimate as someone types, which picks its own months for the proved arithmetic, and the warning about rivals |
 | A new agreement comes after its good's earlier ones. Unless a gift falls through or the good is edited, a change leaves each earlier gift its months and its saving. No decision edits a good | Every mutation, in src/offer_rules.stet, with the lemma in src/crediting.stet. The last is of `moves.make` | That staff's button marks a gift as fallen through |
-| A gift is credited with as many units as there's room for by its date. Its saving is those units' price, less collection, and less storage on every unit that's left at each month's end. A unit that there's no room for never raises the saving, and lowers it by just its storage | share/valuation.stet | The best amount, against a model that tries each amount |
+| A gift is credited with as many units as there's room for by its date. Its saving is those units' price, less collection, and less storage on every unit that's left at each month's end. A unit that there's no room for never raises the saving, and lowers it by just its storage | share/valuation.stet | How the page shows that working |
+| Advice that a smaller amount would save more is true, and so is advice that the whole offer would save money | `advise`, in share/valuation.stet | That the amount is the best one, and the rest of the advice, against a model that tries each amount |
 | An offer is opened only for its donor or for staff. Apart from that, only the rules, the index by good and `access.agreed_gifts` look inside one. That gives out no donor, note or message | src/access.stet and src/main.stet | That no reply tells an outsider more than the board's totals do |
 
 The proofs cover calls that return, and take Stet's store on trust. Those about every mutation say how rows may change, and nothing of rows that were saved before the rule was added.

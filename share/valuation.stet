@@ -112,10 +112,14 @@ fn best_quantity(offered: Quantity, room: [Units], prices: Prices) -> Units {
   best
 }
 
-pub type Advice = take_all | take_fewer(quantity: Quantity, saving: Money) | take_none
+pub type Advice =
+  | take_all
+  | take_fewer(quantity: Quantity, saving: Money)
+  | fewer_will_do(quantity: Quantity, saving: Money)  // The rest neither saves nor costs anything.
+  | take_none
 
 pub fn advise(offered: Quantity, room: [Units], prices: Prices, collection: Cost) -> Advice {
-  // The figures bear out any amount that's advised.
+  // All is advised only if it saves money, and fewer only if that saves more.
   spec whole = estimate(offered, room, prices, collection).saving
   claim if result is :take_all { whole > 0 }
   claim if result is :take_fewer(fewer, more) {
@@ -128,9 +132,11 @@ pub fn advise(offered: Quantity, room: [Units], prices: Prices, collection: Cost
   saving = estimate(best, room, prices, collection).saving
   if saving <= 0 {
     :take_none
-  } else if best < offered {
+  } else if best >= offered {
+    :take_all
+  } else if saving > estimate(offered, room, prices, collection).saving {
     :take_fewer(best, saving)
   } else {
-    :take_all
+    :fewer_will_do(best, saving)
   }
 }

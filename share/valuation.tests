@@ -99,6 +99,7 @@ test "the advice matches a model that tries each amount" (
   expect (advice is :take_none) == (most <= 0)
   expect (advice is :take_all) == (most > 0 and fewest == offered)
   expect (advice == :take_fewer(fewest, most)) == (most > 0 and most > savings[offered - 1])
+  if advice is :fewer_will_do(fewer, saving) { expect fewer == fewest and saving == most }
 }
 
 test "the advice is to take nothing unless some amount pays for its collection" {

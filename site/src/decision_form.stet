@@ -25,7 +25,7 @@ pub fn Intent.suggested(review: Review) -> Intent {
 
   match advice_on(review) {
     :take_all => Intent { choice: :accept }
-    :take_fewer(best, _) => Intent { choice: :ask, fewer: best }
+    :take_fewer(best, _) | :fewer_will_do(best, _) => Intent { choice: :ask, fewer: best }
     :take_none => Intent { choice: :decline }
   }
 }
@@ -104,7 +104,7 @@ pub view DecisionForm(review: Review, edit intent: Intent) {
 view AdviceNote(advice: Advice, whole_saving: Money, unit: Str) {
   match advice {
     :take_all => <p class="alert success advice">"All of this is worth collecting."</p>
-    :take_fewer(best, saving) => <p class="alert warning advice">
+    :take_fewer(best, saving) | :fewer_will_do(best, saving) => <p class="alert warning advice">
       "The best amount is {units(best, unit)}, which saves {money(saving)}. The whole offer comes to {money(whole_saving)}."
     </p>
     :take_none => <p class="alert danger advice">"No amount of this would save money."</p>

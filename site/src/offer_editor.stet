@@ -120,10 +120,12 @@ view Preview(edit terms: Draft<Terms>, outlook: List<MonthNeed>, prices: Prices,
   <div class="stack">
     if @terms.quantity.value() is some(quantity) and @terms.use_by.value() is some(use_by) {
       room = room_until(outlook, use_by)
-      match valuation.advise(quantity, room, prices, @collection) {
+      advice = valuation.advise(quantity, room, prices, @collection)
+      match advice {
         :take_all => {}
-        :take_fewer(best, saving) => <div class="alert warning advice">
-          <p>"{units(best, unit)} would save us more: {money(saving)}."</p>
+        :take_fewer(best, saving) | :fewer_will_do(best, saving) => <div class="alert warning advice">
+          how_much = if advice is :take_fewer(_, _) { "more" } else { "just as much" }
+          <p>"{units(best, unit)} would save us {how_much}: {money(saving)}."</p>
           <button class="small" on.click={@terms.quantity.set(best)}>
             "Offer {best.with_commas()} instead"
           </button>
