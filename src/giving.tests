@@ -112,6 +112,17 @@ test "a donor isn't told that fewer would save more, if they'd save the same" wi
   })
 }
 
+test "a collection cost that can't be read isn't valued as free" with test_tabs {
+  play(() => {
+    ((_, rice_id), ann) = (staff_with_rice(), joined("ann"))
+    tab = ann.open_tab("/goods/{rice_id}/offer")
+    tab.type("How many bags", "100")
+    tab.type("Use by the end of", "Apr 2027")
+    tab.type("Collection cost ($)", "$900")
+    expect headline(tab) == []
+  })
+}
+
 test "an offer is made once, whatever the network does" with test_tabs {
   play(() => {
     ((_, rice_id), ann) = (staff_with_rice(), joined("ann"))
