@@ -123,6 +123,31 @@ test "a collection cost that can't be read isn't valued as free" with test_tabs 
   })
 }
 
+test "the form shows an estimate just when it can be sent, and it's the one that staff get"
+    with test_tabs {
+  set_time_limit(2m)
+  play(() => {
+    ((staff, rice_id), ann) = (staff_with_rice(), joined("ann"))
+    tab = ann.open_tab("/goods/{rice_id}/offer")
+    tab.type("How many bags", "500")
+    tab.type("Use by the end of", "Jun 2027")
+    tab.type("Collection cost ($)", "30")
+    tab.type(
+      each("How many bags", "Collection cost ($)"),
+      each("", "0", "-5", " 40 ", "1,200", "12.50", "12,50", "9.005", "$90", "200000", "2000000"),
+    )
+
+    shown = headline(tab)
+    tab.click("Send offer")
+    sent = staff.send(Server.offers.list())
+    expect shown == sent.flat_map(offer => {
+      office = staff.open_tab("/offers/{offer.id}")
+      office.click("Accept")
+      headline(office)
+    })
+  })
+}
+
 test "an offer is made once, whatever the network does" with test_tabs {
   play(() => {
     ((_, rice_id), ann) = (staff_with_rice(), joined("ann"))
