@@ -115,12 +115,10 @@ view TermsFields(edit terms: Draft<Terms>, outlook: List<MonthNeed>, unit: Str) 
 }
 
 view Preview(edit terms: Draft<Terms>, outlook: List<MonthNeed>, prices: Prices, unit: Str) {
-  live collection = @terms.collection_cost.value() else 0
-
   <div class="stack">
-    if @terms.quantity.value() is some(quantity) and @terms.use_by.value() is some(use_by) {
+    if @terms.quantity.value() is some(quantity) and @terms.use_by.value() is some(use_by) and @terms.collection_cost.value() is some(collection) {
       room = room_until(outlook, use_by)
-      advice = valuation.advise(quantity, room, prices, @collection)
+      advice = valuation.advise(quantity, room, prices, collection)
       match advice {
         :take_all => {}
         :take_fewer(best, saving) | :fewer_will_do(best, saving) => <div class="alert warning advice">
@@ -136,7 +134,7 @@ view Preview(edit terms: Draft<Terms>, outlook: List<MonthNeed>, prices: Prices,
       }
       <EstimateCard
         title="What it would save us"
-        estimate={valuation.estimate(quantity, room, prices, @collection)}
+        estimate={valuation.estimate(quantity, room, prices, collection)}
         outlook={outlook}
         prices={prices}
         unit={unit}
@@ -148,7 +146,7 @@ view Preview(edit terms: Draft<Terms>, outlook: List<MonthNeed>, prices: Prices,
         </h2>
         <CoverageStrip outlook={outlook[..12].list()}/>
         <p class="muted">
-          "Give a quantity and a date, and we'll show how much of it we could use, and what that would save us."
+          "Give a quantity, a date and a collection cost, and we'll show how much of it we could use, and what that would save us."
         </p>
       </div>
     }
