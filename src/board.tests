@@ -1,5 +1,5 @@
 import test_tabs { css, open_tab }
-import server/scenarios
+import server/scenarios { wait }
 import ./account { join_by_form, joined }
 import ./deciding { accept_now }
 import ./giving { june, offer_of }
@@ -46,5 +46,17 @@ test "the board counts only agreed gifts, and puts the greatest need first" {
     for board in [tab, staff.open_tab("/")] {
       expect board.texts(css(".hero dd")) == ["$955", "1", "$4,320"]
     }
+  })
+}
+
+test "a month's figures can be read with the keyboard" {
+  play(() => {
+    (staff, rice_id) = staff_with_rice()
+    accept_now(staff, offer_of(joined("ann"), rice_id, 160, june))
+    tab = open_tab("/")
+    tab.press_in("Offer Rice", "shift+tab")
+    tab.press("right")
+    wait(1s)
+    expect tab.texts(css("[role=tooltip]")) == ["May 2027: 60 of 100 covered"]
   })
 }
