@@ -1,4 +1,4 @@
-import test_tabs { css, open_tab }
+import test_tabs { BrowserTab, css, open_tab }
 import server/scenarios { wait }
 import ./account { join_by_form, joined }
 import ./deciding { accept_now }
@@ -58,5 +58,32 @@ test "a month's figures can be read with the keyboard" {
     tab.press("right")
     wait(1s)
     expect tab.texts(css("[role=tooltip]")) == ["May 2027: 60 of 100 covered"]
+  })
+}
+
+// Goes round a screen with Tab, and along each stop with the right arrow.
+fn tips_by_keyboard(tab: BrowserTab) -> Set<Text> {
+  var tips = Set<Text>()
+  for _ in 0..25 {
+    tab.press("tab")
+    while tab.count(css(":focus[data-tip]")) == 1 {
+      tip = tab.attribute(css(":focus"), "data-tip") else panic("it has one")
+      if tips.has(tip) { break }
+      tips.add(tip)
+      tab.press("right")
+    }
+  }
+
+  tips
+}
+
+test "the keyboard reaches every tooltip on a screen" {
+  set_time_limit(2m)
+  play(() => {
+    ((staff, rice_id), ann) = (staff_with_rice(), joined("ann"))
+    id = offer_of(ann, rice_id, 1500, june + 12)
+    address: Text = each("/", "/goods/{rice_id}/offer", "/offers/{id}", "/offers/{id}/edit")
+    tab = each(ann, staff).open_tab(address)
+    expect tips_by_keyboard(tab).size == tab.count(css("[data-tip]"))
   })
 }
