@@ -57,7 +57,7 @@ Everything on the page, the totals, the download, the mail and accounts.
 - In src/, start with good, offer and plan, which hold the ideas. state and offer_rules guard what's saved, crediting says which gifts a plan has to have, and access says who sees what. The page calls board, goods, giving, offers, deciding, rivals and savings.
 - site/src/ has the screens, starting from app.stet.
 
-The page uses Stet's look, data_table, tabs, dialog, toasts, tooltips, relative_time, avatar and icons. The charts are drawn here, since Stet has no part for them. An estimate's working is a definition list and not a data_table, since its lines are a sum that mustn't be sorted. The use-by month is a plain select and not a combobox, since months are in a known order and a phone has its own picker. People is the starter's list. No screen has enough commands for menus or shortcuts.
+The page uses Stet's look, data_table, tabs, dialog, toasts, tooltips, list_keys, relative_time, avatar and icons. The charts are drawn here, since Stet has no part for them. An estimate's working is a definition list and not a data_table, since its lines are a sum that mustn't be sorted. The use-by month is a plain select and not a combobox, since months are in a known order and a phone has its own picker. People is the starter's list. No screen has enough commands for menus or shortcuts.
 
 ## Putting it online
 Stet's pages are experimental, and `stet doc KNOWN.pages` lists their known bugs.

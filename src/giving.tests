@@ -148,6 +148,20 @@ test "the form shows an estimate just when it can be sent, and it's the one that
   })
 }
 
+test "Tab still stops at the chart after the bar that had the focus has gone" with test_tabs {
+  play(() => {
+    ((_, rice_id), ann) = (staff_with_rice(), joined("ann"))
+    tab = ann.open_tab("/goods/{rice_id}/offer")
+    tab.type("How many bags", "2000")
+    tab.type("Use by the end of", "Dec 2028")
+    tab_stop = css(`.gift-chart [tabindex="0"]`)
+    tab.press_in(tab_stop, "end")
+    expect tab.name_of(tab_stop) == "Nov 2028: 100 from this gift, 0 from others, 0 to buy"
+    tab.type("How many bags", "30")
+    expect tab.name_of(tab_stop) == "Apr 2027: 30 from this gift, 0 from others, 70 to buy"
+  })
+}
+
 test "an offer is made once, whatever the network does" with test_tabs {
   play(() => {
     ((_, rice_id), ann) = (staff_with_rice(), joined("ann"))

@@ -11,6 +11,9 @@
   text-align: center;
 }
 
+/* An outline outside the bar would be cut off by the box that scrolls. */
+.chart li:focus-visible { outline-offset: -2px; outline-color: var(--foreground) }
+
 .bar { display: flex; flex-direction: column-reverse; border-radius: 4px; overflow: hidden }
 .strip .bar { height: 2.5rem }
 .track { display: grid; align-items: end; height: 9rem }
