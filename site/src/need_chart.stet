@@ -62,12 +62,18 @@ pub view CoverageStrip(outlook: List<MonthNeed>) {
 pub view GiftChart(outlook: List<MonthNeed>, estimate: Estimate) {
   live shown = outlook[..min(outlook.size, months_to_show(estimate))].list()
   live tallest = @shown.map(it => Int(it.need)).max() else 1
-  live figures = List.filled_by(@shown.size, i => gift_figures(@shown[i], estimate.uses.get(i) else 0))
+  live figures =
+    List.filled_by(@shown.size, i => gift_figures(@shown[i], estimate.uses.get(i) else 0))
 
   <figure>
     <Bars class="chart gift-chart" aria-label="Use of this gift, by month" figures={@figures}>
       view bar(i) {
-        <GiftBar month={@shown[i]} used={estimate.uses.get(i)} tallest={@tallest} is_first={i == 0}/>
+        <GiftBar
+          month={@shown[i]}
+          used={estimate.uses.get(i)}
+          tallest={@tallest}
+          is_first={i == 0}
+        />
       }
     </Bars>
     <figcaption>

@@ -116,18 +116,21 @@ view TermsFields(edit terms: Draft<Terms>, outlook: List<MonthNeed>, unit: Str) 
 
 view Preview(edit terms: Draft<Terms>, outlook: List<MonthNeed>, prices: Prices, unit: Str) {
   <div class="stack">
-    if @terms.quantity.value() is some(quantity) and @terms.use_by.value() is some(use_by) and @terms.collection_cost.value() is some(collection) {
+    if @terms.quantity.value() is some(quantity)
+        and @terms.use_by.value() is some(use_by)
+        and @terms.collection_cost.value() is some(collection) {
       room = room_until(outlook, use_by)
       advice = valuation.advise(quantity, room, prices, collection)
       match advice {
         :take_all => {}
-        :take_fewer(best, saving) | :fewer_will_do(best, saving) => <div class="alert warning advice">
-          how_much = if advice is :take_fewer(_, _) { "more" } else { "just as much" }
-          <p>"{units(best, unit)} would save us {how_much}: {money(saving)}."</p>
-          <button class="small" on.click={@terms.quantity.set(best)}>
-            "Offer {best.with_commas()} instead"
-          </button>
-        </div>
+        :take_fewer(best, saving)
+          | :fewer_will_do(best, saving) => <div class="alert warning advice">
+            how_much = if advice is :take_fewer(_, _) { "more" } else { "just as much" }
+            <p>"{units(best, unit)} would save us {how_much}: {money(saving)}."</p>
+            <button class="small" on.click={@terms.quantity.set(best)}>
+              "Offer {best.with_commas()} instead"
+            </button>
+          </div>
         :take_none => <p class="alert warning advice">
           "On these terms, neither this nor a smaller amount would save us money."
         </p>
