@@ -98,6 +98,29 @@ pub fn Offer.apply(edit self, event: Event, first_month: Month, sequence: Str) {
 
   claim if event.move.party() is :staff { identical(@terms, old @terms) }
 
+  // Only accepting or approving makes an agreement.
+  claim if succeeds and @status is :agreed(_) | :received(_) {
+    event.move is :accept | :approve(_) or old @status is :agreed(_) | :received(_)
+  }
+
+  // The other moves do what they say.
+  claim if succeeds {
+    match event.move {
+      :propose(terms) => @status is :waiting and @terms == terms
+      :ask(fewer) => @status == :asked(fewer) and fewer < @terms.quantity
+      :keep_whole => @status is :waiting and @terms == old @terms
+      :withdraw => @status is :withdrawn
+      :decline => @status is :declined
+      :cancel => @status is :fell_through
+      :receive => @status is :received(gift) and old @status == :agreed(gift)
+      :undo_receipt => @status is :agreed(gift) and old @status == :received(gift)
+      :accept | :approve(_) => @status is :agreed(_)
+    }
+  }
+
+  // Either side can walk away from an open offer, even one that has lapsed.
+  claim if event.move is :withdraw | :decline { succeeds == (old @status is :waiting | :asked(_)) }
+
   // Each move is added to the history.
   claim if succeeds { @history == old @history + [event] }
 
