@@ -3,12 +3,18 @@
 ## Open questions
 The brief leaves these open. Each says what the app does today.
 
-1. **Does the current month count?** No. This month's supplies are taken as bought, so a gift is used from the month after it's agreed. A gift that's agreed on December 28 then can't be credited with all of December. Months change at midnight UTC.
+1. **Does the current month count?** No. This month's supplies are taken as bought, so a gift is used from the month after it's agreed. A gift that's agreed on December 28 then can't be credited with all of December. Months change at midnight UTC, so in New York the year ends at 7 pm on December 31, and offers to be used by January lapse then.
 2. **Can a new gift push an accepted one into later months?** No. Gifts take the earliest months that are free, in the order that they were agreed. A long-dated gift can therefore crowd out a short-dated one, so staff are shown what accepting an offer would cost the other open offers.
 3. **Can two gifts share a month?** Yes, but never the same units. If 100 are needed and one gift covers 60, another can be credited with 40.
 4. **What is the monthly storage cost a cost of?** One unit that's still on the shelf at the end of a month. Units that won't be used are stored to the end of their use-by month, so they lower the saving. Throwing them away is taken to be free.
 5. **Does a smaller amount cost less to collect?** No. The collection cost is for the trip.
-6. **Does asking for a smaller amount hold its months?** No. Only an agreement does. A request stands until it's answered or staff change it, even if another gift is accepted meanwhile.
+6. **Does asking for a smaller amount hold its months?** No. Only an agreement does. A request stands until it's answered or staff change it, even if another gift is accepted meanwhile. So a donor can approve an amount that has become a loss. Staff are warned when they accept the other gift, and not again.
+7. **Does a gift count before it arrives?** Yes, from when it's agreed. The day that it arrives makes no difference. If a gift falls through, later ones move up into its months, even months that have passed. So one that comes late, or hasn't come, can be credited with months in which the charity bought the good.
+8. **Can a good be renamed once it has offers?** Yes, so that a slip can be corrected. Its offers take the new name, even agreed ones, and their donors aren't told.
+9. **Does closing a good mean that the charity has stopped buying it?** No, it only stops new offers. Its gifts and open offers are still valued at its monthly use, which can't be 0. A donor can still change an open or lapsed offer of it, even to a larger one.
+10. **Is there a limit on what one donor may send?** No. An account can make any number of offers and changes, which are kept for good, and thousands of them slow the staff's screens. Disabling it stops more, but its offers still have to be declined one by one.
+11. **Does a new price apply to months that have passed?** Yes. Savings use a good's prices as they're listed now, so correcting a price corrects every figure, and a price rise raises what was saved last year.
+12. **Can storage cost less than a cent?** No. Amounts are in US dollars, to the cent, so a good that's cheaper than that to store has to be listed as free to store, or in a larger unit.
 
 ## Rules that always hold
 
@@ -38,16 +44,13 @@ The brief leaves these open. Each says what the app does today.
 - A decision is refused if the offer has changed since the person saw it. For staff, a change in what an open offer would save counts too.
 - Staff may accept an offer that loses money, and the button says so. They may also accept the whole of one while they're asking for less.
 - A use-by month can be from next month to five years ahead. An offer that's still open when that month begins has lapsed, until the donor gives a later one.
-- When a good's monthly use changes, the agreed gifts are spread again. The change replaces any that hasn't begun, such as one made while the server's clock ran ahead. Saving the same figure again changes nothing.
-- Savings use a good's prices as they're listed now, so correcting a price corrects every figure.
+- When a good's monthly use changes, the agreed gifts are spread again. The change replaces any that hasn't begun, such as one made while the server's clock ran ahead. Saving the same figure again changes nothing, so to bring such a change forward, save another figure first.
 - A good is closed, never deleted. It then leaves the board and takes no new offers, but its open offers can still be settled.
 - A good's unit can't change once it has offers, since that would change what their numbers mean.
 - If a good's name or unit changes while a donor is making an offer, they're told, and have to send it again.
 - If a donor changes an offer while a smaller amount is asked for, that request ends.
-- A gift that falls through counts for nothing, and later gifts move up into its months.
-- A gift counts from when it's agreed, whether or not it has arrived.
+- A gift that falls through counts for nothing.
 - Two goods can't have the same name, since their gifts could then be credited with the same need. Case, extra spaces and invisible characters don't make a name different.
 - The board's totals are public, so someone who watches them can work out the size and value of a gift as it's agreed, but not who gave it.
 - A donor is mailed when staff accept, decline, ask for less or record that a gift fell through. Staff get no mail, but see a count of the offers to decide.
 - Staff can't make offers.
-- Amounts are in US dollars, to the cent.

@@ -46,7 +46,7 @@ Each rule on saved data is also checked before a change is saved. Two things are
 
 Everything on the page, the totals, the download, the mail and accounts.
 
-- **Scenes** read back the figures and charts, and try stale screens, lost replies, crashes, lapsed offers, a clock that's put back, and strangers who call the server directly.
+- **Scenes** read back the figures and charts, and try the keyboard, mistyped numbers, stale screens, lost replies, crashes, lapsed offers, a clock that's put back, and strangers who call the server directly.
 - **A plain model** follows each unit through generated appeals of 40 steps, in which months pass, goods are edited and gifts fall through. The report, the board and the list of offers have to match it after each step.
 - **Privacy** is tested by playing a scene in two worlds, and comparing all that another donor or a visitor is sent. The worlds differ in a waiting offer's terms, who gave an agreed gift, the notes, staff's messages and the numbers that are asked for. Timing and mail aren't compared.
 - **Five races** each run nearly 300 times, with different head starts, disk speeds and orders of tasks. That's a sample of the orders, and not all of them.
