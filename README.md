@@ -22,7 +22,7 @@ That command and the tests need Node 22.15 or later, and one script needs Python
 |-|-|-|
 | A reduced quantity is agreed only by its donor, at exactly the number that staff are asking for. Staff can only accept an open offer whole, and never their own | Every mutation, in src/offer_rules.stet | That this is the number on the donor's screen |
 | Until it lapses, an open offer can be accepted, and the number that's asked for can be approved. It can always be declined or withdrawn | `Offer.apply`, in src/offer.stet | That the routes let such a request through, and refuse one from a screen that's out of date |
-| Each move does what it says. Only accepting or approving makes an agreement, and a request for less saves just the number that staff gave | `Offer.apply` | That each button and route makes the right move |
+| Each move does what it says. Only accepting or approving makes an agreement, and a request for less is for just the number that staff gave | `Offer.apply` | That each button and route makes the right move |
 | Only the donor changes an offer's terms, and not once it's settled. An agreement can fall through, but can't be altered. No offer is deleted, and its history only grows. Each move is added to it | Every mutation, in src/offer_rules.stet. The last is of `Offer.apply` | That an entry has the right author and message |
 | A new offer is refused unless its good still has the name and unit that came with it | `giving.make_offer` | That those are the ones on the donor's screen |
 | Nothing is agreed once it's too late to use | Every mutation, in src/offer_rules.stet | Finding next month from the clock |
@@ -31,7 +31,7 @@ That command and the tests need Node 22.15 or later, and one script needs Python
 | A good's plan credits each of its agreed or received gifts once, at the agreed quantity and in the order of agreement, and no other offer | `access.plan`, against src/crediting.stet | That each reply uses the right good's plan, and the totals on the board and in the report |
 | A good's gifts are never credited with more than a month's need. Each gets all the need that earlier gifts leave, from its first month to its date, for as long as it lasts. Its saving counts just those units | Every plan, in src/plan.stet | The charts |
 | An open offer is valued as if it were agreed next, at the quantity that's asked for or else offered | `appraisal.credit` | The page's estimate as someone types, which picks its own months for the proved arithmetic, and the warning about rivals |
-| A new agreement comes after its good's earlier ones. Unless a gift falls through or the good is edited, a change leaves each earlier gift its months and its saving. No decision edits a good | Every mutation, in src/offer_rules.stet, with the lemma in src/crediting.stet. The last is of `moves.make` | That a gift only falls through when staff say so |
+| A new agreement comes after its good's earlier ones. Unless a gift falls through or the good is edited, a change leaves each earlier gift its months and its saving. No decision edits a good | Every mutation, in src/offer_rules.stet, with the lemma in src/crediting.stet. The last is of `moves.make` | That staff's button marks a gift as fallen through |
 | A gift is credited with as many units as there's room for by its date. Its saving is those units' price, less collection, and less storage on every unit that's left at each month's end. A unit that there's no room for never raises the saving, and lowers it by just its storage | share/valuation.stet | How the page shows that working |
 | Advice that a smaller amount would save more is true, and so is advice that the whole offer would save money | `advise`, in share/valuation.stet | That the amount is the best one, and the rest of the advice, against a model that tries each amount |
 | An offer is opened only for its donor or for staff. Apart from that, only the rules, the index by good and `access.agreed_gifts` look inside one. That gives out no donor, note or message | src/access.stet and src/main.stet | That no reply tells an outsider more than the board's totals do |
