@@ -59,7 +59,17 @@ test "only staff can download the savings" {
 const month_count = 30
 
 data ModelGood { id: Text, price: Int, storage: Int, needs: List<Int> }
-data ModelOffer { id: Text, good: Int, quantity: Int, use_by: Int, collection: Int, first: Int = 0 }
+data ModelRequest { quantity: Int, cents: Int }
+
+data ModelOffer {
+  id: Text,
+  good: Int,
+  quantity: Int,
+  use_by: Int,
+  collection: Int,
+  first: Int = 0,
+  request: ModelRequest? = none,
+}
 
 data Appeal {
   month: Int = 0,
@@ -87,7 +97,22 @@ fn hand_out(edit good: ModelGood, gift: ModelOffer) -> (Int, Int) {
   (used, cents)
 }
 
-fn Appeal.compare(self, staff: TestClient) {
+// What an open offer would come to if it were agreed now, at the amount that's asked for, if any.
+fn Appeal.value_next(self, open: ModelOffer) -> (Int, Int) {
+  var good = copy @goods[open.good]
+  for gift in @gifts {
+    if gift.good == open.good { _ = hand_out(edit good, gift) }
+  }
+
+  quantity = open.request?.quantity else open.quantity
+  hand_out(edit good, ModelOffer { ..open, quantity, first: @month + 1 })
+}
+
+fn Appeal.is_held(self, open: ModelOffer) -> Bool {
+  open.request is some(request) and @value_next(open).1 < request.cents
+}
+
+fn Appeal.compare(self, staff: TestClient, donor: TestClient) {
   (lines, listed) = (staff.send(Server.savings.report()), staff.send(Server.offers.list()))
   var unmet = copy @goods, values = List<(Text, Int, Int)>()
   for gift in @gifts {
@@ -104,13 +129,16 @@ fn Appeal.compare(self, staff: TestClient) {
   }
 
   for open in @open {
-    var good = copy unmet[open.good]
-    (used, cents) = hand_out(edit good, ModelOffer { ..open, first: @month + 1 })
+    (used, cents) = @value_next(open)
     values.push((open.id, used, cents))
   }
 
   expect listed.filter_map(it => some((it.id, try it.used, (try it.saving).units))).sorted()
     == values.sorted()
+
+  with_donor = @open.count(it => it.request is not none and not @is_held(it))
+  expect donor.send(Server.offers.count_to_answer()) == with_donor
+  expect staff.send(Server.offers.count_to_answer()) == @open.size - with_donor
 }
 
 fn Appeal.make_offer(edit self, edit rng: random.Rng, donor: TestClient) {
@@ -120,20 +148,45 @@ fn Appeal.make_offer(edit self, edit rng: random.Rng, donor: TestClient) {
   @open.push(ModelOffer { id, good, quantity, use_by, collection })
 }
 
-fn Appeal.agree(edit self, edit rng: random.Rng, staff: TestClient, donor: TestClient) {
-  var gift = ModelOffer { ..@open.remove(rng.below(@open.size)), first: @month + 1 }
-  if rng.below(2) == 0 {
-    accept_now(staff, gift.id)
+// The request is left standing, so that anything can happen before it's answered.
+fn Appeal.ask(edit self, edit rng: random.Rng, staff: TestClient, at: Int) {
+  open = copy @open[at]
+  quantity = if open.request is some(last) and rng.below(2) == 0 {
+    last.quantity
   } else {
-    gift.quantity = 1 + rng.below(gift.quantity - 1)
-    ask_now(staff, gift.id, gift.quantity)
-    donor.send(Server.giving.approve(seen_by(donor, gift.id)))
+    1 + rng.below(open.quantity - 1)
+  }
+
+  ask_now(staff, open.id, quantity)
+  (_, cents) = @value_next(ModelOffer { ..open, quantity, request: none })
+  @open[at].request = ModelRequest { quantity, cents }
+}
+
+// The donor tries to approve an offer's request. If it has none, staff accept it, or ask for less
+// and are answered at once.
+fn Appeal.agree(edit self, edit rng: random.Rng, staff: TestClient, donor: TestClient) {
+  at = rng.below(@open.size)
+  if @open[at].request is none and rng.below(2) == 0 { @ask(edit rng, staff, at) }
+  var gift = ModelOffer { ..@open[at], first: @month + 1 }
+  if gift.request is some(request) {
+    approving = Server.giving.approve(seen_by(donor, gift.id))
+    if @is_held(gift) {
+      expect donor.send(approving) fails e and e.message.contains("Our needs have changed")
+      return
+    }
+
+    donor.send(approving)
+    expect summary_of(staff, gift.id).saving is some(saving) and saving.units >= request.cents
+    gift.quantity = request.quantity
+  } else {
+    accept_now(staff, gift.id)
   }
 
   if rng.below(2) == 0 {
     staff.send(Server.deciding.set_received(seen_by(staff, gift.id), true))
   }
 
+  _ = @open.remove(at)
   @gifts.push(gift)
 }
 
@@ -170,8 +223,8 @@ test "through a long appeal, the report, the board and the offers match a plain 
       })
     }
 
-    for _ in 0..40 {
-      match rng.below(12) {
+    for _ in 0..50 {
+      match rng.below(15) {
         0..=3 if not appeal.open.is_empty() => appeal.agree(edit rng, staff, ann)
         4 if not appeal.gifts.is_empty() => appeal.lose_gift(edit rng, staff)
         5 | 6 => appeal.edit_good(edit rng, staff)
@@ -181,10 +234,12 @@ test "through a long appeal, the report, the board and the offers match a plain 
           appeal.open.retain(it => it.use_by > appeal.month)  // The others have lapsed.
           (staff, ann) = (signed_in("admin"), signed_in("ann"))
         }
+        8..=10 if not appeal.open.is_empty() =>
+          appeal.ask(edit rng, staff, rng.below(appeal.open.size))
         else => appeal.make_offer(edit rng, ann)
       }
 
-      appeal.compare(staff)
+      appeal.compare(staff, ann)
     }
   })
 }
