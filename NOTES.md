@@ -8,7 +8,6 @@ The brief leaves these open. Each says what the app does today.
 3. **Can two gifts share a month?** Yes, but never the same units. If 100 are needed and one gift covers 60, another can be credited with 40.
 4. **What is the monthly storage cost a cost of?** One unit that's still on the shelf at the end of a month. Units that won't be used are stored to the end of their use-by month, so they lower the saving. Throwing them away is taken to be free.
 5. **Does a smaller amount cost less to collect?** No. The collection cost is for the trip.
-6. **Does asking for a smaller amount hold its months?** No. Only an agreement does. A request stands until it's answered or staff change it, even if another gift is accepted meanwhile. So a donor can approve an amount that has become a loss. Staff are warned when they accept the other gift, and not again.
 7. **Does a gift count before it arrives?** Yes, from when it's agreed. The day that it arrives makes no difference. If a gift falls through, later ones move up into its months, even months that have passed. So one that comes late, or hasn't come, can be credited with months in which the charity bought the good.
 8. **Can a good be renamed once it has offers?** Yes, so that a slip can be corrected. Its offers take the new name, even agreed ones, and their donors aren't told.
 9. **Does closing a good mean that the charity has stopped buying it?** No, it only stops new offers. Its gifts and open offers are still valued at its monthly use, which can't be 0. A donor can still change an open or lapsed offer of it, even to a larger one.
@@ -26,6 +25,7 @@ The brief leaves these open. Each says what the app does today.
 
 ### Agreements
 - A reduced quantity becomes an agreement only when the donor approves that exact number, while staff are still asking for it.
+- An approval never makes an agreement that, at that moment, saves less than it did when staff last asked.
 - Staff can only accept an offer whole, on the terms that the donor gave.
 - Nobody decides on their own offer, even if they've since joined the staff.
 - Only the donor can change an offer's terms, and only until it's settled. What was agreed never changes.
@@ -33,6 +33,8 @@ The brief leaves these open. Each says what the app does today.
 - An offer is never deleted, and its history is never rewritten.
 
 ### Who may see and do what
+A hold tells a donor nothing of anyone else's offer that the board doesn't.
+
 | Who | Sees | Does |
 |-|-|-|
 | A visitor | The board: the goods that are wanted, their prices, how much is covered, and the appeal's totals | Joins as a donor |
@@ -43,6 +45,10 @@ The brief leaves these open. Each says what the app does today.
 ## Other rules
 - A decision is refused if the offer has changed since the person saw it. For staff, a change in what an open offer would save counts too.
 - Staff may accept an offer that loses money, and the button says so. They may also accept the whole of one while they're asking for less.
+- Asking for less doesn't reserve any months. The request is on hold for as long as its amount would save less than it did when staff last asked, whatever the cause. If the saving recovers, the hold ends by itself. A hold sends no mail, and a held offer lapses like any other.
+- The donor can't approve a request that's on hold, and is told that our needs have changed and that staff will look again. They can still turn it down, change the offer or withdraw it.
+- A request that's on hold counts among staff's offers to decide, and not among the donor's to answer. Staff see its saving when they asked and now. They can accept the whole, decline, or ask again, even for the same number, which sets the saving afresh and mails the donor.
+- A request that was saved without its saving counts as asked at $0.
 - A use-by month can be from next month to five years ahead. An offer that's still open when that month begins has lapsed, until the donor gives a later one.
 - When a good's monthly use changes, the agreed gifts are spread again. The change replaces any that hasn't begun, such as one made while the server's clock ran ahead. Saving the same figure again changes nothing, so to bring such a change forward, save another figure first.
 - A good is closed, never deleted. It then leaves the board and takes no new offers, but its open offers can still be settled.

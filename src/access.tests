@@ -106,6 +106,7 @@ fn guess(staff: TestClient, outsiders: [TestClient]) {
         Server.giving.approve(seen),
         Server.giving.keep_whole(seen),
         Server.giving.withdraw(seen),
+        Server.deciding.set_received(seen, true),
         Server.deciding.cancel(seen),
       ] {
         _ = outsider.post_call(call)
@@ -175,6 +176,32 @@ test "nobody else can tell what staff are asking for, or what they said of an of
   })
 }
 
+// The board shows the gift's size and value, so those are the same in both worlds.
+fn take_months(staff: TestClient, donor: TestClient, good_id: Str, haggle: Haggle) -> Reply {
+  id = haggle_over(staff, donor, good_id, haggle)
+  ask_now(staff, id, 40)
+  donor.post_call(Server.giving.approve(seen_by(donor, id)))
+}
+
+test "a donor can't tell whose offer has put their request on hold, or what it was" with scenarios {
+  set_time_limit(10m)
+  two_worlds.run(play, worlds => {
+    ((admin, rice_id), ann, cy, (bo, _)) =
+      (staff_with_rice(), joined("ann"), joined("cy"), invited("bo"))
+    id = offer_of(bo, rice_id, 500, june)
+    ask_now(admin, id, 300)
+    _ = worlds.secretly_either(
+      owner: admin,
+      outsiders: [bo],
+      () => take_months(admin, ann, rice_id, modest),
+      () => take_months(admin, cy, rice_id, grand),
+    )
+
+    expect bo.post_call(Server.giving.approve(seen_by(bo, id))).contains("Our needs have changed")
+    guess(admin, [bo])
+  })
+}
+
 // List what a lower role may use after `except`, so that a route that's added later is refused too.
 const only_for_admins = """
   /_calls/people/* except /_calls/people/list /_calls/people/invite /_calls/people/withdraw
@@ -219,4 +246,7 @@ fn make_offers(donor: TestClient, name: Str, staff: TestClient) {
   donor.send(Server.giving.keep_whole(seen_by(donor, answered)))
   ask_now(staff, answered, 85)
   donor.send(Server.giving.approve(seen_by(donor, answered)))
+
+  // Those gifts have put the first request on hold, so this is the one that can be approved.
+  ask_now(staff, donor.send(offering), 80)
 }

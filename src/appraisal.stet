@@ -5,12 +5,23 @@ import ./access { Found }
 import ./offer { Offer }
 import ./plan { Credit, Gift, MonthNeed, Plan }
 
-pub type Stage = waiting | asked | agreed | received | lapsed | declined | withdrawn | fell_through
+pub type Stage =
+  | waiting
+  | asked
+  | held
+  | agreed
+  | received
+  | lapsed
+  | declined
+  | withdrawn
+  | fell_through
 
-pub fn stage(offer: Offer, first_month: Month) -> Stage {
-  if offer.is_open() and offer.terms.use_by < first_month { return :lapsed }
+// A hold is never saved, so it begins and ends by itself, whatever changes the plan.
+pub fn stage(offer: Offer, plan: Plan, first_month: Month) -> Stage {
+  if offer.has_lapsed(first_month) { return :lapsed }
   match offer.status {
     :waiting => :waiting
+    :asked(fewer) if plan.saving_for(offer.terms, fewer, first_month) < offer.asked_saving => :held
     :asked(_) => :asked
     :agreed(_) => :agreed
     :received(_) => :received
@@ -41,7 +52,7 @@ pub fn credit(found: Found, plan: Plan, first_month: Month) -> Credit? {
     plan.credits.all(it => it.gift.offer_id != found.id)
   }
 
-  if stage(found.offer, first_month) is :waiting | :asked {
+  if found.offer.is_open() and not found.offer.has_lapsed(first_month) {
     return plan.credit_for(Gift.of(found.id, found.offer.terms, quantity(found.offer), first_month))
   }
 

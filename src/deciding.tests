@@ -95,7 +95,7 @@ test "each side can make only its own moves, and a stranger can make none" {
 
 // Makes two calls at once. `simulate` tries only about a dozen orders of a whole server's tasks, so
 // it's run for each head start, and again with a disk that leaves the first change unsynced.
-fn race(send: concurrent fn(Int) -> Reply) -> List<Reply> {
+pub fn race(send: concurrent fn(Int) -> Reply) -> List<Reply> {
   lead = each(-4..=4)
   starts = [max(0, -lead), max(0, lead)]
   if each(false, true) { set_disk_fault(:slow(20ms)) }
@@ -141,17 +141,19 @@ test "when an approval crosses with a new request, just one of them stands" {
   })
 }
 
-test "when two donors approve at once, both are agreed, but the need is only credited once" {
+test "when two donors approve at once, one is held, and asking again credits the need only once" {
   set_time_limit(5m)
   play(() => {
     ((staff, rice_id), donors) = (staff_with_rice(), [joined("ann"), joined("bo")])
-    approvals = donors.map(donor => {
-      id = offer_of(donor, rice_id, 500, may)
-      ask_now(staff, id, 150)
-      Server.giving.approve(seen_by(donor, id))
-    })
+    ids = donors.map(donor => offer_of(donor, rice_id, 500, may))
+    for id in ids { ask_now(staff, id, 150) }
+    approvals = [0, 1].map(i => Server.giving.approve(seen_by(donors[i], ids[i])))
+    replies = race(i => donors[i].post_call(approvals[i]))
+    expect replies.count(it => it.status() == 200) == 1
+    late = replies.find_where(it => it.contains("Our needs have changed")) else panic("one is held")
 
-    expect race(i => donors[i].post_call(approvals[i])).all(it => it.status() == 200)
+    ask_now(staff, ids[late], 150)
+    donors[late].send(Server.giving.approve(seen_by(donors[late], ids[late])))
     expect staff.send(Server.savings.report()).map(it => (it.used, it.unused))
       == [(150, 0), (50, 100)]
   })

@@ -78,8 +78,15 @@ fn after_event(db: State, was: Offer, event: Event, new_id: Str) -> Offer {
     OfferEdit { was, now: result, by_donor, by_staff: not by_donor, at: event.at }.is_allowed(db)
   }
 
+  first_month = months.first_usable(event.at)
+  saving = if event.move is :ask(quantity) | :approve(quantity) {
+    some(access.plan(db, was.good_id).saving_for(was.terms, quantity, first_month))
+  } else {
+    none
+  }
+
   var moved = copy was
-  moved.apply(event, months.first_usable(event.at), next_sequence(db, was.good_id, new_id))
+  moved.apply(event, first_month, next_sequence(db, was.good_id, new_id), saving)
   moved
 }
 

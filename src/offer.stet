@@ -1,6 +1,6 @@
 // A business's offer of stock, and the moves that take it to an agreement or a refusal.
 import calls
-import ../share/amounts { Cost, Quantity }
+import ../share/amounts { Cost, Money, Quantity }
 import ../share/months { Month, horizon }
 import ./good { Note }
 
@@ -34,9 +34,22 @@ pub type Move =
 
 pub data Event { move: Move, message: Note, user_id: Text, at: Moment }
 
-pub data Offer { good_id: Text, terms: Terms, status: Status = :waiting, history: List<Event> = [] }
+pub data Offer {
+  good_id: Text,
+  terms: Terms,
+  status: Status = :waiting,
+  history: List<Event> = [],
+
+  // What the amount would have saved when staff last asked for less. A request that was saved
+  // without this counts as asked at $0.
+  asked_saving: Money = 0,
+}
 
 pub fn Offer.is_open(self) -> Bool { @status is :waiting | :asked(_) }
+
+pub fn Offer.has_lapsed(self, first_month: Month) -> Bool {
+  @is_open() and @terms.use_by < first_month
+}
 
 pub fn Offer.agreement(self) -> Agreement? {
   match @status {
@@ -72,11 +85,25 @@ table why_not(status: Status) -> Str {
 }
 
 // Makes a move, or fails with the reason that it can't be made. `first_month` is the first in which
-// a gift could now be used, and `sequence` sorts after that of every earlier agreement.
-pub fn Offer.apply(edit self, event: Event, first_month: Month, sequence: Str) {
-  // The donor can approve exactly the number that's being asked for, until the offer lapses.
-  claim if event.move is :approve(approved) {
-    succeeds == (old @status == :asked(approved) and first_month <= old @terms.use_by)
+// a gift could now be used, and `sequence` sorts after that of every earlier agreement. If the move
+// asks for an amount or approves one, `saving` is what that would save if it were agreed now.
+pub fn Offer.apply(edit self, event: Event, first_month: Month, sequence: Str, saving: Money?) {
+  require if event.move is :ask(_) | :approve(_) { saving is not none }
+
+  // The donor can approve exactly the number that's being asked for, unless the offer has lapsed or
+  // the request is on hold.
+  claim if event.move is :approve(approved) and saving is some(now) {
+    succeeds
+      == (old @status == :asked(approved)
+        and first_month <= old @terms.use_by
+        and now >= old @asked_saving)
+  }
+
+  // Each request sets the saving afresh, and nothing else changes it.
+  claim if succeeds and event.move is :ask(_) {
+    saving == @asked_saving
+  } else {
+    @asked_saving == old @asked_saving
   }
 
   claim if succeeds and event.move is :approve(approved) { @agreement()?.quantity == approved }
@@ -125,8 +152,9 @@ pub fn Offer.apply(edit self, event: Event, first_month: Month, sequence: Str) {
   claim if succeeds { @history == old @history + [event] }
 
   if not can_follow(@status, event.move) { fail calls.invalid(why_not(@status)) }
-  @check_figures(event.move, first_month)
+  @check_figures(event.move, first_month, saving)
   if event.move is :propose(terms) { @terms = terms }
+  if event.move is :ask(_) { @asked_saving = saving else panic("a request is valued") }
   @status = match event.move {
     :propose(_) | :keep_whole => :waiting
     :ask(quantity) => :asked(quantity)
@@ -142,7 +170,7 @@ pub fn Offer.apply(edit self, event: Event, first_month: Month, sequence: Str) {
   @history.push(event)
 }
 
-fn Offer.check_figures(self, move: Move, first_month: Month) {
+fn Offer.check_figures(self, move: Move, first_month: Month, saving: Money?) {
   if move is :accept | :ask(_) | :approve(_) and @terms.use_by < first_month {
     fail calls.invalid("This offer has lapsed, since it's too late to use any of it by its date.")
   }
@@ -154,6 +182,8 @@ fn Offer.check_figures(self, move: Move, first_month: Month) {
       fail calls.invalid("Ask for fewer than the {@terms.quantity.with_commas()} on offer.")
     :approve(quantity) if @status != :asked(quantity) =>
       fail calls.invalid("That isn't the amount that staff are asking for.")
+    :approve(_) if (saving else panic("an approval is valued")) < @asked_saving =>
+      fail calls.invalid("Our needs have changed, so staff will look at your offer again.")
     else => {}
   }
 }

@@ -3,8 +3,9 @@ fn sample(status: Status = :waiting) -> Offer {
   Offer { good_id: "rice", terms: Terms { quantity: 500, use_by: 12 }, status }
 }
 
-fn make(edit offer: Offer, move: Move, first_month: Month = 10) {
-  offer.apply(Event { move, message: "", user_id: "", at: Moment.epoch() }, first_month, "1")
+fn make(edit offer: Offer, move: Move, first_month: Month = 10, saving: Money = 0) {
+  event = Event { move, message: "", user_id: "", at: Moment.epoch() }
+  offer.apply(event, first_month, "1", saving)
 }
 
 test "asking for less agrees nothing until the donor approves the latest number" {
@@ -15,6 +16,22 @@ test "asking for less agrees nothing until the donor approves the latest number"
   expect offer.agreement() is none
   make(edit offer, :approve(200))
   expect offer.status == :agreed(Agreement { quantity: 200, first_month: 10, sequence: "1" })
+}
+
+test "an approval is refused if it would save a cent less than when staff last asked" {
+  var offer = sample()
+  asked = each(Money.units(-500), Money.units(0), Money.units(500))
+  make(edit offer, :ask(200), saving: each(Money.units(-900), Money.units(900)))
+  make(edit offer, :ask(200), saving: asked)
+  expect make(edit offer, :approve(200), saving: asked - 0.01) fails e
+    and e.message == "Our needs have changed, so staff will look at your offer again."
+  make(edit offer, :approve(200), saving: asked + Money.units(each(0, 1)))
+}
+
+test "a request that was saved without its saving counts as asked at $0" {
+  var offer = sample(:asked(200))
+  expect make(edit offer, :approve(200), saving: -0.01) fails _
+  make(edit offer, :approve(200), saving: 0)
 }
 
 test "a request ends when the donor turns it down or changes the offer" {

@@ -13,7 +13,7 @@ import ./plan { MonthNeed, Plan }
 import ./state { State }
 
 // `used` and `saving` are for `quantity`, which is less than `offered` if staff have asked for
-// less.
+// less. Only staff get `asked_saving`, and only while that request is on hold.
 pub data Summary {
   key id: Text,
   donor: Text,
@@ -27,12 +27,14 @@ pub data Summary {
   use_by: Month,
   used: Int?,
   saving: Money?,
+  asked_saving: Money?,
 }
 
 pub Summary is fields.Fields
 
 fn summarize(db: State, found: Found, plan: Plan, first_month: Month) -> Summary {
   credit = appraisal.credit(found, plan, first_month)
+  stage = appraisal.stage(found.offer, plan, first_month)
   Summary {
     id: found.id,
     donor: account.name_of(db, found.donor_id),
@@ -40,12 +42,17 @@ fn summarize(db: State, found: Found, plan: Plan, first_month: Month) -> Summary
     good: plan.good.name,
     unit: plan.good.unit,
     party: found.party,
-    stage: appraisal.stage(found.offer, first_month),
+    stage,
     offered: found.offer.terms.quantity,
     quantity: appraisal.quantity(found.offer),
     use_by: found.offer.terms.use_by,
     used: credit?.estimate.used,
     saving: credit?.estimate.saving,
+    asked_saving: if (stage, found.party) is (:held, :staff) {
+      found.offer.asked_saving
+    } else {
+      none
+    },
   }
 }
 
@@ -60,9 +67,17 @@ export query list(user: User, db: State, now: Now) -> List<Summary> {
 
 // How many offers are waiting for this user.
 export query count_to_answer(user: User, db: State, now: Now) -> Int {
+  first_month = months.first_usable(now)
+  var plans = Map<Text, Plan>()
   access.offers(db, user).count(found => {
-    (appraisal.stage(found.offer, months.first_usable(now)), found.party) is (:waiting, :staff)
-      | (:asked, :donor)
+    offer = found.offer
+    if not offer.is_open() or offer.has_lapsed(first_month) { return false }
+    if offer.status is :waiting { return found.party is :staff }
+
+    // Every screen shows this count, so it only works out the plans of goods that have requests.
+    if not plans.has(offer.good_id) { plans[offer.good_id] = access.plan(db, offer.good_id) }
+    plan = plans.get(offer.good_id) else panic("it was just added")
+    (appraisal.stage(offer, plan, first_month), found.party) is (:held, :staff) | (:asked, :donor)
   })
 }
 

@@ -179,10 +179,11 @@ test "the list gives staff the best offer first, and a donor the one that needs 
   play(() => {
     ((staff, rice_id), ann, bo) = (staff_with_rice(), joined("ann"), joined("bo"))
     expect ann.open_tab("/offers").is_visible("You haven't offered anything yet.")
-    ask_now(staff, offer_of(ann, rice_id, 500, june), 150)
+    large = offer_of(ann, rice_id, 500, june)
     _ = offer_of(bo, rice_id, 120, april)
     _ = offer_of(ann, rice_id, 10, april, collection_cost: 55)
     accept_now(staff, offer_of(bo, rice_id, 20, june))
+    ask_now(staff, large, 150)
 
     office = staff.open_tab("/offers")
     expect office.texts(css("[role=tab]"))

@@ -1,6 +1,6 @@
 // How one good's need is shared among its agreed gifts. A plan is never saved. It's worked out from
 // the good and its gifts whenever it's read, so it can't fall behind either of them.
-import ../share/amounts { Cost, Prices, Quantity, Units }
+import ../share/amounts { Cost, Money, Prices, Quantity, Units }
 import ../share/months { Month }
 import ../share/valuation { Estimate }
 import ./good { Good }
@@ -140,6 +140,11 @@ pub fn Plan.credit_for(self, gift: Gift) -> Credit {
     gift,
     estimate: valuation.estimate(gift.quantity, room, @good.prices, gift.collection_cost),
   }
+}
+
+// What this much of an offer would save if it were agreed next.
+pub fn Plan.saving_for(self, terms: Terms, quantity: Quantity, first_month: Month) -> Money {
+  @credit_for(Gift.of("", terms, quantity, first_month)).estimate.saving
 }
 
 fn Plan.room_for(self, gift: Gift) -> List<Units> {

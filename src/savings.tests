@@ -136,6 +136,13 @@ fn Appeal.compare(self, staff: TestClient, donor: TestClient) {
   expect listed.filter_map(it => some((it.id, try it.used, (try it.saving).units))).sorted()
     == values.sorted()
 
+  held = @open.filter(it => @is_held(it)).map(it => (it.id, it.request?.cents))
+  expect listed
+      .filter(it => it.stage is :held)
+      .map(it => (it.id, it.asked_saving?.units))
+      .reversed()
+    == held
+
   with_donor = @open.count(it => it.request is not none and not @is_held(it))
   expect donor.send(Server.offers.count_to_answer()) == with_donor
   expect staff.send(Server.offers.count_to_answer()) == @open.size - with_donor

@@ -67,6 +67,11 @@ pub view DecisionForm(review: Review, edit intent: Intent) {
         "You've asked for {units(@summary.quantity, @summary.unit)}, and are waiting for the donor."
       </p>
     }
+    if @summary.asked_saving is some(then) and @summary.saving is some(now) {
+      <p class="hold">
+        "Your request for {units(@summary.quantity, @summary.unit)} is on hold. It would have saved {money(then)} when you asked, and now comes to {money(now)}. The donor can't approve it unless that recovers or you ask again."
+      </p>
+    }
     <AdviceNote advice={advice_on(review)} whole_saving={@whole_saving} unit={@summary.unit}/>
     <tabs.Tabs
       id="decision"

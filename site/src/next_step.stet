@@ -26,6 +26,7 @@ fn heading(stage: Stage, amount: Str) -> Text {
   match stage {
     :waiting => "We're looking at it"
     :asked => "Could you give {amount} instead?"
+    :held => "Our request for {amount} is on hold"
     :agreed => "{amount} agreed"
     :received => "{amount} received"
     :lapsed => "This offer has lapsed"
@@ -38,6 +39,7 @@ fn heading(stage: Stage, amount: Str) -> Text {
 table explanation(stage: Stage, party: Party) -> Str {
   :waiting  | _      => "Staff will accept it, decline it or ask for a smaller amount."
   :asked    | _      => "A smaller amount is only agreed if you approve it."
+  :held     | _      => "Our needs have changed, so staff will look at your offer again."
   :agreed   | :donor => "Thank you. Staff will be in touch to arrange the handover."
   :agreed   | :staff => "Arrange the handover with the donor, and record it here."
   :received | :donor => "Your gift has arrived. Thank you!"
@@ -58,11 +60,13 @@ view DonorButtons(review: Review) {
     <button class="primary" on.click={await Server.giving.approve(@decision.seen)}>
       "Approve {units(review.standing.quantity, @summary.unit)}"
     </button>
+  }
+  if @summary.stage is :asked | :held {
     <button on.click={await Server.giving.keep_whole(@decision.seen)}>
       "No, it has to be all {@summary.offered.with_commas()}"
     </button>
   }
-  if @summary.stage is :waiting | :asked | :lapsed {
+  if @summary.stage is :waiting | :asked | :held | :lapsed {
     <div class="row">
       <a class="button" href="/offers/{@summary.id}/edit">"Change offer"</a>
       <button

@@ -17,7 +17,7 @@ view OfferScreen(id: Text) at "/offers/{id}" in WidePage {
   live review = await Server.offers.one(id)
   live summary = @review.summary
   var intent = Intent.suggested(@review)
-  live is_deciding = @summary.party is :staff and @summary.stage is :waiting | :asked
+  live is_deciding = @summary.party is :staff and @summary.stage is :waiting | :asked | :held
   live quantity: Quantity = if @is_deciding {
     @intent.quantity(@summary.offered)
   } else {
@@ -61,7 +61,7 @@ view OfferScreen(id: Text) at "/offers/{id}" in WidePage {
 // An open offer is valued here, so that the figures follow a quantity as it's typed.
 view Figures(review: Review, quantity: Quantity) {
   live amount = units(quantity, review.summary.unit)
-  live is_open = review.summary.stage is :waiting | :asked
+  live is_open = review.summary.stage is :waiting | :asked | :held
   live room = room_until(review.outlook, review.terms.use_by)
   live estimate = if @is_open {
     some(valuation.estimate(quantity, @room, review.prices, review.terms.collection_cost))

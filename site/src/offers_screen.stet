@@ -16,7 +16,7 @@ table Pile   | label: Str    | when_empty: Str {
 }
 
 table pile_for(stage: Stage) -> Pile {
-  :waiting             => :to_decide
+  :waiting or :held    => :to_decide
   :asked               => :with_donor
   :agreed or :received => :agreed
   else                 => :ended
@@ -104,6 +104,11 @@ view OfferCell(row: Summary, field: Str) {
     </span>
     "use_by" => "{words.month(row.use_by)}"
     "used" => "{row.used.map(it => it.with_commas()) else "—"}"
-    else => <strong class.danger={(row.saving else 0) < 0}>{row.saving.map(money) else "—"}</strong>
+    else => <span>
+      <strong class.danger={(row.saving else 0) < 0}>{row.saving.map(money) else "—"}</strong>
+      if row.asked_saving is some(then) {
+        <small class="under">" {money(then)} when asked"</small>
+      }
+    </span>
   }
 }

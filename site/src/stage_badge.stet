@@ -7,6 +7,7 @@ table label(stage: Stage, party: Party) -> Str {
   :waiting      | :donor => "With the charity"
   :asked        | :staff => "With the donor"
   :asked        | :donor => "Needs your answer"
+  :held         | _      => "On hold"
   :agreed       | _      => "Agreed"
   :received     | _      => "Received"
   :lapsed       | _      => "Lapsed"
@@ -18,7 +19,7 @@ table label(stage: Stage, party: Party) -> Str {
 pub view StageBadge(stage: Stage, party: Party) {
   <span
     class="badge stage"
-    class.warning={(stage, party) is (:waiting, :staff) | (:asked, :donor)}
+    class.warning={(stage, party) is (:waiting | :held, :staff) | (:asked, :donor)}
     class.success={stage is :agreed | :received}
   >
     {label(stage, party)}
