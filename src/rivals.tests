@@ -31,3 +31,13 @@ test "staff are warned of just the offers that would lose by this one" {
     expect ann.send(Server.rivals.list(id, 40)) fails e and e.kind is :forbidden
   })
 }
+
+test "the warning about a request can be read in full" {
+  play(() => {
+    ((staff, rice_id), ann) = (staff_with_rice(), joined("ann"))
+    ask_now(staff, offer_of(ann, rice_id, 500, june, collection_cost: 40), 300)
+    tab = staff.open_tab("/offers/{offer_of(joined("bo"), rice_id, 300, june)}")
+    expect tab.count(css(".rivals .warning")) == 1
+    expect not tab.overflows_horizontally(css(".rivals .warning"))
+  })
+}
