@@ -1,0 +1,67 @@
+// These run in Chromium, since the simulated browser has no layout.
+import test_tabs { BrowserTab, css }
+import server/scenarios
+import ./account { joined }
+import ./deciding { accept_now, ask_now }
+import ./giving { april, june, offer_of }
+import ./goods { Details, change_good, rice, staff_with_rice }
+import ./main { play }
+
+with scenarios, test_tabs
+
+const parts: List<Text> = [
+  "html",
+  "main :is(h1, h2, h3)",
+  "main :is(p, blockquote, dt, dd)",
+  "main small",
+  "main :is(a, button, .badge)",
+  "main li > div",
+]
+
+// Returns each part of these screens that's cut off, and at what width.
+fn cut_off(tab: BrowserTab, addresses: [Text]) -> List<Text> {
+  var found = List<Text>()
+  for address in addresses {
+    tab.visit(address)
+    for width in [1280, 900, 390, 320] {
+      tab.resize(width, 800)
+      for part in parts {
+        if tab.count(css(part)) > 0 and tab.overflows_horizontally(css(part)) {
+          found.push("{part} of {address} at {width}")
+        }
+      }
+    }
+  }
+
+  found
+}
+
+test "no screen cuts off its words, on a desk or on a phone" {
+  set_time_limit(5m)
+  play(() => {
+    ((staff, rice_id), ann) = (staff_with_rice(), joined("ann"))
+    wholesaler = joined("the-northern-counties-wholesale-grocers")
+    held = offer_of(wholesaler, rice_id, 1_000_000, june, collection_cost: 100_000)
+    ask_now(staff, held, 999_999)
+    gift = offer_of(wholesaler, rice_id, 50, june)
+    accept_now(staff, gift)
+    ask_now(staff, offer_of(wholesaler, rice_id, 500, june), 250)
+    _ = offer_of(wholesaler, rice_id, 60, april)
+    waiting = offer_of(ann, rice_id, 200, june)
+    long_name = "Long-grain white rice, unopened, in bags of five pounds each"
+    change_good(staff, rice_id, Details { ..rice(), name: long_name })
+
+    offers: List<Text> = ["/offers", "/offers/{held}", "/offers/{gift}"]
+    for_staff: List<Text> = [
+      "/",
+      "/offers/{waiting}",
+      "/savings",
+      "/people",
+      "/goods/{rice_id}/edit",
+    ]
+    for_donor: List<Text> = ["/", "/offers/{held}/edit", "/goods/{rice_id}/offer"]
+    expect cut_off(staff.open_tab("/"), offers + for_staff)
+        + cut_off(wholesaler.open_tab("/"), offers + for_donor)
+      == []
+  })
+}
