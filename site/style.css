@@ -60,6 +60,10 @@ blockquote.message {
 .decision .advice { margin-bottom: 0 }
 .rivals .warning { color: var(--foreground); font-weight: 600 }
 
+/* The look keeps each of these to one line, which cuts it off. */
+.list small, .mail-link { white-space: normal; overflow-wrap: anywhere }
+.mail-link { flex-shrink: 1; height: auto }
+
 @media (min-width: 56rem) {
   .workbench { grid-template-columns: 22rem minmax(0, 1fr) }
 }

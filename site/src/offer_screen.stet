@@ -92,6 +92,6 @@ view MailLink(donor_id: Text) {
   live email = Server.people.email_of(donor_id)
 
   if @email is some(email) {
-    <a class="button ghost" href="mailto:{email}"><Icon name={icons.mail}/>{email}</a>
+    <a class="button ghost mail-link" href="mailto:{email}"><Icon name={icons.mail}/>{email}</a>
   }
 }
