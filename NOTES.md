@@ -48,6 +48,7 @@ A hold tells a donor nothing of anyone else's offer that the board doesn't.
 - Asking for less doesn't reserve any months. The request is on hold for as long as its amount would save less than it did when staff last asked, whatever the cause. If the saving recovers, the hold ends by itself. A hold sends no mail, and a held offer lapses like any other.
 - The donor can't approve a request that's on hold, and is told that our needs have changed and that staff will look again. They can still turn it down, change the offer or withdraw it.
 - A request that's on hold counts among staff's offers to decide, and not among the donor's to answer. Staff see its saving when they asked and now. They can accept the whole, decline, or ask again, even for the same number, which sets the saving afresh and mails the donor.
+- Before staff agree an offer, they're told if that would put another's request on hold.
 - A request that was saved without its saving counts as asked at $0.
 - A use-by month can be from next month to five years ahead. An offer that's still open when that month begins has lapsed, until the donor gives a later one.
 - When a good's monthly use changes, the agreed gifts are spread again. The change replaces any that hasn't begun, such as one made while the server's clock ran ahead. Saving the same figure again changes nothing, so to bring such a change forward, save another figure first.

@@ -4,7 +4,7 @@ import ../share/amounts { Money, Quantity }
 import ../share/months { Month }
 import ./access
 import ./account
-import ./appraisal
+import ./appraisal { Stage }
 import ./plan { Gift }
 import ./state { State }
 
@@ -13,7 +13,8 @@ pub data Rival {
   donor: Text,
   quantity: Quantity,
   use_by: Month,
-  is_asked: Bool,
+  stage_now: Stage,
+  stage_after: Stage,
   saving_now: Money,
   saving_after: Money,
 }
@@ -37,7 +38,8 @@ export query list(staff: Staff, db: State, now: Now, id: Text, quantity: Quantit
       donor: account.name_of(db, other.donor_id),
       quantity: before.gift.quantity,
       use_by: before.gift.use_by,
-      is_asked: other.offer.status is :asked(_),
+      stage_now: appraisal.stage(other.offer, plan_now, first_month),
+      stage_after: appraisal.stage(other.offer, plan_after, first_month),
       saving_now: before.estimate.saving,
       saving_after: after.estimate.saving,
     }

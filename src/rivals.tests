@@ -1,9 +1,10 @@
 import test_tabs { css }
 import server/scenarios
+import ../share/amounts { Prices }
 import ./account { joined }
-import ./deciding { ask_now }
-import ./giving { april, june, may, offer_of }
-import ./goods { Details, rice, staff_with_rice }
+import ./deciding { accept_now, ask_now }
+import ./giving { april, june, may, offer_of, summary_of }
+import ./goods { Details, change_good, rice, staff_with_rice }
 import ./main { play }
 
 with scenarios, test_tabs
@@ -22,13 +23,40 @@ test "staff are warned of just the offers that would lose by this one" {
       "Its saving would fall from $240.00 to -$15.00.",
       "Its date is sooner, so consider it first.",
       "Its saving would fall from $400.00 to $162.50.",
-      "You've asked for it, so its donor could still approve.",
+      "You've asked for it. Accepting this offer would put that request on hold.",
     ]
 
     tab.click("Ask for less")
     tab.type("How many bags", "40")
     expect tab.texts(css(".rivals a")) == ["bo, 100 bags"]
+    expect tab.texts(css(".rivals .warning"))
+      == ["You've asked for it. Agreeing to 40 bags of this offer would put that request on hold."]
     expect ann.send(Server.rivals.list(id, 40)) fails e and e.kind is :forbidden
+  })
+}
+
+// The request saves $1,085 when it's made, and the price of rice then changes.
+test "staff are told that accepting would put a request on hold just when it would" {
+  play(() => {
+    ((staff, rice_id), ann) = (staff_with_rice(), joined("ann"))
+    request = offer_of(ann, rice_id, 500, june, collection_cost: 40)
+    ask_now(staff, request, 300)
+    (cents, warning, stage) = each(
+      (399, "You've asked for it, but that request is already on hold.", Stage.held),
+      (
+        637,
+        "You've asked for it. Accepting this offer would put that request on hold.",
+        Stage.held,
+      ),
+      (638, "You've asked for it, so its donor could still approve.", Stage.asked),
+    )
+
+    prices = Prices { ..rice().prices, unit_price: Money.units(cents) }
+    change_good(staff, rice_id, Details { ..rice(), prices })
+    id = offer_of(joined("bo"), rice_id, 100, april)
+    expect staff.open_tab("/offers/{id}").texts(css(".rivals .warning")) == [warning]
+    accept_now(staff, id)
+    expect summary_of(staff, request).stage == stage
   })
 }
 

@@ -1,7 +1,7 @@
 // Warns staff of what agreeing one offer would cost the others.
 import ../../share/amounts { Quantity }
 import ../../src/offers { Summary }
-import ../../src/rivals
+import ../../src/rivals { Rival }
 import ./words { money, units }
 
 pub view RivalsCard(summary: Summary, quantity: Quantity) {
@@ -20,17 +20,28 @@ pub view RivalsCard(summary: Summary, quantity: Quantity) {
               <small>
                 "Its saving would fall from {money(rival.saving_now)} to {money(rival.saving_after)}."
               </small>
-              if rival.is_asked {
-                <small class="warning">
-                  "You've asked for it, so its donor could still approve."
-                </small>
-              } else if rival.use_by < summary.use_by {
-                <small class="warning">"Its date is sooner, so consider it first."</small>
+              if warning(rival, summary, quantity) is some(text) {
+                <small class="warning">{text}</small>
               }
             </div>
           </li>
         }
       </ul>
     </div>
+  }
+}
+
+fn warning(rival: Rival, chosen: Summary, quantity: Quantity) -> Text? {
+  taking: Text = if quantity == chosen.offered {
+    "Accepting this offer"
+  } else {
+    "Agreeing to {units(quantity, chosen.unit)} of this offer"
+  }
+
+  match (rival.stage_now, rival.stage_after) {
+    (:asked, :held) => "You've asked for it. {taking} would put that request on hold."
+    (:asked, _) => "You've asked for it, so its donor could still approve."
+    (:held, _) => "You've asked for it, but that request is already on hold."
+    else => if rival.use_by < chosen.use_by { "Its date is sooner, so consider it first." } else { none }
   }
 }
