@@ -1,19 +1,10 @@
 # Notes
 
 ## Open questions
-The brief leaves these open. Each says what the app does today.
+The brief leaves these open. Each says what the app does today, and keeps the number that the owner knows it by.
 
-1. **Does the current month count?** No. This month's supplies are taken as bought, so a gift is used from the month after it's agreed. A gift that's agreed on December 28 then can't be credited with all of December. Months change at midnight UTC, so in New York the year ends at 7 pm on December 31, and offers to be used by January lapse then.
-2. **Can a new gift push an accepted one into later months?** No. Gifts take the earliest months that are free, in the order that they were agreed. A long-dated gift can therefore crowd out a short-dated one, so staff are shown what accepting an offer would cost the other open offers.
-3. **Can two gifts share a month?** Yes, but never the same units. If 100 are needed and one gift covers 60, another can be credited with 40.
-4. **What is the monthly storage cost a cost of?** One unit that's still on the shelf at the end of a month. Units that won't be used are stored to the end of their use-by month, so they lower the saving. Throwing them away is taken to be free.
-5. **Does a smaller amount cost less to collect?** No. The collection cost is for the trip.
-7. **Does a gift count before it arrives?** Yes, from when it's agreed. The day that it arrives makes no difference. If a gift falls through, later ones move up into its months, even months that have passed. So one that comes late, or hasn't come, can be credited with months in which the charity bought the good.
-8. **Can a good be renamed once it has offers?** Yes, so that a slip can be corrected. Its offers take the new name, even agreed ones, and their donors aren't told.
-9. **Does closing a good mean that the charity has stopped buying it?** No, it only stops new offers. Its gifts and open offers are still valued at its monthly use, which can't be 0. A donor can still change an open or lapsed offer of it, even to a larger one.
-10. **Is there a limit on what one donor may send?** No. An account can make any number of offers and changes, which are kept for good, and thousands of them slow the staff's screens. Disabling it stops more, but its offers still have to be declined one by one.
-11. **Does a new price apply to months that have passed?** Yes. Savings use a good's prices as they're listed now, so correcting a price corrects every figure, and a price rise raises what was saved last year.
-12. **Can storage cost less than a cent?** No. Amounts are in US dollars, to the cent, so a good that's cheaper than that to store has to be listed as free to store, or in a larger unit.
+- **2. Can a new gift push an accepted one into later months?** No. Gifts take the earliest months that are free, in the order that they were agreed. A long-dated gift can therefore crowd out a short-dated one, so staff are shown what accepting an offer would cost the other open offers.
+- **7. Does a gift count before it arrives?** Yes, from when it's agreed. The day that it arrives makes no difference. If a gift falls through, later ones move up into its months, even months that have passed. So one that comes late, or hasn't come, can be credited with months in which the charity bought the good.
 
 ## Rules that always hold
 
@@ -29,8 +20,14 @@ The brief leaves these open. Each says what the app does today.
 - Staff can only accept an offer whole, on the terms that the donor gave.
 - Nobody decides on their own offer, even if they've since joined the staff.
 - Only the donor can change an offer's terms, and only until it's settled. What was agreed never changes.
+- While a good is closed, the terms of its offers can't change.
 - Nothing is agreed once it's too late to use any of it.
 - An offer is never deleted, and its history is never rewritten.
+
+### Limits on a donor
+- A donor makes at most 100 offers in a calendar day (UTC), across all goods, whatever becomes of them.
+- An offer's terms are changed at most 20 times.
+- No limit ever stops approving, turning down or withdrawing, and saved data that's over a limit still opens.
 
 ### Who may see and do what
 A hold tells a donor nothing of anyone else's offer that the board doesn't.
@@ -43,6 +40,16 @@ A hold tells a donor nothing of anyone else's offer that the board doesn't.
 | An admin | Everything | The same as staff, and gives out roles |
 
 ## Other rules
+
+### Months and money
+- The current month doesn't count. Its supplies are taken as bought, so a gift is used from the month after it's agreed. Months change at midnight UTC.
+- Two gifts can share a month, but never the same units. If 100 are needed and one gift covers 60, another can be credited with 40.
+- The monthly storage cost is of one unit that's still on the shelf at the end of a month. Units that won't be used are stored to the end of their use-by month, so they lower the saving. Throwing them away is taken to be free.
+- The collection cost is for the trip, so a smaller amount costs the same to collect.
+- Savings use a good's prices as they're listed now, even for months that have passed.
+- Amounts are in US dollars, to the cent. A good that costs less than a cent to store has to be listed as free to store, or in a larger unit.
+
+### Offers and goods
 - A decision is refused if the offer has changed since the person saw it. For staff, a change in what an open offer would save counts too.
 - Staff may accept an offer that loses money, and the button says so. They may also accept the whole of one while they're asking for less.
 - Asking for less doesn't reserve any months. The request is on hold for as long as its amount would save less than it did when staff last asked, whatever the cause. If the saving recovers, the hold ends by itself. A hold sends no mail, and a held offer lapses like any other.
@@ -51,8 +58,10 @@ A hold tells a donor nothing of anyone else's offer that the board doesn't.
 - Before staff agree an offer, they're told if that would put another's request on hold.
 - A request that was saved without its saving counts as asked at $0.
 - A use-by month can be from next month to five years ahead. An offer that's still open when that month begins has lapsed, until the donor gives a later one.
-- When a good's monthly use changes, the agreed gifts are spread again. The change replaces any that hasn't begun, such as one made while the server's clock ran ahead. Saving the same figure again changes nothing, so to bring such a change forward, save another figure first.
-- A good is closed, never deleted. It then leaves the board and takes no new offers, but its open offers can still be settled.
+- When a good's monthly use changes, the agreed gifts are spread again. The change replaces any that hasn't begun, such as one made while the server's clock ran ahead.
+- A good is closed, never deleted. It then leaves the board and takes no new offers, and a donor who tries to change an offer of it is told why they can't. They can still approve, turn down or withdraw, and staff can still decide. Its gifts and offers are still valued at its monthly use. Reopening it allows changes again.
+- Staff can rename a good, and its offers take the new name. Whenever that differs at all from the name that an offer was first made under, the offer's page gives the old one too, to its donor and to staff: "Offered as Rice". An offer that was saved without its name doesn't show this.
+- Past a limit, a donor is refused with a message that gives it, and keeps what they typed. A refused attempt doesn't count, and nor does saving the same terms, which neither a limit nor a closed good refuses. The limits are for each account, and count the offers and changes that were saved before there were any.
 - A good's unit can't change once it has offers, since that would change what their numbers mean.
 - If a good's name or unit changes while a donor is making an offer, they're told, and have to send it again.
 - If a donor changes an offer while a smaller amount is asked for, that request ends.

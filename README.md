@@ -60,6 +60,10 @@ Everything on the page, the totals, the download, the mail and accounts.
 
 The page uses Stet's look, data_table, tabs, dialog, toasts, tooltips, list_keys, relative_time, avatar and icons. The charts are drawn here, since Stet has no part for them. An estimate's working is a definition list and not a data_table, since its lines are a sum that mustn't be sorted. The use-by month is a plain select and not a combobox, since months are in a known order and a phone has its own picker. People is the starter's list. No screen has enough commands for menus or shortcuts.
 
+## A known limit
+
+A monthly use that's saved while the server's clock runs ahead starts late, in the month after the one on that clock. Until then the board gives the new figure, but offers are valued at the old one, and saving the same figure again changes nothing. To mend it, put the clock right, save any other figure, and then save the one that you want. It then applies from next month.
+
 ## Putting it online
 Stet's pages are experimental, and `stet doc KNOWN.pages` lists their known bugs.
 

@@ -147,6 +147,24 @@ test "a change of monthly use applies from next month, even after one made while
   })
 }
 
+// README.md gives this limit and its remedy.
+test "a monthly use that was saved while the clock ran ahead is brought forward by way of another" {
+  play(() => {
+    (_, id) = staff_with_rice()
+    wanted = Details { ..rice(), monthly_use: 80 }
+    move_clock(day * 366)
+    change_good(signed_in("admin"), id, wanted)
+    move_clock(day * -366)
+    staff = signed_in("admin")
+    change_good(staff, id, wanted)
+    expect staff.send(Server.board.wanted(id)).outlook[0].need == 100
+
+    change_good(staff, id, Details { ..wanted, monthly_use: 81 })
+    change_good(staff, id, wanted)
+    expect staff.send(Server.board.wanted(id)).outlook.all(it => it.need == 80)
+  })
+}
+
 test "a donor can't add or edit a good" with test_tabs {
   play(() => {
     ((_, id), ann) = (staff_with_rice(), joined("ann"))
