@@ -3,9 +3,9 @@ import test_tabs { css, open_tab }
 import server/scenarios { TestClient, anonymous, wait }
 import ../share/amounts { Cost, Prices, Quantity }
 import ../share/months { Month }
-import ./account { join_by_form, joined }
+import ./account { join_by_form, joined, signed_in }
 import ./board
-import ./deciding { accept_now, ask_now }
+import ./deciding { accept_now, ask_now, let_a_month_pass, seen_by }
 import ./goods { Details, change_good, rice, staff_with_rice }
 import ./main { play }
 import ./offers { Summary, headline }
@@ -72,6 +72,45 @@ test "a good's unit can't change under an offer" {
     _ = offer_of(joined("ann"), rice_id, 10, may)
     expect change_good(staff, rice_id, Details { ..rice(), unit: "tons" }) fails e
       and e.message == "Offers have been made in bags, so the unit can't change."
+  })
+}
+
+fn change_terms(donor: TestClient, id: Str, terms: Terms) {
+  _ = donor.send(Server.giving.revise(id, Edit.of(donor.send(Server.offers.one(id)).terms, terms)))
+}
+
+test "no term of an offer changes while its good is closed, even once it has lapsed" {
+  play(() => {
+    ((staff, rice_id), ann) = (staff_with_rice(), joined("ann"))
+    (open, lapsed) = (offer_of(ann, rice_id, 5, june), offer_of(ann, rice_id, 5, april))
+    change_good(staff, rice_id, Details { ..rice(), is_open: false })
+    let_a_month_pass()
+    (later, terms) = (signed_in("ann"), Terms { quantity: 5, use_by: june })
+    for (id, changed) in [
+      (open, Terms { ..terms, quantity: 4 }),
+      (open, Terms { ..terms, use_by: may }),
+      (open, Terms { ..terms, collection_cost: 1 }),
+      (open, Terms { ..terms, note: "Dented" }),
+      (lapsed, terms),
+    ] {
+      expect change_terms(later, id, changed) fails e and e.message.contains("no longer taking")
+    }
+
+    change_terms(later, open, terms)  // This is no change.
+  })
+}
+
+test "a closed good's offers can still be answered and decided" {
+  play(() => {
+    ((staff, rice_id), ann) = (staff_with_rice(), joined("ann"))
+    ids = [0, 1, 2].map(_ => offer_of(ann, rice_id, 500, june))
+    change_good(staff, rice_id, Details { ..rice(), is_open: false })
+    ask_now(staff, ids[0], 300)
+    ann.send(Server.giving.keep_whole(seen_by(ann, ids[0])))
+    accept_now(staff, ids[0])
+    ann.send(Server.giving.withdraw(seen_by(ann, ids[1])))
+    staff.send(Server.deciding.decline(seen_by(staff, ids[2])))
+    expect ids.map(id => summary_of(ann, id).stage.name) == ["agreed", "withdrawn", "declined"]
   })
 }
 
@@ -260,5 +299,31 @@ test "staff can't change an offer, and nor can its donor once it's accepted" wit
     wait(5s)
     expect tab.has_text(css("body"), "This gift has already been agreed.")
     expect ann.send(Server.offers.one(id)).terms.collection_cost == 0
+  })
+}
+
+test "a donor is told why a closed good's offer can't change, and the request still stands"
+    with test_tabs {
+  play(() => {
+    ((staff, rice_id), ann) = (staff_with_rice(), joined("ann"))
+    id = offer_of(ann, rice_id, 500, june, collection_cost: 40)
+    ask_now(staff, id, 300)
+    change_good(staff, rice_id, Details { ..rice(), is_open: false })
+    tab = ann.open_tab("/offers/{id}/edit")
+    expect tab.is_visible("We're no longer taking offers of this, or changes to them.")
+    tab.type("How many bags", "900")
+    tab.click("Save changes")
+    expect tab.is_visible("We're no longer taking offers of this, so your offer can't be changed.")
+    expect summary_of(ann, id).stage is :asked and summary_of(ann, id).offered == 500
+
+    if each(false, true) {
+      change_good(staff, rice_id, rice())
+      tab.click("Save changes")
+      expect tab.is_visible("With the charity") and summary_of(ann, id).offered == 900
+    } else {
+      tab.visit("/offers/{id}")
+      tab.click("Approve 300 bags")
+      expect tab.is_visible("300 bags agreed")
+    }
   })
 }

@@ -78,6 +78,10 @@ fn after_event(db: State, was: Offer, event: Event, new_id: Str) -> Offer {
     OfferEdit { was, now: result, by_donor, by_staff: not by_donor, at: event.at }.is_allowed(db)
   }
 
+  if event.move is :propose(_) and was.is_open() and not access.good(db, was.good_id).is_open {
+    fail calls.invalid("We're no longer taking offers of this, so your offer can't be changed.")
+  }
+
   first_month = months.first_usable(event.at)
   saving = if event.move is :ask(quantity) | :approve(quantity) {
     some(access.plan(db, was.good_id).saving_for(was.terms, quantity, first_month))

@@ -89,6 +89,7 @@ pub data Review {
   donor_id: Text,
   terms: Terms,
   prices: Prices,
+  is_good_open: Bool,
   agreed_value: Estimate?,
   outlook: List<MonthNeed>,
   history: List<Entry>,
@@ -103,6 +104,7 @@ export query one(user: User, db: State, now: Now, id: Text) -> Review {
     donor_id: found.donor_id,
     terms: found.offer.terms,
     prices: plan.good.prices,
+    is_good_open: plan.good.is_open,
     agreed_value: plan.credit_of(id)?.estimate,
     outlook: appraisal.outlook_without(found, plan, first_month),
     history: found.offer.history.map(event => Entry {

@@ -61,6 +61,9 @@ view EditOffer(id: Text) at "/offers/{id}/edit" in WidePage {
     <h1>{@review.summary.good}</h1>
     <p>"If you change your offer, staff will decide on it afresh."</p>
   </hgroup>
+  if not @review.is_good_open {
+    <p class="alert warning">"We're no longer taking offers of this, or changes to them."</p>
+  }
   <div class="workbench">
     <form
       class="card"
