@@ -34,7 +34,7 @@ export mutation make_offer(
   )
 
   id = tx.new_id()
-  var made = Offer { good_id, terms }
+  var made = Offer { good_id, terms, offered_as: good.name }
   event = Event { move: :propose(terms), message: "", user_id: user.id, at: tx.now }
   made.apply(event, months.first_usable(tx.now), id, none)
   db.offers.insert(id, Private(user.id, made))

@@ -75,7 +75,7 @@ test "a good's unit can't change under an offer" {
   })
 }
 
-fn change_terms(donor: TestClient, id: Str, terms: Terms) {
+pub fn change_terms(donor: TestClient, id: Str, terms: Terms) {
   _ = donor.send(Server.giving.revise(id, Edit.of(donor.send(Server.offers.one(id)).terms, terms)))
 }
 

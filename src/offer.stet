@@ -2,7 +2,7 @@
 import calls
 import ../share/amounts { Cost, Money, Quantity }
 import ../share/months { Month, horizon }
-import ./good { Note }
+import ./good { GoodName, Note }
 
 pub data Terms { quantity: Quantity, use_by: Month, collection_cost: Cost = 0, note: Note = "" }
 
@@ -43,6 +43,9 @@ pub data Offer {
   // What the amount would have saved when staff last asked for less. A request that was saved
   // without this counts as asked at $0.
   asked_saving: Money = 0,
+
+  // The good's name when the offer was made. Offers that were saved without it have none.
+  offered_as: GoodName? = none,
 }
 
 pub fn Offer.is_open(self) -> Bool { @status is :waiting | :asked(_) }

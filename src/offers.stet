@@ -87,6 +87,7 @@ pub data Review {
   summary: Summary,
   standing: Standing,
   donor_id: Text,
+  old_name: Text?,  // The good's name when the offer was made, if it now has another.
   terms: Terms,
   prices: Prices,
   is_good_open: Bool,
@@ -102,6 +103,11 @@ export query one(user: User, db: State, now: Now, id: Text) -> Review {
     summary: summarize(db, found, plan, first_month),
     standing: moves.standing(found, plan, first_month),
     donor_id: found.donor_id,
+    old_name: if found.offer.offered_as is some(name) and name != plan.good.name {
+      Text(name)
+    } else {
+      none
+    },
     terms: found.offer.terms,
     prices: plan.good.prices,
     is_good_open: plan.good.is_open,

@@ -4,8 +4,8 @@ import test_tabs { BrowserTab, css }
 import server/scenarios { becomes_true, wait }
 import ./account { joined, signed_in }
 import ./deciding { accept_now, ask_now, let_a_month_pass, seen_by }
-import ./giving { april, june, offer_of, summary_of }
-import ./goods { staff_with_rice }
+import ./giving { april, change_terms, june, offer_of, summary_of }
+import ./goods { Details, change_good, rice, staff_with_rice }
 import ./main { play }
 
 with scenarios, test_tabs
@@ -168,6 +168,35 @@ test "a month later, a gift's chart starts where it did, and a lapsed offer can 
     shop.type("Use by the end of", "May 2027")
     shop.click("Save changes")
     expect shop.is_visible("With the charity") and headline(shop) == ["$157.50", "40", "10"]
+  })
+}
+
+test "while a good has another name, an offer's page gives the one that it was made under" {
+  play(() => {
+    ((staff, rice_id), ann) = (staff_with_rice(), joined("ann"))
+    id = offer_of(ann, rice_id, 100, june)
+    accept_now(staff, id)
+    reader = each(ann, staff)
+    change_good(staff, rice_id, Details { ..rice(), name: "Soap" })
+    tab = reader.open_tab("/offers/{id}")
+    expect tab.texts(css("h1, .old-name")) == ["Soap", "Offered as Rice"]
+
+    change_good(staff, rice_id, rice())
+    tab.reload()
+    expect tab.texts(css("h1, .old-name")) == ["Rice"]
+  })
+}
+
+test "each offer keeps its own first name, through new terms and further renames" {
+  play(() => {
+    ((staff, rice_id), ann) = (staff_with_rice(), joined("ann"))
+    first = offer_of(ann, rice_id, 100, june)
+    change_good(staff, rice_id, Details { ..rice(), name: "Soap" })
+    second = offer_of(ann, rice_id, 100, june)
+    change_terms(ann, first, Terms { quantity: 90, use_by: june })
+    change_good(staff, rice_id, Details { ..rice(), name: "Salt" })
+    expect ann.send(Server.offers.one(first)).old_name == "Rice"
+    expect ann.send(Server.offers.one(second)).old_name == "Soap"
   })
 }
 

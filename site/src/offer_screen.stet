@@ -28,6 +28,7 @@ view OfferScreen(id: Text) at "/offers/{id}" in WidePage {
   <header>
     <hgroup>
       <h1>{@summary.good}</h1>
+      if @review.old_name is some(name) { <p class="old-name">"Offered as {name}"</p> }
       <p>
         "{@summary.donor} offered {units(@summary.offered, @summary.unit)}, to use by {words.month(@summary.use_by)}"
       </p>
