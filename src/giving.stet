@@ -1,11 +1,12 @@
 // What a donor does.
 import calls { Edit, Seen }
+import time
 import server/backend { Tx, User }
 import server/private_rows { Private }
 import ../share/months
 import ./access
 import ./moves { Standing }
-import ./offer { Event, Offer, Terms }
+import ./offer { Event, Offer, Terms, max_offers_a_day }
 import ./state { State }
 
 // What an offer is of, which gives its quantity a meaning. Staff can edit a good while a donor is
@@ -27,6 +28,12 @@ export mutation make_offer(
 
   good_id = seen.value.good_id
   access.check_may_offer(db, user, good_id)
+  if db.offers_made(user.id, time.date(tx.now)) >= max_offers_a_day {
+    fail calls.invalid(
+      "You can make at most {max_offers_a_day} offers in a day. Please send this one after midnight UTC.",
+    )
+  }
+
   good = access.good(db, good_id)
   seen.check_unchanged(
     Item { good_id, name: good.name, unit: good.unit },

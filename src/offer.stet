@@ -4,6 +4,10 @@ import ../share/amounts { Cost, Money, Quantity }
 import ../share/months { Month, horizon }
 import ./good { GoodName, Note }
 
+// These keep one account from swamping the appeal.
+pub const max_offers_a_day = 100
+pub const max_changes = 20
+
 pub data Terms { quantity: Quantity, use_by: Month, collection_cost: Cost = 0, note: Note = "" }
 
 // Agreements sort by `sequence` in the order that they were made.
@@ -53,6 +57,9 @@ pub fn Offer.is_open(self) -> Bool { @status is :waiting | :asked(_) }
 pub fn Offer.has_lapsed(self, first_month: Month) -> Bool {
   @is_open() and @terms.use_by < first_month
 }
+
+// The first terms aren't a change.
+pub fn Offer.change_count(self) -> Int { @history.count(it => it.move is :propose(_)) - 1 }
 
 pub fn Offer.agreement(self) -> Agreement? {
   match @status {
@@ -179,6 +186,9 @@ fn Offer.check_figures(self, move: Move, first_month: Month, saving: Money?) {
   }
 
   match move {
+    :propose(_) if @change_count() >= max_changes => fail calls.invalid(
+      "An offer can be changed at most {max_changes} times, so this one can't be changed again."
+    )
     :propose(terms) if not (first_month <= terms.use_by < first_month + horizon) =>
       fail calls.invalid("Choose a use-by month from next month to five years ahead.")
     :ask(quantity) if quantity >= @terms.quantity =>

@@ -66,6 +66,15 @@ test "a use-by month is from next month to five years ahead" {
   make(edit offer, :propose(Terms { quantity: 1, use_by: each(10, 69) }))
 }
 
+test "an offer that was saved with too many changes can't be changed, but can be answered" {
+  var offer = sample(:asked(200))
+  change = Event { move: :propose(offer.terms), message: "", user_id: "", at: Moment.epoch() }
+  offer.history = List.filled(2700, change)
+  expect make(edit offer, :propose(Terms { quantity: 1, use_by: 12 })) fails e
+    and e.message.contains("at most 20 times")
+  make(edit offer, each(Move.approve(200), Move.keep_whole, Move.withdraw))
+}
+
 test "a gift that has arrived can't fall through, unless that was a mistake" {
   var offer = sample()
   make(edit offer, :accept)

@@ -1,5 +1,6 @@
 // What the server saves, and the rules that it follows. Rows are held in memory, and each change is
 // synced to a log on disk before the reply is sent.
+import time
 import server/members
 import server/private_rows { Private }
 import server/saved_state
@@ -14,13 +15,20 @@ import ./roles { Role }
 pub type UserName = Text
   where not it.is_blank() and it.char_count() <= 100, "Enter a name of up to 100 characters."
 
-pub data OfferIndexes { donor: store.Index<Text>, good: store.Index<Text> }
+pub data OfferIndexes {
+  donor: store.Index<Text>,
+  good: store.Index<Text>,
+  made: store.Index<(Text, time.Date)>,  // by its donor, and the day that it was made in UTC
+}
 
 pub OfferIndexes is store.Indexes<Text, Private<Offer>> {
   fn add_keys(edit self, _id: Text, stored: Private<Offer>) {
     @donor.add(stored.owner)
     good_id = copy stored.read_for_index(@good).good_id
     @good.add(good_id)
+    if stored.read_for_index(@made).history.first()?.at is some(made_at) {
+      @made.add((stored.owner, time.date(made_at)))
+    }
   }
 }
 
@@ -36,6 +44,10 @@ pub type State {
 pub State is store.Tables
 
 pub fn State.has_offers(self, good_id: Str) -> Bool { @offers.count_by(it => it.good, good_id) > 0 }
+
+pub fn State.offers_made(self, donor_id: Str, day: time.Date) -> Int {
+  @offers.count_by(it => it.made, (donor_id, day))
+}
 
 pub const database = saved_state.Database<State>.new()
 

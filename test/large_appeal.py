@@ -6,7 +6,7 @@ largest quantity and with the latest date. It checks the total, and that the boa
 """
 import json, os, re, subprocess, time, urllib.request
 
-GIFTS, MONTHS, MILLION = 500, 60, 1_000_000
+GIFTS, OFFERS_A_DAY, MONTHS, MILLION = 500, 100, 60, 1_000_000
 
 
 def client():
@@ -32,19 +32,25 @@ def logged(pattern):
     raise SystemExit(f"The server never logged {pattern}")
 
 
+def joined(name):
+    donor, details = client(), {"name": name, "email": f"{name}@example.com", "password": "a-password"}
+    donor("account/join", **details)
+    code = logged(rf"(?s){name}@example\.com.*?mail: +(\w{{4}}-\w{{4}}-\w{{4}})")[1]
+    donor("account/join", **details, code=code)
+    return donor
+
+
 def run_appeal():
-    staff, donor = client(), client()
+    staff = client()
     staff("account/sign_in", email="admin@example.com", password="a-password")
-    ann = {"name": "Ann", "email": "ann@example.com", "password": "a-password"}
-    donor("account/join", **ann)
-    donor("account/join", **ann, code=logged(r"mail: +(\w{4}-\w{4}-\w{4})")[1])
+    donors = [joined(f"donor{number}") for number in range(GIFTS // OFFERS_A_DAY)]
 
     prices = {"unit_price": 100_000, "storage_cost": 0}
     rice = {"name": "Rice", "unit": "bags", "prices": prices, "monthly_use": MILLION}
     good_id = staff("goods/add", entered=rice)
-    use_by = donor("board/wanted", id=good_id)["outlook"][MONTHS - 1]["month"]
+    use_by = staff("board/wanted", id=good_id)["outlook"][MONTHS - 1]["month"]
     item = {"good_id": good_id, "name": "Rice", "unit": "bags"}
-    for _ in range(GIFTS):
+    for donor in donors * OFFERS_A_DAY:
         terms = {"quantity": MILLION, "use_by": use_by, "collection_cost": 1}
         offer_id = donor("giving/make_offer", seen=item, terms=terms)
         staff("deciding/accept", seen=staff("offers/one", id=offer_id)["standing"])
