@@ -18,6 +18,11 @@ pub type Stage =
 
 // A hold is never saved, so it begins and ends by itself, whatever changes the plan.
 pub fn stage(offer: Offer, plan: Plan, first_month: Month) -> Stage {
+  claim (result is :held)
+    == (offer.status is :asked(fewer)
+      and first_month <= offer.terms.use_by
+      and plan.saving_for(offer.terms, fewer, first_month) < offer.asked_saving)
+
   if offer.has_lapsed(first_month) { return :lapsed }
   match offer.status {
     :waiting => :waiting

@@ -91,6 +91,34 @@ pub proof fn earlier_gifts_keep_their_credit(
   plan.later_gifts_take_nothing(was, now, was.credits.size)
 }
 
+// If one offer is agreed and nothing else changes, it saves just what it was valued at. So the rule
+// on approvals, which goes by that value, holds of the agreement itself.
+pub proof fn a_new_gift_saves_its_value(
+  before: State,
+  after: State,
+  good_id: Str,
+  was: Plan,
+  now: Plan,
+  added: Gift,
+) {
+  require is_plan_of(was, before, good_id) and is_plan_of(now, after, good_id)
+  require only_adds_gifts(before, after, good_id) and now.good == was.good
+  require saved_gift(before, good_id, added.offer_id) is none
+  require saved_gift(after, good_id, added.offer_id)?.gift == added
+  require every id: Text {
+    id == added.offer_id or saved_gift(after, good_id, id) == saved_gift(before, good_id, id)
+  }
+
+  claim now.credit_of(added.offer_id) == was.credit_for(added)
+
+  earlier_gifts_keep_their_credit(before, after, good_id, was, now)
+  spec count = was.credits.size
+  prove every i in 0..count { now.credits[i].gift.offer_id != added.offer_id }
+  prove count < now.credits.size
+  prove now.credits[count].gift == added
+  plan.one_credit_is_due(now.credits[count], was.credit_for(added), was.good, was.credits)
+}
+
 proof fn gifts_keep_their_places(
   before: State,
   after: State,

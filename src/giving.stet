@@ -30,7 +30,7 @@ export mutation make_offer(
   access.check_may_offer(db, user, good_id)
   if db.offers_made(user.id, time.date(tx.now)) >= max_offers_a_day {
     fail calls.invalid(
-      "You can make at most {max_offers_a_day} offers in a day. Please send this one after midnight UTC.",
+      "You can make at most {max_offers_a_day} offers in a day. Please send this one after midnight UTC."
     )
   }
 

@@ -1,7 +1,9 @@
 // The part of `State.rules` that's about offers. These look only at a row before and after a
 // change, and not at the move that was made, so they hold for any mutation that's added later.
+import time
 import server/private_rows { Private }
 import server/saved_state { Tx }
+import ../share/amounts { Money, Quantity }
 import ../share/months
 import ./access
 import ./crediting
@@ -48,6 +50,29 @@ pub fn check(before: State, after: State, edit tx: Tx) {
     all_edits(before, after, tx, change => is_last_in_line(change, before)),
   )
   proved require kept_order
+
+  kept_value = tx.keeps_rule(
+    "an approval never saves less than it did when staff last asked",
+    all_edits(before, after, tx, change => keeps_its_value(change, before)),
+  )
+  proved require kept_value
+
+  kept_terms = tx.keeps_rule(
+    "terms change at most 20 times, and not while their good is closed",
+    all_edits(before, after, tx, change => may_change_terms(change, before)),
+  )
+  proved require kept_terms
+
+  within_limit = all_new(before, after, made => {
+    made.history.first()?.at == tx.now and after.offers_made(tx.user_id, time.date(tx.now)) <= 100
+  })
+
+  kept_limit = tx.keeps_rule("a donor makes at most 100 offers in a day", within_limit)
+  proved require kept_limit
+
+  is_named = all_new(before, after, made => made.offered_as == after.goods.get(made.good_id)?.name)
+  kept_name = tx.keeps_rule("a new offer records its good's name", is_named)
+  proved require kept_name
 
   // Together, these rules give `crediting.earlier_gifts_keep_their_credit` what it needs.
   if not tx.skips_proof {
@@ -108,7 +133,8 @@ fn keeps_the_record(change: OfferEdit) -> Bool {
   stays_settled = not now.is_open()
     and now.terms == was.terms
     and (now.agreement() == was.agreement() or now.status is :fell_through)
-  now.good_id == was.good_id and keeps_history and (was.is_open() or stays_settled)
+  keeps_good = now.good_id == was.good_id and now.offered_as == was.offered_as
+  keeps_good and keeps_history and (was.is_open() or stays_settled)
 }
 
 fn is_in_time(change: OfferEdit) -> Bool {
@@ -127,6 +153,36 @@ fn sorts_last(db: State, good_id: Str, sequence: Str) -> Bool {
   claim result == crediting.is_after_all(db, good_id, sequence)
 
   access.agreed_gifts(db, good_id).all(earlier => earlier.sequence < sequence)
+}
+
+// Each request records what it would save, and an approval has to save at least that.
+fn keeps_its_value(change: OfferEdit, before: State) -> Bool {
+  OfferEdit { was, now, .. } = change
+  if now.status is :asked(fewer) {
+    return saving_next(change, fewer, before) == now.asked_saving
+  }
+
+  made = now.agreement() else return true
+  if was.agreement() is not none or change.by_staff { return true }
+  saving_next(change, made.quantity, before) is some(saving) and saving >= was.asked_saving
+}
+
+fn saving_next(change: OfferEdit, quantity: Quantity, before: State) -> Money? {
+  plan = access.plan(before, change.now.good_id) catch _ { return none }
+  plan.saving_for(change.now.terms, quantity, months.first_usable(change.at))
+}
+
+fn may_change_terms(change: OfferEdit, before: State) -> Bool {
+  OfferEdit { was, now, .. } = change
+  if now.terms == was.terms { return true }
+  before.goods.get(now.good_id)?.is_open == true and was.change_count() < now.change_count() <= 20
+}
+
+fn all_new(before: State, after: State, is_allowed: fn(Offer) -> Bool) -> Bool {
+  after.offers.all_changes(before.offers, (_, old_row, new_row) => {
+    saved = new_row else return true
+    old_row is not none or is_allowed(opened(saved))
+  })
 }
 
 fn all_edits(before: State, after: State, tx: Tx, is_allowed: fn(OfferEdit) -> Bool) -> Bool {
@@ -156,6 +212,8 @@ pub spec fn OfferEdit.is_allowed(self, before: State) -> Bool {
     and keeps_the_record(self)
     and is_in_time(self)
     and is_last_in_line(self, before)
+    and keeps_its_value(self, before)
+    and may_change_terms(self, before)
 }
 
 fn opened(stored: Private<Offer>) -> Offer {

@@ -1,6 +1,6 @@
 // These tests break each rule on purpose, as no mutation does. Ann is the donor, Bo is another, and
 // Sam is on the staff.
-import ../share/amounts { Prices, Quantity }
+import ../share/amounts { Prices }
 import ./good { Good, Unit }
 import ./offer { Agreement, Event, Status, Terms }
 
@@ -9,11 +9,17 @@ const next_month = months.of(1970, 2)
 fn offer_that_is(status: Status) -> Offer {
   terms = Terms { quantity: 500, use_by: next_month }
   made = Event { move: :propose(terms), message: "", user_id: "ann", at: Moment.epoch() }
-  Offer { good_id: "rice", terms, status, history: [made] }
+  asked_saving: Money = if status is :asked(_) { 400 } else { 0 }  // That's a month's 100 bags.
+  Offer { good_id: "rice", terms, status, history: [made], asked_saving, offered_as: "Rice" }
 }
 
 fn agreed(quantity: Quantity, sequence: Str = "1") -> Offer {
   offer_that_is(:agreed(Agreement { quantity, first_month: next_month, sequence }))
+}
+
+fn revised(offer: Offer, terms: Terms, times: Size = 1) -> Offer {
+  change = Event { move: :propose(terms), message: "", user_id: "ann", at: Moment.epoch() }
+  Offer { ..offer, terms, history: offer.history + List.filled(times, change) }
 }
 
 fn rice_in(unit: Unit) -> Good {
@@ -25,11 +31,12 @@ fn passes(
   was: Offer?,
   is_promoted: Bool = false,
   others: [Offer] = [],
+  is_open: Bool = true,
   make_edit: fn(edit State),
 ) -> Bool {
   role = if user_id == "sam" or is_promoted { Role.staff } else { Role.donor }
   var before = State {}
-  before.goods.insert("rice", rice_in("bags"))
+  before.goods.insert("rice", Good { ..rice_in("bags"), is_open })
   if was is some(offer) { before.offers.insert("1", Private("ann", offer)) }
   for i, other in others { before.offers.insert("other {i}", Private("bo", other)) }
   var after = copy before, tx = saved_state.fake_tx(user_id, Moment.epoch(), role.rank())
@@ -46,7 +53,7 @@ test "an offer is made by its donor, and is never deleted or given away" {
   waiting = offer_that_is(:waiting)
   expect may("ann", none, waiting)
   expect not may("sam", none, waiting) and not may("ann", none, agreed(500))
-  expect not may("ann", none, Offer { ..waiting, good_id: "gold" })
+  expect not may("ann", none, Offer { ..waiting, good_id: "gold", offered_as: none })
   expect not passes(each("ann", "sam"), waiting, db => db.offers.remove("1"))
   expect not passes("ann", waiting, db => db.offers.put("1", Private("bo", waiting)))
 }
@@ -70,11 +77,13 @@ test "only staff ask for less, and only the donor changes the terms" {
   (waiting, asked) = (offer_that_is(:waiting), offer_that_is(:asked(200)))
   expect may("sam", waiting, asked) and not may("ann", waiting, asked)
 
-  terms = Terms { ..waiting.terms, collection_cost: 900 }
-  expect may("ann", asked, Offer { ..waiting, terms })
-  expect not may("ann", asked, Offer { ..asked, terms })
-  expect not may("ann", asked, Offer { ..agreed(200), terms })
-  expect not may(each("sam", "bo"), waiting, Offer { ..waiting, terms })
+  // A new note leaves the saving as it was, so no rule about that can be what refuses it.
+  terms =
+    each(Terms { ..waiting.terms, collection_cost: 900 }, Terms { ..waiting.terms, note: "Dented" })
+  expect may("ann", asked, revised(waiting, terms))
+  expect not may("ann", asked, revised(asked, terms))
+  expect not may("ann", asked, revised(agreed(200), terms))
+  expect not may(each("sam", "bo"), waiting, revised(waiting, terms))
 }
 
 test "what was agreed or recorded never changes" {
@@ -113,4 +122,48 @@ test "a new agreement sorts after its good's earlier ones, even those that have 
 test "a good's unit doesn't change once it has offers" {
   expect passes("sam", none, db => db.goods.put("rice", rice_in("tons")))
   expect not passes("sam", agreed(500), db => db.goods.put("rice", rice_in("tons")))
+}
+
+test "a request records what it would save, and an approval saves at least that" {
+  (waiting, asked) = (offer_that_is(:waiting), offer_that_is(:asked(200)))
+  expect not may("sam", waiting, Offer {
+    ..asked,
+    asked_saving: Money.units(each(0, 399_99, 400_01)),
+  })
+
+  approved = Private("ann", agreed(200))
+  expect passes("ann", asked, db => db.offers.put("1", approved))
+  expect not passes("ann", asked, others: [agreed(1, "0")], db => db.offers.put("1", approved))
+}
+
+test "terms change only while the good is open, on the record, and at most 20 times" {
+  waiting = offer_that_is(:waiting)
+  terms = Terms { ..waiting.terms, quantity: 900 }
+  changed = Private("ann", revised(waiting, terms))
+  expect not passes("ann", waiting, is_open: false, db => db.offers.put("1", changed))
+  expect not may("ann", waiting, Offer { ..waiting, terms })
+
+  times = each(19, 20, 2700)
+  worn = revised(waiting, waiting.terms, times)
+  expect may("ann", worn, revised(worn, terms)) == (times == 19)
+  expect may("ann", worn, Offer { ..worn, status: :withdrawn })
+}
+
+test "a donor makes at most 100 offers in a day, and can't date one to another" {
+  waiting = offer_that_is(:waiting)
+  count = each(100, 101)
+  is_allowed = passes("ann", none, db => {
+    for i in 0..count { db.offers.put("{i}", Private("ann", waiting)) }
+  })
+
+  expect is_allowed == (count == 100)
+  tomorrow = Event { ..waiting.history[0], at: Moment.epoch() + 24h }
+  expect not may("ann", none, Offer { ..waiting, history: [tomorrow] })
+}
+
+test "an offer records its good's name, and keeps it" {
+  waiting = offer_that_is(:waiting)
+  for other in [Offer { ..waiting, offered_as: "Soap" }, Offer { ..waiting, offered_as: none }] {
+    expect not may("ann", none, other) and not may("ann", waiting, other)
+  }
 }

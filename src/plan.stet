@@ -102,7 +102,7 @@ pub proof fn later_gifts_take_nothing(a: Plan, b: Plan, count: Size) {
   }
 }
 
-proof fn one_credit_is_due(a: Credit, b: Credit, good: Good, earlier: [Credit]) {
+pub proof fn one_credit_is_due(a: Credit, b: Credit, good: Good, earlier: [Credit]) {
   require a.gift == b.gift and a.is_due(good, earlier) and b.is_due(good, earlier)
 
   claim a == b
@@ -144,6 +144,10 @@ pub fn Plan.credit_for(self, gift: Gift) -> Credit {
 
 // What this much of an offer would save if it were agreed next.
 pub fn Plan.saving_for(self, terms: Terms, quantity: Quantity, first_month: Month) -> Money {
+  claim every id: Text {
+    result == @credit_for(Gift.of(id, terms, quantity, first_month)).estimate.saving
+  }
+
   @credit_for(Gift.of("", terms, quantity, first_month)).estimate.saving
 }
 
