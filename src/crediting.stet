@@ -113,9 +113,6 @@ pub proof fn a_new_gift_saves_its_value(
 
   earlier_gifts_keep_their_credit(before, after, good_id, was, now)
   spec count = was.credits.size
-  prove every i in 0..count { now.credits[i].gift.offer_id != added.offer_id }
-  prove count < now.credits.size
-  prove now.credits[count].gift == added
   plan.one_credit_is_due(now.credits[count], was.credit_for(added), was.good, was.credits)
 }
 
