@@ -4,7 +4,7 @@ A year-end appeal board that values offered goods by what the charity would othe
 
 - **Anyone** can see what's needed, month by month, and join as a donor.
 - **Donors** see what their stock would save as they type an offer. They're mailed when staff decide, and approve or turn down a smaller amount.
-- **Staff** list goods, and see each offer's working, the amount that would save the most, and what taking it would cost rival offers. They record what arrives, and can download the savings.
+- **Staff** list goods, and see each offer's working, the amount that would save the most, and what taking it would cost rival offers. A request for less that has lost value is put on hold, and comes back to them. They record what arrives, and can download the savings.
 
 NOTES.md has the rules, and the choices that were made where SPEC.md is silent.
 
@@ -14,16 +14,20 @@ NOTES.md has the rules, and the choices that were made where SPEC.md is silent.
 
 Open http://127.0.0.1:8081, sign in as that admin, and add a good. To try it as a donor, create an account in a private window. Mail, such as the code to join, is printed in the terminal. Admins invite staff on the People screen, and can demote or disable each other.
 
-That command and the tests need Node 22.15 or later, and one script needs Python 3. To check a change, run `stet prove --thorough` and then `stet test --thorough --scripts`.
+That command and the tests need Node 22.15 or later, the tests of layout need Chromium, and one script needs Python 3. To check a change, run `stet prove --thorough` and then `stet test --thorough --scripts`.
 
 ## What's proved
 
 | Rule | Where | What's only tested |
 |-|-|-|
 | A reduced quantity is agreed only by its donor, at exactly the number that staff are asking for. Staff can only accept an open offer whole, and never their own | Every mutation, in src/offer_rules.stet | That this is the number on the donor's screen |
-| Until it lapses, an open offer can be accepted, and the number that's asked for can be approved. It can always be declined or withdrawn | `Offer.apply`, in src/offer.stet | That the routes let such a request through, and refuse one from a screen that's out of date |
+| Each request for less records what it would save. An approval never makes an agreement that, at that moment, saves less than that | Every mutation, in src/offer_rules.stet, with a lemma in src/crediting.stet | That an approval agrees just one offer, which the lemma needs, and that the saving is the one on staff's screen |
+| A request is on hold just while it hasn't lapsed and would save less than was recorded | `appraisal.stage` | What each side is shown and counted, and that a hold sends no mail |
+| Until it lapses, an open offer can be accepted, and the number that's asked for can be approved unless it would save less than was recorded. It can always be declined or withdrawn. No limit stops any of those | `Offer.apply`, in src/offer.stet | That the routes let such a request through, even for a closed good, and refuse one from a screen that's out of date. That a request can always be turned down |
 | Each move does what it says. Only accepting or approving makes an agreement, and a request for less is for just the number that staff gave | `Offer.apply` | That each button and route makes the right move |
 | Only the donor changes an offer's terms, and not once it's settled. An agreement can fall through, but can't be altered. No offer is deleted, and its history only grows. Each move is added to it | Every mutation, in src/offer_rules.stet. The last is of `Offer.apply` | That an entry has the right author and message |
+| An offer's terms don't change while its good is closed, or more than 20 times. A donor makes at most 100 offers in a day | Every mutation, in src/offer_rules.stet | That nothing within those limits is refused, and that the changes in an offer's history and the offers of a day are counted rightly |
+| A new offer records its good's name, and keeps it | Every mutation, in src/offer_rules.stet | When its page shows that name |
 | A new offer is refused unless its good still has the name and unit that came with it | `giving.make_offer` | That those are the ones on the donor's screen |
 | Nothing is agreed once it's too late to use | Every mutation, in src/offer_rules.stet | Finding next month from the clock |
 | Only staff change goods, nobody deletes one, and its unit doesn't change once it has offers | Every mutation, in src/state.stet | That a name can't be listed twice |
@@ -31,7 +35,7 @@ That command and the tests need Node 22.15 or later, and one script needs Python
 | A good's plan credits each of its agreed or received gifts once, at the agreed quantity and in the order of agreement, and no other offer | `access.plan`, against src/crediting.stet | That each reply uses the right good's plan, and the totals on the board and in the report |
 | A good's gifts are never credited with more than a month's need. Each gets all the need that earlier gifts leave, from its first month to its date, for as long as it lasts. Its saving counts just those units | Every plan, in src/plan.stet | The charts |
 | An open offer is valued as if it were agreed next, at the quantity that's asked for or else offered | `appraisal.credit` | The page's estimate as someone types, which picks its own months for the proved arithmetic, and the warning about rivals |
-| A new agreement comes after its good's earlier ones. Unless a gift falls through or the good is edited, a change leaves each earlier gift its months and its saving. No decision edits a good | Every mutation, in src/offer_rules.stet, with the lemma in src/crediting.stet. The last is of `moves.make` | That staff's button marks a gift as fallen through |
+| A new agreement comes after its good's earlier ones. Unless a gift falls through or the good is edited, a change leaves each earlier gift its months and its saving. No decision edits a good | Every mutation, in src/offer_rules.stet, with a lemma in src/crediting.stet. The last is of `moves.make` | That staff's button marks a gift as fallen through |
 | A gift is credited with as many units as there's room for by its date. Its saving is those units' price, less collection, and less storage on every unit that's left at each month's end. A unit that there's no room for never raises the saving, and lowers it by just its storage | share/valuation.stet | How the page shows that working |
 | Advice that a smaller amount would save more is true, and so is advice that the whole offer would save money | `advise`, in share/valuation.stet | That the amount is the best one, and the rest of the advice, against a model that tries each amount |
 | An offer is opened only for its donor or for staff. Apart from that, only the rules, the index by good and `access.agreed_gifts` look inside one. That gives out no donor, note or message | src/access.stet and src/main.stet | That no reply tells an outsider more than the board's totals do |
@@ -47,9 +51,10 @@ Each rule on saved data is also checked before a change is saved. Two things are
 Everything on the page, the totals, the download, the mail and accounts.
 
 - **Scenes** read back the figures and charts, and try the keyboard, mistyped numbers, stale screens, lost replies, crashes, lapsed offers, a clock that's put back, and strangers who call the server directly.
-- **A plain model** follows each unit through generated appeals of 40 steps, in which months pass, goods are edited and gifts fall through. The report, the board and the list of offers have to match it after each step.
-- **Privacy** is tested by playing a scene in two worlds, and comparing all that another donor or a visitor is sent. The worlds differ in a waiting offer's terms, who gave an agreed gift, the notes, staff's messages and the numbers that are asked for. Timing and mail aren't compared.
-- **Five races** each run nearly 300 times, with different head starts, disk speeds and orders of tasks. That's a sample of the orders, and not all of them.
+- **A plain model** follows each unit through generated appeals of 50 steps, in which months pass, goods are edited and gifts fall through while requests stand. The report, the board, the list of offers and the holds have to match it after each step.
+- **Privacy** is tested by playing a scene in two worlds, and comparing all that another donor or a visitor is sent. The worlds differ in a waiting offer's terms, who gave an agreed gift, the notes, staff's messages, the numbers that are asked for, and whose offer caused a hold. Timing and mail aren't compared.
+- **Six races** each run nearly 300 times, with different head starts, disk speeds and orders of tasks. That's a sample of the orders, and not all of them. Another test sends four offers at once, at the daily limit.
+- **Layout** is measured in Chromium at four widths, to see that no words are cut off.
 - **A script** runs 500 gifts of one good through the built server.
 
 ## Where things are
