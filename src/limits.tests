@@ -100,9 +100,10 @@ test "an offer's 21st change is refused, and the donor can still answer a reques
     tab.type("How many bags", "900")
     tab.click("Save changes")
     expect tab.is_visible(too_many_changes) and tab.value("How many bags") == "900"
-    expect summary_of(ann, id).offered == 520
+    expect summary_of(ann, id).offered == 520 and summary_of(ann, id).stage is :asked
     change_terms(ann, offer_of(ann, rice_id, 5, june), Terms { quantity: 6, use_by: june })
 
+    ask_now(staff, id, 250)
     seen = seen_by(ann, id)
     (answer, stage) = each(
       (Server.giving.approve(seen), "agreed"),

@@ -57,6 +57,7 @@ pub fn check(before: State, after: State, edit tx: Tx) {
   )
   proved require kept_value
 
+  // The limits are written out here, so that a slip in the code's constants can't raise them.
   kept_terms = tx.keeps_rule(
     "terms change at most 20 times, and not while their good is closed",
     all_edits(before, after, tx, change => may_change_terms(change, before)),
