@@ -1,17 +1,15 @@
 # Notes
 
 ## Open questions
-The brief leaves these open. Each says what the app does today, and keeps the number that the owner knows it by.
-
-- **2. Can a new gift push an accepted one into later months?** No. Gifts take the earliest months that are free, in the order that they were agreed. A long-dated gift can therefore crowd out a short-dated one, so staff are shown what accepting an offer would cost the other open offers.
-- **7. Does a gift count before it arrives?** Yes, from when it's agreed. The day that it arrives makes no difference. If a gift falls through, later ones move up into its months, even months that have passed. So one that comes late, or hasn't come, can be credited with months in which the charity bought the good.
+There are none.
 
 ## Rules that always hold
 
 ### Value
 - Units that wouldn't be used by their date add nothing to the saving.
 - Two gifts never get credit for the same month's need. Together, a month's gifts are never credited with more than the charity uses in it.
-- Accepting a gift never takes anything from one that was agreed before it.
+- Agreeing a gift never changes an earlier gift's units used or its saving, or any month that has begun.
+- Every agreed unit is either used once, by its date, or thrown out. Each month's gifts and purchases add up to exactly its need.
 - A change to a good's monthly use applies from next month. Earlier months keep the figure that they had.
 
 ### Agreements
@@ -30,7 +28,7 @@ The brief leaves these open. Each says what the app does today, and keeps the nu
 - No limit ever stops approving, turning down or withdrawing, and saved data that's over a limit still opens.
 
 ### Who may see and do what
-A hold tells a donor nothing of anyone else's offer that the board doesn't.
+A hold tells a donor nothing of anyone else's offer that the board doesn't. Only staff see the storeroom plan. How much agreed stock has each use-by month may be public, but never whose it is.
 
 | Who | Sees | Does |
 |-|-|-|
@@ -40,6 +38,23 @@ A hold tells a donor nothing of anyone else's offer that the board doesn't.
 | An admin | Everything | The same as staff, and gives out roles |
 
 ## Other rules
+
+### Sharing out the months
+- **How many.** In the order agreed, each gift has as many units used by its date as it can, without any earlier gift having fewer used. Earlier gifts may be pushed back to later months, within their dates. Its other units are left over.
+- **Which first.** Each month fills its need from the units that are to be used: the soonest use-by month first, and on a tie the gift that was agreed earlier.
+- **Months that have begun are settled.** A new gift or a new monthly use replans only the stock that's left, from next month. That includes left-over units that are still in date. But a gift that falls through is treated as never agreed, even in past months.
+- A gift counts from the month after it's agreed, whether or not it has arrived.
+- The board and the offer form say that short-dated stock may still be wanted in months that are covered.
+
+### What a gift saves
+- Its saving is the price of its units used, less collection, less the storage that it adds to the gifts agreed before it. That's the storage of those gifts with it, less their storage without it, keeping each one's number of units used. So the savings add up to what's really saved.
+- An open offer's working gives its own storage, and then the rest as "Keeping other gifts longer", unless that's zero. An agreed gift's working, the report and its download give the two together as storage, since later gifts move its months. Its chart shows the months that it has now.
+- Gifts that were saved before these rules are planned by them. A saved request keeps the saving that it was asked at.
+
+### The storeroom plan
+- Each good has one, even a closed good. It runs from this month until the last agreed stock is used or thrown out, and for 12 months at least.
+- Each month gives the need, how many to use from each gift in the order above, how many to buy, and how many of each gift to throw out at its end. A gift has its donor, its use-by month, a link, and a mark if it isn't yet received.
+- The download has every good's plan, with no row for a quantity of zero. It writes a month as 2027-04, and a purchase has no donor or use-by month.
 
 ### Months and money
 - The current month doesn't count. Its supplies are taken as bought, so a gift is used from the month after it's agreed. Months change at midnight UTC.
@@ -55,10 +70,10 @@ A hold tells a donor nothing of anyone else's offer that the board doesn't.
 - Asking for less doesn't reserve any months. The request is on hold for as long as its amount would save less than it did when staff last asked, whatever the cause. If the saving recovers, the hold ends by itself. A hold sends no mail, and a held offer lapses like any other.
 - The donor can't approve a request that's on hold, and is told that our needs have changed and that staff will look again. They can still turn it down, change the offer or withdraw it.
 - A request that's on hold counts among staff's offers to decide, and not among the donor's to answer. Staff see its saving when they asked and now. They can accept the whole, decline, or ask again, even for the same number, which sets the saving afresh and mails the donor.
-- Before staff agree an offer, they're told if that would put another's request on hold.
+- Before staff agree an offer, they're told which other open offers would then save less, and if that would put a request on hold.
 - A request that was saved without its saving counts as asked at $0.
 - A use-by month can be from next month to five years ahead. An offer that's still open when that month begins has lapsed, until the donor gives a later one.
-- When a good's monthly use changes, the agreed gifts are spread again. The change replaces any that hasn't begun, such as one made while the server's clock ran ahead.
+- A change of monthly use replaces any that hasn't begun, such as one made while the server's clock ran ahead.
 - A good is closed, never deleted. It then leaves the board and takes no new offers, and a donor who tries to change an offer of it is told why they can't. They can still approve, turn down or withdraw, and staff can still decide. Its gifts and offers are still valued at its monthly use. Reopening it allows changes again.
 - Staff can rename a good, and its offers take the new name. Whenever that differs at all from the name that an offer was first made under, the offer's page gives the old one too, to its donor and to staff: "Offered as Rice". An offer that was saved without its name doesn't show this.
 - Past a limit, a donor is refused with a message that gives it, and keeps what they typed. A refused attempt doesn't count, and nor does saving the same terms, which neither a limit nor a closed good refuses. The limits are for each account, and count the offers and changes that were saved before there were any.
@@ -67,6 +82,6 @@ A hold tells a donor nothing of anyone else's offer that the board doesn't.
 - If a donor changes an offer while a smaller amount is asked for, that request ends.
 - A gift that falls through counts for nothing.
 - Two goods can't have the same name, since their gifts could then be credited with the same need. Case, extra spaces and invisible characters don't make a name different.
-- The board's totals are public, so someone who watches them can work out the size and value of a gift as it's agreed, but not who gave it.
+- The board's totals are public, so someone who watches them can work out the size, value and use-by month of a gift as it's agreed, but not who gave it.
 - A donor is mailed when staff accept, decline, ask for less or record that a gift fell through. Staff get no mail, but see a count of the offers to decide.
 - Staff can't make offers.
