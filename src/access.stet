@@ -3,6 +3,7 @@
 import calls
 import server/backend { User }
 import server/private_rows { Private }
+import ../share/months
 import ./crediting { AgreedGift, saved_gift }
 import ./good { Good }
 import ./offer { Offer, Party }
@@ -129,19 +130,20 @@ pub fn agreed_gifts(db: State, good_id: Str) -> List<AgreedGift> {
   gifts
 }
 
-pub fn plan(db: State, good_id: Str) -> Plan {
+pub fn plan(db: State, good_id: Str, now: Moment) -> Plan {
   claim succeeds == (db.goods.row(good_id) is not none)
   claim if succeeds { crediting.is_plan_of(result, db, good_id) }
+  claim if succeeds { result.next_month == months.first_usable(now) }
 
   var gifts = agreed_gifts(db, good_id)
   gifts.sort_by(it => (it.sequence[..], it.gift.offer_id[..]))
-  Plan(good(db, good_id), gifts.map(it => it.gift))
+  Plan(good(db, good_id), gifts.map(it => it.gift), months.first_usable(now))
 }
 
 // Every good's plan, by its id.
-pub fn plans(db: State) -> Map<Text, Plan> {
+pub fn plans(db: State, now: Moment) -> Map<Text, Plan> {
   claim succeeds and every id: Text { result.has(id) == (db.goods.row(id) is not none) }
   claim succeeds and every id, found in result { crediting.is_plan_of(found, db, id) }
 
-  Map.of(db.goods.all().keys(), id => (id, plan(db, id)))
+  Map.of(db.goods.all().keys(), id => (id, plan(db, id, now)))
 }

@@ -1,6 +1,6 @@
 // Where an offer stands today, and what it's worth.
 import ../share/amounts { Quantity }
-import ../share/months { Month }
+import ../share/months
 import ./access { Found }
 import ./offer { Offer }
 import ./plan { Credit, Gift, MonthNeed, Plan }
@@ -17,16 +17,16 @@ pub type Stage =
   | fell_through
 
 // A hold is never saved, so it begins and ends by itself, whatever changes the plan.
-pub fn stage(offer: Offer, plan: Plan, first_month: Month) -> Stage {
+pub fn stage(offer: Offer, plan: Plan) -> Stage {
   claim (result is :held)
     == (offer.status is :asked(fewer)
-      and first_month <= offer.terms.use_by
-      and plan.saving_for(offer.terms, fewer, first_month) < offer.asked_saving)
+      and plan.next_month <= offer.terms.use_by
+      and plan.saving_for(offer.terms, fewer) < offer.asked_saving)
 
-  if offer.has_lapsed(first_month) { return :lapsed }
+  if offer.has_lapsed(plan.next_month) { return :lapsed }
   match offer.status {
     :waiting => :waiting
-    :asked(fewer) if plan.saving_for(offer.terms, fewer, first_month) < offer.asked_saving => :held
+    :asked(fewer) if plan.saving_for(offer.terms, fewer) < offer.asked_saving => :held
     :asked(_) => :asked
     :agreed(_) => :agreed
     :received(_) => :received
@@ -44,29 +44,32 @@ pub fn quantity(offer: Offer) -> Quantity {
 
 // Returns an agreed gift's credit, or what an open offer would get if it were agreed now. An offer
 // that has ended or lapsed has none.
-pub fn credit(found: Found, plan: Plan, first_month: Month) -> Credit? {
+pub fn credit(found: Found, plan: Plan) -> Credit? {
   spec terms = found.offer.terms
   spec in_question = if found.offer.status is :asked(fewer) { fewer } else { terms.quantity }
-  claim if found.offer.status is :waiting | :asked(_) and first_month <= terms.use_by {
+  claim if found.offer.status is :waiting | :asked(_) and plan.next_month <= terms.use_by {
     result is some(next)
-      and next.is_due(plan.good, plan.credits)
-      and next.gift == Gift.of(found.id, terms, in_question, first_month)
+      and next.is_due(plan.shelf.good, plan.credits)
+      and next.gift == Gift.of(found.id, terms, in_question, plan.next_month)
   } else if result is some(own) {
     own.gift.offer_id == found.id and plan.credits.has(own)
   } else {
     plan.credits.all(it => it.gift.offer_id != found.id)
   }
 
-  if found.offer.is_open() and not found.offer.has_lapsed(first_month) {
-    return plan.credit_for(Gift.of(found.id, found.offer.terms, quantity(found.offer), first_month))
+  if found.offer.is_open() and not found.offer.has_lapsed(plan.next_month) {
+    return plan.credit_for(
+      Gift.of(found.id, found.offer.terms, quantity(found.offer), plan.next_month)
+    )
   }
 
   plan.credit_of(found.id)
 }
 
 // What every other gift leaves uncovered, from the first month in which this one can be used.
-pub fn outlook_without(found: Found, plan: Plan, first_month: Month) -> List<MonthNeed> {
-  var outlook = plan.outlook(found.offer.agreement()?.first_month else first_month, months.horizon)
+pub fn outlook_without(found: Found, plan: Plan) -> List<MonthNeed> {
+  var outlook =
+    plan.outlook(found.offer.agreement()?.first_month else plan.next_month, months.horizon)
   if plan.credit_of(found.id) is some(own) {
     for edit month in outlook { month.uncovered += own.units_in(month.month) }
   }

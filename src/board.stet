@@ -15,11 +15,11 @@ pub data Board { goods: List<Wanted> = [], saving: Money = 0, gift_count: Int = 
 
 export query overview(user: User?, db: State, now: Now) -> Board by anyone {
   var board = Board {}
-  for id, plan in access.plans(db) {
+  for id, plan in access.plans(db, now) {
     board.saving += plan.credits.sum(it => it.estimate.saving)
     board.gift_count += plan.credits.size
     if access.is_listed_for(user, plan.good) {
-      outlook = plan.outlook(months.first_usable(now), 12)
+      outlook = plan.outlook(plan.next_month, 12)
       board.goods.push(Wanted { id, details: Details.of(plan.good), outlook })
     }
   }
@@ -28,10 +28,10 @@ export query overview(user: User?, db: State, now: Now) -> Board by anyone {
 }
 
 export query wanted(_: User?, db: State, now: Now, id: Text) -> Wanted by anyone {
-  plan = access.plan(db, id)
+  plan = access.plan(db, id, now)
   Wanted {
     id,
     details: Details.of(plan.good),
-    outlook: plan.outlook(months.first_usable(now), months.horizon),
+    outlook: plan.outlook(plan.next_month, months.horizon),
   }
 }

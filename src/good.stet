@@ -51,3 +51,13 @@ pub fn Good.set_monthly_use(edit self, monthly_use: Quantity, from: Month) {
 
   @monthly_use = monthly_use
 }
+
+// The good without any change of monthly use that's for a later month than the next. There's only
+// such a change if the clock has been put back, and it counts once its time comes round again.
+pub fn Good.as_of(self, next_month: Month) -> Good {
+  claim result.prices == @prices
+  claim every month: Month { result.need_in(month) == @need_in(min(month, next_month)) }
+
+  known = @earlier_use.find_where(it => it.before > next_month) else @earlier_use.size
+  Good { ..self, monthly_use: @need_in(next_month), earlier_use: @earlier_use[..known] }
+}

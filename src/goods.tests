@@ -157,7 +157,7 @@ test "a monthly use that was saved while the clock ran ahead is brought forward 
     move_clock(day * -366)
     staff = signed_in("admin")
     change_good(staff, id, wanted)
-    expect staff.send(Server.board.wanted(id)).outlook[0].need == 100
+    expect staff.send(Server.board.wanted(id)).outlook.all(it => it.need == 100)
 
     change_good(staff, id, Details { ..wanted, monthly_use: 81 })
     change_good(staff, id, wanted)

@@ -3,7 +3,7 @@ import calls { Seen }
 import server/backend { Tx, User }
 import server/private_rows { Private }
 import ../share/amounts { Quantity }
-import ../share/months { Month }
+import ../share/months
 import ../share/valuation { Estimate }
 import ./access { Found }
 import ./appraisal
@@ -19,9 +19,9 @@ import ./state { State }
 // on a screen that's out of date. Only staff have a `value`, since it isn't what a donor agrees to.
 pub data Standing { id: Text, revision: Int, quantity: Quantity, value: Estimate? }
 
-pub fn standing(found: Found, plan: Plan, first_month: Month) -> Standing {
+pub fn standing(found: Found, plan: Plan) -> Standing {
   Found { id, offer, party, .. } = found
-  whole = Gift.of(id, offer.terms, offer.terms.quantity, first_month)
+  whole = Gift.of(id, offer.terms, offer.terms.quantity, plan.next_month)
   value = if party is :staff and offer.is_open() {
     some(plan.credit_for(whole).estimate)
   } else {
@@ -46,12 +46,12 @@ pub fn make(
   claim identical(db.goods, old db.goods)
 
   found = access.offer_as(move.party(), db, user, seen.value.id)
-  check_as_seen(db, found, seen, months.first_usable(tx.now))
+  check_as_seen(db, found, seen, tx.now)
   save(edit db, edit tx, found, move, message)
 }
 
-fn check_as_seen(db: State, found: Found, seen: Seen<Standing>, first_month: Month) {
-  current = standing(found, access.plan(db, found.offer.good_id), first_month)
+fn check_as_seen(db: State, found: Found, seen: Seen<Standing>, now: Moment) {
+  current = standing(found, access.plan(db, found.offer.good_id, now))
   seen.check_unchanged(
     current,
     if seen.value.revision == current.revision {
@@ -84,7 +84,7 @@ fn after_event(db: State, was: Offer, event: Event, new_id: Str) -> Offer {
 
   first_month = months.first_usable(event.at)
   saving = if event.move is :ask(quantity) | :approve(quantity) {
-    some(access.plan(db, was.good_id).saving_for(was.terms, quantity, first_month))
+    some(access.plan(db, was.good_id, event.at).saving_for(was.terms, quantity))
   } else {
     none
   }

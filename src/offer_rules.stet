@@ -169,8 +169,8 @@ fn keeps_its_value(change: OfferEdit, before: State) -> Bool {
 }
 
 fn saving_next(change: OfferEdit, quantity: Quantity, before: State) -> Money? {
-  plan = access.plan(before, change.now.good_id) catch _ { return none }
-  plan.saving_for(change.now.terms, quantity, months.first_usable(change.at))
+  plan = access.plan(before, change.now.good_id, change.at) catch _ { return none }
+  plan.saving_for(change.now.terms, quantity)
 }
 
 fn may_change_terms(change: OfferEdit, before: State) -> Bool {

@@ -32,9 +32,9 @@ pub data Summary {
 
 pub Summary is fields.Fields
 
-fn summarize(db: State, found: Found, plan: Plan, first_month: Month) -> Summary {
-  credit = appraisal.credit(found, plan, first_month)
-  stage = appraisal.stage(found.offer, plan, first_month)
+fn summarize(db: State, found: Found, plan: Plan) -> Summary {
+  credit = appraisal.credit(found, plan)
+  stage = appraisal.stage(found.offer, plan)
   Summary {
     id: found.id,
     donor: account.name_of(db, found.donor_id),
@@ -58,10 +58,10 @@ fn summarize(db: State, found: Found, plan: Plan, first_month: Month) -> Summary
 
 // The newest is first.
 export query list(user: User, db: State, now: Now) -> List<Summary> {
-  plans = access.plans(db)
+  plans = access.plans(db, now)
   access.offers(db, user).reversed().map(found => {
     plan = plans.get(found.offer.good_id) else panic("a good is never deleted")
-    summarize(db, found, plan, months.first_usable(now))
+    summarize(db, found, plan)
   })
 }
 
@@ -75,9 +75,9 @@ export query count_to_answer(user: User, db: State, now: Now) -> Int {
     if offer.status is :waiting { return found.party is :staff }
 
     // Every screen shows this count, so it only works out the plans of goods that have requests.
-    if not plans.has(offer.good_id) { plans[offer.good_id] = access.plan(db, offer.good_id) }
+    if not plans.has(offer.good_id) { plans[offer.good_id] = access.plan(db, offer.good_id, now) }
     plan = plans.get(offer.good_id) else panic("it was just added")
-    (appraisal.stage(offer, plan, first_month), found.party) is (:held, :staff) | (:asked, :donor)
+    (appraisal.stage(offer, plan), found.party) is (:held, :staff) | (:asked, :donor)
   })
 }
 
@@ -98,10 +98,10 @@ pub data Review {
 
 export query one(user: User, db: State, now: Now, id: Text) -> Review {
   found = access.offer(db, user, id)
-  (plan, first_month) = (access.plan(db, found.offer.good_id), months.first_usable(now))
+  plan = access.plan(db, found.offer.good_id, now)
   Review {
-    summary: summarize(db, found, plan, first_month),
-    standing: moves.standing(found, plan, first_month),
+    summary: summarize(db, found, plan),
+    standing: moves.standing(found, plan),
     donor_id: found.donor_id,
     old_name: if found.offer.offered_as is some(name) and name != plan.good.name {
       Text(name)
@@ -112,7 +112,7 @@ export query one(user: User, db: State, now: Now, id: Text) -> Review {
     prices: plan.good.prices,
     is_good_open: plan.good.is_open,
     agreed_value: plan.credit_of(id)?.estimate,
-    outlook: appraisal.outlook_without(found, plan, first_month),
+    outlook: appraisal.outlook_without(found, plan),
     history: found.offer.history.map(event => Entry {
       author: account.name_of(db, event.user_id),
       move: event.move,

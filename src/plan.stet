@@ -5,6 +5,7 @@ import ../share/months { Month }
 import ../share/valuation { Estimate }
 import ./good { Good }
 import ./offer { Terms }
+import ./shelf { Shelf }
 
 // What a plan needs to know of an offer, which leaves out who made it.
 pub data Gift {
@@ -64,18 +65,25 @@ pub spec fn Credit.is_worth_its_months(self, prices: Prices) -> Bool {
     and saving.units == purchases_avoided.units - storage.units - collection.units
 }
 
-pub type Plan { pub readonly good: Good, pub readonly credits: List<Credit> }
+pub type Plan {
+  pub readonly good: Good,
+  pub readonly next_month: Month,  // the first in which a gift that's agreed now can be used
+  pub readonly shelf: Shelf,
+  pub readonly credits: List<Credit>,
+}
   // Two gifts never get credit for the same month's need.
   claim every month: Month {
-    @credits.sum(it => it.units_in(month)) <= @good.need_in(month)
+    @credits.sum(it => it.units_in(month)) <= @shelf.good.need_in(month)
   }
-  claim every i, credit in @credits { credit.is_due(@good, @credits[..i]) }
+  claim every i, credit in @credits { credit.is_due(@shelf.good, @credits[..i]) }
 
 // `gifts` are in the order that they were agreed.
-pub fn Plan.new(good: Good, gifts: [Gift]) -> Plan {
-  claim result.good == good and result.credits.map(it => it.gift) == gifts
+pub fn Plan.new(good: Good, gifts: [Gift], next_month: Month) -> Plan {
+  claim result.good == good and result.next_month == next_month
+  claim result.credits.map(it => it.gift) == gifts
 
-  var plan = Plan { good, credits: [] }
+  shelf = Shelf(good.as_of(next_month), gifts, next_month)
+  var plan = Plan { good, next_month, shelf, credits: [] }
   for gift in gifts { plan.add(gift) }
   plan
 }
@@ -111,7 +119,7 @@ pub proof fn one_credit_is_due(a: Credit, b: Credit, good: Good, earlier: [Credi
 }
 
 pub fn Plan.covered(self, month: Month) -> Units { @credits.sum(it => it.units_in(month)) }
-pub fn Plan.uncovered(self, month: Month) -> Units { @good.need_in(month) - @covered(month) }
+pub fn Plan.uncovered(self, month: Month) -> Units { @shelf.good.need_in(month) - @covered(month) }
 
 pub fn Plan.credit_of(self, offer_id: Str) -> Credit? {
   @credits.first_where(it => it.gift.offer_id == offer_id)
@@ -124,7 +132,7 @@ pub fn Plan.credit_for(self, gift: Gift) -> Credit {
     if month < gift.first_month or month > gift.use_by { result.units_in(month) == 0 }
   }
 
-  claim result.gift == gift and result.is_due(@good, @credits)
+  claim result.gift == gift and result.is_due(@shelf.good, @credits)
 
   // The units that its saving counts are the ones that other gifts are kept out of.
   claim result.estimate.used
@@ -143,12 +151,12 @@ pub fn Plan.credit_for(self, gift: Gift) -> Credit {
 }
 
 // What this much of an offer would save if it were agreed next.
-pub fn Plan.saving_for(self, terms: Terms, quantity: Quantity, first_month: Month) -> Money {
+pub fn Plan.saving_for(self, terms: Terms, quantity: Quantity) -> Money {
   claim every id: Text {
-    result == @credit_for(Gift.of(id, terms, quantity, first_month)).estimate.saving
+    result == @credit_for(Gift.of(id, terms, quantity, @next_month)).estimate.saving
   }
 
-  @credit_for(Gift.of("", terms, quantity, first_month)).estimate.saving
+  @credit_for(Gift.of("", terms, quantity, @next_month)).estimate.saving
 }
 
 fn Plan.room_for(self, gift: Gift) -> List<Units> {
@@ -164,13 +172,13 @@ pub fn Plan.outlook(self, from: Month, month_count: Size) -> List<MonthNeed> {
   claim result.size == month_count
   claim every i, it in result {
     it.month == from + i
-      and it.need == @good.need_in(it.month)
-      and it.uncovered == need_left(@good, @credits, it.month)
+      and it.need == @shelf.good.need_in(it.month)
+      and it.uncovered == need_left(@shelf.good, @credits, it.month)
   }
 
   List.filled_by(month_count, i => MonthNeed {
     month: from + i,
-    need: @good.need_in(from + i),
+    need: @shelf.good.need_in(from + i),
     uncovered: @uncovered(from + i),
   })
 }

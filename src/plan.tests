@@ -17,18 +17,18 @@ fn by_month(plan: Plan) -> List<Text> {
 }
 
 test "a second gift begins where the first runs out" {
-  plan = Plan(rice(100), [gift_of(160, 1, 4), gift_of(500, 1, 3)])
+  plan = Plan(rice(100), [gift_of(160, 1, 4), gift_of(500, 1, 3)], 1)
   expect by_month(plan) == ["100 60 0 0", "0 40 100 0"]
   expect plan.uncovered(3) == 0 and plan.uncovered(4) == 100
 }
 
 test "a gift that was agreed first keeps its months, even if a later one expires sooner" {
-  plan = Plan(rice(100), [gift_of(200, 1, 4), gift_of(100, 1, 1)])
+  plan = Plan(rice(100), [gift_of(200, 1, 4), gift_of(100, 1, 1)], 1)
   expect by_month(plan) == ["100 100 0 0", "0 0 0 0"]
 }
 
 test "a gift gets no credit for a month before it was agreed, or if its date has passed" {
-  plan = Plan(rice(100), [gift_of(150, 3, 4), gift_of(100, 2, 1)])
+  plan = Plan(rice(100), [gift_of(150, 3, 4), gift_of(100, 2, 1)], 1)
   expect by_month(plan) == ["0 0 100 50", "0 0 0 0"]
 }
 
@@ -37,7 +37,7 @@ test "a change of monthly use leaves earlier months as they were" {
   good.set_monthly_use(999, from: 2)
   good.set_monthly_use(30, from: 2)
   good.set_monthly_use(50, from: 4)
-  expect by_month(Plan(good, [gift_of(400, 1, 4)])) == ["100 30 30 50"]
+  expect by_month(Plan(good, [gift_of(400, 1, 4)], 4)) == ["100 30 30 50"]
 }
 
 type Few = Int where 1 <= it <= 12
@@ -56,7 +56,7 @@ test "a plan matches a model that hands out one unit at a time" (
   }
 
   gifts = drawn.map(((quantity, first_month, use_by)) => gift_of(quantity, first_month, use_by))
-  plan = Plan(good, gifts)
+  plan = Plan(good, gifts, 13)
   var taken = List.filled(14, 0)
   for i, gift in gifts {
     var left: Int = gift.quantity

@@ -23,23 +23,22 @@ pub data Rival {
 export query list(staff: Staff, db: State, now: Now, id: Text, quantity: Quantity) -> List<Rival> {
   user = User.of_staff(staff)
   chosen = access.offer_as(:staff, db, user, id).offer
-  first_month = months.first_usable(now)
-  plan_now = access.plan(db, chosen.good_id)
+  plan_now = access.plan(db, chosen.good_id, now)
   var plan_after = copy plan_now
-  plan_after.add(Gift.of(id, chosen.terms, quantity, first_month))
+  plan_after.add(Gift.of(id, chosen.terms, quantity, plan_now.next_month))
 
   access.offers(db, user).filter_map(other => {
     if other.id == id or other.offer.good_id != chosen.good_id { return none }
-    before = try appraisal.credit(other, plan_now, first_month)
-    after = try appraisal.credit(other, plan_after, first_month)
+    before = try appraisal.credit(other, plan_now)
+    after = try appraisal.credit(other, plan_after)
     if after.estimate.saving == before.estimate.saving { return none }
     Rival {
       id: other.id,
       donor: account.name_of(db, other.donor_id),
       quantity: before.gift.quantity,
       use_by: before.gift.use_by,
-      stage_now: appraisal.stage(other.offer, plan_now, first_month),
-      stage_after: appraisal.stage(other.offer, plan_after, first_month),
+      stage_now: appraisal.stage(other.offer, plan_now),
+      stage_after: appraisal.stage(other.offer, plan_after),
       saving_now: before.estimate.saving,
       saving_after: after.estimate.saving,
     }

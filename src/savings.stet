@@ -2,7 +2,7 @@
 import csv
 import error
 import fields
-import server/backend { Staff, User }
+import server/backend { Now, Staff, User }
 import server/http { Request }
 import server/sheets
 import server/verbs { Verbs }
@@ -28,13 +28,13 @@ pub data GiftLine {
 
 pub GiftLine is fields.Fields
 
-export query report(staff: Staff, db: State) -> List<GiftLine> {
-  gift_lines(db, User.of_staff(staff))
+export query report(staff: Staff, db: State, now: Now) -> List<GiftLine> {
+  gift_lines(db, User.of_staff(staff), now)
 }
 
-fn gift_lines(db: State, user: User) -> List<GiftLine> {
+fn gift_lines(db: State, user: User, now: Moment) -> List<GiftLine> {
   var lines = List<GiftLine>()
-  for _, plan in access.plans(db) {
+  for _, plan in access.plans(db, now) {
     for credit in plan.credits {
       found = access.offer(db, user, credit.gift.offer_id)
       Estimate { used, unused, purchases_avoided, storage, collection, saving, .. } =
@@ -59,13 +59,16 @@ fn gift_lines(db: State, user: User) -> List<GiftLine> {
 }
 
 pub fn add_download(edit router: backend.Router) {
-  router.read("GET /savings.csv", (staff: Staff, request: Request) => database.read(request, db => {
-    lines = gift_lines(db, User.of_staff(staff)) catch e {
-      fail error.other("savings: {e.message}")
-    }
+  router.read("GET /savings.csv", (staff: Staff, request: Request) => {
+    now = Clock.now()
+    database.read(request, db => {
+      lines = gift_lines(db, User.of_staff(staff), now) catch e {
+        fail error.other("savings: {e.message}")
+      }
 
-    sheets.download("savings.csv", as_sheet(lines))
-  }))
+      sheets.download("savings.csv", as_sheet(lines))
+    })
+  })
 }
 
 fn as_sheet(lines: [GiftLine]) -> csv.Writer {
