@@ -1,9 +1,12 @@
 const rice = Prices { unit_price: 4, storage_cost: 0.25 }
 
+// The room of a gift that pushes no other back.
+fn in_date(purchases: [Units]) -> Room { Room { purchases, months: purchases.size } }
+
 test "a gift that's all used saves its price, less storage and collection" {
   // 150 bags are left after the first month, and 50 after the second.
-  expect estimate(250, [100, 100, 100, 100], rice, 30) == Estimate {
-    uses: [100, 100, 50, 0],
+  expect estimate(250, in_date([100, 100, 100, 100]), rice, 30) == Estimate {
+    spared: [100, 100, 50, 0],
     used: 250,
     unused: 0,
     purchases_avoided: 1000,
@@ -15,28 +18,34 @@ test "a gift that's all used saves its price, less storage and collection" {
 
 test "units that outlast their date save nothing, and still have to be stored" {
   // 500, 460 and 360 bags are left at the ends of the months.
-  result = estimate(500, [0, 40, 100], rice, 0)
+  result = estimate(500, in_date([0, 40, 100]), rice, 0)
   expect result.used == 140 and result.unused == 360
   expect result.purchases_avoided == 560 and result.storage == 330 and result.saving == 230
 }
 
+test "a gift pays for keeping the stock that it pushes past its own date" {
+  // The shelf holds 100 more for four months. The other 200 are stored for three.
+  result = estimate(300, Room { purchases: [0, 0, 0, 0, 100], months: 3 }, rice, 0)
+  expect result.used == 100 and result.storage == 250 and result.saving == 150
+}
+
 test "a gift with no room is a loss" {
-  expect estimate(10, [], rice, 30).saving == -30
-  expect estimate(10, [0, 0], rice, 30).saving == -35
+  expect estimate(10, in_date([]), rice, 30).saving == -30
+  expect estimate(10, in_date([0, 0]), rice, 30).saving == -35
 }
 
 test "the largest gift at the highest prices doesn't overflow" {
   dearest = Prices { unit_price: 100_000, storage_cost: 100_000 }
-  room: List<Units> = List.filled(60, 0)
+  room = in_date(List.filled(60, Units(0)))
   expect estimate(1_000_000, room, dearest, 100_000).saving == -6_000_000_100_000
 }
 
 test "the best amount stops where storing a unit costs as much as buying it" {
   bulky = Prices { unit_price: 4, storage_cost: 2 }
-  expect best_quantity(900, [100, 100, 100, 100], bulky) == 200
-  expect best_quantity(900, [100, 100, 100, 100], rice) == 400
-  expect best_quantity(150, [100, 100, 100, 100], rice) == 150
-  expect best_quantity(900, [0, 0, 100], bulky) == 0
+  expect best_quantity(900, in_date([100, 100, 100, 100]), bulky) == 200
+  expect best_quantity(900, in_date([100, 100, 100, 100]), rice) == 400
+  expect best_quantity(150, in_date([100, 100, 100, 100]), rice) == 150
+  expect best_quantity(900, in_date([0, 0, 100]), bulky) == 0
 }
 
 type Few = Int where 1 <= it <= 40
@@ -49,17 +58,18 @@ fn in_cents(price: Few, storage: Small) -> Prices {
 test "the saving matches a model that follows each unit" (
   quantity: Few,
   needs: List<Small>,
+  months: Small,
   price: Few,
   storage: Small,
 ) {
-  room: List<Units> = needs.map(it => Units(it))
-  var unmet = copy room, cents = -700
+  room = Room { purchases: needs.map(it => Units(it)), months }
+  var unmet = copy room.purchases, cents = -700
   for _ in 0..quantity {
     if unmet.find_where(it => it > 0) is some(month) {
       unmet[month] -= 1
       cents += price - storage * month
     } else {
-      cents -= storage * room.size
+      cents -= storage * months
     }
   }
 
@@ -69,10 +79,11 @@ test "the saving matches a model that follows each unit" (
 test "no amount saves more than the best, and every smaller one saves less" (
   offered: Few,
   needs: List<Small>,
+  months: Small,
   price: Few,
   storage: Small,
 ) {
-  room: List<Units> = needs.map(it => Units(it))
+  room = Room { purchases: needs.map(it => Units(it)), months }
   prices = in_cents(price, storage)
   best = best_quantity(offered, room, prices)
   most: Money = if best == 0 { 0 } else { estimate(best, room, prices, 0).saving }
@@ -86,11 +97,12 @@ test "no amount saves more than the best, and every smaller one saves less" (
 test "the advice matches a model that tries each amount" (
   offered: Few,
   needs: List<Small>,
+  months: Small,
   price: Few,
   storage: Small,
   trip: Few,
 ) {
-  room: List<Units> = needs.map(it => Units(it))
+  room = Room { purchases: needs.map(it => Units(it)), months }
   (prices, collection) = (in_cents(price, storage), Money.units(trip - 1))
   savings = List.filled_by(offered, i => estimate(i + 1, room, prices, collection).saving)
   most = savings.max() else panic("something is offered")
@@ -103,8 +115,8 @@ test "the advice matches a model that tries each amount" (
 }
 
 test "the advice is to take nothing unless some amount pays for its collection" {
-  expect advise(100, [100], rice, 399.99) is :take_all
-  expect advise(100, [100], rice, 400) is :take_none
-  expect advise(101, [100], rice, 30) == :take_fewer(100, 370)
-  expect advise(100, [0], rice, 0) is :take_none
+  expect advise(100, in_date([100]), rice, 399.99) is :take_all
+  expect advise(100, in_date([100]), rice, 400) is :take_none
+  expect advise(101, in_date([100]), rice, 30) == :take_fewer(100, 370)
+  expect advise(100, in_date([0]), rice, 0) is :take_none
 }

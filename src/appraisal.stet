@@ -1,9 +1,8 @@
 // Where an offer stands today, and what it's worth.
 import ../share/amounts { Quantity }
-import ../share/months
 import ./access { Found }
 import ./offer { Offer }
-import ./plan { Credit, Gift, MonthNeed, Plan }
+import ./plan { Credit, Gift, Plan }
 
 pub type Stage =
   | waiting
@@ -64,15 +63,4 @@ pub fn credit(found: Found, plan: Plan) -> Credit? {
   }
 
   plan.credit_of(found.id)
-}
-
-// What every other gift leaves uncovered, from the first month in which this one can be used.
-pub fn outlook_without(found: Found, plan: Plan) -> List<MonthNeed> {
-  var outlook =
-    plan.outlook(found.offer.agreement()?.first_month else plan.next_month, months.horizon)
-  if plan.credit_of(found.id) is some(own) {
-    for edit month in outlook { month.uncovered += own.units_in(month.month) }
-  }
-
-  outlook
 }

@@ -1,10 +1,9 @@
 // The public side of the appeal, which anyone can read. It has totals, but never a single offer.
 import server/backend { Now, User }
 import ../share/amounts { Money }
-import ../share/months
+import ../share/outlook { MonthNeed }
 import ./access
 import ./goods { Details }
-import ./plan { MonthNeed }
 import ./state { State }
 
 // The outlook begins with next month.
@@ -29,9 +28,5 @@ export query overview(user: User?, db: State, now: Now) -> Board by anyone {
 
 export query wanted(_: User?, db: State, now: Now, id: Text) -> Wanted by anyone {
   plan = access.plan(db, id, now)
-  Wanted {
-    id,
-    details: Details.of(plan.good),
-    outlook: plan.outlook(plan.next_month, months.horizon),
-  }
+  Wanted { id, details: Details.of(plan.good), outlook: plan.whole_outlook() }
 }

@@ -3,13 +3,14 @@ import fields
 import server/backend { Now, User }
 import ../share/amounts { Money, Prices, Quantity }
 import ../share/months { Month }
+import ../share/outlook { MonthNeed, Placing }
 import ../share/valuation { Estimate }
 import ./access { Found }
 import ./account
 import ./appraisal { Stage }
 import ./moves { Standing }
 import ./offer { Move, Party, Terms }
-import ./plan { MonthNeed, Plan }
+import ./plan { Plan }
 import ./state { State }
 
 // `used` and `saving` are for `quantity`, which is less than `offered` if staff have asked for
@@ -92,6 +93,7 @@ pub data Review {
   prices: Prices,
   is_good_open: Bool,
   agreed_value: Estimate?,
+  agreed_placing: Placing?,
   outlook: List<MonthNeed>,
   history: List<Entry>,
 }
@@ -112,7 +114,8 @@ export query one(user: User, db: State, now: Now, id: Text) -> Review {
     prices: plan.good.prices,
     is_good_open: plan.good.is_open,
     agreed_value: plan.credit_of(id)?.estimate,
-    outlook: appraisal.outlook_without(found, plan),
+    agreed_placing: plan.placing_of(id),
+    outlook: plan.whole_outlook(),
     history: found.offer.history.map(event => Entry {
       author: account.name_of(db, event.user_id),
       move: event.move,

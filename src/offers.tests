@@ -167,7 +167,7 @@ test "a month later, a gift's chart starts where it did, and a lapsed offer can 
     shop.click("Change offer")
     shop.type("Use by the end of", "May 2027")
     shop.click("Save changes")
-    expect shop.is_visible("With the charity") and headline(shop) == ["$157.50", "40", "10"]
+    expect shop.is_visible("With the charity") and headline(shop) == ["$197.50", "50", "0"]
   })
 }
 
@@ -217,7 +217,7 @@ test "the list gives staff the best offer first, and a donor the one that needs 
     office = staff.open_tab("/offers")
     expect office.texts(css("[role=tab]"))
       == ["To decide (2)", "With donors (1)", "Agreed (1)", "Ended (0)"]
-    expect column(office, 5) == ["80", "10"] and column(office, 6) == ["$310.00", "-$15.00"]
+    expect column(office, 5) == ["100", "10"] and column(office, 6) == ["$390.00", "-$15.00"]
     expect office.texts(css(".to-answer")) == ["2"]
     office.click("Agreed (1)")
     expect column(office, 6) == ["$80.00"]

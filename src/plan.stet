@@ -1,8 +1,9 @@
-// How one good's need is shared among its agreed gifts. A plan is never saved. It's worked out from
+// What each of one good's agreed gifts saves. A plan is never saved. It's worked out from
 // the good and its gifts whenever it's read, so it can't fall behind either of them.
 import ../share/amounts { Cost, Money, Prices, Quantity, Units }
 import ../share/months { Month }
-import ../share/valuation { Estimate }
+import ../share/outlook { MonthNeed, Placing }
+import ../share/valuation { Estimate, Room }
 import ./good { Good }
 import ./offer { Terms }
 import ./shelf { Shelf }
@@ -26,41 +27,46 @@ pub fn Gift.of(offer_id: Str, terms: Terms, quantity: Quantity, first_month: Mon
   }
 }
 
+// The shelf says how many of a gift are used, and when. Its credit is for the purchases that those
+// spare, which stay the same when a later gift pushes it back.
 pub data Credit { gift: Gift, estimate: Estimate }
 
-pub fn Credit.units_in(self, month: Month) -> Units {
-  claim every i, units in @estimate.uses {
+pub fn Credit.spared_in(self, month: Month) -> Units {
+  claim every i, units in @estimate.spared {
     if month == @gift.first_month + i { result == units }
   }
 
-  @estimate.uses.get(month - @gift.first_month) else 0
+  @estimate.spared.get(month - @gift.first_month) else 0
 }
 
-// Whether this is just what its gift is due, after the `earlier` credits.
+// Whether this is just what its units used are due, after the `earlier` credits.
 pub spec fn Credit.is_due(self, good: Good, earlier: [Credit]) -> Bool {
-  @takes_what_is_free(good, earlier) and @is_worth_its_months(good.prices)
+  @spares_what_is_left(good, earlier) and @is_worth_its_months(good.prices)
 }
 
-// Each month up to its date gets the need that's left in it, for as long as the gift lasts.
-pub spec fn Credit.takes_what_is_free(self, good: Good, earlier: [Credit]) -> Bool {
-  uses = @estimate.uses
-  uses.size == max(0, @gift.use_by - @gift.first_month + 1) and every i in 0..uses.size {
-    uses[i]
-      == min(need_left(good, earlier, @gift.first_month + i), @gift.quantity - uses[..i].sum())
+// Each month from its first gets the need that's left in it, for as long as those units last.
+pub spec fn Credit.spares_what_is_left(self, good: Good, earlier: [Credit]) -> Bool {
+  Estimate { spared, used, .. } = @estimate
+  every i in 0..spared.size {
+    spared[..i].sum() < used
+      and spared[i]
+        == min(need_left(good, earlier, @gift.first_month + i), used - spared[..i].sum())
   }
 }
 
 pub spec fn need_left(good: Good, credits: [Credit], month: Month) -> Int {
-  good.need_in(month) - credits.sum(it => it.units_in(month))
+  good.need_in(month) - credits.sum(it => it.spared_in(month))
 }
 
-// Its saving counts the units that are in its months, and no others.
+// Its saving counts those purchases and no others. The left-over units are stored to its date.
 pub spec fn Credit.is_worth_its_months(self, prices: Prices) -> Bool {
-  Estimate { uses, used, unused, purchases_avoided, storage, collection, saving } = @estimate
-  used == uses.sum()
+  Estimate { spared, used, unused, purchases_avoided, storage, collection, saving } = @estimate
+  months_in_date = max(0, @gift.use_by - @gift.first_month + 1)
+  used == spared.sum()
     and unused == @gift.quantity - used
     and purchases_avoided.units == prices.unit_price.units * used
-    and storage.units == prices.storage_cost.units * valuation.unit_months(@gift.quantity, uses)
+    and storage.units
+      == prices.storage_cost.units * (valuation.unit_months(used, spared) + unused * months_in_date)
     and collection == @gift.collection_cost
     and saving.units == purchases_avoided.units - storage.units - collection.units
 }
@@ -73,7 +79,7 @@ pub type Plan {
 }
   // Two gifts never get credit for the same month's need.
   claim every month: Month {
-    @credits.sum(it => it.units_in(month)) <= @shelf.good.need_in(month)
+    @credits.sum(it => it.spared_in(month)) <= @shelf.good.need_in(month)
   }
   claim every i, credit in @credits { credit.is_due(@shelf.good, @credits[..i]) }
 
@@ -83,18 +89,35 @@ pub fn Plan.new(good: Good, gifts: [Gift], next_month: Month) -> Plan {
   claim result.credits.map(it => it.gift) == gifts
 
   shelf = Shelf(good.as_of(next_month), gifts, next_month)
-  var plan = Plan { good, next_month, shelf, credits: [] }
-  for gift in gifts { plan.add(gift) }
-  plan
+  var credits = List<Credit>()
+  for lot in shelf.lots {
+    credits.push(credit_after(credits, shelf.good, lot.gift, lot.used))
+  }
+
+  Plan { good, next_month, shelf, credits }
 }
 
-pub fn Plan.add(edit self, gift: Gift) {
-  // A gift takes nothing from those that were agreed before it.
-  claim every i, earlier in old @credits { @credits[i] == earlier }
-  claim @credits.size == old @credits.size + 1 and @credits.last()?.gift == gift
-  claim @good == old @good
+pub fn Plan.with_gift(self, gift: Gift) -> Plan {
+  Plan(@good, @credits.map(it => it.gift) + [gift], @next_month)
+}
 
-  @credits.push(@credit_for(gift))
+fn credit_after(earlier: [Credit], good: Good, gift: Gift, used: Units) -> Credit {
+  var purchases = List<Units>(), left = used
+  while left > 0 {
+    units = min(left, uncovered(good, earlier, gift.first_month + purchases.size))
+    purchases.push(units)
+    left -= units
+  }
+
+  room = Room { purchases, months: max(0, gift.use_by - gift.first_month + 1) }
+  Credit {
+    gift,
+    estimate: valuation.estimate(gift.quantity, room, good.prices, gift.collection_cost),
+  }
+}
+
+fn uncovered(good: Good, credits: [Credit], month: Month) -> Units {
+  good.need_in(month) - credits.sum(it => it.spared_in(month))
 }
 
 // A gift's credit depends only on the good and the gifts before it, whatever comes after.
@@ -111,15 +134,13 @@ pub proof fn later_gifts_take_nothing(a: Plan, b: Plan, count: Size) {
 }
 
 pub proof fn one_credit_is_due(a: Credit, b: Credit, good: Good, earlier: [Credit]) {
-  require a.gift == b.gift and a.is_due(good, earlier) and b.is_due(good, earlier)
+  require a.gift == b.gift and a.estimate.used == b.estimate.used
+  require a.is_due(good, earlier) and b.is_due(good, earlier)
 
   claim a == b
 
-  prove every n in 0..=a.estimate.uses.size { a.estimate.uses[..n] == b.estimate.uses[..n] }
+  prove every n in 0..=a.estimate.spared.size { a.estimate.spared[..n] == b.estimate.spared[..n] }
 }
-
-pub fn Plan.covered(self, month: Month) -> Units { @credits.sum(it => it.units_in(month)) }
-pub fn Plan.uncovered(self, month: Month) -> Units { @shelf.good.need_in(month) - @covered(month) }
 
 pub fn Plan.credit_of(self, offer_id: Str) -> Credit? {
   @credits.first_where(it => it.gift.offer_id == offer_id)
@@ -127,27 +148,10 @@ pub fn Plan.credit_of(self, offer_id: Str) -> Credit? {
 
 // Returns the credit that a gift would get if it were agreed next.
 pub fn Plan.credit_for(self, gift: Gift) -> Credit {
-  claim every month: Month { result.units_in(month) <= @uncovered(month) }
-  claim every month: Month {
-    if month < gift.first_month or month > gift.use_by { result.units_in(month) == 0 }
-  }
-
   claim result.gift == gift and result.is_due(@shelf.good, @credits)
 
-  // The units that its saving counts are the ones that other gifts are kept out of.
-  claim result.estimate.used
-    == range_list(gift.first_month, gift.use_by + 1).sum(month => result.units_in(month))
-
-  // None of a gift is written off while the charity would still buy the good in one of its months.
-  claim if result.estimate.unused != 0 {
-    every month in gift.first_month..=gift.use_by { result.units_in(month) == @uncovered(month) }
-  }
-
-  room = @room_for(gift)
-  Credit {
-    gift,
-    estimate: valuation.estimate(gift.quantity, room, @good.prices, gift.collection_cost),
-  }
+  used = min(gift.quantity, @shelf.room_for(gift.first_month, gift.use_by))
+  credit_after(@credits, @shelf.good, gift, used)
 }
 
 // What this much of an offer would save if it were agreed next.
@@ -159,14 +163,16 @@ pub fn Plan.saving_for(self, terms: Terms, quantity: Quantity) -> Money {
   @credit_for(Gift.of("", terms, quantity, @next_month)).estimate.saving
 }
 
-fn Plan.room_for(self, gift: Gift) -> List<Units> {
-  claim result.size == max(0, gift.use_by - gift.first_month + 1)
-  claim every i in 0..result.size { result[i] == @uncovered(gift.first_month + i) }
-
-  List.filled_by(max(0, gift.use_by - gift.first_month + 1), i => @uncovered(gift.first_month + i))
+// The months that an agreed gift has now.
+pub fn Plan.placing_of(self, offer_id: Str) -> Placing? {
+  lot = try @credits.find_where(it => it.gift.offer_id == offer_id)
+  Gift { first_month, use_by, .. } = @credits[lot].gift
+  shelf = @shelf.run_out()
+  uses = List.filled_by(max(0, use_by - first_month + 1), i => shelf.units_of(lot, first_month + i))
+  var others = @outlook(first_month, max(months.horizon, uses.size))
+  for i, units in uses { others[i].uncovered += units }
+  Placing { uses, others }
 }
-
-pub data MonthNeed { key month: Month, need: Quantity, uncovered: Units }
 
 pub fn Plan.outlook(self, from: Month, month_count: Size) -> List<MonthNeed> {
   claim result.size == month_count
@@ -179,6 +185,15 @@ pub fn Plan.outlook(self, from: Month, month_count: Size) -> List<MonthNeed> {
   List.filled_by(month_count, i => MonthNeed {
     month: from + i,
     need: @shelf.good.need_in(from + i),
-    uncovered: @uncovered(from + i),
+    uncovered: uncovered(@shelf.good, @credits, from + i),
+    due_by: @shelf.due(@next_month, from + i),
+    most_usable: @shelf.room_for(@next_month, from + i),
   })
+}
+
+// This has every month that a new gift could affect. That's the usual horizon, unless a gift was
+// agreed while the clock ran ahead.
+pub fn Plan.whole_outlook(self) -> List<MonthNeed> {
+  last = @credits.map(it => Int(it.gift.use_by)).max() else 0
+  @outlook(@next_month, max(months.horizon, last - @next_month + 1))
 }

@@ -1,78 +1,121 @@
-fn rice(monthly_use: Quantity) -> Good {
-  Good {
-    name: "Rice",
-    unit: "bags",
-    prices: Prices { unit_price: 4, storage_cost: 0 },
-    monthly_use,
+import ../share/outlook
+import ./shelf { Few, History, Several, Steps, Stock, gift_of, last_month, model_of, rice_at }
+
+fn savings(plan: Plan) -> List<Text> { plan.credits.map(it => "{it.estimate.saving}") }
+
+test "a gift that pushes another back pays for that, and the other saves what it did" {
+  plan = Plan(rice_at(100), [gift_of(600, 1, 18), gift_of(250, 1, 3)], 1)
+  expect savings(plan) == ["2025.00", "575.00"]
+  expect plan.outlook(8, 3).map(it => Int(it.uncovered)) == [0, 50, 100]
+}
+
+// ## Against the shelf's plain model
+
+// The unit-months that these gifts are stored for, with each one's number of units used kept as it
+// is.
+pub fn model_storage(needs: [Int], stocks: [Stock]) -> Int {
+  var waiting = 0, total = 0
+  for month, need in needs {
+    waiting += stocks.filter(it => it.gift.first_month == month).sum(it => it.used_in.size)
+    waiting -= min(waiting, need)
+    total += waiting
+    total += stocks.filter(it => it.gift.first_month <= month <= it.gift.use_by).sum(it => it.left)
   }
+
+  total
 }
 
-fn gift_of(quantity: Quantity, first_month: Month, use_by: Month) -> Gift {
-  Gift { offer_id: "", quantity, first_month, use_by, collection_cost: 0 }
+// The unit-months that a gift really spends on the shelf.
+fn Stock.months_kept(self) -> Int {
+  @used_in.sum(month => month - @gift.first_month) + @left * (@gift.use_by - @gift.first_month + 1)
 }
 
-// Each gift's credit in months 1 to 4.
-fn by_month(plan: Plan) -> List<Text> {
-  plan.credits.map(credit => [1, 2, 3, 4].map(month => "{credit.units_in(month)}").join(" "))
+fn history_of(monthly_use: Few, steps: Steps) -> History {
+  var history = History(monthly_use)
+  for step in steps { history.take_step(step) }
+  for i, edit gift in history.gifts { gift.offer_id = "{i}" }
+
+  // A monthly use that's for a later month doesn't count yet.
+  known = history.needs[history.next_month]
+  for month in history.next_month..last_month { history.needs[month] = known }
+  history
 }
 
-test "a second gift begins where the first runs out" {
-  plan = Plan(rice(100), [gift_of(160, 1, 4), gift_of(500, 1, 3)], 1)
-  expect by_month(plan) == ["100 60 0 0", "0 40 100 0"]
-  expect plan.uncovered(3) == 0 and plan.uncovered(4) == 100
+fn units_by_month(stock: Stock) -> List<Units> {
+  List.filled_by(stock.gift.use_by - stock.gift.first_month + 1, i => {
+    Units(stock.used_in.count(it => it == stock.gift.first_month + i))
+  })
 }
 
-test "a gift that was agreed first keeps its months, even if a later one expires sooner" {
-  plan = Plan(rice(100), [gift_of(200, 1, 4), gift_of(100, 1, 1)], 1)
-  expect by_month(plan) == ["100 100 0 0", "0 0 0 0"]
-}
-
-test "a gift gets no credit for a month before it was agreed, or if its date has passed" {
-  plan = Plan(rice(100), [gift_of(150, 3, 4), gift_of(100, 2, 1)], 1)
-  expect by_month(plan) == ["0 0 100 50", "0 0 0 0"]
-}
-
-test "a change of monthly use leaves earlier months as they were" {
-  var good = rice(100)
-  good.set_monthly_use(999, from: 2)
-  good.set_monthly_use(30, from: 2)
-  good.set_monthly_use(50, from: 4)
-  expect by_month(Plan(good, [gift_of(400, 1, 4)], 4)) == ["100 30 30 50"]
-}
-
-type Few = Int where 1 <= it <= 12
-
-// The changes of monthly use can come in any order, since a clock that ran ahead may be put right.
-test "a plan matches a model that hands out one unit at a time" (
+test "each gift pays for the storage that it adds, so the savings add up to what's really saved" (
   monthly_use: Few,
-  changes: List<(Few, Few)>,
-  drawn: List<(Few, Few, Few)>,
+  steps: Steps,
 ) {
-  var good = rice(monthly_use), needs = List.filled(14, Int(monthly_use))
-  for (new_use, from) in changes {
-    good.set_monthly_use(new_use, from)
-    if new_use == needs[13] { continue }  // Saving the listed figure again isn't a change.
-    for month in from..14 { needs[month] = new_use }
+  History { good, needs, gifts, next_month } = history_of(monthly_use, steps)
+  (plan, stocks) = (Plan(good, gifts, next_month), model_of(needs, gifts))
+  for i, stock in stocks {
+    added = model_storage(needs, stocks[..i + 1]) - model_storage(needs, stocks[..i])
+    expect plan.credits[i].estimate.unused == stock.left
+    expect plan.credits[i].estimate.saving.units == 400 * stock.used_in.size - 25 * added
+    expect plan.placing_of("{i}")?.uses == units_by_month(stock)
   }
 
-  gifts = drawn.map(((quantity, first_month, use_by)) => gift_of(quantity, first_month, use_by))
-  plan = Plan(good, gifts, 13)
-  var taken = List.filled(14, 0)
-  for i, gift in gifts {
-    var left: Int = gift.quantity
-    for month in 0..14 {
-      var given = 0
-      while gift.first_month <= month <= gift.use_by and left > 0 and taken[month] < needs[month] {
-        taken[month] += 1
-        given += 1
-        left -= 1
-      }
-
-      expect plan.credits[i].units_in(month) == given
-    }
-
-    expect plan.credits[i].estimate.unused == left
+  expect plan.credits.sum(it => it.estimate.saving.units)
+    == stocks.sum(it => 400 * it.used_in.size - 25 * it.months_kept())
+  for month in plan.outlook(0, last_month) {
+    covered = stocks.sum(stock => stock.used_in.count(it => it == month.month))
+    expect month.uncovered == needs[month.month] - covered
   }
+}
 
-  for month in 0..14 { expect plan.uncovered(month) == needs[month] - taken[month] }
+test "the public outlook gives a new gift's value and months, and agreeing it takes nothing" (
+  monthly_use: Few,
+  steps: Steps,
+  quantity: Several,
+  months_kept: Few,
+) {
+  History { good, gifts, next_month, .. } = history_of(monthly_use, steps)
+  gift = gift_of(quantity, next_month, next_month + months_kept - 1)
+  before = Plan(good, gifts, next_month)
+  after = before.with_gift(gift)
+  expect after.credits == before.credits + [before.credit_for(gift)]
+  begun = [before, after].map(it => it.shelf.run_out().uses.filter(use => use.month < next_month))
+  expect begun[0] == begun[1]
+
+  public = before.whole_outlook()
+  shown = valuation.estimate(quantity, outlook.room_until(public, gift.use_by), good.prices, 0)
+  agreed = after.credits[gifts.size].estimate
+  expect Estimate { ..shown, spared: [] } == Estimate { ..agreed, spared: [] }
+
+  drawn = outlook.placing(public, gift.use_by, shown)
+  placed = after.placing_of("") else panic("it's agreed")
+  expect drawn.uses == placed.uses
+  for i, month in placed.others { expect drawn.others[i].uncovered == month.uncovered }
+}
+
+test "a new monthly use never changes a month that has begun" (
+  monthly_use: Few,
+  steps: Steps,
+  new_use: Few,
+) {
+  History { good, gifts, next_month, .. } = history_of(monthly_use, steps)
+  var changed = copy good
+  changed.set_monthly_use(new_use, from: next_month)
+  begun = [good, changed].map(it => {
+    Plan(it, gifts, next_month).shelf.run_out().uses.filter(use => use.month < next_month)
+  })
+
+  expect begun[0] == begun[1]
+}
+
+test "a monthly use that was saved while the clock ran ahead can't cost a gift its units" {
+  var good = rice_at(100)
+  good.set_monthly_use(1, from: 3)
+  before = Plan(good, [gift_of(200, 1, 4)], 1)
+  expect savings(before.with_gift(gift_of(200, 1, 2))) == savings(before) + ["675.00"]
+}
+
+test "a gift whose date was given while the clock ran ahead has all of its months" {
+  plan = Plan(rice_at(100), [gift_of(9000, 1, 72)], 1)
+  expect plan.placing_of("")?.uses.size == 72 and plan.whole_outlook().size == 72
 }

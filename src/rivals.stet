@@ -24,8 +24,7 @@ export query list(staff: Staff, db: State, now: Now, id: Text, quantity: Quantit
   user = User.of_staff(staff)
   chosen = access.offer_as(:staff, db, user, id).offer
   plan_now = access.plan(db, chosen.good_id, now)
-  var plan_after = copy plan_now
-  plan_after.add(Gift.of(id, chosen.terms, quantity, plan_now.next_month))
+  plan_after = plan_now.with_gift(Gift.of(id, chosen.terms, quantity, plan_now.next_month))
 
   access.offers(db, user).filter_map(other => {
     if other.id == id or other.offer.good_id != chosen.good_id { return none }

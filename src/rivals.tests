@@ -20,9 +20,9 @@ test "staff are warned of just the offers that would lose by this one" {
     tab = staff.open_tab("/offers/{id}")
     expect tab.texts(css(".rivals a")) == ["bo, 60 bags", "bo, 100 bags"]
     expect tab.texts(css(".rivals small")) == [
-      "Its saving would fall from $240.00 to -$15.00.",
+      "Its saving would fall from $240.00 to $222.50.",
       "Its date is sooner, so consider it first.",
-      "Its saving would fall from $400.00 to $162.50.",
+      "Its saving would fall from $400.00 to $362.50.",
       "You've asked for it. Accepting this offer would put that request on hold.",
     ]
 

@@ -9,6 +9,8 @@ import ./goods { Details, change_good, rice, staff_with_rice }
 import ./main { play }
 import ./offers
 import ./board
+import ./plan { model_storage }
+import ./shelf { Stock, gift_of, model_of }
 
 with scenarios
 
@@ -78,34 +80,31 @@ data Appeal {
   gifts: List<ModelOffer> = [],  // in the order that they were agreed
 }
 
-// Takes each unit's month out of the good's needs. Returns how many are used, and what they save.
-fn hand_out(edit good: ModelGood, gift: ModelOffer) -> (Int, Int) {
-  var used = 0, cents = -gift.collection
-  for _ in 0..gift.quantity {
-    for month in gift.first..=gift.use_by {
-      if good.needs[month] > 0 {
-        good.needs[month] -= 1
-        used += 1
-        cents += good.price
-        break
-      }
-
-      cents -= good.storage
-    }
-  }
-
-  (used, cents)
+// Follows the units of one good's gifts.
+fn follow(good: ModelGood, gifts: [ModelOffer]) -> List<Stock> {
+  model_of(good.needs, gifts.map(it => gift_of(it.quantity, it.first, it.use_by)))
 }
+
+// Returns how many of the last gift are used, and what they save.
+fn value_last(good: ModelGood, stocks: [Stock], collection: Int) -> (Int, Int) {
+  last = stocks.size - 1
+  added = model_storage(good.needs, stocks) - model_storage(good.needs, stocks[..last])
+  used = stocks[last].used_in.size
+  (used, good.price * used - good.storage * added - collection)
+}
+
+fn Appeal.gifts_of(self, good: Int) -> List<ModelOffer> { @gifts.filter(it => it.good == good) }
 
 // What an open offer would come to if it were agreed now, at the amount that's asked for, if any.
 fn Appeal.value_next(self, open: ModelOffer) -> (Int, Int) {
-  var good = copy @goods[open.good]
-  for gift in @gifts {
-    if gift.good == open.good { _ = hand_out(edit good, gift) }
+  next = ModelOffer {
+    ..open,
+    quantity: open.request?.quantity else open.quantity,
+    first: @month + 1,
   }
 
-  quantity = open.request?.quantity else open.quantity
-  hand_out(edit good, ModelOffer { ..open, quantity, first: @month + 1 })
+  good = @goods[open.good]
+  value_last(good, follow(good, @gifts_of(open.good) + [next]), open.collection)
 }
 
 fn Appeal.is_held(self, open: ModelOffer) -> Bool {
@@ -115,9 +114,14 @@ fn Appeal.is_held(self, open: ModelOffer) -> Bool {
 fn Appeal.compare(self, staff: TestClient, donor: TestClient) {
   (lines, listed) = (staff.send(Server.savings.report()), staff.send(Server.offers.list()))
   var unmet = copy @goods, values = List<(Text, Int, Int)>()
-  for gift in @gifts {
-    (used, cents) = hand_out(edit unmet[gift.good], gift)
-    values.push((gift.id, used, cents))
+  for at, good in @goods {
+    gifts = @gifts_of(at)
+    stocks = follow(good, gifts)
+    for i, gift in gifts {
+      (used, cents) = value_last(good, stocks[..i + 1], gift.collection)
+      values.push((gift.id, used, cents))
+      for month in stocks[i].used_in { unmet[at].needs[month] -= 1 }
+    }
   }
 
   expect lines.map(it => (it.id, it.used, it.saving.units)).sorted() == values.sorted()

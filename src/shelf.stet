@@ -2,6 +2,7 @@
 // only ever plans the stock that's left, so a month that it has passed is settled.
 import ../share/amounts { Quantity, Units }
 import ../share/months { Month }
+import ../share/valuation
 import ./good { Good }
 import ./plan { Gift }
 
@@ -46,19 +47,38 @@ pub fn Shelf.units_of(self, lot: Size, month: Month) -> Units {
   @uses.sum(it => if it.lot == lot and it.month == month { it.units } else { 0 })
 }
 
+// The units that have to be used from one month to the end of another. `from` is no later than the
+// shelf's own month.
+pub fn Shelf.due(self, from: Month, to: Month) -> Int {
+  settled: Int = @uses.sum(it => if from <= it.month <= to { it.units } else { 0 })
+  settled + @lots.sum(it => if it.gift.use_by <= to { it.to_use } else { 0 })
+}
+
 // ## How many
 
+// How many units could be used of a new gift that has these dates.
+pub fn Shelf.room_for(self, first_month: Month, use_by: Month) -> Size {
+  @passed_room(first_month, use_by).sum() + room(@lots, @month, @good.need_in(@month), use_by)
+}
+
+// What's unmet in those of its months that are settled. There are none, unless the clock has been
+// put back since an earlier gift was agreed.
+fn Shelf.passed_room(self, first_month: Month, use_by: Month) -> List<Units> {
+  List.filled_by(max(0, min(@month, use_by + 1) - first_month), i => {
+    @good.need_in(first_month + i) - @covered(first_month + i)
+  })
+}
+
 fn Shelf.add(edit self, gift: Gift) {
-  // There are no such months unless the clock has been put back since an earlier gift was agreed.
-  var left: Units = gift.quantity
-  for month in gift.first_month..min(@month, gift.use_by + 1) {
-    units = Quantity.of(min(left, @good.need_in(month) - @covered(month))) else continue
-    @uses.push(Use { month, lot: @lots.size, units })
-    left -= units
+  used = min(gift.quantity, @room_for(gift.first_month, gift.use_by))
+  late = valuation.spread(used, @passed_room(gift.first_month, gift.use_by))
+  for i, units in late {
+    if units > 0 {
+      @uses.push(Use { month: gift.first_month + i, lot: @lots.size, units })
+    }
   }
 
-  to_use = min(left, room(@lots, @month, @good.need_in(@month), gift.use_by))
-  @lots.push(Lot { gift, used: gift.quantity - left + to_use, to_use })
+  @lots.push(Lot { gift, used, to_use: used - late.sum() })
 }
 
 // The most units that could be used from `month` to this date, while every lot's still are by

@@ -59,9 +59,9 @@ pub const last_month = 30
 
 // Whether all the units that are to be used fit in the months from this one, at this need.
 fn all_fit(stocks: [Stock], month: Int, need: Int) -> Bool {
-  (stocks.map(it => it.gift.use_by)).all(date => {
-    stocks.filter(it => it.gift.use_by <= date).sum(it => it.to_use)
-      <= need * max(0, date - month + 1)
+  stocks.all(last => {
+    due = stocks.sum(it => if it.gift.use_by <= last.gift.use_by { it.to_use } else { 0 })
+    due <= need * max(0, last.gift.use_by - month + 1)
   })
 }
 
@@ -85,11 +85,15 @@ pub fn model_of(needs: [Int], gifts: [Gift]) -> List<Stock> {
 
     for edit stock in stocks { stock.to_use = 0 }
     for i in 0..stocks.size {
-      while stocks[i].to_use <= stocks[i].left and all_fit(stocks, month, need) {
-        stocks[i].to_use += 1
+      // Each gift in turn takes more for as long as they all fit, by ever smaller steps.
+      var step = if month <= stocks[i].gift.use_by { stocks[i].left } else { 0 }
+      while step > 0 {
+        stocks[i].to_use += step
+        if stocks[i].to_use > stocks[i].left or not all_fit(stocks, month, need) {
+          stocks[i].to_use -= step
+          step /= 2
+        }
       }
-
-      stocks[i].to_use -= 1
     }
 
     for i in List.filled_by(stocks.size, i => i).sorted_by(i => (stocks[i].gift.use_by, i)) {

@@ -2,10 +2,10 @@
 import calls
 import widgets/tabs
 import ../../share/amounts { Money, Quantity }
+import ../../share/outlook { room_until }
 import ../../share/valuation { Advice }
 import ../../src/deciding
 import ../../src/offers { Review }
-import ./estimate_card { room_until }
 import ./layout { Field }
 import ./words { money, units }
 

@@ -1,23 +1,11 @@
 // What a gift would save, with the working that leads there.
-import ../../share/amounts { Money, Prices, Units }
-import ../../share/months { Month }
+import ../../share/amounts { Money, Prices }
+import ../../share/outlook { Placing }
 import ../../share/valuation { Estimate }
-import ../../src/plan { MonthNeed }
 import ./need_chart { GiftChart }
 import ./words { money, units }
 
-// The room that a gift with this date has, as share/valuation.stet takes it.
-pub fn room_until(outlook: [MonthNeed], use_by: Month) -> List<Units> {
-  outlook.filter(it => it.month <= use_by).map(it => it.uncovered)
-}
-
-pub view EstimateCard(
-  title: Str,
-  estimate: Estimate,
-  outlook: List<MonthNeed>,
-  prices: Prices,
-  unit: Str,
-) {
+pub view EstimateCard(title: Str, estimate: Estimate, placing: Placing, prices: Prices, unit: Str) {
   <div class="card stack estimate">
     <h2>{title}</h2>
     <dl class="headline">
@@ -33,7 +21,7 @@ pub view EstimateCard(
         <dd class.warning={estimate.unused > 0}>{estimate.unused.with_commas()}</dd>
       </div>
     </dl>
-    <GiftChart outlook={outlook} estimate={estimate}/>
+    <GiftChart outlook={placing.others} uses={placing.uses} has_left_over={estimate.unused > 0}/>
     <dl class="working">
       <Line
         label="Purchases avoided"

@@ -2,9 +2,9 @@
 import locale
 import page
 import widgets/list_keys
+import ../../share/amounts { Units }
 import ../../share/months
-import ../../share/valuation { Estimate }
-import ../../src/plan { MonthNeed }
+import ../../share/outlook { MonthNeed }
 import ./words
 
 // Any amount above 0 is given some height, so that a small gift can still be seen.
@@ -58,37 +58,31 @@ pub view CoverageStrip(outlook: List<MonthNeed>) {
   </Bars>
 }
 
-// Shows where one gift falls among the others. Both arguments begin at the same month.
-pub view GiftChart(outlook: List<MonthNeed>, estimate: Estimate) {
-  live shown = outlook[..min(outlook.size, months_to_show(estimate))].list()
+// Shows where one gift falls among the others. Both lists begin at the same month.
+pub view GiftChart(outlook: List<MonthNeed>, uses: List<Units>, has_left_over: Bool) {
+  live shown = outlook[..min(outlook.size, months_to_show(uses, has_left_over))].list()
   live tallest = @shown.map(it => Int(it.need)).max() else 1
-  live figures =
-    List.filled_by(@shown.size, i => gift_figures(@shown[i], estimate.uses.get(i) else 0))
+  live figures = List.filled_by(@shown.size, i => gift_figures(@shown[i], uses.get(i) else 0))
 
   <figure>
     <Bars class="chart gift-chart" aria-label="Use of this gift, by month" figures={@figures}>
       view bar(i) {
-        <GiftBar
-          month={@shown[i]}
-          used={estimate.uses.get(i)}
-          tallest={@tallest}
-          is_first={i == 0}
-        />
+        <GiftBar month={@shown[i]} used={uses.get(i)} tallest={@tallest} is_first={i == 0}/>
       }
     </Bars>
     <figcaption>
       <span><i class="own"></i>"This gift"</span>
       <span><i class="others"></i>"Other gifts"</span>
       <span><i class="to-buy"></i>"Still to buy"</span>
-      if estimate.uses.size < @shown.size { <span><i class="late"></i>"After its date"</span> }
+      if uses.size < @shown.size { <span><i class="late"></i>"After its date"</span> }
     </figcaption>
   </figure>
 }
 
 // That's a year, or else for as long as any of the gift is on the shelf.
-fn months_to_show(estimate: Estimate) -> Int {
-  last_used = estimate.uses.find_last_where(it => it > 0) else 0
-  max(12, if estimate.unused > 0 { estimate.uses.size } else { last_used + 1 })
+fn months_to_show(uses: [Units], has_left_over: Bool) -> Int {
+  last_used = uses.find_last_where(it => it > 0) else 0
+  max(12, if has_left_over { uses.size } else { last_used + 1 })
 }
 
 fn gift_figures(month: MonthNeed, own: Int) -> Text {

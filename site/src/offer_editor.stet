@@ -4,14 +4,15 @@ import editing { Draft }
 import router
 import widgets/toasts
 import ../../share/amounts { Prices }
+import ../../share/months
+import ../../share/outlook { MonthNeed, placing, room_until }
 import ../../share/valuation
 import ../../src/account
 import ../../src/board
 import ../../src/giving { Item }
 import ../../src/offer { Terms }
 import ../../src/offers
-import ../../src/plan { MonthNeed }
-import ./estimate_card { EstimateCard, room_until }
+import ./estimate_card { EstimateCard }
 import ./layout { Field }
 import ./need_chart { CoverageStrip }
 import ./shell { WidePage }
@@ -81,7 +82,10 @@ view EditOffer(id: Text) at "/offers/{id}/edit" in WidePage {
         <button type="button" on.click={router.push("/offers/{id}")}>"Cancel"</button>
       </footer>
     </form>
-    <Preview terms={edit @draft} outlook={@review.outlook} prices={@review.prices} unit={@unit}/>
+    // An agreed gift would be valued as a second one, on top of itself.
+    if @review.agreed_value is none {
+      <Preview terms={edit @draft} outlook={@review.outlook} prices={@review.prices} unit={@unit}/>
+    }
   </div>
 }
 
@@ -95,7 +99,7 @@ view TermsFields(edit terms: Draft<Terms>, outlook: List<MonthNeed>, unit: Str) 
         if @terms.use_by.value() is some(given) and outlook.all(it => it.month > given) {
           <option value="{given}">"{words.month(given)} (too soon)"</option>
         }
-        for choice in outlook {
+        for choice in outlook[..months.horizon] {
           <option value="{choice.month}">{words.month(choice.month)}</option>
         }
       </select>
@@ -123,6 +127,7 @@ view Preview(edit terms: Draft<Terms>, outlook: List<MonthNeed>, prices: Prices,
         and @terms.use_by.value() is some(use_by)
         and @terms.collection_cost.value() is some(collection) {
       room = room_until(outlook, use_by)
+      estimate = valuation.estimate(quantity, room, prices, collection)
       advice = valuation.advise(quantity, room, prices, collection)
       match advice {
         :take_all => {}
@@ -140,8 +145,8 @@ view Preview(edit terms: Draft<Terms>, outlook: List<MonthNeed>, prices: Prices,
       }
       <EstimateCard
         title="What it would save us"
-        estimate={valuation.estimate(quantity, room, prices, collection)}
-        outlook={outlook}
+        estimate={estimate}
+        placing={placing(outlook, use_by, estimate)}
         prices={prices}
         unit={unit}
       />

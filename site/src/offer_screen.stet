@@ -1,11 +1,12 @@
 // One offer, for its donor or for staff.
 import icons { Icon }
 import ../../share/amounts { Quantity }
+import ../../share/outlook { placing, room_until }
 import ../../share/valuation
 import ../../src/offers { Review }
 import ../../src/people
 import ./decision_form { DecisionForm, Intent }
-import ./estimate_card { EstimateCard, room_until }
+import ./estimate_card { EstimateCard }
 import ./history { History }
 import ./next_step { NextStep }
 import ./rivals_card { RivalsCard }
@@ -82,7 +83,7 @@ view Figures(review: Review, quantity: Quantity) {
     <EstimateCard
       title={@title}
       estimate={estimate}
-      outlook={review.outlook}
+      placing={review.agreed_placing else placing(review.outlook, review.terms.use_by, estimate)}
       prices={review.prices}
       unit={review.summary.unit}
     />
