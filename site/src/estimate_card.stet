@@ -5,7 +5,14 @@ import ../../share/valuation { Estimate }
 import ./need_chart { GiftChart }
 import ./words { money, units }
 
-pub view EstimateCard(title: Str, estimate: Estimate, placing: Placing, prices: Prices, unit: Str) {
+pub view EstimateCard(
+  title: Str,
+  estimate: Estimate,
+  placing: Placing,
+  prices: Prices,
+  unit: Str,
+  is_agreed: Bool = false,
+) {
   <div class="card stack estimate">
     <h2>{title}</h2>
     <dl class="headline">
@@ -31,11 +38,25 @@ pub view EstimateCard(title: Str, estimate: Estimate, placing: Placing, prices: 
       if estimate.unused > 0 {
         <Line label="Not used by their date" detail={units(estimate.unused, unit)} amount={0}/>
       }
-      <Line
-        label="Storage"
-        detail="{money(prices.storage_cost)} for each one that's left at a month's end"
-        amount={-estimate.storage}
-      />
+      if is_agreed {
+        // Later gifts move its months, so what it adds no longer divides into its own and others'.
+        <Line
+          label="Storage"
+          detail="What it adds to storing the gifts agreed before it"
+          amount={-estimate.storage}
+        />
+      } else {
+        quantity = estimate.used + estimate.unused
+        own = prices.storage_cost * valuation.months_on_shelf(quantity, placing.uses)
+        <Line
+          label="Storage"
+          detail="{money(prices.storage_cost)} for each one that's left at a month's end"
+          amount={-own}
+        />
+        if estimate.storage != own {
+          <Line label="Keeping other gifts longer" amount={own - estimate.storage}/>
+        }
+      }
       <Line label="Collection" amount={-estimate.collection}/>
       <Line label="Real saving" amount={estimate.saving}/>
     </dl>

@@ -86,6 +86,7 @@ view Figures(review: Review, quantity: Quantity) {
       placing={review.agreed_placing else placing(review.outlook, review.terms.use_by, estimate)}
       prices={review.prices}
       unit={review.summary.unit}
+      is_agreed={not @is_open}
     />
   }
 }

@@ -21,7 +21,12 @@ view SavingsScreen() at "/savings" in WidePage {
 
   <title>"Savings"</title>
   <header>
-    <hgroup><h1>"Savings"</h1><p>"What the gifts below save, at today's prices."</p></hgroup>
+    <hgroup>
+      <h1>"Savings"</h1>
+      <p>
+        "What the gifts below save, at today's prices. A gift's storage includes keeping earlier gifts longer."
+      </p>
+    </hgroup>
     <a class="button" href="/savings.csv" download>
       <Icon name={icons.download}/>"Download all as CSV"
     </a>

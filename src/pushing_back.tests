@@ -1,0 +1,206 @@
+// A short-dated gift is used first, and pays for keeping the others longer. Rice is $4 a bag, and
+// $0.25 a month to store. The charity uses 100 bags a month.
+import test_tabs { BrowserTab, css }
+import server/scenarios { TestClient, anonymous, becomes_true, kill, start }
+import ../share/amounts { Cost, Money, Quantity }
+import ../share/months { Month }
+import ./account { joined, signed_in }
+import ./board
+import ./deciding { accept_now, ask_now, let_a_month_pass, seen_by }
+import ./giving { june, offer_of, summary_of }
+import ./goods { Details, change_good, rice, staff_with_rice }
+import ./main { play }
+import ./offers { headline }
+
+with scenarios, test_tabs
+
+pub const july = months.of(2027, 7)
+pub const august = months.of(2027, 8)
+pub const december = months.of(2027, 12)
+pub const september_2028 = months.of(2028, 9)
+
+pub fn gift_from(
+  staff: TestClient,
+  donor: TestClient,
+  good_id: Str,
+  quantity: Quantity,
+  use_by: Month,
+  collection_cost: Cost = 0,
+) -> Text {
+  id = offer_of(donor, good_id, quantity, use_by, collection_cost)
+  accept_now(staff, id)
+  id
+}
+
+// The units used, and the saving.
+fn worth(staff: TestClient, id: Str) -> (Int?, Money?) {
+  summary = summary_of(staff, id)
+  (summary.used, summary.saving)
+}
+
+fn appeal_saving() -> Money { anonymous().send(Server.board.overview()).saving }
+
+fn typed_offer(donor: TestClient, good_id: Str, quantity: Str, use_by: Str) -> BrowserTab {
+  tab = donor.open_tab("/goods/{good_id}/offer")
+  tab.type("How many bags", quantity)
+  tab.type("Use by the end of", use_by)
+  tab
+}
+
+fn working(tab: BrowserTab) -> List<Text> { tab.texts(css(".working dd")) }
+
+// The gift's units in each month of its chart.
+fn chart(tab: BrowserTab) -> Text {
+  tab.texts(css(".gift-chart b")).map(it => if it.is_empty() { "-" } else { it }).join(" ")
+}
+
+test "short-dated bags are all used, ahead of a gift that keeps its saving" {
+  play(() => {
+    ((staff, rice_id), ann) = (staff_with_rice(), joined("ann"))
+    anns = gift_from(staff, ann, rice_id, 600, september_2028)
+    expect worth(staff, anns) == (600, 2025)
+
+    shop = typed_offer(joined("bo"), rice_id, "250", "Jun 2027")
+    shop.type("Collection cost ($)", "25")
+    typed = (headline(shop), working(shop), chart(shop))
+    shop.click("Send offer")
+    office = staff.open_tab(shop.address())
+    expect typed == (headline(office), working(office), chart(office))
+    expect headline(office) == ["$550.00", "250", "0"]
+    expect working(office) == ["$1,000.00", "-$50.00", "-$375.00", "-$25.00", "$550.00"]
+    expect office.texts(css(".working dt"))[2] == "Keeping other gifts longer"
+    expect chart(office) == "100 100 50 - - - - - - - - -"
+    for figures in [
+      "Jun 2027: 50 from this gift, 50 from others, 0 to buy",
+      "Dec 2027: 0 from this gift, 50 from others, 50 to buy",
+    ] {
+      expect office.is_visible(css(`[aria-label="` + figures + `"]`))
+    }
+
+    office.click("Accept all 250")
+    expect working(office) == ["$1,000.00", "-$425.00", "-$25.00", "$550.00"]
+
+    // No plan or saving is saved, so this is also how data from before these rules opens.
+    kill()
+    start([])
+    expect worth(staff, anns) == (600, 2025) and appeal_saving() == 2575
+    own = ann.open_tab("/offers/{anns}")
+    expect chart(own) == "- - 50 100 100 100 100 100 50 - - -"
+    expect working(own) == ["$2,400.00", "-$375.00", "$0.00", "$2,025.00"]
+    expect staff.get("/savings.csv").body.lines()[1..] == [
+      "Rice,bags,ann,no,600,0,2400.00,375.00,0.00,2025.00",
+      "Rice,bags,bo,no,250,0,1000.00,425.00,25.00,550.00",
+    ]
+  })
+}
+
+test "an offer gets only the months that an earlier gift can give up" {
+  play(() => {
+    (staff, rice_id) = staff_with_rice()
+    expect worth(staff, gift_from(staff, joined("ann"), rice_id, 400, august)) == (400, 1450)
+    office = staff.open_tab("/offers/{offer_of(joined("bo"), rice_id, 300, june)}")
+    expect office.is_visible(
+      "The best amount is 100 bags, which saves $300.00. The whole offer comes to $150.00."
+    )
+
+    office.click("Accept")
+    expect headline(office) == ["$150.00", "100", "200"]
+  })
+}
+
+test "an offer goes after a gift with the same date, and ahead of it with a sooner one" {
+  play(() => {
+    (staff, rice_id) = staff_with_rice()
+    _ = gift_from(staff, joined("ann"), rice_id, 600, september_2028)
+    _ = gift_from(staff, joined("bo"), rice_id, 250, june, collection_cost: 25)
+    shop = typed_offer(joined("cy"), rice_id, "100", "Jun 2027")
+    expect headline(shop) == ["$62.50", "50", "50"] and chart(shop).starts_with("- - 50 -")
+    shop.click("Send offer")
+    expect staff.send(Server.offers.list())[0].saving == 62.50
+
+    shop.click("Change offer")
+    shop.type("Use by the end of", "Apr 2027")
+    expect headline(shop) == ["$87.50", "50", "50"] and chart(shop).starts_with("50 - - -")
+    shop.click("Save changes")
+    expect staff.send(Server.offers.list())[0].saving == 87.50
+  })
+}
+
+test "a gift that's agreed in May pushes another back only from June" {
+  play(() => {
+    (in_march, rice_id) = staff_with_rice()
+    anns = gift_from(in_march, joined("ann"), rice_id, 600, september_2028)
+    for _ in 0..2 { let_a_month_pass() }
+    office = signed_in("admin").open_tab("/offers/{offer_of(joined("bo"), rice_id, 150, july)}")
+    expect working(office) == ["$600.00", "-$12.50", "-$150.00", "$0.00", "$437.50"]
+    office.click("Accept all 150")
+    expect headline(office) == ["$437.50", "150", "0"] and chart(office).starts_with("100 50 -")
+    office.visit("/offers/{anns}")
+    expect chart(office) == "100 100 - 50 100 100 100 50 - - - -"
+  })
+}
+
+test "a cut in monthly use replans what's left, and a gift that falls through was never agreed" {
+  play(() => {
+    (in_march, rice_id) = staff_with_rice()
+    anns = gift_from(in_march, joined("ann"), rice_id, 600, december)
+    bos = gift_from(in_march, joined("bo"), rice_id, 300, june)
+    expect worth(in_march, bos) == (300, 675)
+    for _ in 0..2 { let_a_month_pass() }
+    staff = signed_in("admin")
+    change_good(staff, rice_id, Details { ..rice(), monthly_use: 50 })
+    expect worth(staff, anns) == (350, 700) and worth(staff, bos) == (200, 400)
+    expect chart(staff.open_tab("/offers/{bos}")).starts_with("100 100 - -")
+    expect chart(staff.open_tab("/offers/{anns}")) == "- - 50 50 50 50 50 50 50 - - -"
+
+    staff.send(Server.deciding.cancel(seen_by(staff, bos)))
+    expect worth(staff, anns) == (550, 1625)
+  })
+}
+
+test "a request that would now push a gift back is held, until staff ask again" {
+  play(() => {
+    ((staff, rice_id), ann) = (staff_with_rice(), joined("ann"))
+    anns = offer_of(ann, rice_id, 500, june, collection_cost: 40)
+    ask_now(staff, anns, 300)
+    bos = offer_of(joined("bo"), rice_id, 300, december)
+    office = staff.open_tab("/offers/{bos}")
+    expect office.texts(css(".rivals small")) == [
+      "Its saving would fall from $1,085.00 to $860.00.",
+      "You've asked for it. Accepting this offer would put that request on hold.",
+    ]
+
+    office.click("Accept all 300")
+    held = summary_of(staff, anns)
+    expect held.stage is :held and held.saving == 860 and held.asked_saving == 1085
+    ask_now(staff, anns, 300)
+    ann.send(Server.giving.approve(seen_by(ann, anns)))
+    expect worth(staff, bos) == (300, 1125) and appeal_saving() == 1985
+  })
+}
+
+test "an offer that would all be used can still cost as much as it saves" {
+  play(() => {
+    (staff, rice_id) = staff_with_rice()
+    _ = gift_from(staff, joined("ann"), rice_id, 1500, months.of(2030, 3))
+    shop = typed_offer(joined("bo"), rice_id, "300", "Jun 2027")
+    expect headline(shop) == ["$0.00", "300", "0"]
+    expect working(shop) == ["$1,200.00", "-$75.00", "-$1,125.00", "$0.00", "$0.00"]
+    expect shop.texts(css(".advice p")) == ["100 bags would save us more: $25.00."]
+    shop.click("Send offer")
+    expect staff.open_tab(shop.address()).is_visible(
+      "The best amount is 100 bags, which saves $25.00. The whole offer comes to $0.00."
+    )
+  })
+}
+
+test "an offer that's agreed while its donor is changing it isn't valued on top of itself" {
+  play(() => {
+    ((staff, rice_id), ann) = (staff_with_rice(), joined("ann"))
+    id = offer_of(ann, rice_id, 300, june)
+    shop = ann.open_tab("/offers/{id}/edit")
+    expect headline(shop) == ["$1,125.00", "300", "0"]
+    accept_now(staff, id)
+    expect becomes_true(15s, () => headline(shop).is_empty())
+  })
+}
