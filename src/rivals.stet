@@ -30,7 +30,9 @@ export query list(staff: Staff, db: State, now: Now, id: Text, quantity: Quantit
     if other.id == id or other.offer.good_id != chosen.good_id { return none }
     before = try appraisal.credit(other, plan_now)
     after = try appraisal.credit(other, plan_after)
-    if after.estimate.saving == before.estimate.saving { return none }
+
+    // One that's crowded out can save more, if it would have pushed other gifts a long way back.
+    if after.estimate.saving >= before.estimate.saving { return none }
     Rival {
       id: other.id,
       donor: account.name_of(db, other.donor_id),

@@ -35,6 +35,18 @@ test "staff are warned of just the offers that would lose by this one" {
   })
 }
 
+test "staff aren't warned of an offer that would lose less after this one" {
+  play(() => {
+    ((staff, rice_id), ann) = (staff_with_rice(), joined("ann"))
+    accept_now(staff, offer_of(ann, rice_id, 3000, june + 48))
+    (rival, id) = (offer_of(ann, rice_id, 300, june), offer_of(ann, rice_id, 300, june))
+    expect summary_of(staff, rival).saving == -1125
+    expect staff.send(Server.rivals.list(id, 300)).is_empty()
+    accept_now(staff, id)
+    expect summary_of(staff, rival).saving == -225
+  })
+}
+
 // The request saves $1,085 when it's made, and the price of rice then changes.
 test "staff are told that accepting would put a request on hold just when it would" {
   play(() => {
