@@ -49,6 +49,20 @@ test "the board counts only agreed gifts, and puts the greatest need first" {
   })
 }
 
+test "the board and the offer form say that short-dated stock may be wanted in covered months" {
+  play(() => {
+    ((staff, rice_id), ann) = (staff_with_rice(), joined("ann"))
+    accept_now(staff, offer_of(ann, rice_id, 1200, june + 24))
+    welcome = "We may still want short-dated stock in months that are covered"
+    tab = ann.open_tab("/")
+    expect tab.is_visible("Covered for a year") and tab.has_text(css("main"), welcome)
+    tab.click("Offer Rice")
+    tab.type("How many bags", "100")
+    tab.type("Use by the end of", "Apr 2027")
+    expect tab.has_text(css("form"), welcome)
+  })
+}
+
 test "a month's figures can be read with the keyboard" {
   play(() => {
     (staff, rice_id) = staff_with_rice()

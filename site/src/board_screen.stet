@@ -18,7 +18,9 @@ view BoardScreen() at "/" in WidePage {
   <header>
     <hgroup>
       <h2>"What we need"</h2>
-      <p>"Each bar is one of the next 12 months, and fills as gifts cover it."</p>
+      <p>
+        "Each bar is one of the next 12 months, and fills as gifts cover it. {words.short_dates_welcome}"
+      </p>
     </hgroup>
     if @is_staff {
       <a class="button primary" href="/new-good"><Icon name={icons.plus}/>"Add a good"</a>

@@ -103,7 +103,9 @@ view TermsFields(edit terms: Draft<Terms>, outlook: List<MonthNeed>, unit: Str) 
           <option value="{choice.month}">{words.month(choice.month)}</option>
         }
       </select>
-      <small>"We'd start on it next month. If it keeps for years, choose the last month."</small>
+      <small>
+        "We could start on it next month. If it keeps for years, choose the last month. {words.short_dates_welcome}"
+      </small>
     </label>
   </div>
   <Field
