@@ -30,7 +30,7 @@ fn Stock.months_kept(self) -> Int {
   @used_in.sum(month => month - @gift.first_month) + @left * (@gift.use_by - @gift.first_month + 1)
 }
 
-fn history_of(monthly_use: Few, steps: Steps) -> History {
+pub fn history_of(monthly_use: Few, steps: Steps) -> History {
   var history = History(monthly_use)
   for step in steps { history.take_step(step) }
   for i, edit gift in history.gifts { gift.offer_id = "{i}" }

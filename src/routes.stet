@@ -14,6 +14,7 @@ import ./reset
 import ./rivals
 import ./savings
 import ./state { database }
+import ./storeroom
 
 // To keep one user from filling the server, add `calls_per_tenant` (`stet doc OVERLOAD`).
 pub fn config() -> http.Config {
@@ -35,6 +36,8 @@ pub fn add(edit router: backend.Router) {
   rivals.add_routes(edit router)
   savings.add_routes(edit router)
   savings.add_download(edit router)
+  storeroom.add_routes(edit router)
+  storeroom.add_download(edit router)
   backend.add_sign_out(edit router, database)
   router.background(() => account_mail.send_codes(database))
   router.background(() => account_mail.send_links(database))

@@ -1,0 +1,130 @@
+// Tells staff what to open, buy and throw out in each month.
+import csv
+import error
+import server/backend { Now, Staff, User }
+import server/http { Request }
+import server/sheets
+import server/verbs { Verbs }
+import ../share/amounts { Quantity, Units }
+import ../share/months { Month }
+import ./access
+import ./account
+import ./plan { Plan }
+import ./shelf { Shelf }
+import ./state { State, database }
+
+// Which gift some units are from.
+pub data Source { offer_id: Text, donor: Text, use_by: Month, is_received: Bool }
+pub data Portion { source: Source, units: Quantity }
+
+pub data PlannedMonth {
+  key month: Month,
+  need: Quantity,
+  uses: List<Portion>,  // The one to open first is first.
+  to_buy: Units,
+  thrown_out: List<Portion>,  // at the month's end
+}
+
+pub data GoodPlan {
+  key id: Text,
+  name: Text,
+  unit: Text,
+  is_open: Bool,
+  months: List<PlannedMonth>,
+}
+
+export query plans(staff: Staff, db: State, now: Now) -> List<GoodPlan> {
+  good_plans(db, User.of_staff(staff), now)
+}
+
+fn good_plans(db: State, user: User, now: Moment) -> List<GoodPlan> {
+  access.plans(db, now).map((id, plan) => {
+    sources = plan.credits.map(credit => {
+      found = access.offer(db, user, credit.gift.offer_id)
+      Source {
+        offer_id: found.id,
+        donor: account.name_of(db, found.donor_id),
+        use_by: credit.gift.use_by,
+        is_received: found.offer.status is :received(_),
+      }
+    })
+
+    GoodPlan {
+      id,
+      name: plan.good.name,
+      unit: plan.good.unit,
+      is_open: plan.good.is_open,
+      months: planned_months(plan, sources),
+    }
+  })
+}
+
+// From this month until the last stock is gone, and for 12 months at least. There's a source for
+// each of the plan's gifts.
+fn planned_months(plan: Plan, sources: [Source]) -> List<PlannedMonth> {
+  (shelf, this_month) = (plan.shelf.run_out(), plan.next_month - 1)
+  var last = this_month + 11
+  for it in shelf.uses { last = max(last, it.month) }
+  for lot in shelf.lots {
+    if lot.used < lot.gift.quantity { last = max(last, lot.gift.use_by) }
+  }
+
+  List.filled_by(last - this_month + 1, i => planned_month(shelf, sources, this_month + i))
+}
+
+fn planned_month(shelf: Shelf, sources: [Source], month: Month) -> PlannedMonth {
+  uses = shelf.uses
+    .filter(it => it.month == month)
+    .sorted_by(it => (shelf.lots[it.lot].gift.use_by, it.lot))
+    .map(it => Portion { source: sources[it.lot], units: it.units })
+
+  var thrown_out = List<Portion>()
+  for i, lot in shelf.lots {
+    if lot.gift.use_by == month and lot.used < lot.gift.quantity {
+      thrown_out.push(Portion { source: sources[i], units: lot.gift.quantity - lot.used })
+    }
+  }
+
+  need = shelf.good.need_in(month)
+  PlannedMonth { month, need, uses, to_buy: need - shelf.covered(month), thrown_out }
+}
+
+// ## The download
+
+pub fn add_download(edit router: backend.Router) {
+  router.read("GET /storeroom.csv", (staff: Staff, request: Request) => {
+    now = Clock.now()
+    database.read(request, db => {
+      goods = good_plans(db, User.of_staff(staff), now) catch e {
+        fail error.other("storeroom: {e.message}")
+      }
+
+      sheets.download("storeroom.csv", as_sheet(goods))
+    })
+  })
+}
+
+fn as_sheet(goods: [GoodPlan]) -> csv.Writer {
+  var sheet = csv.Writer.for_people(',', [:words, :general, :words, :general, :words, :words])
+  sheet.write_row(["Good", "Month", "Action", "Quantity", "Unit", "Donor", "Use by"])
+  for good in goods {
+    for planned in good.months {
+      month = as_cell(planned.month)
+      for it in planned.uses { sheet.write_row(gift_row(good, month, "use", it)) }
+      if planned.to_buy > 0 {
+        sheet.write_row([good.name, month, "buy", "{planned.to_buy}", good.unit, "", ""])
+      }
+
+      for it in planned.thrown_out { sheet.write_row(gift_row(good, month, "throw out", it)) }
+    }
+  }
+
+  sheet
+}
+
+fn gift_row(good: GoodPlan, month: Str, action: Str, portion: Portion) -> List<Text> {
+  Portion { source, units } = portion
+  [good.name, month, action, "{units}", good.unit, source.donor, as_cell(source.use_by)]
+}
+
+fn as_cell(month: Month) -> Text { "{months.year(month)}-{months.in_year(month).zero_pad(2)}" }
