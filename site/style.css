@@ -68,6 +68,11 @@ blockquote.message {
   .workbench { grid-template-columns: 22rem minmax(0, 1fr) }
 }
 
+/* This leaves room for staff's five links. */
+@media (max-width: 64rem) {
+  .account-link .wide-only { display: none }
+}
+
 @media (max-width: 30rem) {
   [role=tablist] { column-gap: .75rem }
 }

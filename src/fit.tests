@@ -16,6 +16,8 @@ const parts: List<Text> = [
   "main small",
   "main :is(a, button, .badge)",
   "main li > div",
+  "main .plan",
+  "main .portions",
 ]
 
 // Returns each part of these screens that's cut off, and at what width.
@@ -55,6 +57,7 @@ test "no screen cuts off its words, on a desk or on a phone" {
     for_staff: List<Text> = [
       "/",
       "/offers/{waiting}",
+      "/storeroom",
       "/savings",
       "/people",
       "/goods/{rice_id}/edit",

@@ -1,6 +1,7 @@
 // Tells staff what to open, buy and throw out in each month.
 import csv
 import error
+import fields
 import server/backend { Now, Staff, User }
 import server/http { Request }
 import server/sheets
@@ -24,6 +25,8 @@ pub data PlannedMonth {
   to_buy: Units,
   thrown_out: List<Portion>,  // at the month's end
 }
+
+pub PlannedMonth is fields.Fields
 
 pub data GoodPlan {
   key id: Text,

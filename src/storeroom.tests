@@ -1,4 +1,5 @@
-import server/scenarios { TestClient, anonymous }
+import test_tabs { BrowserTab, css, open_tab }
+import server/scenarios { TestClient, anonymous, becomes_true }
 import ./account { joined, signed_in }
 import ./deciding { let_a_month_pass, seen_by }
 import ./giving { june, offer_of }
@@ -146,3 +147,73 @@ test "the plan matches the shelf's model, for as long as there's stock" (
 }
 
 fn as_pair(portion: Portion) -> (Text, Int) { (portion.source.offer_id, portion.units) }
+
+// ## Through the page
+
+fn row(tab: BrowserTab, number: Int) -> Text {
+  tab.texts(css("tbody tr:nth-child({number}) > *")).join(" | ")
+}
+
+test "the screen gives each month's gifts, links to them, and marks those that haven't arrived"
+    with test_tabs {
+  play(() => {
+    (staff, rice_id) = staff_with_rice()
+    anns = gift_from(staff, joined("ann"), rice_id, 400, august)
+    bos = gift_from(staff, joined("bo"), rice_id, 300, june)
+    tab = staff.open_tab("/")
+    tab.click("Storeroom")
+    expect tab.texts(css("thead th")) == ["Month", "Need", "Use", "Buy", "Throw out"]
+    expect tab.count(css("tbody tr")) == 12
+    expect [1, 2, 4, 7].map(it => row(tab, it)) == [
+      "Mar 2027 | 100 bags | — | 100 | —",
+      "Apr 2027 | 100 bags | 100 from bo Use by Jun 2027 Not yet received | 0 | —",
+      "Jun 2027 | 100 bags | 100 from ann Use by Aug 2027 Not yet received | 0 | 200 from bo Use by Jun 2027 Not yet received",
+      "Sep 2027 | 100 bags | — | 100 | —",
+    ]
+
+    expect tab.attribute("Download all as CSV", "href") == "/storeroom.csv"
+    tab.click("200 from bo")
+    expect tab.address() == "/offers/{bos}"
+    tab.click("It has arrived")
+    tab.click("Storeroom")
+    expect row(tab, 4)
+      == "Jun 2027 | 100 bags | 100 from ann Use by Aug 2027 Not yet received | 0 | 200 from bo Use by Jun 2027"
+
+    staff.send(Server.deciding.set_received(seen_by(staff, anns), true))
+    expect becomes_true(15s, () => tab.count(css("tbody .badge")) == 0)
+  })
+}
+
+test "staff pick a closed good, whose plan runs until its last stock is thrown out" with test_tabs {
+  play(() => {
+    expect signed_in("admin").open_tab("/storeroom").is_visible("Nothing is listed yet.")
+    ((staff, _), ann) = (staff_with_rice(), joined("ann"))
+    beans = Details { ..rice(), name: "Beans", unit: "cans", monthly_use: 10 }
+    beans_id = staff.send(Server.goods.add(beans))
+    _ = gift_from(staff, ann, beans_id, 1000, june + 24)
+    _ = gift_from(staff, joined("bo"), beans_id, 5, june)
+    change_good(staff, beans_id, Details { ..beans, is_open: false })
+
+    tab = staff.open_tab("/storeroom")
+    tab.type("Good", "Beans (closed)")
+    tab.reload()
+    expect row(tab, 1) == "Mar 2027 | 10 cans | — | 10 | —"
+    tab.click("Next page")
+    expect tab.count(css("tbody tr")) == 3
+    expect tab.texts(css("tbody tr:last-child :is(strong, a)"))
+      == ["Jun 2029", "10 from ann", "730 from ann"]
+  })
+}
+
+test "a donor and a visitor are refused the screen" with test_tabs {
+  play(() => {
+    ((staff, rice_id), bo) = (staff_with_rice(), joined("bo"))
+    _ = gift_from(staff, bo, rice_id, 300, june)
+    (shop, visitor) = (bo.open_tab("/storeroom"), open_tab("/storeroom", browser: "visitor"))
+    expect shop.is_visible("You don't have permission to do that.")
+      and visitor.is_visible("Sign in")
+    expect shop.count(css("table")) == 0 and visitor.count(css("table")) == 0
+    shop.visit("/")
+    expect not shop.is_visible("Storeroom")
+  })
+}

@@ -13,6 +13,7 @@ import ./people_screen
 import ./reset_screens
 import ./savings_screen
 import ./sign_in { SignInForm }
+import ./storeroom_screen
 
 // The page's settings, which an ordinary app leaves as they are.
 const config = site.Config {}

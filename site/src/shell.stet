@@ -25,6 +25,9 @@ view Shell(children: view()) in Layout {
           </a>
           <OffersLink/>
           if viewer.is_staff {
+            <a href="/storeroom" aria-current={if is_in("storeroom") { "page" }}>
+              <Icon name={icons.warehouse}/>"Storeroom"
+            </a>
             <a href="/savings" aria-current={if is_in("savings") { "page" }}>
               <Icon name={icons.piggy_bank}/>"Savings"
             </a>
