@@ -42,7 +42,7 @@ pub view EstimateCard(
         // Later gifts move its months, so what it adds no longer divides into its own and others'.
         <Line
           label="Storage"
-          detail="What it adds to storing the gifts agreed before it"
+          detail="What it adds, counting only the gifts agreed before it"
           amount={-estimate.storage}
         />
       } else {
