@@ -76,6 +76,7 @@ pub type Plan {
   pub readonly next_month: Month,  // the first in which a gift that's agreed now can be used
   pub readonly shelf: Shelf,
   pub readonly credits: List<Credit>,
+  covered: Map<Month, Int>,  // what the credits spare in each month, all together
 }
   // Two gifts never get credit for the same month's need.
   claim every month: Month {
@@ -89,22 +90,27 @@ pub fn Plan.new(good: Good, gifts: [Gift], next_month: Month) -> Plan {
   claim result.credits.map(it => it.gift) == gifts
 
   shelf = Shelf(good.as_of(next_month), gifts, next_month)
-  var credits = List<Credit>()
+  var credits = List<Credit>(), covered = Map<Month, Int>()
   for lot in shelf.lots {
-    credits.push(credit_after(credits, shelf.good, lot.gift, lot.used))
+    credit = next_credit(shelf.good, covered, lot.gift, lot.used)
+    for i, units in credit.estimate.spared {
+      covered.get_or_insert(lot.gift.first_month + i, 0) += units
+    }
+
+    credits.push(credit)
   }
 
-  Plan { good, next_month, shelf, credits }
+  Plan { good, next_month, shelf, credits, covered }
 }
 
 pub fn Plan.with_gift(self, gift: Gift) -> Plan {
   Plan(@good, @credits.map(it => it.gift) + [gift], @next_month)
 }
 
-fn credit_after(earlier: [Credit], good: Good, gift: Gift, used: Units) -> Credit {
+fn next_credit(good: Good, covered: Map<Month, Int>, gift: Gift, used: Units) -> Credit {
   var purchases = List<Units>(), left = used
   while left > 0 {
-    units = min(left, uncovered(good, earlier, gift.first_month + purchases.size))
+    units = min(left, uncovered(good, covered, gift.first_month + purchases.size))
     purchases.push(units)
     left -= units
   }
@@ -116,8 +122,8 @@ fn credit_after(earlier: [Credit], good: Good, gift: Gift, used: Units) -> Credi
   }
 }
 
-fn uncovered(good: Good, credits: [Credit], month: Month) -> Units {
-  good.need_in(month) - credits.sum(it => it.spared_in(month))
+fn uncovered(good: Good, covered: Map<Month, Int>, month: Month) -> Units {
+  good.need_in(month) - (covered.get(month) else 0)
 }
 
 // A gift's credit depends only on the good and the gifts before it, whatever comes after.
@@ -151,7 +157,7 @@ pub fn Plan.credit_for(self, gift: Gift) -> Credit {
   claim result.gift == gift and result.is_due(@shelf.good, @credits)
 
   used = min(gift.quantity, @shelf.room_for(gift.first_month, gift.use_by))
-  credit_after(@credits, @shelf.good, gift, used)
+  next_credit(@shelf.good, @covered, gift, used)
 }
 
 // What this much of an offer would save if it were agreed next.
@@ -185,7 +191,7 @@ pub fn Plan.outlook(self, from: Month, month_count: Size) -> List<MonthNeed> {
   List.filled_by(month_count, i => MonthNeed {
     month: from + i,
     need: @shelf.good.need_in(from + i),
-    uncovered: uncovered(@shelf.good, @credits, from + i),
+    uncovered: uncovered(@shelf.good, @covered, from + i),
     due_by: @shelf.due(@next_month, from + i),
     most_usable: @shelf.room_for(@next_month, from + i),
   })
