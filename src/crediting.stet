@@ -1,7 +1,9 @@
 // Which saved offers a good's plan has to credit, and in what order. These are specs, which
 // don't call `Offer.agreement` or `Gift.of`, or a slip in those would change the rule too.
 import server/private_rows
+import ../share/months { Month }
 import ./plan { Gift, Plan }
+import ./shelf
 import ./state { State }
 
 pub data AgreedGift { sequence: Text, gift: Gift }
@@ -61,20 +63,22 @@ pub spec fn is_after_all(db: State, good_id: Str, sequence: Str) -> Bool {
   }
 }
 
-// Whether the good's gifts are all as they were, apart from new ones that come after them.
-pub spec fn only_adds_gifts(before: State, after: State, good_id: Str) -> Bool {
+// Whether the good's gifts are all as they were, apart from new ones that come after them and begin
+// next month.
+pub spec fn only_adds_gifts(before: State, after: State, good_id: Str, next_month: Month) -> Bool {
   opaque
 
   every id: Text {
     match (saved_gift(before, good_id, id), saved_gift(after, good_id, id)) {
-      (none, some(added)) => is_after_all(before, good_id, added.sequence)
+      (none, some(added)) =>
+        is_after_all(before, good_id, added.sequence) and added.gift.first_month == next_month
       (was, now) => now == was
     }
   }
 }
 
-// Accepting a gift never takes anything from one that was agreed before it. Each keeps its place,
-// its months and its saving.
+// Agreeing a gift never changes an earlier gift's units used or its saving, or any month that has
+// begun.
 pub proof fn earlier_gifts_keep_their_credit(
   before: State,
   after: State,
@@ -83,12 +87,14 @@ pub proof fn earlier_gifts_keep_their_credit(
   now: Plan,
 ) {
   require is_plan_of(was, before, good_id) and is_plan_of(now, after, good_id)
-  require only_adds_gifts(before, after, good_id) and now.good == was.good
+  require only_adds_gifts(before, after, good_id, was.next_month)
+  require now.good == was.good and now.next_month == was.next_month
 
   claim was.credits.size <= now.credits.size and now.credits[..was.credits.size] == was.credits
+  claim shelf.only_adds_from(was.next_month, was.shelf.uses, now.shelf.uses)
 
   gifts_keep_their_places(before, after, good_id, was, now, was.credits.size)
-  plan.later_gifts_take_nothing(was, now, was.credits.size)
+  plan.later_gifts_take_nothing(was, now)
 }
 
 // If one offer is agreed and nothing else changes, it saves just what it was valued at. So the rule
@@ -102,18 +108,21 @@ pub proof fn a_new_gift_saves_its_value(
   added: Gift,
 ) {
   require is_plan_of(was, before, good_id) and is_plan_of(now, after, good_id)
-  require only_adds_gifts(before, after, good_id) and now.good == was.good
+  require only_adds_gifts(before, after, good_id, was.next_month)
+  require now.good == was.good and now.next_month == was.next_month
   require saved_gift(before, good_id, added.offer_id) is none
   require saved_gift(after, good_id, added.offer_id)?.gift == added
   require every id: Text {
     id == added.offer_id or saved_gift(after, good_id, id) == saved_gift(before, good_id, id)
   }
 
-  claim now.credit_of(added.offer_id) == was.credit_for(added)
+  claim if was.credit_for(added) returns valued { now.credit_of(added.offer_id) == valued }
 
-  earlier_gifts_keep_their_credit(before, after, good_id, was, now)
   spec count = was.credits.size
-  plan.one_credit_is_due(now.credits[count], was.credit_for(added), was.good, was.credits)
+  gifts_keep_their_places(before, after, good_id, was, now, count)
+  prove every i in count..now.credits.size { now.credits[i].gift == added }
+  prove now.credits.size == count + 1
+  plan.later_gifts_take_nothing(was, now)
 }
 
 proof fn gifts_keep_their_places(
@@ -125,7 +134,7 @@ proof fn gifts_keep_their_places(
   count: Size,
 ) {
   require is_plan_of(was, before, good_id) and is_plan_of(now, after, good_id)
-  require only_adds_gifts(before, after, good_id) and count <= was.credits.size
+  require only_adds_gifts(before, after, good_id, was.next_month) and count <= was.credits.size
 
   claim count <= now.credits.size
   claim every i in 0..count { now.credits[i].gift == was.credits[i].gift }

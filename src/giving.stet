@@ -5,6 +5,7 @@ import server/backend { Tx, User }
 import server/private_rows { Private }
 import ../share/months
 import ./access
+import ./crediting { saved_gift }
 import ./moves { Standing }
 import ./offer { Event, Offer, Terms, max_offers_a_day }
 import ./state { State }
@@ -24,6 +25,15 @@ export mutation make_offer(
     db.goods.row(seen.value.good_id) is some(listed)
       and listed.name == seen.value.name
       and listed.unit == seen.value.unit
+  }
+
+  // Making an offer agrees nothing.
+  claim if succeeds {
+    every good: Text {
+      every offer: Text {
+        saved_gift(db, good, offer) == saved_gift(old db, good, offer)
+      }
+    }
   }
 
   good_id = seen.value.good_id

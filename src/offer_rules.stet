@@ -77,8 +77,9 @@ pub fn check(before: State, after: State, edit tx: Tx) {
 
   // Together, these rules give `crediting.earlier_gifts_keep_their_credit` what it needs.
   if not tx.skips_proof {
-    proved require cancels_a_gift(before, after)
-      or every good_id: Text { crediting.only_adds_gifts(before, after, good_id) }
+    proved require cancels_a_gift(before, after) or every good_id: Text {
+      crediting.only_adds_gifts(before, after, good_id, months.first_usable(tx.now))
+    }
   }
 }
 

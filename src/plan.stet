@@ -48,9 +48,10 @@ pub spec fn Credit.is_due(self, good: Good, earlier: [Credit]) -> Bool {
 pub spec fn Credit.spares_what_is_left(self, good: Good, earlier: [Credit]) -> Bool {
   Estimate { spared, used, .. } = @estimate
   every i in 0..spared.size {
-    spared[..i].sum() < used
-      and spared[i]
-        == min(need_left(good, earlier, @gift.first_month + i), used - spared[..i].sum())
+    left = used - spared[..i].sum()
+    left > 0
+      and Month.of(@gift.first_month + i) is some(month)
+      and spared[i] == min(need_left(good, earlier, month), left)
   }
 }
 
@@ -83,6 +84,19 @@ pub type Plan {
     @credits.sum(it => it.spared_in(month)) <= @shelf.good.need_in(month)
   }
   claim every i, credit in @credits { credit.is_due(@shelf.good, @credits[..i]) }
+  claim adds_up(@covered, @credits)
+  // Each gift is credited with just the units that the shelf uses.
+  claim @shelf.good == @good.as_of(@next_month) and @shelf.month >= @next_month
+  claim @shelf.is_after(@shelf.good, @credits.map(it => it.gift), @next_month)
+  claim @credits.size == @shelf.lots.size and every i, lot in @shelf.lots {
+    @credits[i].gift == lot.gift and @credits[i].estimate.used == lot.used
+  }
+
+spec fn adds_up(covered: Map<Month, Int>, credits: [Credit]) -> Bool {
+  every month: Month {
+    (covered.get(month) else 0) == credits.sum(it => it.spared_in(month))
+  }
+}
 
 // `gifts` are in the order that they were agreed.
 pub fn Plan.new(good: Good, gifts: [Gift], next_month: Month) -> Plan {
@@ -91,16 +105,35 @@ pub fn Plan.new(good: Good, gifts: [Gift], next_month: Month) -> Plan {
 
   shelf = Shelf(good.as_of(next_month), gifts, next_month)
   var credits = List<Credit>(), covered = Map<Month, Int>()
-  for lot in shelf.lots {
-    credit = next_credit(shelf.good, covered, lot.gift, lot.used)
-    for i, units in credit.estimate.spared {
-      covered.get_or_insert(lot.gift.first_month + i, 0) += units
+  for at, lot in shelf.lots {
+    invariant adds_up(covered, credits)
+    invariant every month: Month { need_left(shelf.good, credits, month) >= 0 }
+    invariant every i, it in credits { it.is_due(shelf.good, credits[..i]) }
+    invariant credits.size == at and every i, it in credits {
+      it.gift == shelf.lots[i].gift and it.estimate.used == shelf.lots[i].used
     }
 
+    credit = next_credit(shelf.good, covered, lot.gift, lot.used)
+    cover(edit covered, credit)
     credits.push(credit)
   }
 
   Plan { good, next_month, shelf, credits, covered }
+}
+
+fn cover(edit covered: Map<Month, Int>, credit: Credit) {
+  claim every month: Month {
+    (covered.get(month) else 0) == ((old covered).get(month) else 0) + credit.spared_in(month)
+  }
+
+  for i, units in credit.estimate.spared {
+    invariant every month: Month {
+      added = if month < credit.gift.first_month + i { credit.spared_in(month) } else { 0 }
+      (covered.get(month) else 0) == ((old covered).get(month) else 0) + added
+    }
+
+    covered.get_or_insert(credit.gift.first_month + i, 0) += units
+  }
 }
 
 pub fn Plan.with_gift(self, gift: Gift) -> Plan {
@@ -108,17 +141,46 @@ pub fn Plan.with_gift(self, gift: Gift) -> Plan {
 }
 
 fn next_credit(good: Good, covered: Map<Month, Int>, gift: Gift, used: Units) -> Credit {
-  var purchases = List<Units>(), left = used
+  room = Room {
+    purchases: first_purchases(good, covered, gift.first_month, used),
+    months: max(0, gift.use_by - gift.first_month + 1),
+  }
+
+  Credit {
+    gift,
+    estimate: valuation.estimate(gift.quantity, room, good.prices, gift.collection_cost),
+  }
+}
+
+// The months of the first `count` units that would be bought.
+fn first_purchases(good: Good, covered: Map<Month, Int>, from: Month, count: Units) -> List<Units> {
+  claim result.sum() == count and are_first_purchases(result, good, covered, from, count)
+
+  var purchases = List<Units>(), left = count
   while left > 0 {
-    units = min(left, uncovered(good, covered, gift.first_month + purchases.size))
+    invariant left == count - purchases.sum()
+    invariant are_first_purchases(purchases, good, covered, from, count)
+
+    units = min(left, uncovered(good, covered, from + purchases.size))
     purchases.push(units)
     left -= units
   }
 
-  room = Room { purchases, months: max(0, gift.use_by - gift.first_month + 1) }
-  Credit {
-    gift,
-    estimate: valuation.estimate(gift.quantity, room, good.prices, gift.collection_cost),
+  purchases
+}
+
+spec fn are_first_purchases(
+  purchases: [Units],
+  good: Good,
+  covered: Map<Month, Int>,
+  from: Month,
+  count: Int,
+) -> Bool {
+  every i in 0..purchases.size {
+    left = count - purchases[..i].sum()
+    left > 0
+      and Month.of(from + i) is some(month)
+      and purchases[i] == min(good.need_in(month) - (covered.get(month) else 0), left)
   }
 }
 
@@ -126,26 +188,59 @@ fn uncovered(good: Good, covered: Map<Month, Int>, month: Month) -> Units {
   good.need_in(month) - (covered.get(month) else 0)
 }
 
-// A gift's credit depends only on the good and the gifts before it, whatever comes after.
-pub proof fn later_gifts_take_nothing(a: Plan, b: Plan, count: Size) {
-  require a.good == b.good and count <= a.credits.size and count <= b.credits.size
-  require every i in 0..count { a.credits[i].gift == b.credits[i].gift }
+// Gifts that are agreed now change no earlier gift's credit, and no month that has begun.
+pub proof fn later_gifts_take_nothing(was: Plan, now: Plan) {
+  require was.good == now.good and was.next_month == now.next_month
+  require was.credits.size <= now.credits.size and every i, credit in now.credits {
+    if i < was.credits.size {
+      credit.gift == was.credits[i].gift
+    } else {
+      credit.gift.first_month == now.next_month
+    }
+  }
+
+  spec count = was.credits.size
+  claim now.credits[..count] == was.credits
+  claim shelf.only_adds_from(now.next_month, was.shelf.uses, now.shelf.uses)
+  claim if now.credits.size == count + 1 {
+    if was.credit_for(now.credits[count].gift) returns valued { now.credits[count] == valued }
+  }
+
+  spec gifts = now.credits.map(it => it.gift)
+  prove gifts[..count] == was.credits.map(it => it.gift)
+  shelf.later_gifts_take_nothing(was.shelf, now.shelf, now.shelf.good, gifts, count, now.next_month)
+  same_units_get_the_same_credit(was, now, count)
+  if now.credits.size == count + 1 {
+    spec added = now.credits[count]
+    if was.credit_for(added.gift) returns valued {
+      one_credit_is_due(added, valued, was.shelf.good, was.credits)
+    }
+  }
+}
+
+proof fn same_units_get_the_same_credit(a: Plan, b: Plan, count: Size) {
+  require a.shelf.good == b.shelf.good and count <= a.credits.size and count <= b.credits.size
+  require every i in 0..count { a.shelf.lots[i] == b.shelf.lots[i] }
 
   claim a.credits[..count] == b.credits[..count]
 
   if count > 0 {
-    later_gifts_take_nothing(a, b, count - 1)
-    one_credit_is_due(a.credits[count - 1], b.credits[count - 1], a.good, a.credits[..count - 1])
+    same_units_get_the_same_credit(a, b, count - 1)
+    spec earlier = a.credits[..count - 1]
+    one_credit_is_due(a.credits[count - 1], b.credits[count - 1], a.shelf.good, earlier)
   }
 }
 
-pub proof fn one_credit_is_due(a: Credit, b: Credit, good: Good, earlier: [Credit]) {
+proof fn one_credit_is_due(a: Credit, b: Credit, good: Good, earlier: [Credit]) {
   require a.gift == b.gift and a.estimate.used == b.estimate.used
   require a.is_due(good, earlier) and b.is_due(good, earlier)
 
   claim a == b
 
-  prove every n in 0..=a.estimate.spared.size { a.estimate.spared[..n] == b.estimate.spared[..n] }
+  spec size = min(a.estimate.spared.size, b.estimate.spared.size)
+  prove every n in 0..=size { a.estimate.spared[..n] == b.estimate.spared[..n] }
+  prove a.estimate.spared[..size] == b.estimate.spared[..size]
+  prove a.estimate.spared.size == b.estimate.spared.size
 }
 
 pub fn Plan.credit_of(self, offer_id: Str) -> Credit? {
@@ -155,6 +250,10 @@ pub fn Plan.credit_of(self, offer_id: Str) -> Credit? {
 // Returns the credit that a gift would get if it were agreed next.
 pub fn Plan.credit_for(self, gift: Gift) -> Credit {
   claim result.gift == gift and result.is_due(@shelf.good, @credits)
+  claim result.estimate.used == min(gift.quantity, @shelf.room_for(gift.first_month, gift.use_by))
+  claim every month: Month {
+    result.spared_in(month) <= need_left(@shelf.good, @credits, month)
+  }
 
   used = min(gift.quantity, @shelf.room_for(gift.first_month, gift.use_by))
   next_credit(@shelf.good, @covered, gift, used)
@@ -169,11 +268,28 @@ pub fn Plan.saving_for(self, terms: Terms, quantity: Quantity) -> Money {
   @credit_for(Gift.of("", terms, quantity, @next_month)).estimate.saving
 }
 
+// The shelf once its last stock has gone, which gives every gift's months.
+pub fn Plan.schedule(self) -> Shelf {
+  // Each unit that a gift is credited with is used once, and no other is.
+  claim result.lots.size == @credits.size and every i, credit in @credits {
+    result.lots[i].gift == credit.gift
+      and result.lots[i].used == credit.estimate.used
+      and shelf.used_from(result.uses, i) == credit.estimate.used
+  }
+
+  claim shelf.only_adds_from(@next_month, @shelf.uses, result.uses)
+  claim every month: Month {
+    result.good.need_in(month) == @good.need_in(min(month, @next_month))
+  }
+
+  @shelf.run_out()
+}
+
 // The months that an agreed gift has now.
 pub fn Plan.placing_of(self, offer_id: Str) -> Placing? {
   lot = try @credits.find_where(it => it.gift.offer_id == offer_id)
   Gift { first_month, use_by, .. } = @credits[lot].gift
-  shelf = @shelf.run_out()
+  shelf = @schedule()
   uses = List.filled_by(max(0, use_by - first_month + 1), i => shelf.units_of(lot, first_month + i))
   var others = @outlook(first_month, max(months.horizon, uses.size))
   for i, units in uses { others[i].uncovered += units }

@@ -79,7 +79,7 @@ test "the public outlook gives a new gift's value and months, and agreeing it ta
   before = Plan(good, gifts, next_month)
   after = before.with_gift(gift)
   expect after.credits == before.credits + [before.credit_for(gift)]
-  begun = [before, after].map(it => it.shelf.run_out().uses.filter(use => use.month < next_month))
+  begun = [before, after].map(it => it.schedule().uses.filter(use => use.month < next_month))
   expect begun[0] == begun[1]
 
   public = before.whole_outlook()
@@ -102,7 +102,7 @@ test "a new monthly use never changes a month that has begun" (
   var changed = copy good
   changed.set_monthly_use(new_use, from: next_month)
   begun = [good, changed].map(it => {
-    Plan(it, gifts, next_month).shelf.run_out().uses.filter(use => use.month < next_month)
+    Plan(it, gifts, next_month).schedule().uses.filter(use => use.month < next_month)
   })
 
   expect begun[0] == begun[1]

@@ -11,7 +11,7 @@ import ../share/months { Month }
 import ./access
 import ./account
 import ./plan { Plan }
-import ./shelf { Shelf }
+import ./shelf { Shelf, Use, used_in }
 import ./state { State, database }
 
 // Which gift some units are from.
@@ -65,7 +65,15 @@ fn good_plans(db: State, user: User, now: Moment) -> List<GoodPlan> {
 // From this month until the last stock is gone, and for 12 months at least. There's a source for
 // each of the plan's gifts.
 fn planned_months(plan: Plan, sources: [Source]) -> List<PlannedMonth> {
-  (shelf, this_month) = (plan.shelf.run_out(), plan.next_month - 1)
+  spec schedule = plan.schedule()
+  claim result.size >= 12
+    and every i, it in result { it.month == plan.next_month - 1 + i and it.follows(schedule) }
+
+  spec end = plan.next_month - 1 + result.size
+  claim every it in schedule.uses { it.month < end }
+  claim every lot in schedule.lots { lot.used == lot.gift.quantity or lot.gift.use_by < end }
+
+  (shelf, this_month) = (plan.schedule(), plan.next_month - 1)
   var last = this_month + 11
   for it in shelf.uses { last = max(last, it.month) }
   for lot in shelf.lots {
@@ -75,11 +83,30 @@ fn planned_months(plan: Plan, sources: [Source]) -> List<PlannedMonth> {
   List.filled_by(last - this_month + 1, i => planned_month(shelf, sources, this_month + i))
 }
 
+// Whether its gifts and purchases add up to its need, and what's thrown out is just the units that
+// are left over at their date.
+spec fn PlannedMonth.follows(self, schedule: Shelf) -> Bool {
+  left_over = schedule.lots.sum(it => {
+    if it.gift.use_by == @month { it.gift.quantity - it.used } else { 0 }
+  })
+
+  @need == schedule.good.need_in(@month)
+    and @uses.sum(it => it.units) == used_in(schedule.uses, @month)
+    and @uses.sum(it => it.units) + @to_buy == @need
+    and @thrown_out.sum(it => it.units) == left_over
+}
+
 fn planned_month(shelf: Shelf, sources: [Source], month: Month) -> PlannedMonth {
-  uses = shelf.uses
-    .filter(it => it.month == month)
-    .sorted_by(it => (shelf.lots[it.lot].gift.use_by, it.lot))
-    .map(it => Portion { source: sources[it.lot], units: it.units })
+  claim result.month == month and result.follows(shelf)
+
+  var uses = List<Use>()
+  for at, it in shelf.uses {
+    invariant uses.sum(use => use.units) == used_in(shelf.uses[..at], month)
+
+    if it.month == month { uses.push(it) }
+  }
+
+  uses.sort_by(it => (shelf.lots[it.lot].gift.use_by, it.lot))
 
   var thrown_out = List<Portion>()
   for i, lot in shelf.lots {
@@ -89,7 +116,13 @@ fn planned_month(shelf: Shelf, sources: [Source], month: Month) -> PlannedMonth 
   }
 
   need = shelf.good.need_in(month)
-  PlannedMonth { month, need, uses, to_buy: need - shelf.covered(month), thrown_out }
+  PlannedMonth {
+    month,
+    need,
+    uses: uses.map(it => Portion { source: sources[it.lot], units: it.units }),
+    to_buy: need - shelf.covered(month),
+    thrown_out,
+  }
 }
 
 // ## The download
