@@ -36,7 +36,6 @@ pub fn spread(quantity: Size, room: [Units]) -> List<Units> {
   var uses = List<Units>(), left: Size = quantity
   for needed in room {
     invariant left == quantity - uses.sum()
-    invariant every i in 0..uses.size { uses[i] == min(room[i], quantity - uses[..i].sum()) }
 
     used = min(needed, left)
     uses.push(used)

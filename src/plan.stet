@@ -154,12 +154,17 @@ fn next_credit(good: Good, covered: Map<Month, Int>, gift: Gift, used: Units) ->
 
 // The months of the first `count` units that would be bought.
 fn first_purchases(good: Good, covered: Map<Month, Int>, from: Month, count: Units) -> List<Units> {
-  claim result.sum() == count and are_first_purchases(result, good, covered, from, count)
+  claim result.sum() == count
+  claim every i, units in result {
+    unplaced = count - result[..i].sum()
+    unplaced > 0
+      and Month.of(from + i) is some(month)
+      and units == min(good.need_in(month) - (covered.get(month) else 0), unplaced)
+  }
 
   var purchases = List<Units>(), left = count
   while left > 0 {
     invariant left == count - purchases.sum()
-    invariant are_first_purchases(purchases, good, covered, from, count)
 
     units = min(left, uncovered(good, covered, from + purchases.size))
     purchases.push(units)
@@ -167,21 +172,6 @@ fn first_purchases(good: Good, covered: Map<Month, Int>, from: Month, count: Uni
   }
 
   purchases
-}
-
-spec fn are_first_purchases(
-  purchases: [Units],
-  good: Good,
-  covered: Map<Month, Int>,
-  from: Month,
-  count: Int,
-) -> Bool {
-  every i in 0..purchases.size {
-    left = count - purchases[..i].sum()
-    left > 0
-      and Month.of(from + i) is some(month)
-      and purchases[i] == min(good.need_in(month) - (covered.get(month) else 0), left)
-  }
 }
 
 fn uncovered(good: Good, covered: Map<Month, Int>, month: Month) -> Units {
@@ -207,7 +197,6 @@ pub proof fn later_gifts_take_nothing(was: Plan, now: Plan) {
   }
 
   spec gifts = now.credits.map(it => it.gift)
-  prove gifts[..count] == was.credits.map(it => it.gift)
   shelf.later_gifts_take_nothing(was.shelf, now.shelf, now.shelf.good, gifts, count, now.next_month)
   same_units_get_the_same_credit(was, now, count)
   if now.credits.size == count + 1 {
@@ -238,7 +227,6 @@ proof fn one_credit_is_due(a: Credit, b: Credit, good: Good, earlier: [Credit]) 
   claim a == b
 
   spec size = min(a.estimate.spared.size, b.estimate.spared.size)
-  prove every n in 0..=size { a.estimate.spared[..n] == b.estimate.spared[..n] }
   prove a.estimate.spared[..size] == b.estimate.spared[..size]
   prove a.estimate.spared.size == b.estimate.spared.size
 }

@@ -90,47 +90,6 @@ pub fn Shelf.new(good: Good, gifts: [Gift], month: Month) -> Shelf {
   shelf.moved_to(month)
 }
 
-pub spec fn Shelf.is_after(self, good: Good, gifts: [Gift], month: Month) -> Bool {
-  opaque
-
-  after_gifts(good, gifts) is some(last) and moved(last, month) == self
-}
-
-spec fn after_gifts(good: Good, gifts: [Gift]) -> Shelf? {
-  gift = gifts.last() else return Shelf { good, month: 0, lots: [], uses: [] }
-  earlier = try after_gifts(good, gifts[..gifts.size - 1])
-  added(try moved(earlier, gift.first_month), gift)
-}
-
-// A recursive spec can only call code that has an optional result, which is none if it would panic.
-fn moved(shelf: Shelf, month: Month) -> Shelf? { shelf.moved_to(month) }
-fn added(shelf: Shelf, gift: Gift) -> Shelf? { shelf.with_gift(gift) }
-
-// Gifts that are agreed now change no earlier gift's number, and no month that has begun.
-pub proof fn later_gifts_take_nothing(
-  was: Shelf,
-  now: Shelf,
-  good: Good,
-  gifts: [Gift],
-  count: Size,
-  month: Month,
-) {
-  require count <= gifts.size and every i in count..gifts.size { gifts[i].first_month == month }
-  require was.is_after(good, gifts[..count], month) and now.is_after(good, gifts, month)
-
-  claim was.lots.size <= now.lots.size and every i, lot in was.lots { now.lots[i] == lot }
-  claim only_adds_from(month, was.uses, now.uses)
-  claim if gifts.size == count + 1 { added(was, gifts[count]) == now }
-
-  if count < gifts.size {
-    spec earlier = gifts[..gifts.size - 1]
-    if after_gifts(good, earlier) is some(last) and moved(last, month) is some(between) {
-      prove earlier[..count] == gifts[..count]
-      later_gifts_take_nothing(was, between, good, earlier, count, month)
-    }
-  }
-}
-
 // Returns the shelf once all of its stock has been used or thrown out.
 pub fn Shelf.run_out(self) -> Shelf {
   claim result.follows(self) and every lot in result.lots { lot.to_use == 0 }
@@ -264,16 +223,12 @@ fn room(lots: [Lot], month: Month, need: Quantity, use_by: Month) -> Int {
   }
 
   var spare: Int = need * (use_by - month), least = spare + need - due[0]
-  spec var tightest: Int = use_by
   for at, units in due {
     invariant spare == need * (use_by + at - month) - due[..at].sum()
     invariant every date in use_by..use_by + at { least <= spare_by(lots, month, need, date) }
-    invariant use_by <= tightest <= max(use_by, last)
-      and least == spare_by(lots, month, need, tightest)
 
     spare += need - units
     prove spare == spare_by(lots, month, need, use_by + at)
-    spec tightest = if spare < least { use_by + at } else { tightest }
     least = min(least, spare)
   }
 
@@ -398,4 +353,48 @@ fn first_to_use(lots: [Lot]) -> Size? {
   }
 
   first
+}
+
+// ## What a new gift leaves alone
+
+// Whether this is the shelf that those gifts make, at the start of that month.
+pub spec fn Shelf.is_after(self, good: Good, gifts: [Gift], month: Month) -> Bool {
+  opaque
+
+  after_gifts(good, gifts) is some(last) and moved(last, month) == self
+}
+
+spec fn after_gifts(good: Good, gifts: [Gift]) -> Shelf? {
+  gift = gifts.last() else return Shelf { good, month: 0, lots: [], uses: [] }
+  earlier = try after_gifts(good, gifts[..gifts.size - 1])
+  added(try moved(earlier, gift.first_month), gift)
+}
+
+// A recursive spec can only call code that has an optional result, which is none if it would panic.
+fn moved(shelf: Shelf, month: Month) -> Shelf? { shelf.moved_to(month) }
+fn added(shelf: Shelf, gift: Gift) -> Shelf? { shelf.with_gift(gift) }
+
+// Gifts that are agreed now change no earlier gift's number, and no month that has begun.
+pub proof fn later_gifts_take_nothing(
+  was: Shelf,
+  now: Shelf,
+  good: Good,
+  gifts: [Gift],
+  count: Size,
+  month: Month,
+) {
+  require count <= gifts.size and every i in count..gifts.size { gifts[i].first_month == month }
+  require was.is_after(good, gifts[..count], month) and now.is_after(good, gifts, month)
+
+  claim was.lots.size <= now.lots.size and every i, lot in was.lots { now.lots[i] == lot }
+  claim only_adds_from(month, was.uses, now.uses)
+  claim if gifts.size == count + 1 { added(was, gifts[count]) == now }
+
+  if count < gifts.size {
+    spec earlier = gifts[..gifts.size - 1]
+    if after_gifts(good, earlier) is some(last) and moved(last, month) is some(between) {
+      prove earlier[..count] == gifts[..count]
+      later_gifts_take_nothing(was, between, good, earlier, count, month)
+    }
+  }
 }
