@@ -3,6 +3,7 @@
 
 A plan's cost grows with the square of one good's gifts, so this agrees 500 for one good, each of the
 largest quantity and with the latest date. It checks the total, and that the board is still quick.
+It then agrees 60 of another good, each of which pushes back all the rest, and reads the plans.
 """
 import json, os, re, subprocess, time, urllib.request
 
@@ -15,6 +16,8 @@ def client():
     )
 
     def call(export, **arguments):
+        if export.endswith(".csv"):
+            return opener.open(f"{os.environ['URL']}/{export}", timeout=30).read().decode()
         headers = {"content-type": "application/json", "origin": os.environ["URL"]}
         address = f"{os.environ['URL']}/_calls/{export}"
         request = urllib.request.Request(address, json.dumps(arguments).encode(), headers)
@@ -60,6 +63,27 @@ def run_appeal():
     seconds = time.monotonic() - started
     print(f"The board took {seconds:.3f} s with {GIFTS} gifts.")
     assert board["saving"] == MONTHS * MILLION * 100_000 - GIFTS, board["saving"]
+    assert seconds < 2, seconds
+
+    dearest = {"unit_price": 100_000, "storage_cost": 100_000}
+    good_id = staff("goods/add", entered=rice | {"name": "Beans", "prices": dearest})
+    item, donor = {"good_id": good_id, "name": "Beans", "unit": "bags"}, joined("grocer")
+    for sooner_by in range(MONTHS):
+        terms = {"quantity": MILLION, "use_by": use_by - sooner_by}
+        offer_id = donor("giving/make_offer", seen=item, terms=terms)
+        staff("deciding/accept", seen=staff("offers/one", id=offer_id)["standing"])
+
+    savings = [line["saving"] for line in staff("savings/report")[GIFTS:]]
+    assert savings == [MILLION * 100_000 * (1 - pushed) for pushed in range(MONTHS)], savings
+
+    started = time.monotonic()
+    plans, sheet = staff("storeroom/plans"), staff("storeroom.csv")
+    seconds = time.monotonic() - started
+    print(f"The plans and their download took {seconds:.3f} s.")
+    assert [len(plan["months"]) for plan in plans] == [MONTHS + 1] * 2
+    assert all(it["uses"][0]["source"]["use_by"] == it["month"] for it in plans[1]["months"][1:])
+    counts = [sheet.count(f",{action},") for action in ("use", "buy", "throw out")]
+    assert counts == [2 * MONTHS, 2, GIFTS - MONTHS], counts
     assert seconds < 2, seconds
 
 
