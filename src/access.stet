@@ -143,7 +143,9 @@ pub fn plan(db: State, good_id: Str, now: Moment) -> Plan {
 // Every good's plan, by its id.
 pub fn plans(db: State, now: Moment) -> Map<Text, Plan> {
   claim succeeds and every id: Text { result.has(id) == (db.goods.row(id) is not none) }
-  claim succeeds and every id, found in result { crediting.is_plan_of(found, db, id) }
+  claim succeeds and every id, found in result {
+    crediting.is_plan_of(found, db, id) and found.next_month == months.first_usable(now)
+  }
 
   Map.of(db.goods.all().keys(), id => (id, plan(db, id, now)))
 }
