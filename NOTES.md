@@ -73,12 +73,13 @@ A hold tells a donor nothing of anyone else's offer that the board doesn't. Only
 - Before staff agree an offer, they're told which other open offers would then save less, and if that would put a request on hold.
 - A request that was saved without its saving counts as asked at $0.
 - A use-by month can be from next month to five years ahead. An offer that's still open when that month begins has lapsed, until the donor gives a later one.
-- A change of monthly use replaces any that hasn't begun, such as one made while the server's clock ran ahead.
+- A change of monthly use replaces any that hasn't begun, such as one made while the server's clock ran ahead. Until the month before such a change, every later month is planned at the old figure, so that a new gift can't push an earlier one into months that are then cut.
 - A good is closed, never deleted. It then leaves the board and takes no new offers, and a donor who tries to change an offer of it is told why they can't. They can still approve, turn down or withdraw, and staff can still decide. Its gifts and offers are still valued at its monthly use. Reopening it allows changes again.
 - Staff can rename a good, and its offers take the new name. Whenever that differs at all from the name that an offer was first made under, the offer's page gives the old one too, to its donor and to staff: "Offered as Rice". An offer that was saved without its name doesn't show this.
 - Past a limit, a donor is refused with a message that gives it, and keeps what they typed. A refused attempt doesn't count, and nor does saving the same terms, which neither a limit nor a closed good refuses. The limits are for each account, and count the offers and changes that were saved before there were any.
 - A good's unit can't change once it has offers, since that would change what their numbers mean.
 - If a good's name or unit changes while a donor is making an offer, they're told, and have to send it again.
+- A donor's form for changing an offer shows no estimate once that offer is agreed.
 - If a donor changes an offer while a smaller amount is asked for, that request ends.
 - A gift that falls through counts for nothing.
 - Two goods can't have the same name, since their gifts could then be credited with the same need. Case, extra spaces and invisible characters don't make a name different.

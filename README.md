@@ -4,7 +4,7 @@ A year-end appeal board that values offered goods by what the charity would othe
 
 - **Anyone** can see what's needed, month by month, and join as a donor.
 - **Donors** see what their stock would save as they type an offer. They're mailed when staff decide, and approve or turn down a smaller amount.
-- **Staff** list goods, and see each offer's working, the amount that would save the most, and what taking it would cost rival offers. A request for less that has lost value is put on hold, and comes back to them. They record what arrives, and can download the savings.
+- **Staff** list goods, and see each offer's working, the amount that would save the most, and what taking it would cost rival offers. A request for less that has lost value is put on hold, and comes back to them. They record what arrives, and have a storeroom plan of what to open, buy and throw out each month. They can download that, and the savings.
 
 NOTES.md has the rules, and the choices that were made where SPEC.md is silent.
 
@@ -33,12 +33,16 @@ That command and the tests need Node 22.15 or later, the tests of layout need Ch
 | Only staff change goods, nobody deletes one, and its unit doesn't change once it has offers | Every mutation, in src/state.stet | That a name can't be listed twice |
 | Months that have begun keep their monthly use. A new figure applies to every month from the one that it's set for | Every mutation, in src/state.stet. The second is in src/good.stet | Finding next month, and that the edit form's figure is set for it |
 | A good's plan credits each of its agreed or received gifts once, at the agreed quantity and in the order of agreement, and no other offer | `access.plan`, against src/crediting.stet | That each reply uses the right good's plan, and the totals on the board and in the report |
-| A good's gifts are never credited with more than a month's need. Each gets all the need that earlier gifts leave, from its first month to its date, for as long as it lasts. Its saving counts just those units | Every plan, in src/plan.stet | The charts |
+| Every agreed unit is either used once, from its gift's first month to its date, or left over. No month gets more than its need, and nothing is bought while a gift is on the shelf and in date | Every shelf, in src/shelf.stet, and `Plan.schedule` | The charts |
+| A new gift has as many units used as fit, while every earlier gift's still fit by their dates. A new monthly use shares out the stock that's left in the same way | `with_gift`, `replan` and `room`, in src/shelf.stet | That each is done in the right month, and so that a new monthly use leaves months that have begun alone |
+| A month opens no gift while one with a sooner date, or the same date and agreed earlier, has units to use | `fill`, in src/shelf.stet | That the storeroom plan lists them in that order |
+| A gift is credited with just its units used. They spare the earliest purchases that earlier gifts leave, so two gifts never get credit for the same need. Its saving is their price, less collection, less storage on them until those purchases, and on its left-over units until its date | Every plan, in src/plan.stet | That this storage is what the gift adds, so that the savings add up to what's really saved. How an open offer's working divides it into two lines |
 | An open offer is valued as if it were agreed next, at the quantity that's asked for or else offered | `appraisal.credit` | The page's estimate as someone types, which picks its own months for the proved arithmetic, and the warning about rivals |
-| A new agreement comes after its good's earlier ones. Unless a gift falls through or the good is edited, a change leaves each earlier gift its months and its saving. No decision edits a good | Every mutation, in src/offer_rules.stet, with a lemma in src/crediting.stet. The last is of `moves.make` | That staff's button marks a gift as fallen through |
-| A gift is credited with as many units as there's room for by its date. Its saving is those units' price, less collection, and less storage on every unit that's left at each month's end. A unit that there's no room for never raises the saving, and lowers it by just its storage | share/valuation.stet | How the page shows that working |
+| A new agreement comes after its good's earlier ones. Unless a gift falls through or the good is edited, a change leaves each earlier gift its units used and its saving, and leaves every month that has begun as it was. No decision edits a good | Every mutation, in src/offer_rules.stet, with a lemma in src/crediting.stet. The last is of `moves.make` | That staff's button marks a gift as fallen through |
+| A unit that there's no room for never raises a saving, and lowers it by just its storage | share/valuation.stet | How the page shows that |
+| The storeroom plan runs from this month until the last stock is gone, and for 12 months at least. Each month's gifts and purchases add up to exactly its need, and it throws out as many units as are left over with that date | src/storeroom.stet | Which gift each line names, the screen, the download, and that only staff get them |
 | Advice that a smaller amount would save more is true, and so is advice that the whole offer would save money | `advise`, in share/valuation.stet | That the amount is the best one, and the rest of the advice, against a model that tries each amount |
-| An offer is opened only for its donor or for staff. Apart from that, only the rules, the index by good and `access.agreed_gifts` look inside one. That gives out no donor, note or message | src/access.stet and src/main.stet | That no reply tells an outsider more than the board's totals do |
+| An offer is opened only for its donor or for staff. Apart from that, only the rules, the index by good and `access.agreed_gifts` look inside one. That gives out no donor, note or message | src/access.stet and src/main.stet | That no reply tells an outsider more than the board's totals, and how much stock has each use-by month |
 
 The proofs cover calls that return, and take Stet's store on trust. Those about every mutation say how rows may change, and nothing of rows that were saved before the rule was added.
 
@@ -51,23 +55,25 @@ Each rule on saved data is also checked before a change is saved. Two things are
 Everything on the page, the totals, the download, the mail and accounts.
 
 - **Scenes** read back the figures and charts, and try the keyboard, mistyped numbers, stale screens, lost replies, crashes, lapsed offers, a clock that's put back, and strangers who call the server directly.
-- **A plain model** follows each unit through generated appeals of 50 steps, in which months pass, goods are edited and gifts fall through while requests stand. The report, the board, the list of offers and the holds have to match it after each step.
+- **A plain model** plans afresh each month, and follows each unit. Each gift's months and saving, and the storeroom plan, have to match it over generated histories, in some of which the clock is put back. So do the report, the board, the list of offers and the holds, after each of 50 steps in which months pass, goods are edited and gifts fall through while requests stand.
 - **Privacy** is tested by playing a scene in two worlds, and comparing all that another donor or a visitor is sent. The worlds differ in a waiting offer's terms, who gave an agreed gift, the notes, staff's messages, the numbers that are asked for, and whose offer caused a hold. Timing and mail aren't compared.
 - **Six races** each run nearly 300 times, with different head starts, disk speeds and orders of tasks. That's a sample of the orders, and not all of them. Another test sends four offers at once, at the daily limit.
 - **Layout** is measured in Chromium at four widths, to see that no words are cut off.
-- **A script** runs 500 gifts of one good through the built server.
+- **A script** runs 500 gifts of one good through the built server, and 60 that each push back all the rest. No test opens data that an older build wrote, but no plan or saving is saved for an agreed gift.
 
 ## Where things are
 
 - share/ has the arithmetic, which the server and the page both use.
-- In src/, start with good, offer and plan, which hold the ideas. state and offer_rules guard what's saved, crediting says which gifts a plan has to have, and access says who sees what. The page calls board, goods, giving, offers, deciding, rivals and savings.
+- In src/, start with good, offer, shelf and plan, which hold the ideas. A shelf says which gifts are used when, and a plan says what each saves. state and offer_rules guard what's saved, crediting says which gifts a plan has to have, and access says who sees what. The page calls board, goods, giving, offers, deciding, rivals, savings and storeroom.
 - site/src/ has the screens, starting from app.stet.
 
-The page uses Stet's look, data_table, tabs, dialog, toasts, tooltips, list_keys, relative_time, avatar and icons. The charts are drawn here, since Stet has no part for them. An estimate's working is a definition list and not a data_table, since its lines are a sum that mustn't be sorted. The use-by month is a plain select and not a combobox, since months are in a known order and a phone has its own picker. People is the starter's list. No screen has enough commands for menus or shortcuts.
+The page uses Stet's look, data_table, tabs, dialog, toasts, tooltips, list_keys, relative_time, avatar and icons. The charts are drawn here, since Stet has no part for them. An estimate's working is a definition list and not a data_table, since its lines are a sum that mustn't be sorted. The use-by month and the storeroom's good are plain selects and not comboboxes, since their lists are short and in a known order, and a phone has its own picker. People is the starter's list. No screen has enough commands for menus or shortcuts.
 
-## A known limit
+## Known limits
 
 A monthly use that's saved while the server's clock runs ahead starts late, in the month after the one on that clock. Until then the board gives the new figure, but offers are valued at the old one, and saving the same figure again changes nothing. To mend it, put the clock right, save any other figure, and then save the one that you want. It then applies from next month.
+
+A gift that's agreed while the clock runs ahead starts late too, and the months before it count as settled. Once the clock is put right, new gifts can take what's unmet in those months, but can't push other gifts out of them. To mend it, record that the gift fell through, and have its donor offer it again.
 
 ## Putting it online
 Stet's pages are experimental, and `stet doc KNOWN.pages` lists their known bugs.
