@@ -41,7 +41,8 @@ test "only staff can tell what a member's email address is" with scenarios {
       () => admin.post_call(Server.people.invite("Ann", "amy@example.com", :donor)),
     )
 
-    _ = offer_of(bo, rice_id, 100, june)
+    id = offer_of(bo, rice_id, 100, june)
+    for outsider in [bo, anonymous()] { _ = outsider.post_call(Server.rivals.list(id, 100)) }
   })
 }
 
@@ -64,7 +65,8 @@ test "nobody else can tell what a donor has offered" with scenarios {
       () => ann.post_call(Server.giving.make_offer(item_seen_by(ann, rice_id), large)),
     )
 
-    _ = offer_of(bo, rice_id, 100, june)
+    id = offer_of(bo, rice_id, 100, june)
+    for outsider in [bo, anonymous()] { _ = outsider.post_call(Server.rivals.list(id, 100)) }
   })
 }
 
@@ -235,7 +237,10 @@ fn set_up_users(name: Str) -> Customer {
 fn make_offers(donor: TestClient, name: Str, staff: TestClient) {
   listed = staff.send(Server.board.overview()).goods.size
   good_id = staff.send(Server.goods.add(Details { ..rice(), name: "Good {listed}" }))
-  terms = Terms { quantity: 90, use_by: june, note: "From {name}" }
+
+  // Each of these reaches June. The test can't copy a `Seen` whose list of months has changed
+  // length.
+  terms = Terms { quantity: 210, use_by: june, note: "From {name}" }
   offering = Server.giving.make_offer(item_seen_by(donor, good_id), terms)
   _ = donor.send(offering)
   ask_now(staff, donor.send(offering), 80)
