@@ -44,7 +44,7 @@ That command and the tests need Node 22.15 or later, the tests of layout need Ch
 | Advice that a smaller amount would save more is true, and so is advice that the whole offer would save money | `advise`, in share/valuation.stet | That the amount is the best one, and the rest of the advice, against a model that tries each amount |
 | An offer is opened only for its donor or for staff. Apart from that, only the rules, the index by good and `access.agreed_gifts` look inside one. That gives out no donor, note or message | src/access.stet and src/main.stet | That no reply tells an outsider more than the board's totals, and how much stock has each use-by month |
 
-The proofs cover calls that return, and take Stet's store on trust. Those about every mutation say how rows may change, and nothing of rows that were saved before the rule was added.
+The proofs cover calls that return, and take Stet's store on trust. Those about every mutation say how rows may change, and nothing of rows that were saved before the rule was added. After the clock is put back, the rules on how many and which first have the known limits below.
 
 ## What's checked at run time
 
@@ -59,7 +59,7 @@ Everything on the page, the totals, the download, the mail and accounts.
 - **Privacy** is tested by playing a scene in two worlds, and comparing all that another donor or a visitor is sent. The worlds differ in a waiting offer's terms, who gave an agreed gift, the notes, staff's messages, the numbers that are asked for, and whose offer caused a hold. Timing and mail aren't compared.
 - **Six races** each run nearly 300 times, with different head starts, disk speeds and orders of tasks. That's a sample of the orders, and not all of them. Another test sends four offers at once, at the daily limit.
 - **Layout** is measured in Chromium at four widths, to see that no words are cut off.
-- **A script** runs 500 gifts of one good through the built server, and 60 that each push back all the rest. No test opens data that an older build wrote, but no plan or saving is saved for an agreed gift.
+- **A script** runs 500 gifts of one good through the built server, and 60 that each push back all the rest. No test opens an older build's data, but a gift's months and saving are never saved, so it's always planned by today's rules.
 
 ## Where things are
 
