@@ -1,7 +1,9 @@
 # Notes
 
 ## Open questions
-There are none.
+1. **Should a change to the number that we asked for be an approval even if its new details save us less?** The ticket says that any such change is, but an approval must never save less than it did when staff asked. Otherwise a donor who was asked for 300 bags could add $5,000 to collect, and we'd have agreed to it. So that rule is kept: the button stays "Save changes", the form says why, and the change goes to staff. That goes for even a cent more to collect, unless something else makes up for it.
+2. **May a change approve a request that's on hold?** For now it does if its new details bring the saving back to what it was when staff asked, since that would end the hold.
+3. **Are we still asking once an offer has lapsed?** For now we aren't. A later date goes to staff, even with the number that they once asked for.
 
 ## Rules that always hold
 
@@ -15,6 +17,7 @@ There are none.
 ### Agreements
 - A reduced quantity becomes an agreement only when the donor approves that exact number, while staff are still asking for it.
 - An approval never makes an agreement that, at that moment, saves less than it did when staff last asked.
+- Saving the form for changing an offer agrees a gift only if its button told the donor that they were approving. The gift is agreed on exactly the details that they saved, and counts once.
 - Staff can only accept an offer whole, on the terms that the donor gave.
 - Nobody decides on their own offer, even if they've since joined the staff.
 - Only the donor can change an offer's terms, and only until it's settled. What was agreed never changes.
@@ -25,7 +28,7 @@ There are none.
 ### Limits on a donor
 - A donor makes at most 100 offers in a calendar day (UTC), across all goods, whatever becomes of them.
 - An offer's terms are changed at most 20 times.
-- No limit ever stops approving, turning down or withdrawing, and saved data that's over a limit still opens.
+- No limit ever stops approving on the offer's own page, turning down or withdrawing, and saved data that's over a limit still opens.
 
 ### Who may see and do what
 A hold tells a donor nothing of anyone else's offer that the board doesn't. Only staff see the storeroom plan. How much agreed stock has each use-by month may be public, but never whose it is.
@@ -68,9 +71,9 @@ A hold tells a donor nothing of anyone else's offer that the board doesn't. Only
 - A decision is refused if the offer has changed since the person saw it. For staff, a change in what an open offer would save counts too.
 - Staff may accept an offer that loses money, and the button says so. They may also accept the whole of one while they're asking for less.
 - Asking for less doesn't reserve any months. The request is on hold for as long as its amount would save less than it did when staff last asked, whatever the cause. If the saving recovers, the hold ends by itself. A hold sends no mail, and a held offer lapses like any other.
-- The donor can't approve a request that's on hold, and is told that our needs have changed and that staff will look again. They can still turn it down, change the offer or withdraw it.
+- The donor can't approve a request that's on hold as it stands, and is told that our needs have changed and that staff will look again. They can still turn it down, change the offer or withdraw it.
 - A request that's on hold counts among staff's offers to decide, and not among the donor's to answer. Staff see its saving when they asked and now. They can accept the whole, decline, or ask again, even for the same number, which sets the saving afresh and mails the donor.
-- Before staff agree an offer, they're told which other open offers would then save less, and if that would put a request on hold.
+- Before staff agree an offer, they're told which other open offers would then save less, and if that would put a request on hold. They aren't advised which to consider first.
 - A request that was saved without its saving counts as asked at $0.
 - A use-by month can be from next month to five years ahead. An offer that's still open when that month begins has lapsed, until the donor gives a later one.
 - A change of monthly use replaces any that hasn't begun, such as one made while the server's clock ran ahead. Until the month before such a change, every later month is planned at the old figure, so that a new gift can't push an earlier one into months that are then cut.
@@ -80,9 +83,16 @@ A hold tells a donor nothing of anyone else's offer that the board doesn't. Only
 - A good's unit can't change once it has offers, since that would change what their numbers mean.
 - If a good's name or unit changes while a donor is making an offer, they're told, and have to send it again.
 - A donor's form for changing an offer shows no estimate once that offer is agreed.
-- If a donor changes an offer while a smaller amount is asked for, that request ends.
 - A gift that falls through counts for nothing.
 - Two goods can't have the same name, since their gifts could then be credited with the same need. Case, extra spaces and invisible characters don't make a name different.
 - The board's totals are public, so someone who watches them can work out the size, value and use-by month of a gift as it's agreed, but not who gave it.
 - A donor is mailed when staff accept, decline, ask for less or record that a gift fell through. Staff get no mail, but see a count of the offers to decide.
 - Staff can't make offers.
+
+### Changing an offer while less is asked for
+- The form says what we've asked for. A change to exactly that quantity is the donor's approval, if on its new details it would save at least what it did when staff last asked, and the offer hasn't lapsed. The gift is agreed at once, with the use-by month, collection cost and note that were saved.
+- Any other change ends the request, and goes to staff.
+- Just when saving would approve, the button reads "Approve 300 bags", with that offer's number and unit, in place of "Save changes". To work that out, the donor's page is sent what their request saved when staff asked.
+- If the button is out of date, either way, nothing is saved. The donor is told, keeps what they typed, and can press again.
+- The history shows the change and then the approval, both by the donor. The offer then shows the smaller number as offered.
+- It's still a change, and counts as one. Whatever refuses a change, such as a closed good or the limit of 20, refuses this one, and the request stands.
