@@ -1,7 +1,6 @@
 // Open offers for the same good compete for its months, so the order of agreeing them matters.
 import server/backend { Now, Staff, User }
 import ../share/amounts { Money, Quantity }
-import ../share/months { Month }
 import ./access
 import ./account
 import ./appraisal { Stage }
@@ -12,7 +11,6 @@ pub data Rival {
   key id: Text,
   donor: Text,
   quantity: Quantity,
-  use_by: Month,
   stage_now: Stage,
   stage_after: Stage,
   saving_now: Money,
@@ -37,7 +35,6 @@ export query list(staff: Staff, db: State, now: Now, id: Text, quantity: Quantit
       id: other.id,
       donor: account.name_of(db, other.donor_id),
       quantity: before.gift.quantity,
-      use_by: before.gift.use_by,
       stage_now: appraisal.stage(other.offer, plan_now),
       stage_after: appraisal.stage(other.offer, plan_after),
       saving_now: before.estimate.saving,

@@ -6,6 +6,7 @@ import ./deciding { accept_now, ask_now }
 import ./giving { april, june, may, offer_of, summary_of }
 import ./goods { Details, change_good, rice, staff_with_rice }
 import ./main { play }
+import ./pushing_back { december }
 
 with scenarios, test_tabs
 
@@ -21,7 +22,6 @@ test "staff are warned of just the offers that would lose by this one" {
     expect tab.texts(css(".rivals a")) == ["bo, 60 bags", "bo, 100 bags"]
     expect tab.texts(css(".rivals small")) == [
       "Its saving would fall from $240.00 to $222.50.",
-      "Its date is sooner, so consider it first.",
       "Its saving would fall from $400.00 to $362.50.",
       "You've asked for it. Accepting this offer would put that request on hold.",
     ]
@@ -32,6 +32,16 @@ test "staff are warned of just the offers that would lose by this one" {
     expect tab.texts(css(".rivals .warning"))
       == ["You've asked for it. Agreeing to 40 bags of this offer would put that request on hold."]
     expect ann.send(Server.rivals.list(id, 40)) fails e and e.kind is :forbidden
+  })
+}
+
+test "staff aren't advised to consider a rival with a sooner date first" {
+  play(() => {
+    (staff, rice_id) = staff_with_rice()
+    _ = offer_of(joined("ann"), rice_id, 500, june, collection_cost: 40)
+    tab = staff.open_tab("/offers/{offer_of(joined("bo"), rice_id, 300, december)}")
+    expect tab.texts(css(".rivals a")) == ["ann, 500 bags"]
+    expect tab.texts(css(".rivals small")) == ["Its saving would fall from $935.00 to $710.00."]
   })
 }
 

@@ -42,10 +42,6 @@ fn warning(rival: Rival, chosen: Summary, quantity: Quantity) -> Text? {
     (:asked, :held) => "You've asked for it. {taking} would put that request on hold."
     (:asked, _) => "You've asked for it, so its donor could still approve."
     (:held, _) => "You've asked for it, but that request is already on hold."
-    else => if rival.use_by < chosen.use_by {
-      "Its date is sooner, so consider it first."
-    } else {
-      none
-    }
+    else => none
   }
 }
