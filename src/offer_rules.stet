@@ -113,12 +113,15 @@ fn has_consent(change: OfferEdit) -> Bool {
   is_accepted =
     change.by_staff and change.was.is_open() and made.quantity == change.was.terms.quantity
   is_approved = change.by_donor and change.was.status == :asked(made.quantity)
-  (is_accepted or is_approved) and change.now.terms == change.was.terms
+  if change.now.terms == change.was.terms { return is_accepted or is_approved }
+
+  // A donor can change the terms as they approve, if the new ones are for just that number.
+  is_approved and change.now.terms.quantity == made.quantity
 }
 
 fn is_by_right_side(change: OfferEdit) -> Bool {
   if change.now.terms != change.was.terms {
-    return change.by_donor and change.now.status is :waiting
+    return change.by_donor and change.now.status is :waiting | :agreed(_)
   }
 
   match change.now.status {
@@ -142,7 +145,10 @@ fn keeps_the_record(change: OfferEdit) -> Bool {
 fn is_in_time(change: OfferEdit) -> Bool {
   made = change.now.agreement() else return true
   if change.was.agreement() is not none { return true }
-  made.first_month == months.first_usable(change.at) and made.first_month <= change.now.terms.use_by
+
+  // A later date doesn't revive a request that has lapsed.
+  use_by = min(change.was.terms.use_by, change.now.terms.use_by)
+  made.first_month == months.first_usable(change.at) and made.first_month <= use_by
 }
 
 fn is_last_in_line(change: OfferEdit, before: State) -> Bool {

@@ -86,6 +86,44 @@ test "only staff ask for less, and only the donor changes the terms" {
   expect not may(each("sam", "bo"), waiting, revised(waiting, terms))
 }
 
+test "terms change with an agreement only as the donor approves, and to just that number" {
+  (waiting, asked) = (offer_that_is(:waiting), offer_that_is(:asked(200)))
+  terms = Terms { quantity: 200, use_by: next_month + 1, note: "Bay 2" }
+  approved = revised(agreed(200), terms)
+  expect may("ann", asked, approved)
+  expect not may("sam", asked, approved) and not may("bo", asked, approved)
+  expect not may("ann", waiting, approved) and not may("ann", agreed(200), approved)
+  expect not may("sam", waiting, revised(agreed(500), Terms { ..terms, quantity: 500 }))
+  for other in [199, 201] {
+    expect not may("ann", asked, revised(agreed(each(200, other)), Terms {
+      ..terms,
+      quantity: other,
+    }))
+  }
+}
+
+test "an approval with new terms keeps the rules on approvals, and those on changes" {
+  (asked, terms) = (offer_that_is(:asked(100)), Terms { quantity: 100, use_by: next_month })
+  approved = revised(agreed(100), terms)
+  expect may("ann", asked, approved)
+  expect not may("ann", asked, revised(agreed(100), Terms { ..terms, collection_cost: 0.01 }))
+
+  lapsed = Offer { ..asked, terms: Terms { ..asked.terms, use_by: next_month - 1 } }
+  expect not may("ann", lapsed, approved)
+
+  expect not may("ann", asked, Offer { ..agreed(100), terms })
+  expect not passes(
+    "ann",
+    asked,
+    is_open: false,
+    db => db.offers.put("1", Private("ann", approved)),
+  )
+  times = each(19, 20)
+  worn = revised(asked, asked.terms, times)
+  expect may("ann", worn, revised(Offer { ..worn, status: approved.status }, terms))
+    == (times == 19)
+}
+
 test "what was agreed or recorded never changes" {
   expect may("sam", agreed(500), offer_that_is(:fell_through))
   expect not may("sam", agreed(500), agreed(200))
