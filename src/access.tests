@@ -4,6 +4,7 @@ import server/scenarios { Reply, TestClient, anonymous }
 import server/two_worlds
 import ../share/amounts { Quantity }
 import ./account { joined, signed_in }
+import ./approving_changes { approve_with }
 import ./board
 import ./deciding { accept_now, ask_now, seen_by }
 import ./giving { item_seen_by, june, offer_of }
@@ -115,6 +116,8 @@ fn guess(staff: TestClient, outsiders: [TestClient]) {
       }
 
       _ = outsider.post_call(Server.giving.revise(summary.id, Edit.of(terms, terms)))
+      fewer = Edit.of(terms, Terms { ..terms, quantity: modest.asked })
+      _ = outsider.post_call(Server.giving.revise_and_approve(seen, fewer))
       _ = outsider.post_call(Server.rivals.list(summary.id, modest.asked))
     }
   }
@@ -251,6 +254,11 @@ fn make_offers(donor: TestClient, name: Str, staff: TestClient) {
   donor.send(Server.giving.keep_whole(seen_by(donor, answered)))
   ask_now(staff, answered, 85)
   donor.send(Server.giving.approve(seen_by(donor, answered)))
+
+  // This is small, so that the open offers still reach June.
+  changed = donor.send(offering)
+  ask_now(staff, changed, 2)
+  approve_with(donor, changed, Terms { ..terms, quantity: 2 })
 
   // Those gifts have put the first request on hold, so this is the one that can be approved.
   ask_now(staff, donor.send(offering), 80)

@@ -58,6 +58,7 @@ export mutation make_offer(
   id
 }
 
+// The form's "Save changes", which never agrees a gift.
 export mutation revise(
   user: User,
   edit db: State,
@@ -69,7 +70,31 @@ export mutation revise(
   terms = change.over(found.offer.terms)
 
   // Saving the form as it was mustn't end a request for a smaller amount.
-  if terms != found.offer.terms { moves.save(edit db, edit tx, found, :propose(terms)) }
+  if terms == found.offer.terms { return terms }
+  moves.save(edit db, edit tx, found, :propose(terms))
+
+  // Nor must a button that's out of date end one that both sides want. Failing saves nothing, and
+  // comes last so that a change that's refused anyway gets its own reason.
+  if moves.is_approval(db, found.offer, terms, tx.now) {
+    fail calls.invalid(
+      "That's the amount that we're now asking for, so saving it would approve it. Check the form, and press again."
+    )
+  }
+
+  terms
+}
+
+// The same form's "Approve 300 bags".
+export mutation revise_and_approve(
+  user: User,
+  edit db: State,
+  edit tx: Tx,
+  seen: Seen<Standing>,
+  change: Edit<Terms>,
+) -> Terms {
+  found = access.offer_as(:donor, db, user, seen.value.id)
+  terms = change.over(found.offer.terms)
+  moves.change_and_approve(edit db, edit tx, found, seen, terms)
   terms
 }
 

@@ -14,11 +14,11 @@ import ./offers { headline }
 
 with scenarios
 
-data Request { staff: TestClient, ann: TestClient, rice_id: Text, id: Text }
+pub data Request { staff: TestClient, ann: TestClient, rice_id: Text, id: Text }
 
 // Ann has offered 500 bags to use by June, with $40 to collect. Staff have asked for 300, which
 // would save $1,085.
-fn request_for_300() -> Request {
+pub fn request_for_300() -> Request {
   ((staff, rice_id), ann) = (staff_with_rice(), joined("ann"))
   id = offer_of(ann, rice_id, 500, june, collection_cost: 40)
   ask_now(staff, id, 300)

@@ -9,7 +9,7 @@ import ./access { Found }
 import ./appraisal
 import ./crediting
 import ./good { Note }
-import ./offer { Event, Move, Offer }
+import ./offer { Event, Move, Offer, Terms }
 import ./offer_mail
 import ./offer_rules { OfferEdit }
 import ./plan { Gift, Plan }
@@ -70,6 +70,43 @@ pub fn save(edit db: State, edit tx: Tx, found: Found, move: Move, message: Note
   moved = after_event(db, found.offer, event, tx.new_id())
   db.offers.put(found.id, Private(found.donor_id, moved))
   offer_mail.queue(edit tx, found, access.good(db, moved.good_id), move, message)
+}
+
+// Whether a change to these terms is the donor's approval. New terms can save less than staff asked
+// for, which no approval may, or bring back the saving of a request that's on hold.
+pub fn is_approval(db: State, was: Offer, terms: Terms, now: Moment) -> Bool {
+  was.status == :asked(terms.quantity)
+    and not was.has_lapsed(months.first_usable(now))
+    and access.plan(db, was.good_id, now).saving_for(terms, terms.quantity) >= was.asked_saving
+}
+
+// Makes two moves as one, if the offer still stands as its donor saw it: a change of terms, and
+// then the approval of their quantity.
+pub fn change_and_approve(
+  edit db: State,
+  edit tx: Tx,
+  found: Found,
+  seen: Seen<Standing>,
+  terms: Terms,
+) {
+  spec may_move = found.is_for(old db, old tx.user_id, old tx.role) and found.party is :donor
+  claim if succeeds and may_move { offer_rules.is_allowed_edit(old db, db, tx, found.id) }
+  claim identical(db.goods, old db.goods)
+
+  check_as_seen(db, found, seen, tx.now)
+  change = Event { move: :propose(terms), message: "", user_id: tx.user_id, at: tx.now }
+  new_id = tx.new_id()
+  changed = after_event(db, found.offer, change, new_id)
+  if not is_approval(db, found.offer, terms, tx.now) {
+    fail calls.invalid(
+      "This can no longer be agreed at once. If you save it again, staff will decide on it."
+    )
+  }
+
+  // Unlike any other change, this one leaves the request standing.
+  still_asked = Offer { ..changed, status: found.offer.status }
+  approved = after_event(db, still_asked, Event { ..change, move: :approve(terms.quantity) }, new_id)
+  db.offers.put(found.id, Private(found.donor_id, approved))
 }
 
 fn after_event(db: State, was: Offer, event: Event, new_id: Str) -> Offer {

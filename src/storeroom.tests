@@ -12,7 +12,7 @@ import ./shelf { Few, History, Steps, last_month, model_of }
 with scenarios
 
 // The download's rows for rice, without the good's name and unit.
-fn rice_rows(staff: TestClient) -> List<Text> {
+pub fn rice_rows(staff: TestClient) -> List<Text> {
   staff.get("/storeroom.csv").body.lines().filter_map(line => {
     some((try line.strip_prefix("Rice,")).replace(",bags,", ","))
   })
