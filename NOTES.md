@@ -93,6 +93,6 @@ A hold tells a donor nothing of anyone else's offer that the board doesn't. Only
 - The form says what we've asked for. A change to exactly that quantity is the donor's approval, if on its new details it would save at least what it did when staff last asked, and the offer hasn't lapsed. The gift is agreed at once, with the use-by month, collection cost and note that were saved.
 - Any other change ends the request, and goes to staff.
 - Just when saving would approve, the button reads "Approve 300 bags", with that offer's number and unit, in place of "Save changes". To work that out, the donor's page is sent what their request saved when staff asked.
-- If the button is out of date, either way, nothing is saved. The donor is told, keeps what they typed, and can press again.
+- If the button is out of date, either way, nothing is saved. The donor is told, keeps what they typed, and can press again. If staff ask while the form is open, its first press of Approve is stopped in the same way, since the button may have changed under the donor's hand.
 - The history shows the change and then the approval, both by the donor. The offer then shows the smaller number as offered.
 - It's still a change, and counts as one. Whatever refuses a change, such as a closed good or the limit of 20, refuses this one, and the request stands.

@@ -1,6 +1,7 @@
 // While staff are asking for less, a change to just that quantity is the donor's approval.
 import calls { Edit }
-import server/scenarios { TestClient, anonymous, kill, start }
+import test_tabs { BrowserTab, css }
+import server/scenarios { TestClient, anonymous, becomes_true, kill, start, wait }
 import ../share/amounts { Money }
 import ./account { joined, signed_in }
 import ./board
@@ -10,7 +11,7 @@ import ./goods { Details, change_good, rice }
 import ./holds { Request, request_for_300 }
 import ./main { play }
 import ./offer { Terms }
-import ./offers
+import ./offers { headline }
 import ./pushing_back { december, gift_from }
 import ./storeroom { rice_rows }
 import ../share/months
@@ -210,5 +211,226 @@ test "when an approval with a change crosses with a decision, just one of them s
     }
 
     expect outcome(staff, id) == (stage, quantity, Money.units(dollars * 100))
+  })
+}
+
+// ## Through the page
+
+fn button(tab: BrowserTab) -> Text { tab.texts(css("form .primary")).join(", ") }
+
+fn form_with(donor: TestClient, id: Str, quantity: Str) -> BrowserTab {
+  tab = donor.open_tab("/offers/{id}/edit")
+  tab.type("How many bags", quantity)
+  tab
+}
+
+test "a donor approves 300 bags with a new collection cost and a note" with test_tabs {
+  play(() => {
+    Request { staff, ann, id, .. } = request_for_300()
+    tab = ann.open_tab("/offers/{id}")
+    tab.click("Change offer")
+    expect tab.has_text(css("hgroup"), "We've asked for 300 bags.")
+    expect button(tab) == "Save changes"
+    tab.type("How many bags", "300")
+    tab.type("Collection cost ($)", "25")
+    tab.type("Anything else we should know (optional)", "Bay 2")
+    expect button(tab) == "Approve 300 bags" and tab.count(css(".too-little")) == 0
+    tab.set_network(each(:ok, :lost_request(1), :lost_reply(1), :repeat(5s)))
+    tab.click("Approve 300 bags")
+    wait(45s)
+
+    expect tab.is_visible("300 bags agreed") and headline(tab) == ["$1,100.00", "300", "0"]
+    expect tab.is_visible("ann offered 300 bags, to use by Jun 2027")
+    expect tab.texts(css(".history :is(p, blockquote)")) == [
+      "ann approved 300 bags",
+      "ann offered 300 bags to use by Jun 2027, at $25.00 to collect",
+      "Bay 2",
+      "Admin asked for 300 bags",
+      "ann offered 500 bags to use by Jun 2027, at $40.00 to collect",
+    ]
+
+    expect anonymous().send(Server.board.overview()).saving == 1100
+    expect rice_rows(staff).filter(it => it.contains(",ann,"))
+      == [4, 5, 6].map(month => "2027-0{month},use,100,ann,2027-06")
+    expect staff.send(Server.offers.count_to_answer()) == 0
+  })
+}
+
+test "another number ends the request, and the one that was asked for then waits too"
+    with test_tabs {
+  play(() => {
+    Request { staff, ann, id, .. } = request_for_300()
+    tab = form_with(ann, id, "299")
+    tab.click("Save changes")
+    expect outcome(staff, id) == ("waiting", 299, 1081.50)
+
+    tab.click("Change offer")
+    expect tab.texts(css("hgroup p"))
+      == ["If you change your offer, staff will decide on it afresh."]
+    tab.type("How many bags", "300")
+    tab.click("Save changes")
+    expect outcome(staff, id) == ("waiting", 300, 1085)
+  })
+}
+
+test "only the number that staff last asked for approves" with test_tabs {
+  play(() => {
+    Request { staff, ann, id, .. } = request_for_300()
+    ask_now(staff, id, 200)
+    if each(false, true) {
+      form_with(ann, id, "200").click("Approve 200 bags")
+      expect outcome(staff, id) == ("agreed", 200, 735)
+    } else {
+      form_with(ann, id, "300").click("Save changes")
+      expect outcome(staff, id) == ("waiting", 300, 1085)
+    }
+  })
+}
+
+test "the button has the offer's own number and unit, and Enter presses it" with test_tabs {
+  play(() => {
+    (staff, ann) = (signed_in("admin"), joined("ann"))
+    soup = Details { ..rice(), name: "Soup", unit: "cans", monthly_use: 500 }
+    id = offer_of(ann, staff.send(Server.goods.add(soup)), 2000, june)
+    ask_now(staff, id, 1500)
+    tab = ann.open_tab("/offers/{id}/edit")
+    tab.type("How many cans", "1500")
+    expect button(tab) == "Approve 1,500 cans"
+    tab.press_in("How many cans", "enter")
+    expect tab.is_visible("1,500 cans agreed")
+  })
+}
+
+test "a closed good refuses the change as before, and the offer's page still approves"
+    with test_tabs {
+  play(() => {
+    Request { staff, ann, rice_id, id } = request_for_300()
+    change_good(staff, rice_id, Details { ..rice(), is_open: false })
+    tab = form_with(ann, id, "300")
+    tab.type("Collection cost ($)", "25")
+    expect tab.has_text(css("hgroup"), "We've asked for 300 bags.")
+    tab.click("Save changes")
+    expect tab.is_visible("We're no longer taking offers of this, so your offer can't be changed.")
+    expect_untouched(ann, id)
+    tab.click("Cancel")
+    tab.click("Approve 300 bags")
+    expect outcome(staff, id) == ("agreed", 500, 1085)
+  })
+}
+
+test "an offer's 20th change can approve, and its 21st can't" with test_tabs {
+  play(() => {
+    Request { staff, ann, id, .. } = request_for_300()
+    earlier = each(19, 20)
+    for i in 0..earlier {
+      change_terms(ann, id, Terms { ..offered, note: "Change {i}" })
+    }
+
+    ask_now(staff, id, 300)
+    tab = form_with(ann, id, "300")
+    if earlier == 19 {
+      tab.click("Approve 300 bags")
+      expect outcome(staff, id) == ("agreed", 300, 1085)
+    } else {
+      tab.click("Save changes")
+      expect tab.has_text(css("form"), "at most 20 times")
+      expect outcome(staff, id) == ("asked", 500, 1085)
+    }
+  })
+}
+
+test "the button approves just while the details save as much, and the form says why not"
+    with test_tabs {
+  play(() => {
+    Request { staff, ann, rice_id, id } = request_for_300()
+    tab = form_with(ann, id, "300")
+    expect button(tab) == "Approve 300 bags"
+    for cost in ["", "$25", "40.01"] {
+      tab.type("Collection cost ($)", cost)
+      expect button(tab) == "Save changes"
+    }
+
+    expect tab.texts(css(".too-little")) == [
+      "On these details, 300 bags would save us less than when we asked, so staff will decide afresh.",
+    ]
+
+    _ = gift_from(staff, joined("bo"), rice_id, 20, april)
+    expect becomes_true(15s, () => tab.has_text(css("hgroup"), "that request is on hold"))
+    tab.type("Use by the end of", "Dec 2027")
+    if each(false, true) {
+      tab.type("Collection cost ($)", "25")
+      tab.click("Approve 300 bags")
+      expect outcome(staff, id) == ("agreed", 300, 1085)
+    } else {
+      tab.type("Collection cost ($)", "25.01")
+      tab.click("Save changes")
+      expect outcome(staff, id) == ("waiting", 300, 1084.99)
+    }
+  })
+}
+
+test "a lapsed offer's form asks for nothing" with test_tabs {
+  play(() => {
+    id = request_for_300().id
+    for _ in 0..3 { let_a_month_pass() }
+    tab = form_with(signed_in("ann"), id, "300")
+    tab.type("Use by the end of", "Dec 2027")
+    expect not tab.has_text(css("hgroup"), "asked")
+    tab.click("Save changes")
+    expect tab.is_visible("With the charity")
+  })
+}
+
+test "'Save changes' agrees nothing if staff ask for that number while it's on its way"
+    with test_tabs {
+  play(() => {
+    Request { staff, ann, id, .. } = request_for_300()
+    tab = form_with(ann, id, "200")
+    tab.set_network(:late_request(2s))
+    tab.click("Save changes")
+    ask_now(staff, id, 200)
+    wait(20s)
+    tab.set_network(:ok)
+    expect_untouched(ann, id)
+    expect tab.has_text(css("form"), "saving it would approve it")
+
+    // The new request has reached the open form, so its first approval is stopped too.
+    tab.click("Approve 200 bags")
+    expect tab.has_text(css("form"), "this has changed since you opened it")
+    tab.click("Approve 200 bags")
+    expect outcome(staff, id) == ("agreed", 200, 735)
+  })
+}
+
+test "'Approve' saves nothing if the request changes or is held while it's on its way"
+    with test_tabs {
+  play(() => {
+    Request { staff, ann, rice_id, id } = request_for_300()
+    bos = offer_of(joined("bo"), rice_id, 300, june)
+    tab = form_with(ann, id, "300")
+    tab.set_network(:late_request(2s))
+    tab.click("Approve 300 bags")
+    is_held = each(false, true)
+    if is_held { accept_now(staff, bos) } else { ask_now(staff, id, 200) }
+    wait(20s)
+    tab.set_network(:ok)
+    expect_untouched(ann, id)
+    expect tab.has_text(css("form"), if is_held { not_at_once } else { "This offer has changed" })
+    tab.click("Save changes")
+    expect summary_of(staff, id).stage is :waiting and summary_of(staff, id).offered == 300
+  })
+}
+
+test "a form that's open follows a new request, and doesn't approve it by surprise" with test_tabs {
+  play(() => {
+    Request { staff, ann, id, .. } = request_for_300()
+    tab = form_with(ann, id, "200")
+    ask_now(staff, id, 200)
+    expect becomes_true(15s, () => tab.has_text(css("hgroup"), "We've asked for 200 bags."))
+    tab.click("Approve 200 bags")
+    expect tab.has_text(css("form"), "this has changed since you opened it")
+    expect_untouched(ann, id)
+    tab.click("Approve 200 bags")
+    expect outcome(staff, id) == ("agreed", 200, 735)
   })
 }

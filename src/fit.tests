@@ -25,12 +25,19 @@ fn cut_off(tab: BrowserTab, addresses: [Text]) -> List<Text> {
   var found = List<Text>()
   for address in addresses {
     tab.visit(address)
-    for width in [1280, 900, 390, 320] {
-      tab.resize(width, 800)
-      for part in parts {
-        if tab.count(css(part)) > 0 and tab.overflows_horizontally(css(part)) {
-          found.push("{part} of {address} at {width}")
-        }
+    found.append(cut_off_here(tab))
+  }
+
+  found
+}
+
+fn cut_off_here(tab: BrowserTab) -> List<Text> {
+  var found = List<Text>()
+  for width in [1280, 900, 390, 320] {
+    tab.resize(width, 800)
+    for part in parts {
+      if tab.count(css(part)) > 0 and tab.overflows_horizontally(css(part)) {
+        found.push("{part} of {tab.address()} at {width}")
       }
     }
   }
@@ -66,5 +73,19 @@ test "no screen cuts off its words, on a desk or on a phone" {
     expect cut_off(staff.open_tab("/"), offers + for_staff)
         + cut_off(wholesaler.open_tab("/"), offers + for_donor)
       == []
+  })
+}
+
+test "the form's button has room to approve a large number of a long unit" {
+  set_time_limit(2m)
+  play(() => {
+    ((staff, rice_id), ann, unit) = (staff_with_rice(), joined("ann"), "shrink-wrapped half-case")
+    change_good(staff, rice_id, Details { ..rice(), unit })
+    id = offer_of(ann, rice_id, 1_000_000, june)
+    ask_now(staff, id, 999_999)
+    tab = ann.open_tab("/offers/{id}/edit")
+    tab.type("How many {unit}", "999999")
+    expect tab.is_visible("Approve 999,999 {unit}") and cut_off_here(tab) == []
+    expect not tab.overflows_horizontally(css("form"))
   })
 }

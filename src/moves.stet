@@ -105,7 +105,8 @@ pub fn change_and_approve(
 
   // Unlike any other change, this one leaves the request standing.
   still_asked = Offer { ..changed, status: found.offer.status }
-  approved = after_event(db, still_asked, Event { ..change, move: :approve(terms.quantity) }, new_id)
+  approved =
+    after_event(db, still_asked, Event { ..change, move: :approve(terms.quantity) }, new_id)
   db.offers.put(found.id, Private(found.donor_id, approved))
 }
 

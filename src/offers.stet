@@ -9,7 +9,7 @@ import ./access { Found }
 import ./account
 import ./appraisal { Stage }
 import ./moves { Standing }
-import ./offer { Move, Party, Terms }
+import ./offer { Move, Party, Terms, max_changes }
 import ./plan { Plan }
 import ./state { State }
 
@@ -92,6 +92,10 @@ pub data Review {
   terms: Terms,
   prices: Prices,
   is_good_open: Bool,
+
+  // What a change to the quantity that's asked for has to save, to be an approval. Only the donor
+  // gets this, and only while they could make such a change.
+  saving_to_approve: Money?,
   agreed_value: Estimate?,
   agreed_placing: Placing?,
   outlook: List<MonthNeed>,
@@ -101,8 +105,11 @@ pub data Review {
 export query one(user: User, db: State, now: Now, id: Text) -> Review {
   found = access.offer(db, user, id)
   plan = access.plan(db, found.offer.good_id, now)
+  summary = summarize(db, found, plan)
+  is_asked = (summary.stage, found.party) is (:asked | :held, :donor)
+  can_change = plan.good.is_open and found.offer.change_count() < max_changes
   Review {
-    summary: summarize(db, found, plan),
+    summary,
     standing: moves.standing(found, plan),
     donor_id: found.donor_id,
     old_name: if found.offer.offered_as is some(name) and name != plan.good.name {
@@ -113,6 +120,7 @@ export query one(user: User, db: State, now: Now, id: Text) -> Review {
     terms: found.offer.terms,
     prices: plan.good.prices,
     is_good_open: plan.good.is_open,
+    saving_to_approve: if is_asked and can_change { found.offer.asked_saving } else { none },
     agreed_value: plan.credit_of(id)?.estimate,
     agreed_placing: plan.placing_of(id),
     outlook: plan.whole_outlook(),

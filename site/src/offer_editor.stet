@@ -11,7 +11,7 @@ import ../../src/account
 import ../../src/board
 import ../../src/giving { Item }
 import ../../src/offer { Terms }
-import ../../src/offers
+import ../../src/offers { Review }
 import ./estimate_card { EstimateCard }
 import ./layout { Field }
 import ./need_chart { CoverageStrip }
@@ -55,12 +55,17 @@ view NewOffer(id: Text) at "/goods/{id}/offer" in WidePage {
 view EditOffer(id: Text) at "/offers/{id}/edit" in WidePage {
   live review = await Server.offers.one(id)
   live unit = @review.summary.unit
+  live decision = calls.deciding_on(@review.standing)
   var draft = Draft.of(@review.terms)
+
+  // The button's words and its call both go by this, as it was drawn.
+  effect = effect_of(@draft.value(), @review)
+  asked_for = units(@review.summary.quantity, @unit)
 
   <title>"Change your offer"</title>
   <hgroup>
     <h1>{@review.summary.good}</h1>
-    <p>"If you change your offer, staff will decide on it afresh."</p>
+    <p>{introduction(@review, asked_for)}</p>
   </hgroup>
   if not @review.is_good_open {
     <p class="alert warning">"We're no longer taking offers of this, or changes to them."</p>
@@ -71,14 +76,26 @@ view EditOffer(id: Text) at "/offers/{id}/edit" in WidePage {
       edits={edit @draft}
       key={id}
       on.submit={
-        await Server.giving.revise(id, form)
+        if effect is :approves {
+          await Server.giving.revise_and_approve(@decision.seen, form)
+        } else {
+          await Server.giving.revise(id, form)
+        }
+
         router.push("/offers/{id}")
       }
     >
       <h2>"Change your offer"</h2>
       <TermsFields terms={edit @draft} outlook={@review.outlook} unit={@unit}/>
+      if effect is :saves_too_little {
+        <p class="alert warning too-little" role="status">
+          "On these details, {asked_for} would save us less than when we asked, so staff will decide afresh."
+        </p>
+      }
       <footer>
-        <button class="primary">"Save changes"</button>
+        <button class="primary">
+          if effect is :approves { "Approve {asked_for}" } else { "Save changes" }
+        </button>
         <button type="button" on.click={router.push("/offers/{id}")}>"Cancel"</button>
       </footer>
     </form>
@@ -87,6 +104,32 @@ view EditOffer(id: Text) at "/offers/{id}/edit" in WidePage {
       <Preview terms={edit @draft} outlook={@review.outlook} prices={@review.prices} unit={@unit}/>
     }
   </div>
+}
+
+fn introduction(review: Review, asked_for: Str) -> Text {
+  request: Text = match review.summary.stage {
+    :asked => "We've asked for {asked_for}. "
+    :held => "We've asked for {asked_for}, but that request is on hold. "
+    else => ""
+  }
+
+  if review.saving_to_approve is none {
+    return "{request}If you change your offer, staff will decide on it afresh."
+  }
+
+  "{request}Saving that amount approves it, if it saves us as much as when we asked. Staff will decide afresh on any other change."
+}
+
+// What saving the form would do. The server checks this, and refuses a button that's out of date.
+type Effect = approves | saves_too_little | only_changes
+
+fn effect_of(typed: Terms?, review: Review) -> Effect {
+  (some(terms), some(enough)) = (typed, review.saving_to_approve) else return :only_changes
+  is_in_date = review.outlook[..months.horizon].any(it => it.month == terms.use_by)
+  if terms.quantity != review.summary.quantity or not is_in_date { return :only_changes }
+  room = room_until(review.outlook, terms.use_by)
+  estimate = valuation.estimate(terms.quantity, room, review.prices, terms.collection_cost)
+  if estimate.saving >= enough { :approves } else { :saves_too_little }
 }
 
 view TermsFields(edit terms: Draft<Terms>, outlook: List<MonthNeed>, unit: Str) {
