@@ -162,6 +162,7 @@ fn Appeal.make_offer(edit self, edit rng: random.Rng, donor: TestClient) {
 // The request is left standing, so that anything can happen before it's answered.
 fn Appeal.ask(edit self, edit rng: random.Rng, staff: TestClient, at: Int) {
   open = copy @open[at]
+  if open.quantity == 1 { return }  // There's no less to ask for.
   quantity = if open.request is some(last) and rng.below(2) == 0 {
     last.quantity
   } else {
@@ -201,6 +202,36 @@ fn Appeal.agree(edit self, edit rng: random.Rng, staff: TestClient, donor: TestC
   @gifts.push(gift)
 }
 
+// The donor changes an offer on its form, most often to the number that's asked for.
+fn Appeal.change(edit self, edit rng: random.Rng, staff: TestClient, donor: TestClient) {
+  at = rng.below(@open.size)
+  if @open[at].request is none { @ask(edit rng, staff, at) }
+  was = copy @open[at]
+  request = was.request else return
+  changed = ModelOffer {
+    ..was,
+    quantity: request.quantity + if rng.below(4) == 0 { was.quantity } else { 0 },
+    use_by: if rng.below(2) == 0 { was.use_by } else { @month + 1 + rng.below(5) },
+    collection: max(0, was.collection + [-500, 0, 1][rng.below(3)]),
+    request: none,
+  }
+
+  tab = donor.open_tab("/offers/{was.id}/edit")
+  tab.type("How many bags", "{changed.quantity}")
+  tab.type("Use by the end of", "{april - 1 + changed.use_by}")
+  tab.type("Collection cost ($)", "{Money.units(changed.collection)}")
+  if changed.quantity == request.quantity and @value_next(changed).1 >= request.cents {
+    tab.click("Approve {request.quantity.with_commas()} bags")
+    _ = @open.remove(at)
+    @gifts.push(ModelOffer { ..changed, first: @month + 1 })
+  } else {
+    tab.click("Save changes")
+    @open[at] = changed
+  }
+
+  tab.close()
+}
+
 fn Appeal.lose_gift(edit self, edit rng: random.Rng, staff: TestClient) {
   id = @gifts.remove(rng.below(@gifts.size)).id
   if summary_of(staff, id).stage is :received {
@@ -220,7 +251,8 @@ fn Appeal.edit_good(edit self, edit rng: random.Rng, staff: TestClient) {
   change_good(staff, good.id, Details { ..listed, prices, monthly_use })
 }
 
-test "through a long appeal, the report, the board and the offers match a plain model" (seed: u64) {
+test "through a long appeal, the report, the board and the offers match a plain model" (seed: u64)
+    with test_tabs {
   set_time_limit(5m)
   play(() => {
     var staff = signed_in("admin"), ann = joined("ann"), appeal = Appeal {}, rng = random.new(seed)
@@ -235,7 +267,7 @@ test "through a long appeal, the report, the board and the offers match a plain 
     }
 
     for _ in 0..50 {
-      match rng.below(15) {
+      match rng.below(17) {
         0..=3 if not appeal.open.is_empty() => appeal.agree(edit rng, staff, ann)
         4 if not appeal.gifts.is_empty() => appeal.lose_gift(edit rng, staff)
         5 | 6 => appeal.edit_good(edit rng, staff)
@@ -247,6 +279,7 @@ test "through a long appeal, the report, the board and the offers match a plain 
         }
         8..=10 if not appeal.open.is_empty() =>
           appeal.ask(edit rng, staff, rng.below(appeal.open.size))
+        11 | 12 if not appeal.open.is_empty() => appeal.change(edit rng, staff, ann)
         else => appeal.make_offer(edit rng, ann)
       }
 
