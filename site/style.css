@@ -63,6 +63,7 @@ blockquote.message {
 /* The look keeps each of these to one line, which cuts it off. */
 .list small, .mail-link { white-space: normal; overflow-wrap: anywhere }
 .mail-link { flex-shrink: 1; height: auto }
+.workbench footer > button { flex-basis: auto; height: auto; white-space: normal; overflow-wrap: anywhere }
 
 @media (min-width: 56rem) {
   .workbench { grid-template-columns: 22rem minmax(0, 1fr) }

@@ -86,6 +86,9 @@ test "the form's button has room to approve a large number of a long unit" {
     tab = ann.open_tab("/offers/{id}/edit")
     tab.type("How many {unit}", "999999")
     expect tab.is_visible("Approve 999,999 {unit}") and cut_off_here(tab) == []
-    expect not tab.overflows_horizontally(css("form"))
+
+    // The footer is aligned to its end, so a button that's too wide sticks out at its start.
+    expect tab.bounding_box(css("form .primary")).width
+      <= tab.bounding_box(css("form footer")).width
   })
 }
