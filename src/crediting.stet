@@ -2,16 +2,21 @@
 // don't call `Offer.agreement` or `Gift.of`, or a slip in those would change the rule too.
 import server/private_rows
 import ../share/months { Month }
+import ./offer { Offer }
 import ./plan { Gift, Plan }
 import ./shelf
 import ./state { State }
 
 pub data AgreedGift { sequence: Text, gift: Gift }
 
+pub spec fn saved_offer(db: State, id: Str) -> Offer? {
+  stored = try db.offers.row(id)
+  stored.read(private_rows.read_as(stored.owner))
+}
+
 // Returns none unless this offer is an agreed gift of this good.
 pub spec fn saved_gift(db: State, good_id: Str, id: Str) -> AgreedGift? {
-  stored = try db.offers.row(id)
-  saved = try stored.read(private_rows.read_as(stored.owner))
+  saved = try saved_offer(db, id)
   if saved.good_id != good_id { return none }
   match saved.status {
     :agreed(agreement) | :received(agreement) => AgreedGift {

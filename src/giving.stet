@@ -5,7 +5,7 @@ import server/backend { Tx, User }
 import server/private_rows { Private }
 import ../share/months
 import ./access
-import ./crediting { saved_gift }
+import ./crediting { saved_gift, saved_offer }
 import ./moves { Standing }
 import ./offer { Event, Offer, Terms, max_offers_a_day }
 import ./state { State }
@@ -66,6 +66,14 @@ export mutation revise(
   id: Text,
   change: Edit<Terms>,
 ) -> Terms {
+  claim if succeeds {
+    every good: Text {
+      every offer: Text {
+        saved_gift(db, good, offer) == saved_gift(old db, good, offer)
+      }
+    }
+  }
+
   found = access.offer_as(:donor, db, user, id)
   terms = change.over(found.offer.terms)
 
@@ -92,6 +100,15 @@ export mutation revise_and_approve(
   seen: Seen<Standing>,
   change: Edit<Terms>,
 ) -> Terms {
+  // The gift is agreed on exactly the details that were sent, and no other offer changes.
+  claim if succeeds {
+    saved_offer(old db, seen.value.id) is some(was)
+      and change.over(was.terms) returns sent
+      and saved_offer(db, seen.value.id) is some(now)
+      and now.is_changed_and_approved(was, sent, old tx.user_id)
+      and db.offers.differs_only_at(old db.offers, seen.value.id)
+  }
+
   found = access.offer_as(:donor, db, user, seen.value.id)
   terms = change.over(found.offer.terms)
   moves.change_and_approve(edit db, edit tx, found, seen, terms)

@@ -65,6 +65,9 @@ fn check_as_seen(db: State, found: Found, seen: Seen<Standing>, now: Moment) {
 pub fn save(edit db: State, edit tx: Tx, found: Found, move: Move, message: Note = "") {
   spec may_move = found.is_for(old db, old tx.user_id, old tx.role) and found.party == move.party()
   claim if succeeds and may_move { offer_rules.is_allowed_edit(old db, db, tx, found.id) }
+  claim if succeeds and move is :propose(_) {
+    found.offer.is_open() and crediting.saved_offer(db, found.id)?.status == :waiting
+  }
 
   event = Event { move, message, user_id: tx.user_id, at: tx.now }
   moved = after_event(db, found.offer, event, tx.new_id())
@@ -92,28 +95,55 @@ pub fn change_and_approve(
   spec may_move = found.is_for(old db, old tx.user_id, old tx.role) and found.party is :donor
   claim if succeeds and may_move { offer_rules.is_allowed_edit(old db, db, tx, found.id) }
   claim identical(db.goods, old db.goods)
+  claim if succeeds {
+    crediting.saved_offer(db, found.id) is some(now)
+      and now.is_changed_and_approved(found.offer, terms, old tx.user_id)
+  }
 
   check_as_seen(db, found, seen, tx.now)
   change = Event { move: :propose(terms), message: "", user_id: tx.user_id, at: tx.now }
-  new_id = tx.new_id()
-  changed = after_event(db, found.offer, change, new_id)
-  if not is_approval(db, found.offer, terms, tx.now) {
+  approved = after_approving_change(db, found.offer, change, tx.new_id())
+  db.offers.put(found.id, Private(found.donor_id, approved))
+}
+
+fn after_approving_change(db: State, was: Offer, change: Event, new_id: Str) -> Offer {
+  require change.move is :propose(_)
+  claim if succeeds {
+    OfferEdit { was, now: result, by_donor: true, by_staff: false, at: change.at }.is_allowed(db)
+  }
+
+  claim if succeeds and change.move is :propose(terms) {
+    result.is_changed_and_approved(was, terms, change.user_id)
+  }
+
+  changed = after_event(db, was, change, new_id)
+  if not is_approval(db, was, changed.terms, change.at) {
     fail calls.invalid(
       "This can no longer be agreed at once. If you save it again, staff will decide on it."
     )
   }
 
   // Unlike any other change, this one leaves the request standing.
-  still_asked = Offer { ..changed, status: found.offer.status }
-  approved =
-    after_event(db, still_asked, Event { ..change, move: :approve(terms.quantity) }, new_id)
-  db.offers.put(found.id, Private(found.donor_id, approved))
+  still_asked = Offer { ..changed, status: was.status }
+  after_event(db, still_asked, Event { ..change, move: :approve(changed.terms.quantity) }, new_id)
 }
 
 fn after_event(db: State, was: Offer, event: Event, new_id: Str) -> Offer {
   spec by_donor = event.move.party() is :donor
   claim if succeeds {
     OfferEdit { was, now: result, by_donor, by_staff: not by_donor, at: event.at }.is_allowed(db)
+  }
+
+  claim if succeeds { result.history == was.history + [event] }
+  claim if succeeds and event.move is :propose(terms) {
+    was.is_open()
+      and result.status is :waiting
+      and result.terms == terms
+      and result.asked_saving == was.asked_saving
+  }
+
+  claim if succeeds and event.move is :approve(quantity) {
+    result.terms == was.terms and result.status is :agreed(made) and made.quantity == quantity
   }
 
   if event.move is :propose(_) and was.is_open() and not access.good(db, was.good_id).is_open {

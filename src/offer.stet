@@ -68,6 +68,20 @@ pub fn Offer.agreement(self) -> Agreement? {
   }
 }
 
+// Whether this is what `was` becomes when its donor changes it to `terms` and so approves it.
+pub spec fn Offer.is_changed_and_approved(self, was: Offer, terms: Terms, donor_id: Str) -> Bool {
+  count = was.history.size
+  was.status == :asked(terms.quantity)
+    and @terms == terms
+    and @status is :agreed(made)
+    and made.quantity == terms.quantity
+    and @history.size == count + 2
+    and @history[count].move == :propose(terms)
+    and @history[count + 1].move == :approve(terms.quantity)
+    and @history[count].user_id == donor_id
+    and @history[count + 1].user_id == donor_id
+}
+
 pub fn Move.party(self) -> Party {
   match self {
     :propose(_) | :withdraw | :approve(_) | :keep_whole => :donor
