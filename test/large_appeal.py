@@ -4,10 +4,11 @@
 A plan's cost grows with the square of one good's gifts, so this agrees 500 for one good, each of the
 largest quantity and with the latest date. It checks the total, and that the board is still quick.
 It then agrees 60 of another good, each of which pushes back all the rest, and reads the plans.
+Last, a donor changes one more offer of the first good as often as they may, and approves with that.
 """
 import json, os, re, subprocess, time, urllib.request
 
-GIFTS, OFFERS_A_DAY, MONTHS, MILLION = 500, 100, 60, 1_000_000
+GIFTS, OFFERS_A_DAY, CHANGES, MONTHS, MILLION = 500, 100, 20, 60, 1_000_000
 
 
 def client():
@@ -52,7 +53,7 @@ def run_appeal():
     rice = {"name": "Rice", "unit": "bags", "prices": prices, "monthly_use": MILLION}
     good_id = staff("goods/add", entered=rice)
     use_by = staff("board/wanted", id=good_id)["outlook"][MONTHS - 1]["month"]
-    item = {"good_id": good_id, "name": "Rice", "unit": "bags"}
+    item = rice_item = {"good_id": good_id, "name": "Rice", "unit": "bags"}
     for donor in donors * OFFERS_A_DAY:
         terms = {"quantity": MILLION, "use_by": use_by, "collection_cost": 1}
         offer_id = donor("giving/make_offer", seen=item, terms=terms)
@@ -84,6 +85,28 @@ def run_appeal():
     assert all(it["uses"][0]["source"]["use_by"] == it["month"] for it in plans[1]["months"][1:])
     counts = [sheet.count(f",{action},") for action in ("use", "buy", "throw out")]
     assert counts == [2 * MONTHS, 2, GIFTS - MONTHS], counts
+    assert seconds < 2, seconds
+
+    approve_with_last_change(staff, donor, rice_item, use_by)
+
+
+def approve_with_last_change(staff, donor, item, use_by):
+    terms = {"quantity": MILLION, "use_by": use_by, "collection_cost": 100_000, "note": "🚚" * 500}
+    offer_id = donor("giving/make_offer", seen=item, terms=terms)
+    for cost in range(1, CHANGES):
+        change = {"was": terms, "now": terms | {"collection_cost": cost}}
+        terms = donor("giving/revise", id=offer_id, change=change)
+
+    fewer = MILLION - 1
+    staff("deciding/ask_for_less", seen=staff("offers/one", id=offer_id)["standing"], quantity=fewer)
+    started = time.monotonic()
+    seen = donor("offers/one", id=offer_id)["standing"]
+    change = {"was": terms, "now": terms | {"quantity": fewer, "collection_cost": 2}}
+    donor("giving/revise_and_approve", seen=seen, change=change)
+    seconds = time.monotonic() - started
+    print(f"Opening the form and approving took {seconds:.3f} s.")
+    gift = staff("offers/one", id=offer_id)["summary"]
+    assert (gift["stage"], gift["offered"], gift["saving"]) == ("agreed", fewer, -2), gift
     assert seconds < 2, seconds
 
 
