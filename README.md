@@ -3,7 +3,7 @@
 A year-end appeal board that values offered goods by what the charity would otherwise buy, less the cost of fetching and storing them. It's a web page and its server, written in Stet.
 
 - **Anyone** can see what's needed, month by month, and join as a donor.
-- **Donors** see what their stock would save as they type an offer. They're mailed when staff decide, and approve or turn down a smaller amount.
+- **Donors** see what their stock would save as they type an offer. They're mailed when staff decide, and approve or turn down a smaller amount. They can change the details as they approve, if it then saves as much as when staff asked.
 - **Staff** list goods, and see each offer's working, the amount that would save the most, and what taking it would cost rival offers. A request for less that has lost value is put on hold, and comes back to them. They record what arrives, and have a storeroom plan of what to open, buy and throw out each month. They can download that, and the savings.
 
 NOTES.md has the rules, and the choices that were made where SPEC.md is silent.
@@ -21,7 +21,8 @@ That command and the tests need Node 22.15 or later, the tests of layout need Ch
 | Rule | Where | What's only tested |
 |-|-|-|
 | A reduced quantity is agreed only by its donor, at exactly the number that staff are asking for. Staff can only accept an open offer whole, and never their own | Every mutation, in src/offer_rules.stet | That this is the number on the donor's screen |
-| Each request for less records what it would save. An approval never makes an agreement that, at that moment, saves less than that | Every mutation, in src/offer_rules.stet, with a lemma in src/crediting.stet | That an approval agrees just one offer, which the lemma needs, and that the saving is the one on staff's screen |
+| Each request for less records what it would save. An approval never makes an agreement that, at that moment, saves less than that, even if it changes the details | Every mutation, in src/offer_rules.stet, with a lemma in src/crediting.stet | That an approval on the offer's own page agrees just one offer, which the lemma needs, and that the saving is the one on staff's screen |
+| A plain save of the form for changing an offer never agrees a gift. An approval from that form agrees exactly the details that were sent, at the number that was asked for, and changes no other offer. The history gains the change and then the approval, both by the donor | `revise` and `revise_and_approve`, in src/giving.stet | That the button's words match the call that it makes, and that it reads Approve just when that would go through |
 | A request is on hold just while it hasn't lapsed and would save less than was recorded | `appraisal.stage` | What each side is shown and counted, and that a hold sends no mail |
 | Until it lapses, an open offer can be accepted, and the number that's asked for can be approved unless it would save less than was recorded. It can always be declined or withdrawn. No limit stops any of those | `Offer.apply`, in src/offer.stet | That the routes let such a request through, even for a closed good, and refuse one from a screen that's out of date. That a request can always be turned down |
 | Each move does what it says. Only accepting or approving makes an agreement, and a request for less is for just the number that staff gave | `Offer.apply` | That each button and route makes the right move |
@@ -29,7 +30,7 @@ That command and the tests need Node 22.15 or later, the tests of layout need Ch
 | An offer's terms don't change while its good is closed, or more than 20 times. A donor makes at most 100 offers in a day | Every mutation, in src/offer_rules.stet | That nothing within those limits is refused, and that the changes in an offer's history and the offers of a day are counted rightly |
 | A new offer records its good's name, and keeps it | Every mutation, in src/offer_rules.stet | When its page shows that name |
 | A new offer is refused unless its good still has the name and unit that came with it | `giving.make_offer` | That those are the ones on the donor's screen |
-| Nothing is agreed once it's too late to use | Every mutation, in src/offer_rules.stet | Finding next month from the clock |
+| Nothing is agreed once it's too late to use, and a later date can't approve a request that has lapsed | Every mutation, in src/offer_rules.stet | Finding next month from the clock |
 | Only staff change goods, nobody deletes one, and its unit doesn't change once it has offers | Every mutation, in src/state.stet | That a name can't be listed twice |
 | Months that have begun keep their monthly use. A new figure applies to every month from the one that it's set for | Every mutation, in src/state.stet. The second is in src/good.stet | Finding next month, and that the edit form's figure is set for it |
 | A good's plan credits each of its agreed or received gifts once, at the agreed quantity and in the order of agreement, and no other offer | `access.plan`, against src/crediting.stet | That each reply uses the right good's plan, and the totals on the board and in the report |
@@ -55,11 +56,11 @@ Each rule on saved data is also checked before a change is saved. Two things are
 Everything on the page, the totals, the download, the mail and accounts.
 
 - **Scenes** read back the figures and charts, and try the keyboard, mistyped numbers, stale screens, lost replies, crashes, lapsed offers, a clock that's put back, and strangers who call the server directly.
-- **A plain model** plans afresh each month, and follows each unit. Each gift's months and saving, and the storeroom plan, have to match it over generated histories, in some of which the clock is put back. So do the report, the board, the list of offers and the holds, after each of 50 steps in which months pass, goods are edited and gifts fall through while requests stand.
+- **A plain model** plans afresh each month, and follows each unit. Each gift's months and saving, and the storeroom plan, have to match it over generated histories, in some of which the clock is put back. So do the report, the board, the list of offers and the holds, after each of 50 steps in which months pass, goods are edited and gifts fall through while requests stand. It also says which button the form for changing an offer has to show.
 - **Privacy** is tested by playing a scene in two worlds, and comparing all that another donor or a visitor is sent. The worlds differ in a waiting offer's terms, who gave an agreed gift, the notes, staff's messages, the numbers that are asked for, and whose offer caused a hold. Timing and mail aren't compared.
-- **Six races** each run nearly 300 times, with different head starts, disk speeds and orders of tasks. That's a sample of the orders, and not all of them. Another test sends four offers at once, at the daily limit.
+- **Eight races** each run nearly 300 times, with different head starts, disk speeds and orders of tasks. That's a sample of the orders, and not all of them. Another test sends four offers at once, at the daily limit.
 - **Layout** is measured in Chromium at four widths, to see that no words are cut off.
-- **A script** runs 500 gifts of one good through the built server, and 60 that each push back all the rest. No test opens an older build's data, but a gift's months and saving are never saved, so it's always planned by today's rules.
+- **A script** runs 500 gifts of one good through the built server, 60 that each push back all the rest, and an approval that's an offer's 20th change. No test opens an older build's data, but a gift's months and saving are never saved, so it's always planned by today's rules.
 
 ## Where things are
 
