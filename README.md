@@ -18,34 +18,54 @@ That command and the tests need Node 22.15 or later, the tests of layout need Ch
 
 ## What's proved
 
-| Rule | Where | What's only tested |
-|-|-|-|
-| A reduced quantity is agreed only by its donor, at exactly the number that staff are asking for. Staff can only accept an open offer whole, and never their own | Every mutation, in src/offer_rules.stet | That this is the number on the donor's screen |
-| Each request for less records what it would save. An approval never makes an agreement that, at that moment, saves less than that, even if it changes the details | Every mutation, in src/offer_rules.stet, with a lemma in src/crediting.stet | That an approval on the offer's own page agrees just one offer, which the lemma needs, and that the saving is the one on staff's screen |
-| A plain save of the form for changing an offer never agrees a gift. An approval from that form agrees exactly the details that were sent, at the number that was asked for, and changes no other offer. The history gains the change and then the approval, both by the donor | `revise` and `revise_and_approve`, in src/giving.stet | That the button's words match the call that it makes, and that it reads Approve just when that would go through |
-| A request is on hold just while it hasn't lapsed and would save less than was recorded | `appraisal.stage` | What each side is shown and counted, and that a hold sends no mail |
-| Until it lapses, an open offer can be accepted, and the number that's asked for can be approved unless it would save less than was recorded. It can always be declined or withdrawn. No limit stops any of those | `Offer.apply`, in src/offer.stet | That the routes let such a request through, even for a closed good, and refuse one from a screen that's out of date. That a request can always be turned down |
-| Each move does what it says. Only accepting or approving makes an agreement, and a request for less is for just the number that staff gave | `Offer.apply` | That each button and route makes the right move |
-| Only the donor changes an offer's terms, and not once it's settled. An agreement can fall through, but can't be altered. No offer is deleted, and its history only grows. Each move is added to it | Every mutation, in src/offer_rules.stet. The last is of `Offer.apply` | That an entry has the right author and message |
-| An offer's terms don't change while its good is closed, or more than 20 times. A donor makes at most 100 offers in a day | Every mutation, in src/offer_rules.stet | That nothing within those limits is refused, and that the changes in an offer's history and the offers of a day are counted rightly |
-| A new offer records its good's name, and keeps it | Every mutation, in src/offer_rules.stet | When its page shows that name |
-| A new offer is refused unless its good still has the name and unit that came with it | `giving.make_offer` | That those are the ones on the donor's screen |
-| Nothing is agreed once it's too late to use, and a later date can't approve a request that has lapsed | Every mutation, in src/offer_rules.stet | Finding next month from the clock |
-| Only staff change goods, nobody deletes one, and its unit doesn't change once it has offers | Every mutation, in src/state.stet | That a name can't be listed twice |
-| Months that have begun keep their monthly use. A new figure applies to every month from the one that it's set for | Every mutation, in src/state.stet. The second is in src/good.stet | Finding next month, and that the edit form's figure is set for it |
-| A good's plan credits each of its agreed or received gifts once, at the agreed quantity and in the order of agreement, and no other offer | `access.plan`, against src/crediting.stet | That each reply uses the right good's plan, and the totals on the board and in the report |
-| Every agreed unit is either used once, from its gift's first month to its date, or left over. No month gets more than its need, and nothing is bought while a gift is on the shelf and in date | Every shelf, in src/shelf.stet, and `Plan.schedule` | The charts |
-| A new gift has as many units used as fit, while every earlier gift's still fit by their dates. A new monthly use shares out the stock that's left in the same way | `with_gift`, `replan` and `room`, in src/shelf.stet | That each is done in the right month, and so that a new monthly use leaves months that have begun alone |
-| A month opens no gift while one with a sooner date, or the same date and agreed earlier, has units to use | `fill`, in src/shelf.stet | That the storeroom plan lists them in that order |
-| A gift is credited with just its units used. They spare the earliest purchases that earlier gifts leave, so two gifts never get credit for the same need. Its saving is their price, less collection, less storage on them until those purchases, and on its left-over units until its date | Every plan, in src/plan.stet | That this storage is what the gift adds, so that the savings add up to what's really saved. How an open offer's working divides it into two lines |
-| An open offer is valued as if it were agreed next, at the quantity that's asked for or else offered | `appraisal.credit` | The page's estimate as someone types, which picks its own months for the proved arithmetic, and the warning about rivals |
-| A new agreement comes after its good's earlier ones. Unless a gift falls through or the good is edited, a change leaves each earlier gift its units used and its saving, and leaves every month that has begun as it was. No decision edits a good | Every mutation, in src/offer_rules.stet, with a lemma in src/crediting.stet. The last is of `moves.make` | That staff's button marks a gift as fallen through |
-| A unit that there's no room for never raises a saving, and lowers it by just its storage | share/valuation.stet | How the page shows that |
-| The storeroom plan runs from this month until the last stock is gone, and for 12 months at least. Each month's gifts and purchases add up to exactly its need, and it throws out as many units as are left over with that date | src/storeroom.stet | Which gift each line names, the screen, the download, and that only staff get them |
-| Advice that a smaller amount would save more is true, and so is advice that the whole offer would save money | `advise`, in share/valuation.stet | That the amount is the best one, and the rest of the advice, against a model that tries each amount |
-| An offer is opened only for its donor or for staff. Apart from that, only the rules, the index by good and `access.agreed_gifts` look inside one. That gives out no donor, note or message | src/access.stet and src/main.stet | That no reply tells an outsider more than the board's totals, and how much stock has each use-by month |
+The proofs are of the server's rules and of the arithmetic. These gaps apply to all of them:
 
-The proofs cover calls that return, and take Stet's store on trust. Those about every mutation say how rows may change, and nothing of rows that were saved before the rule was added. After the clock is put back, the rules on how many and which first have the known limits below.
+- **The page is only tested.** That includes whether each button does what it says, and whether the figures on a screen are the ones that the server goes by. The page works out an open offer's figures and advice for itself, both on the donor's forms and where staff decide.
+- **So is what goes into the rules and comes out:** who is signed in, which month is next, picking the right good's plan for a reply, and the totals.
+- **Most rules say what can't happen.** That a proper request gets through is only tested, unless a rule says otherwise. The proofs don't rule out a crash, and they take Stet's store on trust.
+- **A rule on stored data says how it may change,** and nothing of what was stored before that rule was added.
+- **A plan assumes that each agreed gift arrives** by the month after it's agreed. A wrong clock can also spoil it, as "Known limits" says.
+
+"Every call" in the tables means that the rule is proved of every call to the server that stores anything. Those rules are in src/offer_rules.stet for offers, and in src/state.stet for goods.
+
+### Offers
+
+| Rule | Where | What else is only tested |
+|-|-|-|
+| A smaller amount is agreed only by its donor, at exactly the number that staff are asking for. Staff can only accept an open offer whole, and never their own | Every call | |
+| Each request for less records what it would save. An approval, even with new details, saves at least that at the moment it's made. A request from before this was recorded counts as $0 | Every call, and src/crediting.stet | That approving on the offer's own page agrees no other offer with it, which this relies on |
+| "Save changes" never agrees a gift. Approving on that form agrees exactly the details that were sent, and changes no other offer. The history gains the change and then the approval, both by the donor | `revise` and `revise_and_approve`, in src/giving.stet | That the button reads Approve just when that would go through |
+| A request is on hold just while it would save less than was recorded, unless the offer has lapsed | `appraisal.stage` | Whose list it's counted in, and that a hold sends no mail |
+| An open offer can always be declined or withdrawn. Until it lapses it can be accepted, and a request that isn't on hold can be approved on the offer's own page. No limit on donors stops those, but approving with a change is refused whenever a change would be | `Offer.apply`, in src/offer.stet | That the rest of the server lets those through, even for a closed good, and refuses one from a screen that's out of date. That a request can always be turned down |
+| Only accepting or approving makes an agreement. A request is for just the number that staff gave. Every other step, such as declining, does what it says, and each is added to the history | `Offer.apply` | That an entry has the right author and message |
+| Only the donor changes an offer's terms, and only while it's open. An agreement can fall through, but can't be altered. No offer is deleted, and its history only grows | Every call | |
+| An offer's terms don't change while its good is closed, or more than 20 times. A donor makes at most 100 offers in a day | Every call | Counting those changes and offers |
+| A new offer is refused unless its good still has the name and unit that the donor's form sent. The offer keeps a record of that name | `giving.make_offer`, and every call | |
+| Nothing is agreed once it's too late to use. A donor can't approve a lapsed request by giving a later date | Every call | |
+| Only an offer's donor and staff can open it. Other people's estimates use an agreed gift's quantity, months and cost, but never its donor, note or messages | src/access.stet and src/main.stet | That no reply tells an outsider more than the board's totals, and how much stock has each use-by month |
+
+### Goods and their months
+
+| Rule | Where | What else is only tested |
+|-|-|-|
+| Only staff change goods, and nobody deletes one. A good's unit doesn't change once it has offers | Every call | Finding whether it has offers, and that a name can't be listed twice |
+| Months that have begun keep their monthly use. A new figure applies to every month from the one that it's set for | Every call, and src/good.stet | That editing a good sets it for next month |
+| A good's plan counts each agreed or received gift once, at the agreed quantity and in the order agreed. It counts no other offer | `access.plan` | |
+| Each agreed unit is either used once, by its date, or left over. No month gets more than it needs, and nothing is bought while a gift is on the shelf and in date | src/shelf.stet and `Plan.schedule` | |
+| As much of a new gift is used as can be, without any earlier gift having fewer used. A new monthly use shares out the stock that's left in the same way | `with_gift`, `replan` and `room`, in src/shelf.stet | That each is done in the right month, so that a new monthly use leaves months that have begun alone |
+| Each month uses the soonest date first, and on a tie the gift that was agreed earlier | `fill`, in src/shelf.stet | That the storeroom plan lists them in that order |
+| The storeroom plan runs from this month until the last stock is gone, and for 12 months at least. Each month's gifts and purchases add up to exactly its need. Left-over units are thrown out at their date | src/storeroom.stet | Which gift each line names, and that only staff get the plan |
+
+### Savings
+
+| Rule | Where | What else is only tested |
+|-|-|-|
+| A gift is credited with just its units that are used, against the earliest purchases that earlier gifts leave. Two gifts of a good never get credit for the same need | src/plan.stet | That the months which the board shows as covered match the storeroom plan |
+| A gift's saving is the price of those units, less collection and storage. Storage runs until each purchase would have been made, or for a left-over unit until its date | src/plan.stet | That this is the storage that the gift adds, so that the savings add up to what's really saved |
+| A unit that there's no room for never raises a saving, and lowers it by just its storage | share/valuation.stet | |
+| The server values an open offer as if it were agreed next, at the quantity that's asked for or else offered | `appraisal.credit` and `Plan.credit_for` | The warning about rivals |
+| Agreeing a gift never changes an earlier gift's units used or its saving, or any month that has begun. Nor does anything else that people do, apart from editing the good or recording that a gift fell through | Every call, with src/crediting.stet and `moves.make` | |
+| Advice that a smaller amount would save more is true, and so is advice that the whole offer would save money | `advise`, in share/valuation.stet | That the page gives it the right months, that the amount is the best one, and the rest of the advice |
 
 ## What's checked at run time
 
