@@ -1,5 +1,32 @@
 # Reviews
 
+## 2027-01-08, at d78cf04
+
+A second review of the same code, which looks where the one below didn't. **It found one bug, a small one.**
+
+### The bug: an offer that was typed for one good is sent for another, if the donor left the form in between
+- **Input.** Staff list "Rice, 5 lb" at $4.00 a bag, 100 a month and $0.25 to store. Ann opens its offer form, types 300 and chooses the third month. She clicks Board. Staff change the good to "Rice, 25 lb" at $20.00, still in bags. She goes Back, finds her form filled in as she left it, and presses "Send offer" once.
+- **The right answer.** She's told of the change, and nothing is saved until she sends it again. NOTES.md says "If a good's name or unit changes while a donor is making an offer, they're told, and have to send it again." That's what happens if she stays on the form.
+- **What it did.** The heading had the new name, but nothing said that it had changed, and the first press saved 300 bags of "Rice, 25 lb". Staff see it valued at $5,925, where what she typed was worth $1,125. There's no "Offered as" to warn them, and they can accept it with no more from her.
+- **Other ways to it.** She reloads the form after the rename, or closes the tab and opens the form again. The last only says "What you had typed here has been put back." All three were seen in scenes, and in Chromium on the built server. A new unit is caught in all three, since her number isn't put back.
+
+### What was tried
+- **Half-filled forms:** the offer, change, decision and good forms after Back, a reload and a closed tab, with a change meanwhile. Also another person signing in on that tab, and a confirmation left open while the offer moved on.
+- **Staff's side:** odd numbers in a request and in a good's prices, a colleague's request or edit, screens left open as the month ended, real double clicks, and the Savings filters on names with punctuation.
+- **Mail and accounts,** through a local relay: odd messages and addresses, deferred mail, a missing setting, invitations that were reused, withdrawn or sent by a lower rank, and a new ADMIN_EMAIL.
+- **The data folder:** cut short, corrupted, missing, reached by a link, and opened by two servers. It either opened whole or refused to start.
+- **Size:** 150 goods, 80 donors, 8,000 offers and 2,000 gifts. No query took over 70 ms, and the board, offers, savings and storeroom each opened within a second. The board, the report and both downloads agreed.
+- **Not tried:** `stet deploy docker`, out/backup and the verifying in `stet release --verify`, since this toolchain lacks their tools. Nor was a relay with TLS or a login.
+
+### For the owner to decide
+Each of these was seen, and none breaks NOTES.md.
+
+1. **A donor's newest mail can be out of date.** Staff ask Ann for 300, and the relay defers that mail once. They then ask for 200, which is mailed at once. "Could you give 300 instead?" arrives five minutes later, with the later date. Her page is right. Should a mail that has been overtaken be dropped?
+2. **Staff aren't told that an offer's donor is disabled.** They can ask for less, and the offer then waits for someone who can't sign in. No mail is sent, even if the account is enabled again.
+3. **A donor can take any name, at any time.** Ann became "Admin" after her gift was agreed, and its whole history then read as Admin's. Two accounts called "Acme, Inc." are one donor in the Savings filter, and the report has no address to tell them apart.
+4. **One good can be listed twice under names that look alike,** and each then has its own need. "Children's coats" and "Children’s coats", with the apostrophe that a phone types, were both taken. So were "Rice 5 lb" and "Rice 5lb".
+5. **A price that was typed for one unit can be saved for another.** One of the staff types a new price for bags, and leaves the form. A colleague changes the unit to pallets. After Back or a reload the price is put back, and one press saves it. If they stay on the form, that press is stopped.
+
 ## 2027-01-08, at 35f7a57
 
 **No bug was found.**
