@@ -2,12 +2,12 @@
 import calls { Edit }
 import test_tabs { BrowserTab, css }
 import server/scenarios { TestClient, anonymous, becomes_true, kill, start, wait }
-import ../share/amounts { Money }
+import ../share/amounts { Money, Prices }
 import ./account { joined, signed_in }
 import ./board
 import ./deciding { accept_now, ask_now, let_a_month_pass, race, seen_by }
 import ./giving { april, change_terms, june, may, offer_of, summary_of }
-import ./goods { Details, change_good, rice }
+import ./goods { Details, change_good, rice, staff_with_rice }
 import ./holds { Request, request_for_300 }
 import ./main { play }
 import ./offer { Terms }
@@ -365,6 +365,51 @@ test "the button approves just while the details save as much, and the form says
       tab.type("Collection cost ($)", "25.01")
       tab.click("Save changes")
       expect outcome(staff, id) == ("waiting", 300, 1084.99)
+    }
+  })
+}
+
+const costs_more =
+  "That's more to collect than the $40.00 that we saw when we asked, so staff will decide afresh."
+
+test "a higher collection cost goes to staff, even if our price has since gone up" with test_tabs {
+  play(() => {
+    Request { staff, ann, rice_id, id } = request_for_300()
+    dearer = Prices { unit_price: 8, storage_cost: 0.25 }
+    change_good(staff, rice_id, Details { ..rice(), prices: dearer })
+    (cost, stage, cents) = each(
+      ("1240", "waiting", 1085_00),
+      ("40.01", "waiting", 2284_99),
+      ("40", "agreed", 2285_00),
+      ("25", "agreed", 2300_00),
+    )
+
+    tab = form_with(ann, id, "300")
+    tab.type("Collection cost ($)", cost)
+    expect tab.is_visible(costs_more) == (stage == "waiting")
+    tab.click(if stage == "waiting" { "Save changes" } else { "Approve 300 bags" })
+    expect outcome(staff, id) == (stage, 300, Money.units(cents))
+  })
+}
+
+test "a later date doesn't make up for a higher collection cost" with test_tabs {
+  play(() => {
+    ((staff, rice_id), ann) = (staff_with_rice(), joined("ann"))
+    id = offer_of(ann, rice_id, 700, june, collection_cost: 40)
+    ask_now(staff, id, 400)
+    july = Terms { quantity: 400, use_by: june + 1, collection_cost: 440 }
+    expect approve_with(ann, id, july) fails e and e.message == not_at_once
+    expect outcome(staff, id) == ("asked", 700, 1010)
+
+    tab = form_with(ann, id, "400")
+    tab.type("Use by the end of", "Jul 2027")
+    if each(false, true) {
+      tab.click("Approve 400 bags")
+      expect outcome(staff, id) == ("agreed", 400, 1410)
+    } else {
+      tab.type("Collection cost ($)", "440")
+      tab.click("Save changes")
+      expect outcome(staff, id) == ("waiting", 400, 1010)
     }
   })
 }
