@@ -57,6 +57,12 @@ pub fn check(before: State, after: State, edit tx: Tx) {
   )
   proved require kept_value
 
+  kept_cost = tx.keeps_rule(
+    "a higher collection cost always goes back to staff",
+    all_edits(before, after, tx, keeps_cost_down),
+  )
+  proved require kept_cost
+
   // The limits are written out here, so that a slip in the code's constants can't raise them.
   kept_terms = tx.keeps_rule(
     "terms change at most 20 times, and not while their good is closed",
@@ -180,6 +186,12 @@ fn saving_next(change: OfferEdit, quantity: Quantity, before: State) -> Money? {
   plan.saving_for(change.now.terms, quantity)
 }
 
+// A higher cost has to wait for staff, so it can't be what's agreed, or what a request stands on.
+fn keeps_cost_down(change: OfferEdit) -> Bool {
+  change.now.terms.collection_cost <= change.was.terms.collection_cost
+    or change.now.status is :waiting
+}
+
 fn may_change_terms(change: OfferEdit, before: State) -> Bool {
   OfferEdit { was, now, .. } = change
   if now.terms == was.terms { return true }
@@ -221,6 +233,7 @@ pub spec fn OfferEdit.is_allowed(self, before: State) -> Bool {
     and is_in_time(self)
     and is_last_in_line(self, before)
     and keeps_its_value(self, before)
+    and keeps_cost_down(self)
     and may_change_terms(self, before)
 }
 

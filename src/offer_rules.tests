@@ -124,6 +124,15 @@ test "an approval with new terms keeps the rules on approvals, and those on chan
     == (times == 19)
 }
 
+// A later date lets a second month's 100 bags be used, which makes up for any of these costs.
+test "an approval can't raise the collection cost, whatever it saves" {
+  asked = offer_that_is(:asked(200))
+  cents = each(0, 1, 400_00)
+  terms = Terms { quantity: 200, use_by: next_month + 1, collection_cost: Money.units(cents) }
+  expect may("ann", asked, revised(agreed(200), terms)) == (cents == 0)
+  expect may("ann", asked, revised(offer_that_is(:waiting), terms))
+}
+
 test "what was agreed or recorded never changes" {
   expect may("sam", agreed(500), offer_that_is(:fell_through))
   expect not may("sam", agreed(500), agreed(200))

@@ -220,7 +220,9 @@ fn Appeal.change(edit self, edit rng: random.Rng, staff: TestClient, donor: Test
   tab.type("How many bags", "{changed.quantity}")
   tab.type("Use by the end of", "{april - 1 + changed.use_by}")
   tab.type("Collection cost ($)", "{Money.units(changed.collection)}")
-  if changed.quantity == request.quantity and @value_next(changed).1 >= request.cents {
+  if changed.quantity == request.quantity
+      and changed.collection <= was.collection
+      and @value_next(changed).1 >= request.cents {
     tab.click("Approve {request.quantity.with_commas()} bags")
     _ = @open.remove(at)
     @gifts.push(ModelOffer { ..changed, first: @month + 1 })
