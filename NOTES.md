@@ -1,9 +1,7 @@
 # Notes
 
 ## Open questions
-1. **Should a change to the number that we asked for be an approval even if its new details save us less?** The ticket says that any such change is, but an approval must never save less than it did when staff asked. Otherwise a donor who was asked for 300 bags could add $5,000 to collect, and we'd have agreed to it. So that rule is kept: the button stays "Save changes", the form says why, and the change goes to staff. That goes for even a cent more to collect, unless something else makes up for it.
-2. **May a change approve a request that's on hold?** For now it does if its new details bring the saving back to what it was when staff asked, since that would end the hold.
-3. **Are we still asking once an offer has lapsed?** For now we aren't. A later date goes to staff, even with the number that they once asked for.
+None.
 
 ## Rules that always hold
 
@@ -17,6 +15,7 @@
 ### Agreements
 - A reduced quantity becomes an agreement only when the donor approves that exact number, while staff are still asking for it.
 - An approval never makes an agreement that, at that moment, saves less than it did when staff last asked.
+- We never agree to a higher collection cost than staff had before them when they accepted or asked.
 - Saving the form for changing an offer agrees a gift only if its button told the donor that they were approving. The gift is agreed on exactly the details that they saved, and counts once.
 - Staff can only accept an offer whole, on the terms that the donor gave.
 - Nobody decides on their own offer, even if they've since joined the staff.
@@ -90,8 +89,10 @@ A hold tells a donor nothing of anyone else's offer that the board doesn't. Only
 - Staff can't make offers.
 
 ### Changing an offer while less is asked for
-- The form says what we've asked for. A change to exactly that quantity is the donor's approval, if on its new details it would save at least what it did when staff last asked, and the offer hasn't lapsed. The gift is agreed at once, with the use-by month, collection cost and note that were saved.
-- Any other change ends the request, and goes to staff.
+- The form says what we've asked for. A change to exactly that quantity is the donor's approval, if it doesn't raise the collection cost, it would save at least what it did when staff last asked, and the offer hasn't lapsed. The gift is agreed at once, with the use-by month, collection cost and note that were saved.
+- Any other change ends the request, and goes to staff. That includes the number that we asked for, if it costs even a cent more to collect or would save less. The button then stays "Save changes", and the form says why.
+- A change can approve a request that's on hold, if its new details bring the saving back to what it was when staff asked.
+- We're no longer asking once an offer has lapsed. A later date goes to staff, even with the number that they once asked for.
 - Just when saving would approve, the button reads "Approve 300 bags", with that offer's number and unit, in place of "Save changes". To work that out, the donor's page is sent what their request saved when staff asked.
 - If the button is out of date, either way, nothing is saved. The donor is told, keeps what they typed, and can press again. If staff ask while the form is open, its first press of Approve is stopped in the same way, since the button may have changed under the donor's hand.
 - The history shows the change and then the approval, both by the donor. The offer then shows the smaller number as offered.

@@ -3,7 +3,7 @@
 A year-end appeal board that values offered goods by what the charity would otherwise buy, less the cost of fetching and storing them. It's a web page and its server, written in Stet.
 
 - **Anyone** can see what's needed, month by month, and join as a donor.
-- **Donors** see what their stock would save as they type an offer. They're mailed when staff decide, and approve or turn down a smaller amount. They can change the details as they approve, if it then saves as much as when staff asked.
+- **Donors** see what their stock would save as they type an offer. They're mailed when staff decide, and approve or turn down a smaller amount. They can change the details as they approve, if it then costs no more to collect, and saves as much as when staff asked.
 - **Staff** list goods, and see each offer's working, the amount that would save the most, and what taking it would cost rival offers. A request for less that has lost value is put on hold, and comes back to them. They record what arrives, and have a storeroom plan of what to open, buy and throw out each month. They can download that, and the savings.
 
 NOTES.md has the rules, and the choices that were made where SPEC.md is silent.
@@ -34,6 +34,7 @@ The proofs are of the server's rules and of the arithmetic. These gaps apply to 
 |-|-|-|
 | A smaller amount is agreed only by its donor, at exactly the number that staff are asking for. Staff can only accept an open offer whole, and never their own | Every call | |
 | Each request for less records what it would save. An approval, even with new details, saves at least that at the moment it's made. A request from before this was recorded counts as $0 | Every call, and src/crediting.stet | That approving on the offer's own page agrees no other offer with it, which this relies on |
+| A change that raises the collection cost leaves the offer waiting for staff. So a gift is never agreed at a higher cost than the offer had when staff accepted it or asked for less | Every call | That their screen showed that cost, since a decision from one that's out of date is refused |
 | "Save changes" never agrees a gift. Approving on that form agrees exactly the details that were sent, and changes no other offer. The history gains the change and then the approval, both by the donor | `revise` and `revise_and_approve`, in src/giving.stet | That the button reads Approve just when that would go through |
 | A request is on hold just while it would save less than was recorded, unless the offer has lapsed | `appraisal.stage` | Whose list it's counted in, and that a hold sends no mail |
 | An open offer can always be declined or withdrawn. Until it lapses it can be accepted, and a request that isn't on hold can be approved on the offer's own page. No limit on donors stops those, but approving with a change is refused whenever a change would be | `Offer.apply`, in src/offer.stet | That the rest of the server lets those through, even for a closed good, and refuses one from a screen that's out of date. That a request can always be turned down |

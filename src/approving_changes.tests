@@ -26,6 +26,9 @@ const september = months.of(2027, 9)
 const not_at_once =
   "This can no longer be agreed at once. If you save it again, staff will decide on it."
 
+const costs_more =
+  "That's more to collect than the $40.00 that we saw when we asked, so staff will decide afresh."
+
 pub fn approve_with(donor: TestClient, id: Str, terms: Terms) {
   change = Edit.of(donor.send(Server.offers.one(id)).terms, terms)
   _ = donor.send(Server.giving.revise_and_approve(seen_by(donor, id), change))
@@ -234,7 +237,7 @@ test "a donor approves 300 bags with a new collection cost and a note" with test
     tab.type("How many bags", "300")
     tab.type("Collection cost ($)", "25")
     tab.type("Anything else we should know (optional)", "Bay 2")
-    expect button(tab) == "Approve 300 bags" and tab.count(css(".too-little")) == 0
+    expect button(tab) == "Approve 300 bags" and tab.count(css("form .warning")) == 0
     tab.set_network(each(:ok, :lost_request(1), :lost_reply(1), :repeat(5s)))
     tab.click("Approve 300 bags")
     wait(45s)
@@ -350,7 +353,11 @@ test "the button approves just while the details save as much, and the form says
       expect button(tab) == "Save changes"
     }
 
-    expect tab.texts(css(".too-little")) == [
+    expect tab.texts(css("form .warning")) == [costs_more]
+    tab.type("Collection cost ($)", "40")
+    tab.type("Use by the end of", "May 2027")
+    expect button(tab) == "Save changes"
+    expect tab.texts(css("form .warning")) == [
       "On these details, 300 bags would save us less than when we asked, so staff will decide afresh.",
     ]
 
@@ -368,9 +375,6 @@ test "the button approves just while the details save as much, and the form says
     }
   })
 }
-
-const costs_more =
-  "That's more to collect than the $40.00 that we saw when we asked, so staff will decide afresh."
 
 test "a higher collection cost goes to staff, even if our price has since gone up" with test_tabs {
   play(() => {

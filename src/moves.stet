@@ -76,10 +76,12 @@ pub fn save(edit db: State, edit tx: Tx, found: Found, move: Move, message: Note
 }
 
 // Whether a change to these terms is the donor's approval. New terms can save less than staff asked
-// for, which no approval may, or bring back the saving of a request that's on hold.
+// for or cost more to collect, which no approval may, or bring back the saving of a request that's
+// on hold.
 pub fn is_approval(db: State, was: Offer, terms: Terms, now: Moment) -> Bool {
   was.status == :asked(terms.quantity)
     and not was.has_lapsed(months.first_usable(now))
+    and terms.collection_cost <= was.terms.collection_cost
     and access.plan(db, was.good_id, now).saving_for(terms, terms.quantity) >= was.asked_saving
 }
 

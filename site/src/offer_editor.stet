@@ -87,8 +87,13 @@ view EditOffer(id: Text) at "/offers/{id}/edit" in WidePage {
     >
       <h2>"Change your offer"</h2>
       <TermsFields terms={edit @draft} outlook={@review.outlook} unit={@unit}/>
+      if effect is :costs_more {
+        <p class="alert warning" role="status">
+          "That's more to collect than the {money(@review.terms.collection_cost)} that we saw when we asked, so staff will decide afresh."
+        </p>
+      }
       if effect is :saves_too_little {
-        <p class="alert warning too-little" role="status">
+        <p class="alert warning" role="status">
           "On these details, {asked_for} would save us less than when we asked, so staff will decide afresh."
         </p>
       }
@@ -117,16 +122,17 @@ fn introduction(review: Review, asked_for: Str) -> Text {
     return "{request}If you change your offer, staff will decide on it afresh."
   }
 
-  "{request}Saving that amount approves it, if it saves us as much as when we asked. Staff will decide afresh on any other change."
+  "{request}Saving that amount approves it, if it costs no more to collect and saves us as much as when we asked. Staff will decide afresh on any other change."
 }
 
 // What saving the form would do. The server checks this, and refuses a button that's out of date.
-type Effect = approves | saves_too_little | only_changes
+type Effect = approves | costs_more | saves_too_little | only_changes
 
 fn effect_of(typed: Terms?, review: Review) -> Effect {
   (some(terms), some(enough)) = (typed, review.saving_to_approve) else return :only_changes
   is_in_date = review.outlook[..months.horizon].any(it => it.month == terms.use_by)
   if terms.quantity != review.summary.quantity or not is_in_date { return :only_changes }
+  if terms.collection_cost > review.terms.collection_cost { return :costs_more }
   room = room_until(review.outlook, terms.use_by)
   estimate = valuation.estimate(terms.quantity, room, review.prices, terms.collection_cost)
   if estimate.saving >= enough { :approves } else { :saves_too_little }
