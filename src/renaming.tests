@@ -1,11 +1,15 @@
 // Staff can change a good's name or unit while a donor has a form half filled in.
+import random
 import test_tabs { BrowserTab, css }
-import server/scenarios { TestClient, wait }
+import server/scenarios { TestClient, becomes_true, wait }
 import ../share/amounts { Prices }
-import ./account { joined, signed_in }
+import ./account { joined, sign_in_by_form, signed_in }
+import ./deciding { ask_now }
+import ./giving { june, offer_of }
 import ./goods { Details, change_good, rice }
 import ./main { play }
 import ./offers
+import ./people { id_of }
 
 with scenarios, test_tabs
 
@@ -67,5 +71,130 @@ test "typing is put back after a new price, and one press sends it" {
     (ann, prices) = (joined("ann"), Prices { unit_price: 5, storage_cost: 0.25 })
     half_filled(ann, Details { ..small_bags(), prices }).click("Send offer")
     expect offers_of(ann) == ["300 of Rice, 5 lb save 1425.00"]
+  })
+}
+
+// ## Any form, any edit and any way back
+
+// What one press does on each form that has a donor's typing.
+type Press = offers | changes | approves
+
+type Edited = name | unit | price
+
+// Each edit undoes the last of its kind, so a good can go back to a name that it had.
+fn edited(good: Details, part: Edited) -> Details {
+  match part {
+    :name => Details { ..good, name: if good.name == "Rice" { "Soap" } else { "Rice" } }
+    :unit => Details { ..good, unit: if good.unit == "bags" { "tons" } else { "bags" } }
+    :price => Details {
+      ..good,
+      prices: Prices { unit_price: good.prices.unit_price + 1, storage_cost: 0.25 },
+    }
+  }
+}
+
+// Disabling someone ends their session.
+fn sign_in_again(staff: TestClient, tab: BrowserTab, meanwhile: fn()) {
+  for is_disabled in [true, false] {
+    staff.send(Server.people.set_disabled(id_of(staff, "ann"), is_disabled))
+  }
+
+  expect becomes_true(1m, () => tab.is_visible("Your session has ended."))
+  meanwhile()
+  sign_in_by_form(tab, "ann", "a-password")
+}
+
+fn described(good: Details) -> Text { "{good.unit} of {good.name}" }
+
+test "one press only sends typing that was for the name and unit that the good now has" (
+  seed: u64,
+) {
+  set_time_limit(5m)
+  play(() => {
+    var rng = random.new(seed), good = rice()
+    (staff, ann, press) = (signed_in("admin"), joined("ann"), Press.all[rng.below(3)])
+    rice_id = staff.send(Server.goods.add(good))
+    var address: Text = "/goods/{rice_id}/offer"
+    if press is not :offers {
+      id = offer_of(ann, rice_id, 500, june)
+      if press is :approves { ask_now(staff, id, 300) }
+      address = "/offers/{id}/edit"
+    }
+
+    // A unit can't change once it has offers.
+    parts = Edited.all.filter(it => it is not :unit or press is :offers)
+    var tab = ann.open_tab(address), typed_for: Text? = none, is_unchanged = true
+    for _ in 0..1 + rng.below(4) {
+      if rng.below(3) > 0 {
+        tab.type("How many {good.unit}", "300")
+        tab.type("Use by the end of", "Jul 2027")
+        typed_for = described(good)
+      }
+
+      if rng.below(2) == 0 {
+        tab.type("Anything else we should know (optional)", described(good))
+      }
+
+      part = parts[rng.below(parts.size)]
+      good = edited(good, part)
+      is_unchanged = is_unchanged and part is :price
+      match rng.below(5) {
+        0 => change_good(staff, rice_id, good)
+        1 => sign_in_again(staff, tab, () => change_good(staff, rice_id, good))
+        way => tab =
+          come_back(ann, tab, WayBack.all[way - 2], () => { change_good(staff, rice_id, good) })
+      }
+
+      wait(3s)
+    }
+
+    tab.click(css("form.card .primary"))
+    saved = staff.send(Server.offers.list()).map(it => staff.send(Server.offers.one(it.id)).terms)
+    is_sent = saved.any(it => it.quantity == 300 or it.use_by != june)
+    if is_sent { expect typed_for == described(good) }
+    expect saved.all(it => it.note == "" or it.note == described(good))
+    if is_unchanged { expect is_sent == (typed_for is not none) }
+  })
+}
+
+test "a change that was typed before a rename is stopped once, even after signing in again" {
+  play(() => {
+    (staff, ann) = (signed_in("admin"), joined("ann"))
+    rice_id = staff.send(Server.goods.add(small_bags()))
+    id = offer_of(ann, rice_id, 500, june)
+    ask_now(staff, id, 300)
+    (quantity, button) = each(("300", "Approve 300 bags"), ("400", "Save changes"))
+    tab = ann.open_tab("/offers/{id}/edit")
+    tab.type("How many bags", quantity)
+    if each(false, true) {
+      sign_in_again(staff, tab, () => change_good(staff, rice_id, large_bags()))
+      tab.click(button)
+    } else {
+      tab.set_network(:late_request(2s))
+      tab.click(button)
+      change_good(staff, rice_id, large_bags())
+      wait(20s)
+      tab.set_network(:ok)
+    }
+
+    expect staff.send(Server.offers.one(id)).terms.quantity == 500
+    expect tab.has_text(css("form"), "This has changed to bags of Rice, 25 lb.")
+    tab.click(button)
+    expect "{staff.send(Server.offers.one(id)).terms.quantity}" == quantity
+  })
+}
+
+test "once a name is changed back, only what was typed for it is put back" {
+  play(() => {
+    (staff, ann) = (signed_in("admin"), joined("ann"))
+    rice_id = staff.send(Server.goods.add(small_bags()))
+    var tab = ann.open_tab("/goods/{rice_id}/offer")
+    tab.type("How many bags", "300")
+    change_good(staff, rice_id, large_bags())
+    expect becomes_true(15s, () => tab.is_visible("Rice, 25 lb"))
+    is_retyped = each(false, true)
+    if is_retyped { tab.type("How many bags", "60") }
+    tab = come_back(ann, tab, each(WayBack.all), () => change_good(staff, rice_id, small_bags()))
+    expect tab.value("How many bags") == if is_retyped { "" } else { "300" }
   })
 }
