@@ -17,6 +17,7 @@ None.
 - An approval never makes an agreement that, at that moment, saves less than it did when staff last asked.
 - We never agree to a higher collection cost than staff had before them when they accepted or asked.
 - Saving the form for changing an offer agrees a gift only if its button told the donor that they were approving. The gift is agreed on exactly the details that they saved, and counts once.
+- What a donor typed for one name or unit of a good is never sent for another without their being told.
 - Staff can only accept an offer whole, on the terms that the donor gave.
 - Nobody decides on their own offer, even if they've since joined the staff.
 - Only the donor can change an offer's terms, and only until it's settled. What was agreed never changes.
@@ -80,7 +81,8 @@ A hold tells a donor nothing of anyone else's offer that the board doesn't. Only
 - Staff can rename a good, and its offers take the new name. Whenever that differs at all from the name that an offer was first made under, the offer's page gives the old one too, to its donor and to staff: "Offered as Rice". An offer that was saved without its name doesn't show this.
 - Past a limit, a donor is refused with a message that gives it, and keeps what they typed. A refused attempt doesn't count, and nor does saving the same terms, which neither a limit nor a closed good refuses. The limits are for each account, and count the offers and changes that were saved before there were any.
 - A good's unit can't change once it has offers, since that would change what their numbers mean.
-- If a good's name or unit changes while a donor is making an offer, they're told, and have to send it again.
+- If a good's name or unit changes while a donor is making or changing an offer, they're told, and have to send it again.
+- A donor who comes back to either form gets their typing put back only if it was all for the name and unit that the good now has. Otherwise a notice quotes its text.
 - A donor's form for changing an offer shows no estimate once that offer is agreed.
 - A gift that falls through counts for nothing.
 - Two goods can't have the same name, since their gifts could then be credited with the same need. Case, extra spaces and invisible characters don't make a name different.

@@ -41,7 +41,7 @@ The proofs are of the server's rules and of the arithmetic. These gaps apply to 
 | Only accepting or approving makes an agreement. A request is for just the number that staff gave. Every other step, such as declining, does what it says, and each is added to the history | `Offer.apply` | That an entry has the right author and message |
 | Only the donor changes an offer's terms, and only while it's open. An agreement can fall through, but can't be altered. No offer is deleted, and its history only grows | Every call | |
 | An offer's terms don't change while its good is closed, or more than 20 times. A donor makes at most 100 offers in a day | Every call | Counting those changes and offers |
-| A new offer is refused unless its good still has the name and unit that the donor's form sent. The offer keeps a record of that name | `giving.make_offer`, and every call | |
+| A new offer, or a change to one, is refused unless its good still has the name and unit that the donor's form sent. An offer keeps a record of the name that it was made under | src/giving.stet, and every call | That the form sends the name and unit that the typing was for, and doesn't put back what was typed for another |
 | Nothing is agreed once it's too late to use. A donor can't approve a lapsed request by giving a later date | Every call | |
 | Only an offer's donor and staff can open it. Other people's estimates use an agreed gift's quantity, months and cost, but never its donor, note or messages | src/access.stet and src/main.stet | That no reply tells an outsider more than the board's totals, and how much stock has each use-by month |
 

@@ -7,7 +7,7 @@ import ./account { joined, signed_in }
 import ./approving_changes { approve_with }
 import ./board
 import ./deciding { accept_now, ask_now, seen_by }
-import ./giving { item_seen_by, june, offer_of }
+import ./giving { item_of, item_seen_by, june, offer_of }
 import ./good { Note }
 import ./goods { Details, rice, staff_with_rice }
 import ./main { play }
@@ -104,6 +104,7 @@ fn guess(staff: TestClient, outsiders: [TestClient]) {
   terms = Terms { quantity: modest.offered, use_by: june, note: modest.note }
   for summary in staff.send(Server.offers.list()) {
     seen = Seen.of(Standing { id: summary.id, revision: 2, quantity: modest.asked, value: none })
+    item = item_of(staff, summary.id)
     for outsider in outsiders {
       for call in [
         Server.giving.approve(seen),
@@ -115,9 +116,9 @@ fn guess(staff: TestClient, outsiders: [TestClient]) {
         _ = outsider.post_call(call)
       }
 
-      _ = outsider.post_call(Server.giving.revise(summary.id, Edit.of(terms, terms)))
+      _ = outsider.post_call(Server.giving.revise(summary.id, item, Edit.of(terms, terms)))
       fewer = Edit.of(terms, Terms { ..terms, quantity: modest.asked })
-      _ = outsider.post_call(Server.giving.revise_and_approve(seen, fewer))
+      _ = outsider.post_call(Server.giving.revise_and_approve(seen, item, fewer))
       _ = outsider.post_call(Server.rivals.list(summary.id, modest.asked))
     }
   }

@@ -6,7 +6,7 @@ import ../share/amounts { Money, Prices }
 import ./account { joined, signed_in }
 import ./board
 import ./deciding { accept_now, ask_now, let_a_month_pass, race, seen_by }
-import ./giving { april, change_terms, june, may, offer_of, summary_of }
+import ./giving { april, change_terms, item_of, june, may, offer_of, summary_of }
 import ./goods { Details, change_good, rice, staff_with_rice }
 import ./holds { Request, request_for_300 }
 import ./main { play }
@@ -31,7 +31,7 @@ const costs_more =
 
 pub fn approve_with(donor: TestClient, id: Str, terms: Terms) {
   change = Edit.of(donor.send(Server.offers.one(id)).terms, terms)
-  _ = donor.send(Server.giving.revise_and_approve(seen_by(donor, id), change))
+  _ = donor.send(Server.giving.revise_and_approve(seen_by(donor, id), item_of(donor, id), change))
 }
 
 // The stage, the number that's shown as offered, and the saving.
@@ -74,7 +74,11 @@ test "a gift is planned by the date that was saved with its approval" {
 test "only the donor approves with a change, and only the number that's asked for" {
   play(() => {
     Request { staff, ann, id, .. } = request_for_300()
-    approving = Server.giving.revise_and_approve(seen_by(ann, id), Edit.of(offered, from_bay_2))
+    approving = Server.giving.revise_and_approve(
+      seen_by(ann, id),
+      item_of(ann, id),
+      Edit.of(offered, from_bay_2),
+    )
     expect staff.send(approving) fails e and e.kind is :forbidden
     expect joined("bo").send(approving) fails e and e.kind is :not_found
     for quantity in [299, 301, 500] {
@@ -158,8 +162,11 @@ test "whatever refuses a change refuses one that approves, for the same reason" 
       }
     }
 
-    seen = seen_by(ann, id)
-    for call in [Server.giving.revise(id, change), Server.giving.revise_and_approve(seen, change)] {
+    (seen, item) = (seen_by(ann, id), item_of(ann, id))
+    for call in [
+      Server.giving.revise(id, item, change),
+      Server.giving.revise_and_approve(seen, item, change),
+    ] {
       expect ann.send(call) fails e and e.message.contains(reason)
     }
 
@@ -180,7 +187,11 @@ test "a plain save never agrees a gift, or ends a request that it would have app
 test "an approval with a change counts once, even if the server crashes or its disk fails" {
   play(() => {
     Request { ann, id, .. } = request_for_300()
-    approving = Server.giving.revise_and_approve(seen_by(ann, id), Edit.of(offered, from_bay_2))
+    approving = Server.giving.revise_and_approve(
+      seen_by(ann, id),
+      item_of(ann, id),
+      Edit.of(offered, from_bay_2),
+    )
     same_call = ann.with_header("idempotency-key", "approval")
     _ = simulate(() => same_call.post_call(approving))
     expect same_call.send(approving) == from_bay_2
@@ -199,7 +210,11 @@ test "when an approval with a change crosses with a decision, just one of them s
   play(() => {
     Request { staff, ann, rice_id, id } = request_for_300()
     bos = offer_of(joined("bo"), rice_id, 300, june)
-    approving = Server.giving.revise_and_approve(seen_by(ann, id), Edit.of(offered, from_bay_2))
+    approving = Server.giving.revise_and_approve(
+      seen_by(ann, id),
+      item_of(ann, id),
+      Edit.of(offered, from_bay_2),
+    )
     (deciding, if_first) = each(
       (Server.deciding.ask_for_less(seen_by(staff, id), 200), ("asked", 500, 735)),
       (Server.deciding.accept(seen_by(staff, bos)), ("held", 500, -265)),

@@ -2,7 +2,7 @@ import calls { Edit }
 import tasks
 import server/scenarios { Reply, TestClient, kill, set_disk_fault, start, wait }
 import ./account { joined, signed_in }
-import ./giving { april, item_seen_by, june, may, offer_of, summary_of }
+import ./giving { april, item_of, item_seen_by, june, may, offer_of, summary_of }
 import ./goods { Details, change_good, rice, staff_with_rice }
 import ./main { play }
 import ./offer { Terms }
@@ -166,7 +166,11 @@ test "when an acceptance crosses with new terms, staff aren't held to terms that
     id = offer_of(ann, rice_id, 200, may)
     free = Terms { quantity: 200, use_by: may }
     accepting = Server.deciding.accept(seen_by(staff, id))
-    revising = Server.giving.revise(id, Edit.of(free, Terms { ..free, collection_cost: 900 }))
+    revising = Server.giving.revise(
+      id,
+      item_of(ann, id),
+      Edit.of(free, Terms { ..free, collection_cost: 900 }),
+    )
     replies = race(i => if i == 0 { staff.post_call(accepting) } else { ann.post_call(revising) })
     expect replies.count(it => it.status() == 200) == 1
 

@@ -14,6 +14,21 @@ import ./state { State }
 // typing, so the page sends this back.
 pub data Item { good_id: Text, name: Text, unit: Text }
 
+spec fn Item.is_current(self, db: State, good_id: Str) -> Bool {
+  db.goods.row(good_id) is some(listed) and listed.name == @name and listed.unit == @unit
+}
+
+// The code lets the page know that the donor has now been told.
+fn check_item(db: State, good_id: Str, typed_for: Seen<Item>) {
+  good = access.good(db, good_id)
+  typed_for.check_unchanged(
+    Item { good_id, name: good.name, unit: good.unit },
+    "This has changed to {good.unit} of {good.name}. Check your offer, and send it again.",
+  ) catch error {
+    fail error.with_code("good_changed")
+  }
+}
+
 export mutation make_offer(
   user: User,
   edit db: State,
@@ -21,11 +36,7 @@ export mutation make_offer(
   seen: Seen<Item>,
   terms: Terms,
 ) -> Text {
-  claim if succeeds {
-    db.goods.row(seen.value.good_id) is some(listed)
-      and listed.name == seen.value.name
-      and listed.unit == seen.value.unit
-  }
+  claim if succeeds { seen.value.is_current(db, seen.value.good_id) }
 
   // Making an offer agrees nothing.
   claim if succeeds {
@@ -44,14 +55,9 @@ export mutation make_offer(
     )
   }
 
-  good = access.good(db, good_id)
-  seen.check_unchanged(
-    Item { good_id, name: good.name, unit: good.unit },
-    "This has changed to {good.unit} of {good.name}. Check your offer, and send it again.",
-  )
-
+  check_item(db, good_id, seen)
   id = tx.new_id()
-  var made = Offer { good_id, terms, offered_as: good.name }
+  var made = Offer { good_id, terms, offered_as: access.good(db, good_id).name }
   event = Event { move: :propose(terms), message: "", user_id: user.id, at: tx.now }
   made.apply(event, months.first_usable(tx.now), id, none)
   db.offers.insert(id, Private(user.id, made))
@@ -64,8 +70,13 @@ export mutation revise(
   edit db: State,
   edit tx: Tx,
   id: Text,
+  item: Seen<Item>,
   change: Edit<Terms>,
 ) -> Terms {
+  claim if succeeds {
+    saved_offer(old db, id) is some(was) and item.value.is_current(old db, was.good_id)
+  }
+
   claim if succeeds {
     every good: Text {
       every offer: Text {
@@ -75,6 +86,7 @@ export mutation revise(
   }
 
   found = access.offer_as(:donor, db, user, id)
+  check_item(db, found.offer.good_id, item)
   terms = change.over(found.offer.terms)
 
   // Saving the form as it was mustn't end a request for a smaller amount.
@@ -98,8 +110,13 @@ export mutation revise_and_approve(
   edit db: State,
   edit tx: Tx,
   seen: Seen<Standing>,
+  item: Seen<Item>,
   change: Edit<Terms>,
 ) -> Terms {
+  claim if succeeds {
+    saved_offer(old db, seen.value.id) is some(was) and item.value.is_current(old db, was.good_id)
+  }
+
   // The gift is agreed on exactly the details that were sent, and no other offer changes.
   claim if succeeds {
     saved_offer(old db, seen.value.id) is some(was)
@@ -110,6 +127,7 @@ export mutation revise_and_approve(
   }
 
   found = access.offer_as(:donor, db, user, seen.value.id)
+  check_item(db, found.offer.good_id, item)
   terms = change.over(found.offer.terms)
   moves.change_and_approve(edit db, edit tx, found, seen, terms)
   terms

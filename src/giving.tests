@@ -22,6 +22,12 @@ pub fn item_seen_by(client: TestClient, good_id: Str) -> Seen<Item> {
   Seen.of(Item { good_id, name: good.name, unit: good.unit })
 }
 
+// The same, on the form for changing an offer.
+pub fn item_of(donor: TestClient, id: Str) -> Seen<Item> {
+  summary = donor.send(Server.offers.one(id)).summary
+  Seen.of(Item { good_id: summary.good_id, name: summary.good, unit: summary.unit })
+}
+
 pub fn offer_of(
   donor: TestClient,
   good_id: Str,
@@ -76,7 +82,8 @@ test "a good's unit can't change under an offer" {
 }
 
 pub fn change_terms(donor: TestClient, id: Str, terms: Terms) {
-  _ = donor.send(Server.giving.revise(id, Edit.of(donor.send(Server.offers.one(id)).terms, terms)))
+  change = Edit.of(donor.send(Server.offers.one(id)).terms, terms)
+  _ = donor.send(Server.giving.revise(id, item_of(donor, id), change))
 }
 
 test "no term of an offer changes while its good is closed, even once it has lapsed" {
@@ -289,7 +296,8 @@ test "staff can't change an offer, and nor can its donor once it's accepted" wit
     ((staff, rice_id), ann) = (staff_with_rice(), joined("ann"))
     id = offer_of(ann, rice_id, 500, june)
     fewer = Edit.of(Terms { quantity: 500, use_by: june }, Terms { quantity: 5, use_by: june })
-    expect staff.send(Server.giving.revise(id, fewer)) fails e and e.kind is :forbidden
+    expect staff.send(Server.giving.revise(id, item_of(ann, id), fewer)) fails e
+      and e.kind is :forbidden
 
     tab = ann.open_tab("/offers/{id}/edit")
     tab.type("Collection cost ($)", "900")

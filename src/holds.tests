@@ -6,7 +6,7 @@ import ../share/amounts { Money }
 import ./account { joined, signed_in }
 import ./board
 import ./deciding { accept_now, ask_now, let_a_month_pass, race, seen_by }
-import ./giving { april, june, offer_of, summary_of }
+import ./giving { april, item_of, june, offer_of, summary_of }
 import ./goods { Details, change_good, rice, staff_with_rice }
 import ./main { play }
 import ./offer { Terms }
@@ -135,7 +135,7 @@ test "a hold stops no other move, even from a donor's screen that's from before 
       1 => (ann.post_call(Server.giving.withdraw(before)), "withdrawn")
       2 => {
         later = Edit.of(terms, Terms { ..terms, use_by: june + 3 })
-        (ann.post_call(Server.giving.revise(id, later)), "waiting")
+        (ann.post_call(Server.giving.revise(id, item_of(ann, id), later)), "waiting")
       }
       3 => (staff.post_call(Server.deciding.accept(seen_by(staff, id))), "agreed")
       else => (staff.post_call(Server.deciding.decline(seen_by(staff, id))), "declined")

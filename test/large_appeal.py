@@ -95,14 +95,14 @@ def approve_with_last_change(staff, donor, item, use_by):
     offer_id = donor("giving/make_offer", seen=item, terms=terms)
     for cost in range(1, CHANGES):
         change = {"was": terms, "now": terms | {"collection_cost": cost}}
-        terms = donor("giving/revise", id=offer_id, change=change)
+        terms = donor("giving/revise", id=offer_id, item=item, change=change)
 
     fewer = MILLION - 1
     staff("deciding/ask_for_less", seen=staff("offers/one", id=offer_id)["standing"], quantity=fewer)
     started = time.monotonic()
     seen = donor("offers/one", id=offer_id)["standing"]
     change = {"was": terms, "now": terms | {"quantity": fewer, "collection_cost": 2}}
-    donor("giving/revise_and_approve", seen=seen, change=change)
+    donor("giving/revise_and_approve", seen=seen, item=item, change=change)
     seconds = time.monotonic() - started
     print(f"Opening the form and approving took {seconds:.3f} s.")
     gift = staff("offers/one", id=offer_id)["summary"]

@@ -1,5 +1,5 @@
 // The screens where a donor makes an offer and changes one. Each values it as they type.
-import calls
+import calls { CallError, Seen }
 import editing { Draft }
 import router
 import widgets/toasts
@@ -22,7 +22,7 @@ view NewOffer(id: Text) at "/goods/{id}/offer" in WidePage {
   live donor = await Server.account.my_name()
   live wanted = await Server.board.wanted(id)
   live good = @wanted.details
-  live decision = calls.deciding_on(Item { good_id: id, name: @good.name, unit: @good.unit })
+  live typing = typing_for(Item { good_id: id, name: @good.name, unit: @good.unit })
   var draft = Draft<Terms>.blank()
 
   <title>"Offer {@good.name}"</title>
@@ -36,13 +36,17 @@ view NewOffer(id: Text) at "/goods/{id}/offer" in WidePage {
       edits={edit @draft}
       key={id}
       on.submit={
-        offer_id = await Server.giving.make_offer(@decision.seen, form)
+        offer_id = await Server.giving.make_offer(@typing.seen, form) catch error {
+          @typing.refused(error)
+          fail error
+        }
+
         toasts.show("Thank you. Your offer has been sent.", kind: :success)
         router.push("/offers/{offer_id}")
       }
     >
       <h2>"An offer from {@donor}"</h2>
-      <TermsFields terms={edit @draft} outlook={@wanted.outlook} unit={@good.unit}/>
+      <TermsFields terms={edit @draft} outlook={@wanted.outlook} typing={@typing}/>
       <footer>
         <button class="primary">"Send offer"</button>
         <button type="button" on.click={router.push("/")}>"Cancel"</button>
@@ -56,6 +60,8 @@ view EditOffer(id: Text) at "/offers/{id}/edit" in WidePage {
   live review = await Server.offers.one(id)
   live unit = @review.summary.unit
   live decision = calls.deciding_on(@review.standing)
+  live typing =
+    typing_for(Item { good_id: @review.summary.good_id, name: @review.summary.good, unit: @unit })
   var draft = Draft.of(@review.terms)
 
   // The button's words and its call both go by this, as it was drawn.
@@ -76,17 +82,22 @@ view EditOffer(id: Text) at "/offers/{id}/edit" in WidePage {
       edits={edit @draft}
       key={id}
       on.submit={
-        if effect is :approves {
-          await Server.giving.revise_and_approve(@decision.seen, form)
-        } else {
-          await Server.giving.revise(id, form)
+        {
+          if effect is :approves {
+            await Server.giving.revise_and_approve(@decision.seen, @typing.seen, form)
+          } else {
+            await Server.giving.revise(id, @typing.seen, form)
+          }
+        } catch error {
+          @typing.refused(error)
+          fail error
         }
 
         router.push("/offers/{id}")
       }
     >
       <h2>"Change your offer"</h2>
-      <TermsFields terms={edit @draft} outlook={@review.outlook} unit={@unit}/>
+      <TermsFields terms={edit @draft} outlook={@review.outlook} typing={@typing}/>
       if effect is :costs_more {
         <p class="alert warning" role="status">
           "That's more to collect than the {money(@review.terms.collection_cost)} that we saw when we asked, so staff will decide afresh."
@@ -138,12 +149,49 @@ fn effect_of(typed: Terms?, review: Review) -> Effect {
   if estimate.saving >= enough { :approves } else { :saves_too_little }
 }
 
-view TermsFields(edit terms: Draft<Terms>, outlook: List<MonthNeed>, unit: Str) {
-  <Field label="How many {unit}" inputmode="numeric" value={edit @terms.quantity} required/>
+// Tracks which names and units of a good a form has been filled in for. `calls.deciding_on` won't
+// do, since it takes a change that comes with signing in again for the donor's own.
+helper typing_for(item: Item) {
+  var typed_for: List<Item> = [item]
+  pub live shown = item
+
+  // allow(unchecked-edit): If any typing was for something else, the server refuses it and says so.
+  pub live seen = Seen.of(@typed_for.first_where(it => it != item) else item)
+
+  // Stet puts no typing back once a field's handler has changed a list, so a mixture never returns.
+  pub fn typed() {
+    if not @typed_for.has(item) { @typed_for.push(item) }
+  }
+
+  pub fn refused(error: CallError) {
+    if error.code == "good_changed" { @typed_for = [item] }
+  }
+}
+
+// After Back or a reload, Stet only puts typing back in a field of the same name. So each field is
+// named after the good, and what was typed for another name or unit is just quoted in a notice.
+view TermsFields(edit terms: Draft<Terms>, outlook: List<MonthNeed>, typing: typing_for) {
+  live unit = typing.shown.unit
+  live what = "{@unit} of {typing.shown.name}"
+
+  <Field
+    label="How many {@unit}"
+    name="quantity-{@what}"
+    inputmode="numeric"
+    value={edit @terms.quantity}
+    on.input={typing.typed()}
+    required
+  />
   <div>
     <label>
       "Use by the end of"
-      <select aria-label="Use by the end of" value={edit @terms.use_by} required>
+      <select
+        aria-label="Use by the end of"
+        name="use_by-{@what}"
+        value={edit @terms.use_by}
+        on.input={typing.typed()}
+        required
+      >
         <option value="">"Choose a month"</option>
         if @terms.use_by.value() is some(given) and outlook.all(it => it.month > given) {
           <option value="{given}">"{words.month(given)} (too soon)"</option>
@@ -161,12 +209,16 @@ view TermsFields(edit terms: Draft<Terms>, outlook: List<MonthNeed>, unit: Str) 
     label="Collection cost ($)"
     hint="What we'd pay to fetch it, or 0 if you'll deliver."
     inputmode="decimal"
+    name="collection_cost-{@what}"
     value={edit @terms.collection_cost}
+    on.input={typing.typed()}
   />
   <label>
     "Anything else we should know (optional)"
     <textarea
+      name="note-{@what}"
       value={edit @terms.note}
+      on.input={typing.typed()}
       placeholder="Its brand and condition, and where to collect it"
     ></textarea>
   </label>
