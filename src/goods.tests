@@ -15,6 +15,8 @@ pub fn rice() -> Details {
   }
 }
 
+fn named(name: Str) -> Details { Details { ..rice(), name } }
+
 // Returns a member of staff, and the id of the rice that they've listed.
 pub fn staff_with_rice() -> (TestClient, Text) {
   staff = signed_in("admin")
@@ -73,6 +75,23 @@ test "a second space doesn't make another good" {
     _ = staff.send(Server.goods.add(Details { ..rice(), name: "Brown rice" }))
     again = Details { ..rice(), name: "Brown  rice" }
     expect staff.send(Server.goods.add(again)) fails e and e.message.contains("already listed")
+  })
+}
+
+test "a curly apostrophe or a missing space doesn't make another good, but a missing point does" {
+  play(() => {
+    staff = signed_in("admin")
+    ids = ["Children's coats", "Rice 5 lb", "Oil 1.5 l"].map(
+      name => staff.send(Server.goods.add(named(name)))
+    )
+    again = named(each("Children’s coats", "Rice 5lb"))
+    expect staff.send(Server.goods.add(again)) fails e and e.message.contains("already listed")
+    expect change_good(staff, ids[2], again) fails e and e.message.contains("already listed")
+
+    _ = staff.send(Server.goods.add(named("Oil 15 l")))
+    change_good(staff, ids[1], named("Rice 5lb"))
+    expect staff.send(Server.board.overview()).goods.map(it => Text(it.details.name))
+      == ["Children's coats", "Rice 5lb", "Oil 1.5 l", "Oil 15 l"]
   })
 }
 
