@@ -131,18 +131,56 @@ test "names that read alike are one good, and names that don't are two" (
   gap = gaps.map(it => "{it.0.text}{it.1.text}").join("")
   brown = if is_upper { "BRO{hidden.text}WN" } else { "bro{hidden.text}wn" }
   check_name_is_free(db, "new", "{brown}{gap}rice{gap}flour")
-  if gaps.is_empty() {
-    check_name_is_free(db, "new", "{brown}rice")
-  } else {
-    again: Text = each("{brown}{gap}rice", "{gap}{brown}{gap}rice{gap}")
-    expect check_name_is_free(db, "new", again) fails e and e.message.contains("already listed")
+  again: Text = each("{brown}{gap}rice", "{gap}{brown}{gap}rice{gap}")
+  expect check_name_is_free(db, "new", again) fails e and e.message.contains("already listed")
+}
+
+// What a name is made of, and the ways of writing each, between bars.
+table Sign   | spellings: Str {
+  letter     | "s|S"
+  accented   | "é|É|e\u{301}"
+  digit      | "5"
+  apostrophe | "'|’|‘|‚|‛|ʼ"
+  quote      | "\"|”|“|„|\u{201f}"
+  point      | "."
+  comma      | ","
+  hyphen     | "-"
+  dash       | "–"
+}
+
+data Writing { spelling: u8, gap: Gap?, hidden: Invisible }
+
+fn written(sign: Sign, how: Writing) -> Text {
+  spellings = sign.spellings.split('|').list()
+  "{spellings[Int(how.spelling) % spellings.size]}{how.gap?.text else ""}{how.hidden.text}"
+}
+
+test "two names are one good just when they have the same signs, however those are written" (
+  signs: List<(Sign, Writing, Writing)>,
+  how: Writing,
+) {
+  shared = signs[..min(signs.size, 10)]
+  (first, second) = (shared.map(it => written(it.0, it.1)), shared.map(it => written(it.0, it.2)))
+  listed = each(Sign.all)
+  db = listing([
+    "Oil{written(listed, Writing { spelling: 0, gap: none, hidden: :nothing })}{first.join("")}",
+  ])
+  check_name_is_free(db, "new", "Oil{second.join("")}")
+  for sign in Sign.all {
+    name: Text = "Oil{written(sign, how)}{second.join("")}"
+    if sign == listed {
+      expect check_name_is_free(db, "new", name) fails e and e.message.contains("already listed")
+    } else {
+      check_name_is_free(db, "new", name)
+    }
   }
 }
 
 test "a good that was saved beside its like can keep its name, but no third can join them" {
-  db = listing(["Brown rice", "Brown  rice"])
-  check_name_is_free(db, "Brown  rice", "Brown  rice")
-  expect check_name_is_free(db, "new", "Brown  rice") fails _
+  twin = each("Cook's  rice", "Cook’s rice", "Cook'srice")
+  db = listing(["Cook's rice", twin])
+  for name in ["Cook's rice", twin] { check_name_is_free(db, name, name) }
+  expect check_name_is_free(db, "new", twin) fails _
 }
 
 test "an edit from a screen that's behind doesn't undo a colleague's" {
