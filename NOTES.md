@@ -85,7 +85,8 @@ A hold tells a donor nothing of anyone else's offer that the board doesn't. Only
 - A donor who comes back to either form gets their typing put back only if it was all for the name and unit that the good now has. Otherwise a notice quotes its text.
 - A donor's form for changing an offer shows no estimate once that offer is agreed.
 - A gift that falls through counts for nothing.
-- Two goods can't have the same name, since their gifts could then be credited with the same need. Case, extra spaces and invisible characters don't make a name different.
+- Two goods can't have the same name, since their gifts could then be credited with the same need. Case, spaces and invisible characters don't make a name different, and curly apostrophes and quotation marks are read as straight ones. Other punctuation counts.
+- Saved goods that are alike stay, and can be edited and closed. Each can keep its name exactly as it is, but a new name has to differ from every other good's.
 - The board's totals are public, so someone who watches them can work out the size, value and use-by month of a gift as it's agreed, but not who gave it.
 - A donor is mailed when staff accept, decline, ask for less or record that a gift fell through. Staff get no mail, but see a count of the offers to decide.
 - Staff can't make offers.

@@ -93,6 +93,8 @@ The page uses Stet's look, data_table, tabs, dialog, toasts, tooltips, list_keys
 
 ## Known limits
 
+Staff have to spot most duplicate goods themselves. A name is only refused if it's the same as another apart from case, spaces, invisible characters, and whether its apostrophes and quotation marks are curly. So "Rice 5lb" is refused beside "Rice 5 lb", but "Rice, 5 lb" and "5 lb rice" are taken, and each has a need of its own.
+
 A monthly use that's saved while the server's clock runs ahead starts late, in the month after the one on that clock. Until then the board gives the new figure, but offers are valued at the old one, and saving the same figure again changes nothing. To mend it, put the clock right, save any other figure, and then save the one that you want. It then applies from next month.
 
 A gift that's agreed while the clock runs ahead starts late too, and the months before it count as settled. Once the clock is put right, new gifts can take what's unmet in those months, but can't push other gifts out of them. To mend it, record that the gift fell through, and have its donor offer it again.

@@ -67,12 +67,22 @@ fn check_name_is_free(db: State, id: Str, name: Str) {
   }
 }
 
-// A name without its case, its spacing or its invisible characters, which don't tell goods apart.
+// A name without its case, its spaces, its invisible characters or the curl of its quotation marks,
+// which don't tell goods apart.
 fn as_read(name: Str) -> Text {
   var visible = ""
   for c in name.chars {
     if not unicode.is_default_ignorable(c) { visible.push_char(c) }
   }
 
-  unicode.name_key(unicode.words(visible).join(" "))
+  var key = ""
+  for c in unicode.name_key(unicode.words(visible).join("")).chars {
+    match c {
+      '‘' | '’' | '‚' | '‛' | 'ʼ' => key.add("'")
+      '“' | '”' | '„' | '\u{201f}' => key.add("\"")
+      else => key.push_char(c)
+    }
+  }
+
+  key
 }
