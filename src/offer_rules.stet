@@ -63,6 +63,14 @@ pub fn check(before: State, after: State, edit tx: Tx) {
   )
   proved require kept_cost
 
+  can_answer = after.offers.all_changes(before.offers, (_, _, new_row) => {
+    saved = new_row else return true
+    awaits_no_disabled_donor(saved, tx)
+  })
+
+  kept_reach = tx.keeps_rule("a disabled donor is never asked for less", can_answer)
+  proved require kept_reach
+
   // The limits are written out here, so that a slip in the code's constants can't raise them.
   kept_terms = tx.keeps_rule(
     "terms change at most 20 times, and not while their good is closed",
@@ -192,6 +200,11 @@ fn keeps_cost_down(change: OfferEdit) -> Bool {
     or change.now.status is :waiting
 }
 
+// This is only asked of an offer that has changed, so a request that was already made can stand.
+fn awaits_no_disabled_donor(saved: Private<Offer>, tx: Tx) -> Bool {
+  opened(saved).status is not :asked(_) or tx.members.get(saved.owner)?.disabled != true
+}
+
 fn may_change_terms(change: OfferEdit, before: State) -> Bool {
   OfferEdit { was, now, .. } = change
   if now.terms == was.terms { return true }
@@ -222,6 +235,7 @@ pub spec fn is_allowed_edit(before: State, after: State, tx: Tx, id: Str) -> Boo
   after.offers.differs_only_at(before.offers, id)
     and saved.owner == previous.owner
     and change.is_allowed(before)
+    and awaits_no_disabled_donor(saved, tx)
 }
 
 pub spec fn OfferEdit.is_allowed(self, before: State) -> Bool {
