@@ -91,6 +91,11 @@ A hold tells a donor nothing of anyone else's offer that the board doesn't. Only
 - A donor is mailed when staff accept, decline, ask for less or record that a gift fell through. Staff get no mail, but see a count of the offers to decide.
 - Staff can't make offers.
 
+### A disabled donor
+- Staff see "Donor disabled" on each of their open offers, even a lapsed one, in the list and on its page. The page says that they won't be mailed.
+- Asking them for less is refused, with the reason. Staff can still accept the whole or decline. A request that stands stays, and so do their agreed gifts.
+- Enabling them ends all that, and sends no old mail, even one that was deferred before they were disabled.
+
 ### Changing an offer while less is asked for
 - The form says what we've asked for. A change to exactly that quantity is the donor's approval, if it doesn't raise the collection cost, it would save at least what it did when staff last asked, and the offer hasn't lapsed. The gift is agreed at once, with the use-by month, collection cost and note that were saved.
 - Any other change ends the request, and goes to staff. That includes the number that we asked for, if it costs even a cent more to collect or would save less. The button then stays "Save changes", and the form says why.

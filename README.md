@@ -38,6 +38,7 @@ The proofs are of the server's rules and of the arithmetic. These gaps apply to 
 | "Save changes" never agrees a gift. Approving on that form agrees exactly the details that were sent, and changes no other offer. The history gains the change and then the approval, both by the donor | `revise` and `revise_and_approve`, in src/giving.stet | That the button reads Approve just when that would go through |
 | A request is on hold just while it would save less than was recorded, unless the offer has lapsed | `appraisal.stage` | Whose list it's counted in, and that a hold sends no mail |
 | An open offer can always be declined or withdrawn. Until it lapses it can be accepted, and a request that isn't on hold can be approved on the offer's own page. No limit on donors stops those, but approving with a change is refused whenever a change would be | `Offer.apply`, in src/offer.stet | That the rest of the server lets those through, even for a closed good, and refuses one from a screen that's out of date. That a request can always be turned down |
+| A disabled donor is never asked for less | Every call | That staff see "Donor disabled", and can still accept or decline |
 | Only accepting or approving makes an agreement. A request is for just the number that staff gave. Every other step, such as declining, does what it says, and each is added to the history | `Offer.apply` | That an entry has the right author and message |
 | Only the donor changes an offer's terms, and only while it's open. An agreement can fall through, but can't be altered. No offer is deleted, and its history only grows | Every call | |
 | An offer's terms don't change while its good is closed, or more than 20 times. A donor makes at most 100 offers in a day | Every call | Counting those changes and offers |
@@ -79,7 +80,7 @@ Everything on the page, the totals, the download, the mail and accounts.
 - **Scenes** read back the figures and charts, and try the keyboard, mistyped numbers, stale screens, lost replies, crashes, lapsed offers, a clock that's put back, and strangers who call the server directly.
 - **A plain model** plans afresh each month, and follows each unit. Each gift's months and saving, and the storeroom plan, have to match it over generated histories, in some of which the clock is put back. So do the report, the board, the list of offers and the holds, after each of 50 steps in which months pass, goods are edited and gifts fall through while requests stand. It also says which button the form for changing an offer has to show.
 - **Privacy** is tested by playing a scene in two worlds, and comparing all that another donor or a visitor is sent. The worlds differ in a waiting offer's terms, who gave an agreed gift, the notes, staff's messages, the numbers that are asked for, and whose offer caused a hold. Timing and mail aren't compared.
-- **Eight races** each run nearly 300 times, with different head starts, disk speeds and orders of tasks. That's a sample of the orders, and not all of them. Another test sends four offers at once, at the daily limit.
+- **Nine races** each run nearly 300 times, with different head starts, disk speeds and orders of tasks. That's a sample of the orders, and not all of them. Another test sends four offers at once, at the daily limit.
 - **Layout** is measured in Chromium at four widths, to see that no words are cut off.
 - **A script** runs 500 gifts of one good through the built server, 60 that each push back all the rest, and an approval that's an offer's 20th change. No test opens an older build's data, but a gift's months and saving are never saved, so it's always planned by today's rules.
 

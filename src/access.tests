@@ -211,7 +211,7 @@ test "a donor can't tell whose offer has put their request on hold, or what it w
 // List what a lower role may use after `except`, so that a route that's added later is refused too.
 const only_for_admins = """
   /_calls/people/* except /_calls/people/list /_calls/people/invite /_calls/people/withdraw
-  /_calls/people/set_disabled /_calls/people/email_of
+  /_calls/people/set_disabled /_calls/people/email_of /_calls/people/disabled_ids
   """
 
 // This is called for each of two users, on one server. If the test can't make an export work, it

@@ -3,6 +3,7 @@ import test_tabs { BrowserTab, css }
 import server/scenarios
 import ./account { joined }
 import ./deciding { accept_now, ask_now }
+import ./disabled_donors { set_donor_disabled }
 import ./giving { april, june, offer_of }
 import ./goods { Details, change_good, rice, staff_with_rice }
 import ./main { play }
@@ -60,6 +61,7 @@ test "no screen cuts off its words, on a desk or on a phone" {
     long_name = "Long-grain white rice, unopened, in bags of five pounds each"
     change_good(staff, rice_id, Details { ..rice(), name: long_name })
 
+    set_donor_disabled(staff, "ann", true)
     offers: List<Text> = ["/offers", "/offers/{held}", "/offers/{gift}"]
     for_staff: List<Text> = [
       "/",

@@ -69,6 +69,10 @@ pub fn save(edit db: State, edit tx: Tx, found: Found, move: Move, message: Note
     found.offer.is_open() and crediting.saved_offer(db, found.id)?.status == :waiting
   }
 
+  if move is :ask(_) and tx.members.get(found.donor_id)?.disabled == true {
+    fail calls.invalid("This donor is disabled, so they couldn't sign in to approve a smaller amount.")
+  }
+
   event = Event { move, message, user_id: tx.user_id, at: tx.now }
   moved = after_event(db, found.offer, event, tx.new_id())
   db.offers.put(found.id, Private(found.donor_id, moved))
@@ -137,6 +141,7 @@ fn after_event(db: State, was: Offer, event: Event, new_id: Str) -> Offer {
   }
 
   claim if succeeds { result.history == was.history + [event] }
+  claim if succeeds and result.status is :asked(_) { event.move is :ask(_) }
   claim if succeeds and event.move is :propose(terms) {
     was.is_open()
       and result.status is :waiting

@@ -41,6 +41,9 @@ pub fn queue(edit tx: Tx, found: Found, good: Good, move: Move, message: Str) {
   })
 }
 
+// A disabled donor's mail is dropped at its next try, which may not come until they're enabled.
+pub fn drop_unsent(edit tx: Tx, donor_id: Str) { Notices {}.remove_for(edit tx, donor_id) }
+
 // Sends the notices until the server stops. account_mail.stet logs what's wrong with the settings.
 pub fn send_notices() {
   (mailer, site_url) = (mail_settings.mailer(), mail_settings.site_url()) catch _ { return }

@@ -17,6 +17,7 @@ import ./state { State }
 // less. Only staff get `asked_saving`, and only while that request is on hold.
 pub data Summary {
   key id: Text,
+  donor_id: Text,
   donor: Text,
   good_id: Text,
   good: Text,
@@ -38,6 +39,7 @@ fn summarize(db: State, found: Found, plan: Plan) -> Summary {
   stage = appraisal.stage(found.offer, plan)
   Summary {
     id: found.id,
+    donor_id: found.donor_id,
     donor: account.name_of(db, found.donor_id),
     good_id: found.offer.good_id,
     good: plan.good.name,
@@ -87,7 +89,6 @@ pub data Entry { author: Text, move: Move, message: Text, at: Moment }
 pub data Review {
   summary: Summary,
   standing: Standing,
-  donor_id: Text,
   old_name: Text?,  // The good's name when the offer was made, if it now has another.
   terms: Terms,
   prices: Prices,
@@ -111,7 +112,6 @@ export query one(user: User, db: State, now: Now, id: Text) -> Review {
   Review {
     summary,
     standing: moves.standing(found, plan),
-    donor_id: found.donor_id,
     old_name: if found.offer.offered_as is some(name) and name != plan.good.name {
       Text(name)
     } else {

@@ -11,6 +11,7 @@ import server/password_reset
 import ./account
 import ./account { UserName }
 import ./account_mail
+import ./offer_mail
 import ./roles
 import ./roles { Role }
 import ./state { database, State }
@@ -54,6 +55,11 @@ export query email_of(_: Staff, id: Text) -> Text {
   database.members().get(id)?.name else fail calls.not_found()
 }
 
+// This is a query of its own, since one that takes the State can't read accounts.
+export query disabled_ids(_: Staff) -> List<Text> {
+  database.members().list().items.filter(it => it.disabled).map(it => it.id)
+}
+
 // Adds a member, and mails them a link. Until they've used it, inviting them again sends a new one.
 // Checking the mail settings needs a port, which a transaction can't use. So this returns `After`,
 // and Invitation's `save` is the transaction.
@@ -95,6 +101,7 @@ export mutation set_disabled(
   if is_disabled {
     members.disable(edit tx, id, members.as_staff(staff), database)
   } else {
+    if tx.members.get(id)?.disabled == true { offer_mail.drop_unsent(edit tx, id) }
     members.enable(edit tx, id, members.as_staff(staff), database)
   }
 }

@@ -5,11 +5,11 @@ import server/scenarios { TestClient, becomes_true, wait }
 import ../share/amounts { Prices }
 import ./account { joined, sign_in_by_form, signed_in }
 import ./deciding { ask_now }
+import ./disabled_donors { set_donor_disabled }
 import ./giving { june, offer_of }
 import ./goods { Details, change_good, rice }
 import ./main { play }
 import ./offers
-import ./people { id_of }
 
 with scenarios, test_tabs
 
@@ -95,10 +95,7 @@ fn edited(good: Details, part: Edited) -> Details {
 
 // Disabling someone ends their session.
 fn sign_in_again(staff: TestClient, tab: BrowserTab, meanwhile: fn()) {
-  for is_disabled in [true, false] {
-    staff.send(Server.people.set_disabled(id_of(staff, "ann"), is_disabled))
-  }
-
+  for is_disabled in [true, false] { set_donor_disabled(staff, "ann", is_disabled) }
   expect becomes_true(1m, () => tab.is_visible("Your session has ended."))
   meanwhile()
   sign_in_by_form(tab, "ann", "a-password")

@@ -6,6 +6,7 @@ import ../../share/valuation
 import ../../src/offers { Review }
 import ../../src/people
 import ./decision_form { DecisionForm, Intent }
+import ./disabled_donor { IfDonorDisabled }
 import ./estimate_card { EstimateCard }
 import ./history { History }
 import ./next_step { NextStep }
@@ -37,10 +38,18 @@ view OfferScreen(id: Text) at "/offers/{id}" in WidePage {
     <div class="row">
       <StageBadge stage={@summary.stage} party={@summary.party}/>
       if @summary.party is :staff {
-        <MailLink donor_id={@review.donor_id}/>
+        <MailLink donor_id={@summary.donor_id}/>
       }
     </div>
   </header>
+  if @summary.party is :staff {
+    <IfDonorDisabled summary={@summary}>
+      <div class="alert danger donor-disabled" role="status">
+        <strong>"Donor disabled"</strong>
+        <p>"They can't sign in, so you can't ask for less. Whatever you decide, they won't be mailed."</p>
+      </div>
+    </IfDonorDisabled>
+  }
   if @summary.party is :staff and not @review.terms.note.is_blank() {
     <blockquote class="message">{@review.terms.note}</blockquote>
   }

@@ -4,6 +4,7 @@ import widgets/tabs
 import ../../src/account
 import ../../src/appraisal { Stage }
 import ../../src/offers { Summary }
+import ./disabled_donor { IfDonorDisabled }
 import ./shell { WidePage }
 import ./stage_badge { StageBadge }
 import ./words { money, units }
@@ -93,7 +94,12 @@ view OfferCell(row: Summary, field: Str) {
   match field {
     "good" => {
       <a class="row-link" href="/offers/{row.id}">{row.good}</a>
-      if row.party is :staff { <small class="under">{row.donor}</small> }
+      if row.party is :staff {
+        <small class="under">{row.donor}</small>
+        <IfDonorDisabled summary={row}>
+          <span class="badge danger donor-disabled">"Donor disabled"</span>
+        </IfDonorDisabled>
+      }
     }
     "stage" => <StageBadge stage={row.stage} party={row.party}/>
     "quantity" => <span>
