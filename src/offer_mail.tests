@@ -1,7 +1,11 @@
-import server/scenarios { Checkpoint, checkpoint, kill, last_as_reply, set_peer, start, wait }
+import random
+import server/scenarios {
+  Checkpoint, PeerResponse, checkpoint, kill, last_as_reply, listen_at, move_clock, set_peer, start,
+  wait, write,
+}
 import ./account { joined }
 import ./deciding { accept_now, ask_now, seen_by }
-import ./giving { june, offer_of }
+import ./giving { june, offer_of, summary_of }
 import ./goods { staff_with_rice }
 import ./main { play }
 
@@ -76,5 +80,91 @@ test "a deferred mail is still sent after a step that sends none, or news of ano
     wait(1h)
     expect news_since(since)
       == [declines, "We've accepted your offer of 500 bags of Rice. Thank you!"]
+  })
+}
+
+const relay_moods: List<PeerResponse> = [:ok, :status(451), :down, :drop, :stall, :slow(20s)]
+
+test "whatever the relay does, an offer's news never goes backward, and the latest arrives" (
+  seed: u64,
+) with scenarios {
+  set_time_limit(2m)
+  play(() => {
+    ((staff, rice_id), ann) = (staff_with_rice(), joined("ann"))
+    (ids, since) = ([0, 1].map(_ => offer_of(ann, rice_id, 500, june)), checkpoint())
+
+    // Each mail ends with the number of its step. `latest` has each offer's last.
+    var rng = random.new(seed), latest = Map<Text, Int>()
+    for step in 0..10 {
+      set_peer("smtp", relay_moods[rng.below(relay_moods.size)], optional: true)
+      id = ids[rng.below(2)]
+      (seen, stage, number) = (seen_by(staff, id), summary_of(staff, id).stage, "{step}")
+      match (stage, rng.below(8)) {
+        (:agreed, _) => staff.send(Server.deciding.set_received(seen, true))
+        (:received | :declined, _) => {}
+        (:asked, 0) => ann.send(Server.giving.keep_whole(seen_by(ann, id)))
+        (_, choice) => {
+          staff.send(match choice {
+            1 => Server.deciding.accept(seen, number)
+            2 => Server.deciding.decline(seen, number)
+            else => Server.deciding.ask_for_less(seen, 1 + rng.below(2), number)
+          })
+
+          latest[id] = step
+        }
+      }
+
+      match rng.below(6) {
+        0 => {
+          kill()
+          start([])
+        }
+        1 => move_clock(-10m)
+        2 => wait(6m, jumps: 10)
+        3 => {}
+        else => wait(2s)
+      }
+    }
+
+    set_peer("smtp", :ok, optional: true)
+    wait(3h)
+    for id, last in latest {
+      mails = since.outgoing_calls("MAIL ann@example.com").filter(it => it.body.contains(id))
+      steps = mails.flat_map(it => it.body.lines().filter_map(line => line.to_int()))
+      expect steps == steps.sorted() and steps.last() == last
+    }
+  })
+}
+
+// Two mails that the relay has at once could leave it in either order.
+test "later news waits until the relay has answered for the earlier" with scenarios {
+  play(() => {
+    ((staff, rice_id), ann) = (staff_with_rice(), joined("ann"))
+    (id, since) = (offer_of(ann, rice_id, 500, june), checkpoint())
+    set_peer("smtp", :slow(20s))
+    ask_now(staff, id, 300)
+    wait(2s)
+    ask_now(staff, id, 200)
+    wait(15s)
+    expect news_since(since).size == 1
+    wait(1m)
+    expect news_since(since)[1..] == [asks_for_200]
+  })
+}
+
+test "a mail isn't completed if later news comes while the relay is slow to start" with scenarios {
+  play(() => {
+    ((staff, rice_id), ann) = (staff_with_rice(), joined("ann"))
+    id = offer_of(ann, rice_id, 500, june)
+    kill()
+    listen_at("relay", 2525)
+    start(["SMTP=127.0.0.1:2525"])
+    ask_now(staff, id, 300)
+    _ = write("relay", "220 relay\r\n", 2s)
+    is_overtaken = each(true, false)
+    if is_overtaken { ask_now(staff, id, 200) }
+    for _ in ["EHLO", "MAIL", "RCPT"] { _ = write("relay", "250 OK\r\n", 2s) }
+    letter = write("relay", "354 Go on\r\n", 2s).map(it => it.body).join("")
+    expect letter.ends_with("\r\n.\r\n") == not is_overtaken
   })
 }
