@@ -30,6 +30,9 @@ None.
 - An offer's terms are changed at most 20 times.
 - No limit ever stops approving on the offer's own page, turning down or withdrawing, and saved data that's over a limit still opens.
 
+### Mail
+- A donor is never sent older news of an offer after newer news of it.
+
 ### Who may see and do what
 A hold tells a donor nothing of anyone else's offer that the board doesn't. Only staff see the storeroom plan. How much agreed stock has each use-by month may be public, but never whose it is.
 
@@ -89,6 +92,7 @@ A hold tells a donor nothing of anyone else's offer that the board doesn't. Only
 - Saved goods that are alike stay, and can be edited and closed. Each can keep its name exactly as it is, but a new name has to differ from every other good's.
 - The board's totals are public, so someone who watches them can work out the size, value and use-by month of a gift as it's agreed, but not who gave it.
 - A donor is mailed when staff accept, decline, ask for less or record that a gift fell through. Staff get no mail, but see a count of the offers to decide.
+- A mail that's still waiting to go is dropped once a later one about the same offer is called for. A step that sends no mail drops none. A donor's mails go to the relay one at a time.
 - Staff can't make offers.
 
 ### A disabled donor

@@ -44,7 +44,7 @@ The proofs are of the server's rules and of the arithmetic. These gaps apply to 
 | An offer's terms don't change while its good is closed, or more than 20 times. A donor makes at most 100 offers in a day | Every call | Counting those changes and offers |
 | A new offer, or a change to one, is refused unless its good still has the name and unit that the donor's form sent. An offer keeps a record of the name that it was made under | src/giving.stet, and every call | That the form sends the name and unit that the typing was for, and doesn't put back what was typed for another |
 | Nothing is agreed once it's too late to use. A donor can't approve a lapsed request by giving a later date | Every call | |
-| Only an offer's donor and staff can open it. Other people's estimates use an agreed gift's quantity, months and cost, but never its donor, note or messages | src/access.stet and src/main.stet | That no reply tells an outsider more than the board's totals, and how much stock has each use-by month |
+| Only an offer's donor and staff can open it. Other people's estimates use an agreed gift's quantity, months and cost, but never its donor, note or messages. The mail sender looks only at when an offer's latest news was | src/access.stet and src/main.stet | That no reply tells an outsider more than the board's totals, and how much stock has each use-by month |
 
 ### Goods and their months
 
@@ -79,6 +79,8 @@ Everything on the page, the totals, the download, the mail and accounts.
 
 - **Scenes** read back the figures and charts, and try the keyboard, mistyped numbers, stale screens, lost replies, crashes, lapsed offers, a clock that's put back, and strangers who call the server directly.
 - **A plain model** plans afresh each month, and follows each unit. Each gift's months and saving, and the storeroom plan, have to match it over generated histories, in some of which the clock is put back. So do the report, the board, the list of offers and the holds, after each of 50 steps in which months pass, goods are edited and gifts fall through while requests stand. It also says which button the form for changing an offer has to show.
+- **Typing** on either of a donor's forms goes through generated renames, new units and ways of coming back. One press may only send what was typed for the good as it now is.
+- **Mail** goes through a relay that defers, drops, stalls or is slow, with restarts. An offer's news may never go backward, and the latest has to arrive. The order in which a relay delivers what it has taken is up to the relay.
 - **Privacy** is tested by playing a scene in two worlds, and comparing all that another donor or a visitor is sent. The worlds differ in a waiting offer's terms, who gave an agreed gift, the notes, staff's messages, the numbers that are asked for, and whose offer caused a hold. Timing and mail aren't compared.
 - **Nine races** each run nearly 300 times, with different head starts, disk speeds and orders of tasks. That's a sample of the orders, and not all of them. Another test sends four offers at once, at the daily limit.
 - **Layout** is measured in Chromium at four widths, to see that no words are cut off.

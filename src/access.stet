@@ -89,6 +89,15 @@ pub fn offers(db: State, user: User) -> List<Found> {
   rows.filter_map(((id, stored)) => open(user, id, stored))
 }
 
+// Mail is sent with no user, so this reads any offer. It only gives the place in its history of the
+// last move that the donor was due a mail about, and when that was made.
+pub fn latest_news(db: State, id: Str) -> (Int, Moment)? {
+  stored = try db.offers.get(id)
+  saved = stored.read(private_rows.read_as(stored.owner)) else panic("its owner can read it")
+  place = try saved.history.find_last_where(it => it.move.is_news())
+  (place, saved.history[place].at)
+}
+
 pub fn check_may_offer(db: State, user: User, good_id: Str) {
   if is_staff(user) {
     fail calls.forbidden("Offers come from donors' accounts, and not from staff.")

@@ -89,6 +89,9 @@ pub fn Move.party(self) -> Party {
   }
 }
 
+// Whether the donor is mailed about it.
+pub fn Move.is_news(self) -> Bool { self is :accept | :ask(_) | :decline | :cancel }
+
 table can_follow(status: Status, move: Move) -> Bool {
   :waiting or :asked(_) | :propose(_) or :withdraw       => true
   :waiting or :asked(_) | :accept or :ask(_) or :decline => true

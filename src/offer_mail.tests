@@ -1,4 +1,5 @@
 import random
+import server/private_rows { Private }
 import server/scenarios {
   Checkpoint, PeerResponse, checkpoint, kill, last_as_reply, listen_at, move_clock, set_peer, start,
   wait, write,
@@ -8,6 +9,7 @@ import ./deciding { accept_now, ask_now, seen_by }
 import ./giving { june, offer_of, summary_of }
 import ./goods { staff_with_rice }
 import ./main { play }
+import ./offer { Event, Offer, Terms }
 
 test "a donor is mailed once about a request for less, and not about their own moves"
     with scenarios {
@@ -167,4 +169,17 @@ test "a mail isn't completed if later news comes while the relay is slow to star
     letter = write("relay", "354 Go on\r\n", 2s).map(it => it.body).join("")
     expect letter.ends_with("\r\n.\r\n") == not is_overtaken
   })
+}
+
+test "a notice that was saved without its place goes by the time" {
+  terms = Terms { quantity: 500, use_by: june }
+  steps: List<Move> = [:propose(terms), :ask(300), :ask(200), :approve(200), :receive]
+  var history = List<Event>(), db = State {}
+  for i, move in steps {
+    history.push(Event { move, message: "", user_id: "", at: Moment.epoch() + 1ms * i })
+  }
+
+  db.offers.insert("1", Private("ann", Offer { good_id: "rice", terms, history }))
+  saved = json.decode<Notice>(`{"donor_id": "ann", "offer_id": "1", "text": "Could you?"}`)
+  expect is_overtaken(db, saved, history[1].at) and not is_overtaken(db, saved, history[2].at)
 }
