@@ -103,7 +103,7 @@ A hold tells a donor nothing of anyone else's offer that the board doesn't. Only
 ### Changing an offer while less is asked for
 - The form says what we've asked for. A change to exactly that quantity is the donor's approval, if it doesn't raise the collection cost, it would save at least what it did when staff last asked, and the offer hasn't lapsed. The gift is agreed at once, with the use-by month, collection cost and note that were saved.
 - Any other change ends the request, and goes to staff. That includes the number that we asked for, if it costs even a cent more to collect or would save less. The button then stays "Save changes", and the form says why.
-- A change can approve a request that's on hold, if its new details bring the saving back to what it was when staff asked.
+- A change can approve a request that's on hold, if its new details cost no more to collect, and bring the saving back to what it was when staff asked.
 - We're no longer asking once an offer has lapsed. A later date goes to staff, even with the number that they once asked for.
 - Just when saving would approve, the button reads "Approve 300 bags", with that offer's number and unit, in place of "Save changes". To work that out, the donor's page is sent what their request saved when staff asked.
 - If the button is out of date, either way, nothing is saved. The donor is told, keeps what they typed, and can press again. If staff ask while the form is open, its first press of Approve is stopped in the same way, since the button may have changed under the donor's hand.

@@ -34,7 +34,7 @@ The proofs are of the server's rules and of the arithmetic. These gaps apply to 
 |-|-|-|
 | A smaller amount is agreed only by its donor, at exactly the number that staff are asking for. Staff can only accept an open offer whole, and never their own | Every call | |
 | Each request for less records what it would save. An approval, even with new details, saves at least that at the moment it's made. A request from before this was recorded counts as $0 | Every call, and src/crediting.stet | That approving on the offer's own page agrees no other offer with it, which this relies on |
-| A change that raises the collection cost leaves the offer waiting for staff. So a gift is never agreed at a higher cost than the offer had when staff accepted it or asked for less | Every call | That their screen showed that cost, since a decision from one that's out of date is refused |
+| A change that raises the collection cost leaves the offer waiting for staff. So a gift is never agreed at a higher cost than the offer had when staff accepted it or asked for less | Every call | That their screen shows that cost, and that a decision from one that's out of date is refused |
 | "Save changes" never agrees a gift. Approving on that form agrees exactly the details that were sent, and changes no other offer. The history gains the change and then the approval, both by the donor | `revise` and `revise_and_approve`, in src/giving.stet | That the button reads Approve just when that would go through |
 | A request is on hold just while it would save less than was recorded, unless the offer has lapsed | `appraisal.stage` | Whose list it's counted in, and that a hold sends no mail |
 | An open offer can always be declined or withdrawn. Until it lapses it can be accepted, and a request that isn't on hold can be approved on the offer's own page. No limit on donors stops those, but approving with a change is refused whenever a change would be | `Offer.apply`, in src/offer.stet | That the rest of the server lets those through, even for a closed good, and refuses one from a screen that's out of date. That a request can always be turned down |
@@ -44,7 +44,7 @@ The proofs are of the server's rules and of the arithmetic. These gaps apply to 
 | An offer's terms don't change while its good is closed, or more than 20 times. A donor makes at most 100 offers in a day | Every call | Counting those changes and offers |
 | A new offer, or a change to one, is refused unless its good still has the name and unit that the donor's form sent. An offer keeps a record of the name that it was made under | src/giving.stet, and every call | That the form sends the name and unit that the typing was for, and doesn't put back what was typed for another |
 | Nothing is agreed once it's too late to use. A donor can't approve a lapsed request by giving a later date | Every call | |
-| Only an offer's donor and staff can open it. Other people's estimates use an agreed gift's quantity, months and cost, but never its donor, note or messages. The mail sender looks only at when an offer's latest news was | src/access.stet and src/main.stet | That no reply tells an outsider more than the board's totals, and how much stock has each use-by month |
+| Only an offer's donor, staff and the mail sender can open it. Other people's estimates use an agreed gift's quantity, months and cost, but never its donor, note or messages | src/access.stet and src/main.stet | That no reply tells an outsider more than the board's totals, and how much stock has each use-by month. That the sender learns only which step was an offer's latest news, and when |
 
 ### Goods and their months
 
