@@ -18,7 +18,12 @@ import ./routes
 import ./state { database }
 
 // Nothing else can look inside a saved offer.
-claim never uses private_rows.read_as except [access.open, access.agreed_gifts, access.latest_news, state.State.rules]
+claim never uses private_rows.read_as except [
+  access.open,
+  access.agreed_gifts,
+  access.latest_news,
+  state.State.rules,
+]
 
 fn main() {
   system.private_file_modes()  // so that this machine's other users can't read what it saves

@@ -70,7 +70,9 @@ pub fn save(edit db: State, edit tx: Tx, found: Found, move: Move, message: Note
   }
 
   if move is :ask(_) and tx.members.get(found.donor_id)?.disabled == true {
-    fail calls.invalid("This donor is disabled, so they couldn't sign in to approve a smaller amount.")
+    fail calls.invalid(
+      "This donor is disabled, so they couldn't sign in to approve a smaller amount."
+    )
   }
 
   event = Event { move, message, user_id: tx.user_id, at: tx.now }

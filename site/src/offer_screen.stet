@@ -46,7 +46,9 @@ view OfferScreen(id: Text) at "/offers/{id}" in WidePage {
     <IfDonorDisabled summary={@summary}>
       <div class="alert danger donor-disabled" role="status">
         <strong>"Donor disabled"</strong>
-        <p>"They can't sign in, so you can't ask for less. Whatever you decide, they won't be mailed."</p>
+        <p>
+          "They can't sign in, so you can't ask for less. Whatever you decide, they won't be mailed."
+        </p>
       </div>
     </IfDonorDisabled>
   }
