@@ -7,7 +7,7 @@ import ./account { joined, signed_in }
 import ./approving_changes { approve_with }
 import ./board
 import ./deciding { accept_now, ask_now, seen_by }
-import ./giving { item_of, item_seen_by, june, offer_of }
+import ./giving { change_terms, item_of, item_seen_by, june, offer_of }
 import ./good { Note }
 import ./goods { Details, rice, staff_with_rice }
 import ./main { play }
@@ -50,7 +50,7 @@ test "only staff can tell what a member's email address is" with scenarios {
 test "nobody else can tell what a donor has offered" with scenarios {
   set_time_limit(5m)
   two_worlds.run(play, worlds => {
-    ((_, rice_id), ann, (bo, _)) = (staff_with_rice(), joined("ann"), invited("bo"))
+    ((admin, rice_id), ann, (bo, _)) = (staff_with_rice(), joined("ann"), invited("bo"))
     small = Terms { quantity: 20, use_by: june, note: "Dented boxes" }
     large = Terms {
       quantity: 900,
@@ -66,8 +66,17 @@ test "nobody else can tell what a donor has offered" with scenarios {
       () => ann.post_call(Server.giving.make_offer(item_seen_by(ann, rice_id), large)),
     )
 
+    // The terms that this sends are right in just one world.
+    anns = ann.send(Server.offers.list())[0].id
+    (item, change) = (item_of(admin, anns), Edit.of(small, Terms { ..small, quantity: 10 }))
+    seen = Seen.of(Standing { id: anns, revision: 1, quantity: small.quantity, value: none })
     id = offer_of(bo, rice_id, 100, june)
-    for outsider in [bo, anonymous()] { _ = outsider.post_call(Server.rivals.list(id, 100)) }
+    for outsider in [bo, anonymous()] {
+      _ = outsider.post_call(Server.giving.revise(anns, item, change))
+      _ = outsider.post_call(Server.giving.revise_and_approve(seen, item, change))
+      _ = outsider.post_call(Server.rivals.list(id, 100))
+      _ = outsider.post_call(Server.account.rename(Edit.of("bo", "ann")))
+    }
   })
 }
 
@@ -258,6 +267,7 @@ fn make_offers(donor: TestClient, name: Str, staff: TestClient) {
 
   // This is small, so that the open offers still reach June.
   changed = donor.send(offering)
+  change_terms(donor, changed, Terms { ..terms, quantity: 220 })
   ask_now(staff, changed, 2)
   approve_with(donor, changed, Terms { ..terms, quantity: 2 })
 
