@@ -433,6 +433,53 @@ test "a later date doesn't make up for a higher collection cost" with test_tabs 
   })
 }
 
+test "the collection cost to beat is the one that staff saw when they last asked" with test_tabs {
+  play(() => {
+    Request { staff, ann, id, .. } = request_for_300()
+    change_terms(ann, id, Terms { ..offered, collection_cost: 100 })
+    expect outcome(staff, id) == ("waiting", 500, 875)
+    ask_now(staff, id, 300)
+    expect outcome(staff, id) == ("asked", 500, 1025)
+
+    tab = form_with(ann, id, "300")
+    tab.type("Collection cost ($)", "100.01")
+    expect button(tab) == "Save changes"
+    expect tab.texts(css("form .warning")) == [costs_more.replace("$40.00", "$100.00")]
+    tab.type("Collection cost ($)", "60")
+    tab.click("Approve 300 bags")
+    expect outcome(staff, id) == ("agreed", 300, 1065)
+  })
+}
+
+test "a request that's held by a dollar is approved by collecting for a dollar less"
+    with test_tabs {
+  play(() => {
+    Request { staff, ann, rice_id, id } = request_for_300()
+    _ = gift_from(staff, joined("bo"), rice_id, 100, april)
+    dearer = Prices { unit_price: 6.37, storage_cost: 0.25 }
+    change_good(staff, rice_id, Details { ..rice(), prices: dearer })
+    expect outcome(staff, id) == ("held", 500, 1084)
+
+    tab = form_with(ann, id, "300")
+    tab.type("Collection cost ($)", "39.01")
+    expect button(tab) == "Save changes"
+    tab.type("Collection cost ($)", "39")
+    tab.click("Approve 300 bags")
+    expect outcome(staff, id) == ("agreed", 300, 1085)
+  })
+}
+
+test "a withdrawn offer's form can't approve the number that was asked for" with test_tabs {
+  play(() => {
+    Request { staff, ann, id, .. } = request_for_300()
+    ann.send(Server.giving.withdraw(seen_by(ann, id)))
+    tab = form_with(ann, id, "300")
+    tab.click("Save changes")
+    expect tab.is_visible("This offer has been withdrawn.")
+    expect outcome(staff, id) == ("withdrawn", 500, none)
+  })
+}
+
 test "a lapsed offer's form asks for nothing" with test_tabs {
   play(() => {
     id = request_for_300().id

@@ -5,8 +5,10 @@ import ./account { joined, signed_in }
 import ./deciding { accept_now, ask_now, let_a_month_pass, race, seen_by }
 import ./giving { april, june, offer_of, summary_of }
 import ./goods { staff_with_rice }
+import ./holds { Request, request_for_300 }
 import ./main { play }
 import ./people { id_of }
+import ./pushing_back { gift_from }
 
 with scenarios, test_tabs
 
@@ -82,6 +84,23 @@ test "only a disabled donor's open offers are marked, and their requests and gif
     set_donor_disabled(staff, "bo", false)
     expect becomes_true(5s, () => not is_marked(tab))
     signed_in("bo").send(Server.giving.approve(seen_by(signed_in("bo"), ids[2])))
+  })
+}
+
+test "a disabled donor's request is marked both while it's on hold and once the hold ends" {
+  play(() => {
+    Request { staff, rice_id, id, .. } = request_for_300()
+    bos = gift_from(staff, joined("bo"), rice_id, 100, april)
+    set_donor_disabled(staff, "ann", true)
+    tab = staff.open_tab("/offers")
+    expect tab.is_visible("To decide (1)") and tab.is_visible("On hold") and is_marked(tab)
+    expect tab.texts(css("tbody strong")) == ["$610.00"]
+    expect ask_now(staff, id, 300) fails e and e.message == cannot_ask
+
+    staff.send(Server.deciding.cancel(seen_by(staff, bos)))
+    tab.reload()
+    tab.click("With donors (1)")
+    expect tab.texts(css("tbody strong")) == ["$1,085.00"] and is_marked(tab)
   })
 }
 

@@ -8,6 +8,7 @@ import ./account { joined }
 import ./deciding { accept_now, ask_now, seen_by }
 import ./giving { june, offer_of, summary_of }
 import ./goods { staff_with_rice }
+import ./holds { Request, request_for_300 }
 import ./main { play }
 import ./offer { Event, Offer, Terms }
 
@@ -31,7 +32,7 @@ test "a donor is mailed once about a request for less, and not about their own m
 }
 
 // The first line of each mail that has reached Ann.
-fn news_since(since: Checkpoint) -> List<Text> {
+pub fn news_since(since: Checkpoint) -> List<Text> {
   since.outgoing_calls("MAIL ann@example.com").map(it => Text(it.body.lines()[0]))
 }
 
@@ -68,6 +69,18 @@ test "a deferred request is dropped once there's later news of its offer" with s
 
     wait(1h)
     expect news_since(since) == [news]
+  })
+}
+
+test "a deferred acceptance is dropped once the gift has fallen through" with scenarios {
+  play(() => {
+    Request { staff, id, .. } = request_for_300()
+    wait(20s)
+    since = checkpoint()
+    deferred(() => accept_now(staff, id))
+    staff.send(Server.deciding.cancel(seen_by(staff, id)))
+    wait(1h)
+    expect news_since(since) == ["We've recorded that your gift of Rice has fallen through."]
   })
 }
 

@@ -1,12 +1,15 @@
 // These use an offer's screen, and read its figures. Rice is $4 a bag, and $0.25 a month to store.
 // The charity uses 100 bags a month.
 import test_tabs { BrowserTab, css }
-import server/scenarios { becomes_true, wait }
+import server/scenarios { becomes_true, checkpoint, wait }
 import ./account { joined, signed_in }
 import ./deciding { accept_now, ask_now, let_a_month_pass, seen_by }
 import ./giving { april, change_terms, june, offer_of, summary_of }
 import ./goods { Details, change_good, rice, staff_with_rice }
+import ./holds { Request, request_for_300 }
 import ./main { play }
+import ./offer_mail { news_since }
+import ./pushing_back { december }
 
 with scenarios, test_tabs
 
@@ -168,6 +171,25 @@ test "a month later, a gift's chart starts where it did, and a lapsed offer can 
     shop.type("Use by the end of", "May 2027")
     shop.click("Save changes")
     expect shop.is_visible("With the charity") and headline(shop) == ["$197.50", "50", "0"]
+  })
+}
+
+test "a lapsed request is no rival and has no estimate, and staff can only decline it" {
+  play(() => {
+    Request { rice_id, id, .. } = request_for_300()
+    for _ in 0..3 { let_a_month_pass() }
+    office = signed_in("admin").open_tab("/offers/{offer_of(joined("bo"), rice_id, 300, december)}")
+    expect office.is_visible("Your decision") and office.count(css(".rivals")) == 0
+
+    buttons = css(".workbench :is(button, a)")
+    expect signed_in("ann").open_tab("/offers/{id}").texts(buttons) == ["Change offer", "Withdraw"]
+    office.visit("/offers/{id}")
+    expect office.count(css(".estimate")) == 0 and office.texts(buttons) == ["Decline offer"]
+    since = checkpoint()
+    office.click("Decline offer")
+    wait(20s)
+    expect news_since(since)
+      == ["Thank you for offering 500 bags of Rice. We're sorry that we can't take it."]
   })
 }
 

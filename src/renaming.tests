@@ -6,8 +6,9 @@ import ../share/amounts { Prices }
 import ./account { joined, sign_in_by_form, signed_in }
 import ./deciding { ask_now }
 import ./disabled_donors { set_donor_disabled }
-import ./giving { june, offer_of }
+import ./giving { june, offer_of, summary_of }
 import ./goods { Details, change_good, rice }
+import ./holds { Request, request_for_300 }
 import ./main { play }
 import ./offers
 
@@ -193,5 +194,21 @@ test "once a name is changed back, only what was typed for it is put back" {
     if is_retyped { tab.type("How many bags", "60") }
     tab = come_back(ann, tab, each(WayBack.all), () => change_good(staff, rice_id, small_bags()))
     expect tab.value("How many bags") == if is_retyped { "" } else { "300" }
+  })
+}
+
+test "if a good is renamed and closed, a donor is told of the name and then of the closing" {
+  play(() => {
+    Request { staff, ann, rice_id, id } = request_for_300()
+    tab = ann.open_tab("/offers/{id}/edit")
+    tab.type("How many bags", "300")
+    expect tab.is_visible("Approve 300 bags")
+    change_good(staff, rice_id, Details { ..rice(), name: "Soap", is_open: false })
+    expect becomes_true(15s, () => tab.is_visible("Save changes"))
+    tab.click("Save changes")
+    expect tab.is_visible("This has changed to bags of Soap. Check your offer, and send it again.")
+    tab.click("Save changes")
+    expect tab.is_visible("We're no longer taking offers of this, so your offer can't be changed.")
+    expect summary_of(staff, id).stage is :asked and summary_of(staff, id).offered == 500
   })
 }
