@@ -1,19 +1,9 @@
 // Where an offer stands today, and what it's worth.
 import ../share/amounts { Quantity }
+import ../share/stage { Stage }
 import ./access { Found }
 import ./offer { Offer }
 import ./plan { Credit, Gift, Plan }
-
-pub type Stage =
-  | waiting
-  | asked
-  | held
-  | agreed
-  | received
-  | lapsed
-  | declined
-  | withdrawn
-  | fell_through
 
 // A hold is never saved, so it begins and ends by itself, whatever changes the plan.
 pub fn stage(offer: Offer, plan: Plan) -> Stage {
@@ -21,6 +11,10 @@ pub fn stage(offer: Offer, plan: Plan) -> Stage {
     == (offer.status is :asked(fewer)
       and plan.next_month <= offer.terms.use_by
       and plan.saving_for(offer.terms, fewer) < offer.asked_saving)
+
+  // The page goes by the stage, and the server by the offer, so they have to agree.
+  claim result.is_open == offer.is_open()
+  claim result.is_in_play == (offer.is_open() and plan.next_month <= offer.terms.use_by)
 
   if offer.has_lapsed(plan.next_month) { return :lapsed }
   match offer.status {

@@ -4,10 +4,11 @@ import server/backend { Now, User }
 import ../share/amounts { Money, Prices, Quantity }
 import ../share/months { Month }
 import ../share/outlook { MonthNeed, Placing }
+import ../share/stage { Stage }
 import ../share/valuation { Estimate }
 import ./access { Found }
 import ./account
-import ./appraisal { Stage }
+import ./appraisal
 import ./moves { Standing }
 import ./offer { Move, Party, Terms, max_changes }
 import ./plan { Plan }

@@ -1,9 +1,10 @@
 // Open offers for the same good compete for its months, so the order of agreeing them matters.
 import server/backend { Now, Staff, User }
 import ../share/amounts { Money, Quantity }
+import ../share/stage { Stage }
 import ./access
 import ./account
-import ./appraisal { Stage }
+import ./appraisal
 import ./plan { Gift }
 import ./state { State }
 

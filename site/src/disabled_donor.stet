@@ -6,7 +6,5 @@ import ../../src/people
 pub view IfDonorDisabled(summary: Summary, children: view()) {
   live disabled = Server.people.disabled_ids()
 
-  is_open = summary.stage is :waiting | :asked | :held | :lapsed
-
-  if is_open and @disabled is some(ids) and ids.has(summary.donor_id) { children() }
+  if summary.stage.is_open and @disabled is some(ids) and ids.has(summary.donor_id) { children() }
 }

@@ -1,7 +1,7 @@
 // What happens next to an offer, and what the reader can do about it, unless it's theirs to decide.
 import calls
 import widgets/dialog
-import ../../src/appraisal { Stage }
+import ../../share/stage { Stage }
 import ../../src/deciding
 import ../../src/giving
 import ../../src/offer { Party }
@@ -66,7 +66,7 @@ view DonorButtons(review: Review) {
       "No, it has to be all {@summary.offered.with_commas()}"
     </button>
   }
-  if @summary.stage is :waiting | :asked | :held | :lapsed {
+  if @summary.stage.is_open {
     <div class="row">
       <a class="button" href="/offers/{@summary.id}/edit">"Change offer"</a>
       <button

@@ -19,7 +19,7 @@ view OfferScreen(id: Text) at "/offers/{id}" in WidePage {
   live review = await Server.offers.one(id)
   live summary = @review.summary
   var intent = Intent.suggested(@review)
-  live is_deciding = @summary.party is :staff and @summary.stage is :waiting | :asked | :held
+  live is_deciding = @summary.party is :staff and @summary.stage.is_in_play
   live quantity: Quantity = if @is_deciding {
     @intent.quantity(@summary.offered)
   } else {
@@ -71,18 +71,18 @@ view OfferScreen(id: Text) at "/offers/{id}" in WidePage {
   </div>
 }
 
-// An open offer is valued here, so that the figures follow a quantity as it's typed.
+// An offer that's in play is valued here, so that the figures follow a quantity as it's typed.
 view Figures(review: Review, quantity: Quantity) {
   live amount = units(quantity, review.summary.unit)
-  live is_open = review.summary.stage is :waiting | :asked | :held
+  live is_in_play = review.summary.stage.is_in_play
   live room = room_until(review.outlook, review.terms.use_by)
-  live estimate = if @is_open {
+  live estimate = if @is_in_play {
     some(valuation.estimate(quantity, @room, review.prices, review.terms.collection_cost))
   } else {
     review.agreed_value
   }
 
-  live title: Text = if not @is_open {
+  live title: Text = if not @is_in_play {
     "What it saves"
   } else if quantity == review.terms.quantity {
     "If we take all {@amount}"
@@ -97,7 +97,7 @@ view Figures(review: Review, quantity: Quantity) {
       placing={review.agreed_placing else placing(review.outlook, review.terms.use_by, estimate)}
       prices={review.prices}
       unit={review.summary.unit}
-      is_agreed={not @is_open}
+      is_agreed={not @is_in_play}
     />
   }
 }

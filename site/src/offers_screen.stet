@@ -1,8 +1,8 @@
 // The list of offers. Staff get all of them, and a donor gets their own.
 import extra/data_table
 import widgets/tabs
+import ../../share/stage { Stage }
 import ../../src/account
-import ../../src/appraisal { Stage }
 import ../../src/offers { Summary }
 import ./disabled_donor { IfDonorDisabled }
 import ./shell { WidePage }

@@ -1,5 +1,5 @@
 // Says where an offer stands, in words that suit the reader's side of it.
-import ../../src/appraisal { Stage }
+import ../../share/stage { Stage }
 import ../../src/offer { Party }
 
 table label(stage: Stage, party: Party) -> Str {
