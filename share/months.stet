@@ -16,6 +16,10 @@ pub fn first_usable(now: Moment) -> Month {
   of(today.year, today.month) + 1
 }
 
+pub fn is_in_horizon(month: Month, first_month: Month) -> Bool {
+  first_month <= month < first_month + horizon
+}
+
 pub fn year(month: Month) -> Int { month / 12 }
 pub fn in_year(month: Month) -> time.Month { month % 12 + 1 }
 

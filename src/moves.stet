@@ -81,14 +81,17 @@ pub fn save(edit db: State, edit tx: Tx, found: Found, move: Move, message: Note
   offer_mail.queue(edit tx, found, access.good(db, moved.good_id), move, message)
 }
 
-// Whether a change to these terms is the donor's approval. New terms can save less than staff asked
-// for or cost more to collect, which no approval may, or bring back the saving of a request that's
-// on hold.
+// Whether a change to these terms is the donor's approval.
 pub fn is_approval(db: State, was: Offer, terms: Terms, now: Moment) -> Bool {
-  was.status == :asked(terms.quantity)
-    and not was.has_lapsed(months.first_usable(now))
-    and terms.collection_cost <= was.terms.collection_cost
-    and access.plan(db, was.good_id, now).saving_for(terms, terms.quantity) >= was.asked_saving
+  first_month = months.first_usable(now)
+  is_good_open = access.good(db, was.good_id).is_open
+  asked = was.request_for_change(first_month, is_good_open) else return false
+  effect = asked.effect_of(terms.quantity, terms.use_by, terms.collection_cost, first_month, () => {
+    plan = access.plan(db, was.good_id, now) catch _ { panic("a good is never deleted") }
+    plan.saving_for(terms, terms.quantity)
+  })
+
+  effect is :approves
 }
 
 // Makes two moves as one, if the offer still stands as its donor saw it: a change of terms, and

@@ -1,7 +1,8 @@
 // A business's offer of stock, and the moves that take it to an agreement or a refusal.
 import calls
 import ../share/amounts { Cost, Money, Quantity }
-import ../share/months { Month, horizon }
+import ../share/months { Month }
+import ../share/request { Request }
 import ./good { GoodName, Note }
 
 // These keep one account from swamping the appeal.
@@ -66,6 +67,14 @@ pub fn Offer.agreement(self) -> Agreement? {
     :agreed(agreement) | :received(agreement) => agreement
     else => none
   }
+}
+
+// The request that a change could approve, even if it's on hold. There's none once the offer has
+// lapsed, or while its terms can't change.
+pub fn Offer.request_for_change(self, first_month: Month, is_good_open: Bool) -> Request? {
+  :asked(quantity) = @status else return none
+  if @has_lapsed(first_month) or not is_good_open or @change_count() >= max_changes { return none }
+  Request { quantity, collection_cost: @terms.collection_cost, saving: @asked_saving }
 }
 
 // Whether this is what `was` becomes when its donor changes it to `terms` and so approves it.
@@ -206,7 +215,7 @@ fn Offer.check_figures(self, move: Move, first_month: Month, saving: Money?) {
     :propose(_) if @change_count() >= max_changes => fail calls.invalid(
       "An offer can be changed at most {max_changes} times, so this one can't be changed again."
     )
-    :propose(terms) if not (first_month <= terms.use_by < first_month + horizon) =>
+    :propose(terms) if not months.is_in_horizon(terms.use_by, first_month) =>
       fail calls.invalid("Choose a use-by month from next month to five years ahead.")
     :ask(quantity) if quantity >= @terms.quantity =>
       fail calls.invalid("Ask for fewer than the {@terms.quantity.with_commas()} on offer.")

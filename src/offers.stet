@@ -10,7 +10,7 @@ import ./access { Found }
 import ./account
 import ./appraisal
 import ./moves { Standing }
-import ./offer { Move, Party, Terms, max_changes }
+import ./offer { Move, Party, Terms }
 import ./plan { Plan }
 import ./state { State }
 
@@ -108,8 +108,7 @@ export query one(user: User, db: State, now: Now, id: Text) -> Review {
   found = access.offer(db, user, id)
   plan = access.plan(db, found.offer.good_id, now)
   summary = summarize(db, found, plan)
-  is_asked = (summary.stage, found.party) is (:asked | :held, :donor)
-  can_change = plan.good.is_open and found.offer.change_count() < max_changes
+  request = found.offer.request_for_change(plan.next_month, plan.good.is_open)
   Review {
     summary,
     standing: moves.standing(found, plan),
@@ -121,7 +120,7 @@ export query one(user: User, db: State, now: Now, id: Text) -> Review {
     terms: found.offer.terms,
     prices: plan.good.prices,
     is_good_open: plan.good.is_open,
-    saving_to_approve: if is_asked and can_change { found.offer.asked_saving } else { none },
+    saving_to_approve: if found.party is :donor { request?.saving } else { none },
     agreed_value: plan.credit_of(id)?.estimate,
     agreed_placing: plan.placing_of(id),
     outlook: plan.whole_outlook(),

@@ -6,6 +6,7 @@ import widgets/toasts
 import ../../share/amounts { Prices }
 import ../../share/months
 import ../../share/outlook { MonthNeed, placing, room_until }
+import ../../share/request { Effect, Request }
 import ../../share/valuation
 import ../../src/account
 import ../../src/board
@@ -136,17 +137,20 @@ fn introduction(review: Review, asked_for: Str) -> Text {
   "{request}Saving that amount approves it, if it costs no more to collect and saves us as much as when we asked. Staff will decide afresh on any other change."
 }
 
-// What saving the form would do. The server checks this, and refuses a button that's out of date.
-type Effect = approves | costs_more | saves_too_little | only_changes
-
+// What saving the form would do.
 fn effect_of(typed: Terms?, review: Review) -> Effect {
-  (some(terms), some(enough)) = (typed, review.saving_to_approve) else return :only_changes
-  is_in_date = review.outlook[..months.horizon].any(it => it.month == terms.use_by)
-  if terms.quantity != review.summary.quantity or not is_in_date { return :only_changes }
-  if terms.collection_cost > review.terms.collection_cost { return :costs_more }
-  room = room_until(review.outlook, terms.use_by)
-  estimate = valuation.estimate(terms.quantity, room, review.prices, terms.collection_cost)
-  if estimate.saving >= enough { :approves } else { :saves_too_little }
+  (some(terms), some(saving)) = (typed, review.saving_to_approve) else return :only_changes
+  Terms { quantity, use_by, collection_cost, .. } = terms
+  asked = Request {
+    quantity: review.summary.quantity,
+    collection_cost: review.terms.collection_cost,
+    saving,
+  }
+
+  asked.effect_of(quantity, use_by, collection_cost, review.outlook[0].month, () => {
+    room = room_until(review.outlook, use_by)
+    valuation.estimate(quantity, room, review.prices, collection_cost).saving
+  })
 }
 
 // Tracks which names and units of a good a form has been filled in for. `calls.deciding_on` won't
