@@ -7,7 +7,7 @@ import ../share/months
 import ./access
 import ./crediting { saved_gift, saved_offer }
 import ./moves { Standing }
-import ./offer { Event, Offer, Terms, max_offers_a_day }
+import ./offer { Event, Facts, Offer, Terms, max_offers_a_day }
 import ./state { State }
 
 // What an offer is of, which gives its quantity a meaning. Staff can edit a good while a donor is
@@ -59,7 +59,9 @@ export mutation make_offer(
   id = tx.new_id()
   var made = Offer { good_id, terms, offered_as: access.good(db, good_id).name }
   event = Event { move: :propose(terms), message: "", user_id: user.id, at: tx.now }
-  made.apply(event, months.first_usable(tx.now), id, none)
+  first_month = months.first_usable(tx.now)
+  facts = Facts { first_month, sequence: id, is_good_open: true, is_donor_disabled: false }
+  made.apply(event, facts, (_, _) => panic("a new offer has no request to value"))
   db.offers.insert(id, Private(user.id, made))
   id
 }
@@ -90,17 +92,7 @@ export mutation revise(
   terms = change.over(found.offer.terms)
 
   // Saving the form as it was mustn't end a request for a smaller amount.
-  if terms == found.offer.terms { return terms }
-  moves.save(edit db, edit tx, found, :propose(terms))
-
-  // Nor must a button that's out of date end one that both sides want. Failing saves nothing, and
-  // comes last so that a change that's refused anyway gets its own reason.
-  if moves.is_approval(db, found.offer, terms, tx.now) {
-    fail calls.invalid(
-      "That's the amount that we're now asking for, so saving it would approve it. Check the form, and press again."
-    )
-  }
-
+  if terms != found.offer.terms { moves.save(edit db, edit tx, found, :propose(terms)) }
   terms
 }
 
@@ -129,7 +121,8 @@ export mutation revise_and_approve(
   found = access.offer_as(:donor, db, user, seen.value.id)
   check_item(db, found.offer.good_id, item)
   terms = change.over(found.offer.terms)
-  moves.change_and_approve(edit db, edit tx, found, seen, terms)
+  moves.check_as_seen(db, found, seen, tx.now)
+  moves.save(edit db, edit tx, found, :propose(terms), is_approving: true)
   terms
 }
 

@@ -1,15 +1,17 @@
-// The one way in which a saved offer changes.
+// How a saved offer changes. A mutation finds the offer, checks that the person's screen is up to
+// date, and then calls `save`, which is the only function that stores the change. The reasons for
+// refusing the move itself come after those checks, and `Offer.check_move` lists them in order.
 import calls { Seen }
 import server/backend { Tx, User }
 import server/private_rows { Private }
-import ../share/amounts { Quantity }
+import ../share/amounts { Money, Quantity }
 import ../share/months
 import ../share/valuation { Estimate }
 import ./access { Found }
 import ./appraisal
 import ./crediting
 import ./good { Note }
-import ./offer { Event, Move, Offer, Terms }
+import ./offer { Event, Facts, Move, Offer, Terms }
 import ./offer_mail
 import ./offer_rules { OfferEdit }
 import ./plan { Gift, Plan }
@@ -50,7 +52,7 @@ pub fn make(
   save(edit db, edit tx, found, move, message)
 }
 
-fn check_as_seen(db: State, found: Found, seen: Seen<Standing>, now: Moment) {
+pub fn check_as_seen(db: State, found: Found, seen: Seen<Standing>, now: Moment) {
   current = standing(found, access.plan(db, found.offer.good_id, now))
   seen.check_unchanged(
     current,
@@ -62,116 +64,92 @@ fn check_as_seen(db: State, found: Found, seen: Seen<Standing>, now: Moment) {
   )
 }
 
-pub fn save(edit db: State, edit tx: Tx, found: Found, move: Move, message: Note = "") {
+// `is_approving` makes a change of terms the donor's approval too.
+pub fn save(
+  edit db: State,
+  edit tx: Tx,
+  found: Found,
+  move: Move,
+  message: Note = "",
+  is_approving: Bool = false,
+) {
   spec may_move = found.is_for(old db, old tx.user_id, old tx.role) and found.party == move.party()
   claim if succeeds and may_move { offer_rules.is_allowed_edit(old db, db, tx, found.id) }
-  claim if succeeds and move is :propose(_) {
-    found.offer.is_open() and crediting.saved_offer(db, found.id)?.status == :waiting
-  }
-
-  if move is :ask(_) and tx.members.get(found.donor_id)?.disabled == true {
-    fail calls.invalid(
-      "This donor is disabled, so they couldn't sign in to approve a smaller amount."
-    )
+  claim identical(db.goods, old db.goods)
+  claim if succeeds and move is :propose(terms) {
+    found.offer.is_open()
+      and crediting.saved_offer(db, found.id) is some(now)
+      and if is_approving {
+        now.is_changed_and_approved(found.offer, terms, old tx.user_id)
+      } else {
+        now.status is :waiting
+      }
   }
 
   event = Event { move, message, user_id: tx.user_id, at: tx.now }
-  moved = after_event(db, found.offer, event, tx.new_id())
+  is_donor_disabled = tx.members.get(found.donor_id)?.disabled == true
+  moved = after_event(db, found.offer, event, is_approving, is_donor_disabled, tx.new_id())
   db.offers.put(found.id, Private(found.donor_id, moved))
   offer_mail.queue(edit tx, found, access.good(db, moved.good_id), move, message)
 }
 
-// Whether a change to these terms is the donor's approval.
-pub fn is_approval(db: State, was: Offer, terms: Terms, now: Moment) -> Bool {
-  first_month = months.first_usable(now)
-  is_good_open = access.good(db, was.good_id).is_open
-  asked = was.request_for_change(first_month, is_good_open) else return false
-  effect = asked.effect_of(terms.quantity, terms.use_by, terms.collection_cost, first_month, () => {
-    plan = access.plan(db, was.good_id, now) catch _ { panic("a good is never deleted") }
-    plan.saving_for(terms, terms.quantity)
-  })
-
-  effect is :approves
-}
-
-// Makes two moves as one, if the offer still stands as its donor saw it: a change of terms, and
-// then the approval of their quantity.
-pub fn change_and_approve(
-  edit db: State,
-  edit tx: Tx,
-  found: Found,
-  seen: Seen<Standing>,
-  terms: Terms,
-) {
-  spec may_move = found.is_for(old db, old tx.user_id, old tx.role) and found.party is :donor
-  claim if succeeds and may_move { offer_rules.is_allowed_edit(old db, db, tx, found.id) }
-  claim identical(db.goods, old db.goods)
-  claim if succeeds {
-    crediting.saved_offer(db, found.id) is some(now)
-      and now.is_changed_and_approved(found.offer, terms, old tx.user_id)
-  }
-
-  check_as_seen(db, found, seen, tx.now)
-  change = Event { move: :propose(terms), message: "", user_id: tx.user_id, at: tx.now }
-  approved = after_approving_change(db, found.offer, change, tx.new_id())
-  db.offers.put(found.id, Private(found.donor_id, approved))
-}
-
-fn after_approving_change(db: State, was: Offer, change: Event, new_id: Str) -> Offer {
-  require change.move is :propose(_)
-  claim if succeeds {
-    OfferEdit { was, now: result, by_donor: true, by_staff: false, at: change.at }.is_allowed(db)
-  }
-
-  claim if succeeds and change.move is :propose(terms) {
-    result.is_changed_and_approved(was, terms, change.user_id)
-  }
-
-  changed = after_event(db, was, change, new_id)
-  if not is_approval(db, was, changed.terms, change.at) {
-    fail calls.invalid(
-      "This can no longer be agreed at once. If you save it again, staff will decide on it."
-    )
-  }
-
-  // Unlike any other change, this one leaves the request standing.
-  still_asked = Offer { ..changed, status: was.status }
-  after_event(db, still_asked, Event { ..change, move: :approve(changed.terms.quantity) }, new_id)
-}
-
-fn after_event(db: State, was: Offer, event: Event, new_id: Str) -> Offer {
+// Returns the offer as the move leaves it, or fails with the reason for refusing that.
+fn after_event(
+  db: State,
+  was: Offer,
+  event: Event,
+  is_approving: Bool,
+  is_donor_disabled: Bool,
+  new_id: Str,
+) -> Offer {
   spec by_donor = event.move.party() is :donor
   claim if succeeds {
     OfferEdit { was, now: result, by_donor, by_staff: not by_donor, at: event.at }.is_allowed(db)
   }
 
-  claim if succeeds { result.history == was.history + [event] }
-  claim if succeeds and result.status is :asked(_) { event.move is :ask(_) }
+  claim if succeeds and not is_approving { result.history == was.history + [event] }
+  claim if succeeds and result.status is :asked(_) {
+    event.move is :ask(_) and not is_donor_disabled
+  }
+
   claim if succeeds and event.move is :propose(terms) {
     was.is_open()
-      and result.status is :waiting
-      and result.terms == terms
       and result.asked_saving == was.asked_saving
+      and if is_approving {
+        result.is_changed_and_approved(was, terms, event.user_id)
+      } else {
+        result.status is :waiting and result.terms == terms
+      }
   }
 
   claim if succeeds and event.move is :approve(quantity) {
     result.terms == was.terms and result.status is :agreed(made) and made.quantity == quantity
   }
 
-  if event.move is :propose(_) and was.is_open() and not access.good(db, was.good_id).is_open {
-    fail calls.invalid("We're no longer taking offers of this, so your offer can't be changed.")
-  }
-
-  first_month = months.first_usable(event.at)
-  saving = if event.move is :ask(quantity) | :approve(quantity) {
-    some(access.plan(db, was.good_id, event.at).saving_for(was.terms, quantity))
-  } else {
-    none
+  facts = Facts {
+    first_month: months.first_usable(event.at),
+    sequence: next_sequence(db, was.good_id, new_id),
+    is_good_open: access.good(db, was.good_id).is_open,
+    is_donor_disabled,
   }
 
   var moved = copy was
-  moved.apply(event, first_month, next_sequence(db, was.good_id, new_id), saving)
+  if is_approving {
+    moved.change_and_approve(
+      event,
+      facts,
+      (terms, units) => saving(db, was, terms, units, event.at),
+    )
+  } else {
+    moved.apply(event, facts, (terms, units) => saving(db, was, terms, units, event.at))
+  }
+
   moved
+}
+
+fn saving(db: State, offer: Offer, terms: Terms, quantity: Quantity, now: Moment) -> Money {
+  plan = access.plan(db, offer.good_id, now) catch _ { panic("a good is never deleted") }
+  plan.saving_for(terms, quantity)
 }
 
 // A new id sorts after this store's earlier ones, but a proof starts from any saved rows at all. So

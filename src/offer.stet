@@ -101,43 +101,31 @@ pub fn Move.party(self) -> Party {
 // Whether the donor is mailed about it.
 pub fn Move.is_news(self) -> Bool { self is :accept | :ask(_) | :decline | :cancel }
 
-table can_follow(status: Status, move: Move) -> Bool {
-  :waiting or :asked(_) | :propose(_) or :withdraw       => true
-  :waiting or :asked(_) | :accept or :ask(_) or :decline => true
-  :asked(_)             | :approve(_) or :keep_whole     => true
-  :agreed(_)            | :receive or :cancel            => true
-  :received(_)          | :undo_receipt                  => true
-  _                     | _                              => false
+// ## Making a move
+
+// What a move depends on, apart from the offer and what it would save.
+pub data Facts {
+  first_month: Month,  // the first in which a gift that's agreed now could be used
+  sequence: Text,      // sorts after that of every earlier agreement
+  is_good_open: Bool,
+  is_donor_disabled: Bool,
 }
 
-table why_not(status: Status) -> Str {
-  :waiting      => "This offer is waiting for staff to decide."
-  :asked(_)     => "This offer is waiting for the donor's answer."
-  :agreed(_)    => "This gift has already been agreed."
-  :received(_)  => "This gift has already arrived."
-  :declined     => "This offer has been declined."
-  :withdrawn    => "This offer has been withdrawn."
-  :fell_through => "This gift has fallen through."
-}
-
-// Makes a move, or fails with the reason that it can't be made. `first_month` is the first in which
-// a gift could now be used, and `sequence` sorts after that of every earlier agreement. If the move
-// asks for an amount or approves one, `saving` is what that would save if it were agreed now.
-pub fn Offer.apply(edit self, event: Event, first_month: Month, sequence: Str, saving: Money?) {
-  require if event.move is :ask(_) | :approve(_) { saving is not none }
-
+// Makes a move, unless `check_move` refuses it. `saving_of` gives what so many would save on some
+// terms, if they were agreed now. That's slow, so it's only called for a move that depends on it.
+pub fn Offer.apply(edit self, event: Event, facts: Facts, saving_of: fn(Terms, Quantity) -> Money) {
   // The donor can approve exactly the number that's being asked for, unless the offer has lapsed or
   // the request is on hold.
-  claim if event.move is :approve(approved) and saving is some(now) {
+  claim if event.move is :approve(approved) {
     succeeds
       == (old @status == :asked(approved)
-        and first_month <= old @terms.use_by
-        and now >= old @asked_saving)
+        and facts.first_month <= old @terms.use_by
+        and saving_of(old @terms, approved) >= old @asked_saving)
   }
 
   // Each request sets the saving afresh, and nothing else changes it.
-  claim if succeeds and event.move is :ask(_) {
-    saving == @asked_saving
+  claim if succeeds and event.move is :ask(fewer) {
+    @asked_saving == saving_of(@terms, fewer)
   } else {
     @asked_saving == old @asked_saving
   }
@@ -151,7 +139,7 @@ pub fn Offer.apply(edit self, event: Event, first_month: Month, sequence: Str, s
 
   // An open offer can be accepted until it lapses.
   claim if event.move is :accept {
-    succeeds == (old @status is :waiting | :asked(_) and first_month <= old @terms.use_by)
+    succeeds == (old @status is :waiting | :asked(_) and facts.first_month <= old @terms.use_by)
   }
 
   // Accepting an offer takes all of it, and no move by staff changes its terms.
@@ -187,15 +175,14 @@ pub fn Offer.apply(edit self, event: Event, first_month: Month, sequence: Str, s
   // Each move is added to the history.
   claim if succeeds { @history == old @history + [event] }
 
-  if not can_follow(@status, event.move) { fail calls.invalid(why_not(@status)) }
-  @check_figures(event.move, first_month, saving)
+  @check_move(event.move, facts, is_approving: false, saving_of)
   if event.move is :propose(terms) { @terms = terms }
-  if event.move is :ask(_) { @asked_saving = saving else panic("a request is valued") }
+  if event.move is :ask(quantity) { @asked_saving = saving_of(@terms, quantity) }
   @status = match event.move {
     :propose(_) | :keep_whole => :waiting
     :ask(quantity) => :asked(quantity)
-    :accept => :agreed(Agreement { quantity: @terms.quantity, first_month, sequence })
-    :approve(quantity) => :agreed(Agreement { quantity, first_month, sequence })
+    :accept => agreed_now(@terms.quantity, facts)
+    :approve(quantity) => agreed_now(quantity, facts)
     :receive => :received(@agreement() else panic("only an agreed gift can arrive"))
     :undo_receipt => :agreed(@agreement() else panic("only an agreed gift has arrived"))
     :decline => :declined
@@ -206,23 +193,100 @@ pub fn Offer.apply(edit self, event: Event, first_month: Month, sequence: Str, s
   @history.push(event)
 }
 
-fn Offer.check_figures(self, move: Move, first_month: Month, saving: Money?) {
-  if move is :accept | :ask(_) | :approve(_) and @terms.use_by < first_month {
-    fail calls.invalid("This offer has lapsed, since it's too late to use any of it by its date.")
+// Changes the terms and agrees the gift on them, unless `check_move` refuses that. The history gets
+// the change and then the approval.
+pub fn Offer.change_and_approve(
+  edit self,
+  change: Event,
+  facts: Facts,
+  saving_of: fn(Terms, Quantity) -> Money,
+) {
+  :propose(terms) = change.move else panic("only a change of terms can approve")
+  @check_move(change.move, facts, is_approving: true, saving_of)
+  @terms = terms
+  @status = agreed_now(terms.quantity, facts)
+  @history.push(change)
+  @history.push(Event { ..change, move: :approve(terms.quantity) })
+}
+
+fn agreed_now(quantity: Quantity, facts: Facts) -> Status {
+  :agreed(Agreement { quantity, first_month: facts.first_month, sequence: facts.sequence })
+}
+
+// ## Refusing a move
+
+// Every reason for refusing a move. The first that applies is the one that's given. `is_approving`
+// is whether the donor was told that their change of terms would approve a request.
+fn Offer.check_move(
+  self,
+  move: Move,
+  facts: Facts,
+  is_approving: Bool,
+  saving_of: fn(Terms, Quantity) -> Money,
+) {
+  reason: Text = match move {
+    :ask(_) if facts.is_donor_disabled =>
+      "This donor is disabled, so they couldn't sign in to approve a smaller amount."
+    _ if not can_follow(@status, move) => why_not(@status)
+    :accept | :ask(_) | :approve(_) if @has_lapsed(facts.first_month) =>
+      "This offer has lapsed, since it's too late to use any of it by its date."
+
+    :ask(quantity) if quantity >= @terms.quantity =>
+      "Ask for fewer than the {@terms.quantity.with_commas()} on offer."
+
+    :approve(quantity) if @status != :asked(quantity) =>
+      "That isn't the amount that staff are asking for."
+    :approve(quantity) if saving_of(@terms, quantity) < @asked_saving =>
+      "Our needs have changed, so staff will look at your offer again."
+
+    :propose(_) if not facts.is_good_open =>
+      "We're no longer taking offers of this, so your offer can't be changed."
+    :propose(_) if @change_count() >= max_changes =>
+      "An offer can be changed at most {max_changes} times, so this one can't be changed again."
+    :propose(terms) if not months.is_in_horizon(terms.use_by, facts.first_month) =>
+      "Choose a use-by month from next month to five years ahead."
+
+    // A button that's out of date mustn't agree a gift, or end a request that both sides want.
+    :propose(terms) if is_approving and not @is_approved_by(terms, facts, saving_of) =>
+      "This can no longer be agreed at once. If you save it again, staff will decide on it."
+    :propose(terms) if not is_approving and @is_approved_by(terms, facts, saving_of) => "That's the amount that we're now asking for, so saving it would approve it. Check the form, and press again."
+
+    else => return
   }
 
-  match move {
-    :propose(_) if @change_count() >= max_changes => fail calls.invalid(
-      "An offer can be changed at most {max_changes} times, so this one can't be changed again."
-    )
-    :propose(terms) if not months.is_in_horizon(terms.use_by, first_month) =>
-      fail calls.invalid("Choose a use-by month from next month to five years ahead.")
-    :ask(quantity) if quantity >= @terms.quantity =>
-      fail calls.invalid("Ask for fewer than the {@terms.quantity.with_commas()} on offer.")
-    :approve(quantity) if @status != :asked(quantity) =>
-      fail calls.invalid("That isn't the amount that staff are asking for.")
-    :approve(_) if (saving else panic("an approval is valued")) < @asked_saving =>
-      fail calls.invalid("Our needs have changed, so staff will look at your offer again.")
-    else => {}
-  }
+  fail calls.invalid(reason)
+}
+
+fn Offer.is_approved_by(
+  self,
+  terms: Terms,
+  facts: Facts,
+  saving_of: fn(Terms, Quantity) -> Money,
+) -> Bool {
+  asked = @request_for_change(facts.first_month, facts.is_good_open) else return false
+  Terms { quantity, use_by, collection_cost, .. } = terms
+  effect = asked.effect_of(quantity, use_by, collection_cost, facts.first_month, () => {
+    saving_of(terms, quantity)
+  })
+
+  effect is :approves
+}
+
+table can_follow(status: Status, move: Move) -> Bool {
+  :waiting or :asked(_) | :propose(_) or :withdraw       => true
+  :waiting or :asked(_) | :accept or :ask(_) or :decline => true
+  :asked(_)             | :approve(_) or :keep_whole     => true
+  :agreed(_)            | :receive or :cancel            => true
+  :received(_)          | :undo_receipt                  => true
+  _                     | _                              => false
+}
+
+table why_not(status: Status) -> Str {
+  :waiting      => "This offer is waiting for staff to decide."
+  :asked(_)     => "This offer is waiting for the donor's answer."
+  :agreed(_)    => "This gift has already been agreed."
+  :received(_)  => "This gift has already arrived."
+  :declined     => "This offer has been declined."
+  :withdrawn    => "This offer has been withdrawn."
+  :fell_through => "This gift has fallen through."
 }

@@ -5,7 +5,8 @@ fn sample(status: Status = :waiting) -> Offer {
 
 fn make(edit offer: Offer, move: Move, first_month: Month = 10, saving: Money = 0) {
   event = Event { move, message: "", user_id: "", at: Moment.epoch() }
-  offer.apply(event, first_month, "1", saving)
+  facts = Facts { first_month, sequence: "1", is_good_open: true, is_donor_disabled: false }
+  offer.apply(event, facts, (_, _) => saving)
 }
 
 test "asking for less agrees nothing until the donor approves the latest number" {
