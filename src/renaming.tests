@@ -212,3 +212,15 @@ test "if a good is renamed and closed, a donor is told of the name and then of t
     expect summary_of(staff, id).stage is :asked and summary_of(staff, id).offered == 500
   })
 }
+
+// site/src/renaming.stet says what a new field needs.
+test "every field on a donor's forms is guarded against a rename" {
+  play(() => {
+    Request { ann, rice_id, id, .. } = request_for_300()
+    address: Text = each("/goods/{rice_id}/offer", "/offers/{id}/edit")
+    tab = ann.open_tab(address)
+    fields = tab.count(css("form.card :is(input, select, textarea)"))
+    guarded = tab.count(css(`form.card .guarded [name$="-bags%20of%20Rice"]`))
+    expect fields > 0 and guarded == fields
+  })
+}

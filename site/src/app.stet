@@ -4,9 +4,10 @@ import calls { CallError }
 import site
 import ./account_screen
 import ./board_screen
+import ./change_offer_screen
 import ./good_editor
 import ./layout { Layout }
-import ./offer_editor
+import ./new_offer_screen
 import ./offer_screen
 import ./offers_screen
 import ./people_screen
