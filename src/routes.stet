@@ -5,6 +5,7 @@ import ./account
 import ./account_mail
 import ./board
 import ./deciding
+import ./downloads
 import ./giving
 import ./goods
 import ./offer_mail
@@ -35,9 +36,8 @@ pub fn add(edit router: backend.Router) {
   reset.add_routes(edit router)
   rivals.add_routes(edit router)
   savings.add_routes(edit router)
-  savings.add_download(edit router)
   storeroom.add_routes(edit router)
-  storeroom.add_download(edit router)
+  downloads.add(edit router)
   backend.add_sign_out(edit router, database)
   router.background(() => account_mail.send_codes(database))
   router.background(() => account_mail.send_links(database))

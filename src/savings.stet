@@ -1,16 +1,12 @@
 // The staff's account of what the appeal has saved, gift by gift.
 import csv
-import error
 import fields
 import server/backend { Now, Staff, User }
-import server/http { Request }
-import server/sheets
-import server/verbs { Verbs }
 import ../share/amounts { Money }
 import ../share/valuation { Estimate }
 import ./access
-import ./account
-import ./state { State, database }
+import ./sources { Source }
+import ./state { State }
 
 pub data GiftLine {
   key id: Text,
@@ -36,15 +32,15 @@ fn gift_lines(db: State, user: User, now: Moment) -> List<GiftLine> {
   var lines = List<GiftLine>()
   for _, plan in access.plans(db, now) {
     for credit in plan.credits {
-      found = access.offer(db, user, credit.gift.offer_id)
+      source = Source.of(db, user, credit.gift)
       Estimate { used, unused, purchases_avoided, storage, collection, saving, .. } =
         credit.estimate
       lines.push(GiftLine {
-        id: found.id,
+        id: source.offer_id,
         good: plan.good.name,
         unit: plan.good.unit,
-        donor: account.name_of(db, found.donor_id),
-        is_received: found.offer.status is :received(_),
+        donor: source.donor,
+        is_received: source.is_received,
         used,
         unused,
         purchases_avoided,
@@ -58,26 +54,15 @@ fn gift_lines(db: State, user: User, now: Moment) -> List<GiftLine> {
   lines
 }
 
-pub fn add_download(edit router: backend.Router) {
-  router.read("GET /savings.csv", (staff: Staff, request: Request) => {
-    now = Clock.now()
-    database.read(request, db => {
-      lines = gift_lines(db, User.of_staff(staff), now) catch e {
-        fail error.other("savings: {e.message}")
-      }
+// ## The download
 
-      sheets.download("savings.csv", as_sheet(lines))
-    })
-  })
-}
-
-fn as_sheet(lines: [GiftLine]) -> csv.Writer {
+pub fn as_sheet(db: State, user: User, now: Moment) -> csv.Writer {
   var sheet = csv.Writer.for_people(',', [:words, :words, :words])
   sheet.write_row([
     "Good", "Unit", "Donor", "Received", "Used in time", "Left over", "Purchases avoided",
     "Storage", "Collection", "Real saving",
   ])
-  for line in lines {
+  for line in gift_lines(db, user, now) {
     sheet.write_row([
       line.good,
       line.unit,

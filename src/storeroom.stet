@@ -1,21 +1,16 @@
 // Tells staff what to open, buy and throw out in each month.
 import csv
-import error
 import fields
 import server/backend { Now, Staff, User }
-import server/http { Request }
-import server/sheets
-import server/verbs { Verbs }
 import ../share/amounts { Quantity, Units }
 import ../share/months { Month }
 import ./access
-import ./account
 import ./plan { Plan }
 import ./shelf { Shelf, Use, used_in }
-import ./state { State, database }
+import ./sources { Source }
+import ./state { State }
 
-// Which gift some units are from.
-pub data Source { offer_id: Text, donor: Text, use_by: Month, is_received: Bool }
+// Some units of one gift.
 pub data Portion { source: Source, units: Quantity }
 
 pub data PlannedMonth {
@@ -42,16 +37,7 @@ export query plans(staff: Staff, db: State, now: Now) -> List<GoodPlan> {
 
 fn good_plans(db: State, user: User, now: Moment) -> List<GoodPlan> {
   access.plans(db, now).map((id, plan) => {
-    sources = plan.credits.map(credit => {
-      found = access.offer(db, user, credit.gift.offer_id)
-      Source {
-        offer_id: found.id,
-        donor: account.name_of(db, found.donor_id),
-        use_by: credit.gift.use_by,
-        is_received: found.offer.status is :received(_),
-      }
-    })
-
+    sources = plan.credits.map(it => Source.of(db, user, it.gift))
     GoodPlan {
       id,
       name: plan.good.name,
@@ -127,23 +113,10 @@ fn planned_month(shelf: Shelf, sources: [Source], month: Month) -> PlannedMonth 
 
 // ## The download
 
-pub fn add_download(edit router: backend.Router) {
-  router.read("GET /storeroom.csv", (staff: Staff, request: Request) => {
-    now = Clock.now()
-    database.read(request, db => {
-      goods = good_plans(db, User.of_staff(staff), now) catch e {
-        fail error.other("storeroom: {e.message}")
-      }
-
-      sheets.download("storeroom.csv", as_sheet(goods))
-    })
-  })
-}
-
-fn as_sheet(goods: [GoodPlan]) -> csv.Writer {
+pub fn as_sheet(db: State, user: User, now: Moment) -> csv.Writer {
   var sheet = csv.Writer.for_people(',', [:words, :general, :words, :general, :words, :words])
   sheet.write_row(["Good", "Month", "Action", "Quantity", "Unit", "Donor", "Use by"])
-  for good in goods {
+  for good in good_plans(db, user, now) {
     for planned in good.months {
       month = as_cell(planned.month)
       for it in planned.uses { sheet.write_row(gift_row(good, month, "use", it)) }
