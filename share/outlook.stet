@@ -6,7 +6,7 @@ import ./valuation { Estimate, Room }
 pub data MonthNeed {
   key month: Month,
   need: Quantity,
-  uncovered: Units,
+  uncovered: Units,  // the purchases that no gift has spared
   due_by: Int,  // the agreed units that have to be used from next month to the end of this one
   most_usable: Size,  // of a new gift that has this use-by month
 }

@@ -1,5 +1,10 @@
 // What each of one good's agreed gifts saves. A plan is never saved. It's worked out from
 // the good and its gifts whenever it's read, so it can't fall behind either of them.
+//
+// A shelf says when a gift's units are *used*, and a plan says which purchases the gift *spares*.
+// Say that we need 100 a month, and Ann's 100 keep for a year. They spare April's purchase. Bo's
+// 100 are agreed later but only keep until April, so his are used in April and hers in May. Yet she
+// has still spared April's purchase, and he spares May's, so he pays for her month of storage.
 import ../share/amounts { Cost, Money, Prices, Quantity, Units }
 import ../share/months { Month }
 import ../share/outlook { MonthNeed, Placing }
@@ -27,8 +32,8 @@ pub fn Gift.of(offer_id: Str, terms: Terms, quantity: Quantity, first_month: Mon
   }
 }
 
-// The shelf says how many of a gift are used, and when. Its credit is for the purchases that those
-// spare, which stay the same when a later gift pushes it back.
+// A gift's credit is for the purchases that it spares, which stay the same when a later gift pushes
+// back the months in which it's used.
 pub data Credit { gift: Gift, estimate: Estimate }
 
 pub fn Credit.spared_in(self, month: Month) -> Units {
@@ -77,14 +82,14 @@ pub type Plan {
   pub readonly next_month: Month,  // the first in which a gift that's agreed now can be used
   pub readonly shelf: Shelf,
   pub readonly credits: List<Credit>,
-  covered: Map<Month, Int>,  // what the credits spare in each month, all together
+  all_spared: Map<Month, Int>,  // what the credits spare in each month, all together
 }
   // Two gifts never get credit for the same month's need.
   claim every month: Month {
     @credits.sum(it => it.spared_in(month)) <= @shelf.good.need_in(month)
   }
   claim every i, credit in @credits { credit.is_due(@shelf.good, @credits[..i]) }
-  claim adds_up(@covered, @credits)
+  claim adds_up(@all_spared, @credits)
   // Each gift is credited with just the units that the shelf uses.
   claim @shelf.good == @good.as_of(@next_month) and @shelf.month >= @next_month
   claim @shelf.is_after(@shelf.good, @credits.map(it => it.gift), @next_month)
@@ -92,9 +97,9 @@ pub type Plan {
     @credits[i].gift == lot.gift and @credits[i].estimate.used == lot.used
   }
 
-spec fn adds_up(covered: Map<Month, Int>, credits: [Credit]) -> Bool {
+spec fn adds_up(all_spared: Map<Month, Int>, credits: [Credit]) -> Bool {
   every month: Month {
-    (covered.get(month) else 0) == credits.sum(it => it.spared_in(month))
+    (all_spared.get(month) else 0) == credits.sum(it => it.spared_in(month))
   }
 }
 
@@ -104,35 +109,35 @@ pub fn Plan.new(good: Good, gifts: [Gift], next_month: Month) -> Plan {
   claim result.credits.map(it => it.gift) == gifts
 
   shelf = Shelf(good.as_of(next_month), gifts, next_month)
-  var credits = List<Credit>(), covered = Map<Month, Int>()
+  var credits = List<Credit>(), all_spared = Map<Month, Int>()
   for at, lot in shelf.lots {
-    invariant adds_up(covered, credits)
+    invariant adds_up(all_spared, credits)
     invariant every month: Month { need_left(shelf.good, credits, month) >= 0 }
     invariant every i, it in credits { it.is_due(shelf.good, credits[..i]) }
     invariant credits.size == at and every i, it in credits {
       it.gift == shelf.lots[i].gift and it.estimate.used == shelf.lots[i].used
     }
 
-    credit = next_credit(shelf.good, covered, lot.gift, lot.used)
-    cover(edit covered, credit)
+    credit = next_credit(shelf.good, all_spared, lot.gift, lot.used)
+    add_spared(edit all_spared, credit)
     credits.push(credit)
   }
 
-  Plan { good, next_month, shelf, credits, covered }
+  Plan { good, next_month, shelf, credits, all_spared }
 }
 
-fn cover(edit covered: Map<Month, Int>, credit: Credit) {
+fn add_spared(edit all_spared: Map<Month, Int>, credit: Credit) {
   claim every month: Month {
-    (covered.get(month) else 0) == ((old covered).get(month) else 0) + credit.spared_in(month)
+    (all_spared.get(month) else 0) == ((old all_spared).get(month) else 0) + credit.spared_in(month)
   }
 
   for i, units in credit.estimate.spared {
     invariant every month: Month {
       added = if month < credit.gift.first_month + i { credit.spared_in(month) } else { 0 }
-      (covered.get(month) else 0) == ((old covered).get(month) else 0) + added
+      (all_spared.get(month) else 0) == ((old all_spared).get(month) else 0) + added
     }
 
-    covered.get_or_insert(credit.gift.first_month + i, 0) += units
+    all_spared.get_or_insert(credit.gift.first_month + i, 0) += units
   }
 }
 
@@ -140,9 +145,9 @@ pub fn Plan.with_gift(self, gift: Gift) -> Plan {
   Plan(@good, @credits.map(it => it.gift) + [gift], @next_month)
 }
 
-fn next_credit(good: Good, covered: Map<Month, Int>, gift: Gift, used: Units) -> Credit {
+fn next_credit(good: Good, all_spared: Map<Month, Int>, gift: Gift, used: Units) -> Credit {
   room = Room {
-    purchases: first_purchases(good, covered, gift.first_month, used),
+    purchases: first_purchases(good, all_spared, gift.first_month, used),
     months: max(0, gift.use_by - gift.first_month + 1),
   }
 
@@ -153,20 +158,25 @@ fn next_credit(good: Good, covered: Map<Month, Int>, gift: Gift, used: Units) ->
 }
 
 // The months of the first `count` units that would be bought.
-fn first_purchases(good: Good, covered: Map<Month, Int>, from: Month, count: Units) -> List<Units> {
+fn first_purchases(
+  good: Good,
+  all_spared: Map<Month, Int>,
+  from: Month,
+  count: Units,
+) -> List<Units> {
   claim result.sum() == count
   claim every i, units in result {
     unplaced = count - result[..i].sum()
     unplaced > 0
       and Month.of(from + i) is some(month)
-      and units == min(good.need_in(month) - (covered.get(month) else 0), unplaced)
+      and units == min(good.need_in(month) - (all_spared.get(month) else 0), unplaced)
   }
 
   var purchases = List<Units>(), left = count
   while left > 0 {
     invariant left == count - purchases.sum()
 
-    units = min(left, uncovered(good, covered, from + purchases.size))
+    units = min(left, left_to_buy(good, all_spared, from + purchases.size))
     purchases.push(units)
     left -= units
   }
@@ -174,8 +184,8 @@ fn first_purchases(good: Good, covered: Map<Month, Int>, from: Month, count: Uni
   purchases
 }
 
-fn uncovered(good: Good, covered: Map<Month, Int>, month: Month) -> Units {
-  good.need_in(month) - (covered.get(month) else 0)
+fn left_to_buy(good: Good, all_spared: Map<Month, Int>, month: Month) -> Units {
+  good.need_in(month) - (all_spared.get(month) else 0)
 }
 
 // Gifts that are agreed now change no earlier gift's credit, and no month that has begun.
@@ -244,7 +254,7 @@ pub fn Plan.credit_for(self, gift: Gift) -> Credit {
   }
 
   used = min(gift.quantity, @shelf.room_for(gift.first_month, gift.use_by))
-  next_credit(@shelf.good, @covered, gift, used)
+  next_credit(@shelf.good, @all_spared, gift, used)
 }
 
 // What this much of an offer would save if it were agreed next.
@@ -295,7 +305,7 @@ pub fn Plan.outlook(self, from: Month, month_count: Size) -> List<MonthNeed> {
   List.filled_by(month_count, i => MonthNeed {
     month: from + i,
     need: @shelf.good.need_in(from + i),
-    uncovered: uncovered(@shelf.good, @covered, from + i),
+    uncovered: left_to_buy(@shelf.good, @all_spared, from + i),
     due_by: @shelf.due(@next_month, from + i),
     most_usable: @shelf.room_for(@next_month, from + i),
   })

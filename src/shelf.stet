@@ -1,5 +1,6 @@
 // Which of a good's gifts are used in which months. A shelf lives through the months in turn, and
-// only ever plans the stock that's left, so a month that it has passed is settled.
+// only ever plans the stock that's left, so a month that it has passed is settled. The
+// purchases that a gift spares can be in other months, as plan.stet explains.
 import ../share/amounts { Quantity, Units }
 import ../share/months { Month }
 import ../share/valuation
@@ -120,7 +121,7 @@ pub spec fn only_adds_from(month: Int, was: [Use], now: [Use]) -> Bool {
     and every i in was.size..now.size { now[i].month >= month }
 }
 
-pub fn Shelf.covered(self, month: Month) -> Units {
+pub fn Shelf.units_used_in(self, month: Month) -> Units {
   claim result == used_in(@uses, month)
 
   @uses.sum(it => if it.month == month { it.units } else { 0 })
@@ -153,7 +154,7 @@ fn Shelf.passed_room(self, first_month: Month, use_by: Month) -> List<Units> {
   }
 
   List.filled_by(max(0, min(@month, use_by + 1) - first_month), i => {
-    @good.need_in(first_month + i) - @covered(first_month + i)
+    @good.need_in(first_month + i) - @units_used_in(first_month + i)
   })
 }
 

@@ -106,7 +106,7 @@ fn planned_month(shelf: Shelf, sources: [Source], month: Month) -> PlannedMonth 
     month,
     need,
     uses: uses.map(it => Portion { source: sources[it.lot], units: it.units }),
-    to_buy: need - shelf.covered(month),
+    to_buy: need - shelf.units_used_in(month),
     thrown_out,
   }
 }
