@@ -4,18 +4,22 @@ import server/scenarios { Reply, TestClient, anonymous }
 import server/two_worlds
 import ../share/amounts { Quantity }
 import ./account { joined, signed_in }
-import ./approving_changes { approve_with }
 import ./board
-import ./deciding { accept_now, ask_now, seen_by }
-import ./giving { change_terms, item_of, item_seen_by, june, offer_of }
+import ./deciding
+import ./giving
 import ./good { Note }
-import ./goods { Details, rice, staff_with_rice }
+import ./goods { Details }
 import ./main { play }
 import ./moves { Standing }
 import ./offer { Terms }
 import ./people { id_of, invited }
 import ./offers
 import ./rivals
+import ./testing/samples { june, rice }
+import ./testing/steps {
+  accept_now, approve_with, ask_now, change_terms, item_of, item_seen_by, offer_of, seen_by,
+  staff_with_rice,
+}
 
 // This fails if a user can see or change what's another's, or use what's only for staff. It finds
 // each export by itself. What the app is meant to share is listed here.

@@ -5,34 +5,31 @@ import server/scenarios { TestClient, anonymous, becomes_true, kill, start, wait
 import ../share/amounts { Money, Prices }
 import ./account { joined, signed_in }
 import ./board
-import ./deciding { accept_now, ask_now, let_a_month_pass, race, seen_by }
-import ./giving { april, change_terms, item_of, june, may, offer_of, summary_of }
-import ./goods { Details, change_good, rice, staff_with_rice }
-import ./holds { Request, request_for_300 }
+import ./deciding
+import ./giving
+import ./goods { Details }
 import ./main { play }
 import ./offer { Terms }
-import ./offers { headline }
-import ./pushing_back { december, gift_from }
-import ./storeroom { rice_rows }
-import ../share/months
+import ./offers
+import ./testing/readings { headline, rice_rows, summary_of }
+import ./testing/samples { april, december, june, may, rice, september }
+import ./testing/steps {
+  Asked, accept_now, approve_with, ask_now, change_good, change_terms, gift_from, item_of, offer_of,
+  request_for_300, seen_by, staff_with_rice,
+}
+import ./testing/timing { let_a_month_pass, race }
 
 with scenarios
 
 const offered = Terms { quantity: 500, use_by: june, collection_cost: 40 }
 const asked_for = Terms { ..offered, quantity: 300 }
 const from_bay_2 = Terms { ..asked_for, collection_cost: 25, note: "Bay 2" }
-const september = months.of(2027, 9)
 
 const not_at_once =
   "This can no longer be agreed at once. If you save it again, staff will decide on it."
 
 const costs_more =
   "That's more to collect than the $40.00 that we saw when we asked, so staff will decide afresh."
-
-pub fn approve_with(donor: TestClient, id: Str, terms: Terms) {
-  change = Edit.of(donor.send(Server.offers.one(id)).terms, terms)
-  _ = donor.send(Server.giving.revise_and_approve(seen_by(donor, id), item_of(donor, id), change))
-}
 
 // The stage, the number that's shown as offered, and the saving.
 fn outcome(client: TestClient, id: Str) -> (Text, Int, Money?) {
@@ -47,7 +44,7 @@ fn expect_untouched(ann: TestClient, id: Str) {
 
 test "a gift that's approved with a change can't be changed again, and can arrive" {
   play(() => {
-    Request { staff, ann, id, .. } = request_for_300()
+    Asked { staff, ann, id, .. } = request_for_300()
     approve_with(ann, id, asked_for)
     expect outcome(staff, id) == ("agreed", 300, 1085)
     expect change_terms(ann, id, from_bay_2) fails e
@@ -61,7 +58,7 @@ test "a gift that's approved with a change can't be changed again, and can arriv
 
 test "a gift is planned by the date that was saved with its approval" {
   play(() => {
-    Request { staff, ann, rice_id, id } = request_for_300()
+    Asked { staff, ann, rice_id, id } = request_for_300()
     approve_with(ann, id, Terms { ..asked_for, use_by: september })
     expect outcome(staff, id) == ("agreed", 300, 1085)
     expect rice_rows(staff).filter(it => it.contains(",ann,"))
@@ -73,7 +70,7 @@ test "a gift is planned by the date that was saved with its approval" {
 
 test "only the donor approves with a change, and only the number that's asked for" {
   play(() => {
-    Request { staff, ann, id, .. } = request_for_300()
+    Asked { staff, ann, id, .. } = request_for_300()
     approving = Server.giving.revise_and_approve(
       seen_by(ann, id),
       item_of(ann, id),
@@ -94,7 +91,7 @@ test "only the donor approves with a change, and only the number that's asked fo
 
 test "details that would save less than when staff asked are no approval, and go to staff" {
   play(() => {
-    Request { staff, ann, id, .. } = request_for_300()
+    Asked { staff, ann, id, .. } = request_for_300()
     (terms, cents) = each(
       (Terms { ..asked_for, collection_cost: 40.01 }, 1084_99),
       (Terms { ..asked_for, collection_cost: 5000 }, -3875_00),
@@ -111,7 +108,7 @@ test "details that would save less than when staff asked are no approval, and go
 // Bo takes 20 of April. With a later date all of Ann's is used, but it costs $15 more to store.
 test "a change approves a request that's on hold only if it brings the saving back" {
   play(() => {
-    Request { staff, ann, rice_id, id } = request_for_300()
+    Asked { staff, ann, rice_id, id } = request_for_300()
     _ = gift_from(staff, joined("bo"), rice_id, 20, april)
     expect summary_of(staff, id).stage is :held
     later = Terms { ..asked_for, use_by: december, collection_cost: 25 }
@@ -137,7 +134,7 @@ test "a later date doesn't revive a request that has lapsed" {
 
 test "whatever refuses a change refuses one that approves, for the same reason" {
   play(() => {
-    Request { staff, ann, rice_id, id } = request_for_300()
+    Asked { staff, ann, rice_id, id } = request_for_300()
     var change = Edit.of(offered, from_bay_2)
     reason = match each(0..4) {
       0 => {
@@ -178,7 +175,7 @@ test "whatever refuses a change refuses one that approves, for the same reason" 
 
 test "a plain save never agrees a gift, or ends a request that it would have approved" {
   play(() => {
-    Request { ann, id, .. } = request_for_300()
+    Asked { ann, id, .. } = request_for_300()
     expect change_terms(ann, id, from_bay_2) fails e and e.message.contains("would approve it")
     expect_untouched(ann, id)
   })
@@ -186,7 +183,7 @@ test "a plain save never agrees a gift, or ends a request that it would have app
 
 test "an approval with a change counts once, even if the server crashes or its disk fails" {
   play(() => {
-    Request { ann, id, .. } = request_for_300()
+    Asked { ann, id, .. } = request_for_300()
     approving = Server.giving.revise_and_approve(
       seen_by(ann, id),
       item_of(ann, id),
@@ -208,7 +205,7 @@ test "an approval with a change counts once, even if the server crashes or its d
 test "when an approval with a change crosses with a decision, just one of them stands" {
   set_time_limit(5m)
   play(() => {
-    Request { staff, ann, rice_id, id } = request_for_300()
+    Asked { staff, ann, rice_id, id } = request_for_300()
     bos = offer_of(joined("bo"), rice_id, 300, june)
     approving = Server.giving.revise_and_approve(
       seen_by(ann, id),
@@ -244,7 +241,7 @@ fn form_with(donor: TestClient, id: Str, quantity: Str) -> BrowserTab {
 
 test "a donor approves 300 bags with a new collection cost and a note" with test_tabs {
   play(() => {
-    Request { staff, ann, id, .. } = request_for_300()
+    Asked { staff, ann, id, .. } = request_for_300()
     tab = ann.open_tab("/offers/{id}")
     tab.click("Change offer")
     expect tab.has_text(css("hgroup"), "We've asked for 300 bags.")
@@ -277,7 +274,7 @@ test "a donor approves 300 bags with a new collection cost and a note" with test
 test "another number ends the request, and the one that was asked for then waits too"
     with test_tabs {
   play(() => {
-    Request { staff, ann, id, .. } = request_for_300()
+    Asked { staff, ann, id, .. } = request_for_300()
     tab = form_with(ann, id, "299")
     tab.click("Save changes")
     expect outcome(staff, id) == ("waiting", 299, 1081.50)
@@ -293,7 +290,7 @@ test "another number ends the request, and the one that was asked for then waits
 
 test "only the number that staff last asked for approves" with test_tabs {
   play(() => {
-    Request { staff, ann, id, .. } = request_for_300()
+    Asked { staff, ann, id, .. } = request_for_300()
     ask_now(staff, id, 200)
     if each(false, true) {
       form_with(ann, id, "200").click("Approve 200 bags")
@@ -322,7 +319,7 @@ test "the button has the offer's own number and unit, and Enter presses it" with
 test "a closed good refuses the change as before, and the offer's page still approves"
     with test_tabs {
   play(() => {
-    Request { staff, ann, rice_id, id } = request_for_300()
+    Asked { staff, ann, rice_id, id } = request_for_300()
     change_good(staff, rice_id, Details { ..rice(), is_open: false })
     tab = form_with(ann, id, "300")
     tab.type("Collection cost ($)", "25")
@@ -338,7 +335,7 @@ test "a closed good refuses the change as before, and the offer's page still app
 
 test "an offer's 20th change can approve, and its 21st can't" with test_tabs {
   play(() => {
-    Request { staff, ann, id, .. } = request_for_300()
+    Asked { staff, ann, id, .. } = request_for_300()
     earlier = each(19, 20)
     for i in 0..earlier {
       change_terms(ann, id, Terms { ..offered, note: "Change {i}" })
@@ -360,7 +357,7 @@ test "an offer's 20th change can approve, and its 21st can't" with test_tabs {
 test "the button approves just while the details save as much, and the form says why not"
     with test_tabs {
   play(() => {
-    Request { staff, ann, rice_id, id } = request_for_300()
+    Asked { staff, ann, rice_id, id } = request_for_300()
     tab = form_with(ann, id, "300")
     expect button(tab) == "Approve 300 bags"
     for cost in ["", "$25", "40.01"] {
@@ -393,7 +390,7 @@ test "the button approves just while the details save as much, and the form says
 
 test "a higher collection cost goes to staff, even if our price has since gone up" with test_tabs {
   play(() => {
-    Request { staff, ann, rice_id, id } = request_for_300()
+    Asked { staff, ann, rice_id, id } = request_for_300()
     dearer = Prices { unit_price: 8, storage_cost: 0.25 }
     change_good(staff, rice_id, Details { ..rice(), prices: dearer })
     (cost, stage, cents) = each(
@@ -435,7 +432,7 @@ test "a later date doesn't make up for a higher collection cost" with test_tabs 
 
 test "the collection cost to beat is the one that staff saw when they last asked" with test_tabs {
   play(() => {
-    Request { staff, ann, id, .. } = request_for_300()
+    Asked { staff, ann, id, .. } = request_for_300()
     change_terms(ann, id, Terms { ..offered, collection_cost: 100 })
     expect outcome(staff, id) == ("waiting", 500, 875)
     ask_now(staff, id, 300)
@@ -454,7 +451,7 @@ test "the collection cost to beat is the one that staff saw when they last asked
 test "a request that's held by a dollar is approved by collecting for a dollar less"
     with test_tabs {
   play(() => {
-    Request { staff, ann, rice_id, id } = request_for_300()
+    Asked { staff, ann, rice_id, id } = request_for_300()
     _ = gift_from(staff, joined("bo"), rice_id, 100, april)
     dearer = Prices { unit_price: 6.37, storage_cost: 0.25 }
     change_good(staff, rice_id, Details { ..rice(), prices: dearer })
@@ -471,7 +468,7 @@ test "a request that's held by a dollar is approved by collecting for a dollar l
 
 test "a withdrawn offer's form can't approve the number that was asked for" with test_tabs {
   play(() => {
-    Request { staff, ann, id, .. } = request_for_300()
+    Asked { staff, ann, id, .. } = request_for_300()
     ann.send(Server.giving.withdraw(seen_by(ann, id)))
     tab = form_with(ann, id, "300")
     tab.click("Save changes")
@@ -495,7 +492,7 @@ test "a lapsed offer's form asks for nothing" with test_tabs {
 test "'Save changes' agrees nothing if staff ask for that number while it's on its way"
     with test_tabs {
   play(() => {
-    Request { staff, ann, id, .. } = request_for_300()
+    Asked { staff, ann, id, .. } = request_for_300()
     tab = form_with(ann, id, "200")
     tab.set_network(:late_request(2s))
     tab.click("Save changes")
@@ -516,7 +513,7 @@ test "'Save changes' agrees nothing if staff ask for that number while it's on i
 test "'Approve' saves nothing if the request changes or is held while it's on its way"
     with test_tabs {
   play(() => {
-    Request { staff, ann, rice_id, id } = request_for_300()
+    Asked { staff, ann, rice_id, id } = request_for_300()
     bos = offer_of(joined("bo"), rice_id, 300, june)
     tab = form_with(ann, id, "300")
     tab.set_network(:late_request(2s))
@@ -534,7 +531,7 @@ test "'Approve' saves nothing if the request changes or is held while it's on it
 
 test "a form that's open follows a new request, and doesn't approve it by surprise" with test_tabs {
   play(() => {
-    Request { staff, ann, id, .. } = request_for_300()
+    Asked { staff, ann, id, .. } = request_for_300()
     tab = form_with(ann, id, "200")
     ask_now(staff, id, 200)
     expect becomes_true(15s, () => tab.has_text(css("hgroup"), "We've asked for 200 bags."))

@@ -1,10 +1,10 @@
 import test_tabs { BrowserTab, css, open_tab }
 import server/scenarios { wait }
 import ./account { join_by_form, joined }
-import ./deciding { accept_now }
-import ./giving { june, offer_of }
-import ./goods { change_good, rice, staff_with_rice }
+import ./goods
 import ./main { play }
+import ./testing/samples { june, rice }
+import ./testing/steps { accept_now, change_good, offer_of, staff_with_rice }
 
 with scenarios, test_tabs
 

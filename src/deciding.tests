@@ -1,30 +1,23 @@
 import calls { Edit }
 import tasks
-import server/scenarios { Reply, TestClient, kill, set_disk_fault, start, wait }
+import server/scenarios { kill, start }
 import ./account { joined, signed_in }
-import ./giving { april, item_of, item_seen_by, june, may, offer_of, summary_of }
-import ./goods { Details, change_good, rice, staff_with_rice }
+import ./giving
+import ./goods { Details }
 import ./main { play }
 import ./offer { Terms }
 import ./offers
 import ./people { invited }
 import ./roles { Role }
 import ./savings
+import ./testing/readings { summary_of }
+import ./testing/samples { april, june, may, rice }
+import ./testing/steps {
+  accept_now, ask_now, change_good, item_of, item_seen_by, offer_of, seen_by, staff_with_rice,
+}
+import ./testing/timing { let_a_month_pass, race }
 
 with scenarios
-
-// The offer as someone's page would show it now.
-pub fn seen_by(client: TestClient, id: Str) -> Seen<Standing> {
-  Seen.of(client.send(Server.offers.one(id)).standing)
-}
-
-pub fn accept_now(staff: TestClient, id: Str) {
-  staff.send(Server.deciding.accept(seen_by(staff, id)))
-}
-
-pub fn ask_now(staff: TestClient, id: Str, quantity: Quantity) {
-  staff.send(Server.deciding.ask_for_less(seen_by(staff, id), quantity))
-}
 
 test "gifts are credited in the order that they're agreed, and move up if one falls through" {
   play(() => {
@@ -91,18 +84,6 @@ test "each side can make only its own moves, and a stranger can make none" {
       expect bo.send(call) fails e and e.kind is :forbidden
     }
   })
-}
-
-// Makes two calls at once. `simulate` tries only about a dozen orders of a whole server's tasks, so
-// it's run for each head start, and again with a disk that leaves the first change unsynced.
-pub fn race(send: concurrent fn(Int) -> Reply) -> List<Reply> {
-  lead = each(-4..=4)
-  starts = [max(0, -lead), max(0, lead)]
-  if each(false, true) { set_disk_fault(:slow(20ms)) }
-  simulate(only: [], () => tasks.map_index(2, i => {
-    wait(1ms * starts[i])
-    send(i)
-  }))
 }
 
 test "when two staff accept rival offers at once, one is told that the figures have changed" {
@@ -232,10 +213,4 @@ test "as months pass, an open offer lapses and an agreed gift keeps its credit" 
     change_good(staff_later, rice_id, Details { ..rice(), monthly_use: 10 })
     expect summary_of(ann_later, gift).used == 120
   })
-}
-
-pub fn let_a_month_pass() {
-  kill()
-  wait(24h * 31)
-  start([])
 }

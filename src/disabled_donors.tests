@@ -1,22 +1,22 @@
 // A donor who has been disabled can't sign in and gets no mail, so staff mustn't wait for them.
 import test_tabs { BrowserTab, css }
-import server/scenarios { TestClient, becomes_true, checkpoint, set_peer, wait }
+import server/scenarios { becomes_true, checkpoint, set_peer, wait }
 import ./account { joined, signed_in }
-import ./deciding { accept_now, ask_now, let_a_month_pass, race, seen_by }
-import ./giving { april, june, offer_of, summary_of }
-import ./goods { staff_with_rice }
-import ./holds { Request, request_for_300 }
+import ./deciding
+import ./giving
 import ./main { play }
 import ./people { id_of }
-import ./pushing_back { gift_from }
+import ./testing/readings { summary_of }
+import ./testing/samples { april, june }
+import ./testing/steps {
+  Asked, accept_now, ask_now, gift_from, offer_of, request_for_300, seen_by, set_donor_disabled,
+  staff_with_rice,
+}
+import ./testing/timing { let_a_month_pass, race }
 
 with scenarios, test_tabs
 
 const cannot_ask = "This donor is disabled, so they couldn't sign in to approve a smaller amount."
-
-pub fn set_donor_disabled(staff: TestClient, name: Str, is_disabled: Bool) {
-  staff.send(Server.people.set_disabled(id_of(staff, name), is_disabled))
-}
 
 fn is_marked(tab: BrowserTab) -> Bool { tab.is_visible("Donor disabled") }
 
@@ -89,7 +89,7 @@ test "only a disabled donor's open offers are marked, and their requests and gif
 
 test "a disabled donor's request is marked both while it's on hold and once the hold ends" {
   play(() => {
-    Request { staff, rice_id, id, .. } = request_for_300()
+    Asked { staff, rice_id, id, .. } = request_for_300()
     bos = gift_from(staff, joined("bo"), rice_id, 100, april)
     set_donor_disabled(staff, "ann", true)
     tab = staff.open_tab("/offers")

@@ -2,11 +2,12 @@
 import test_tabs { BrowserTab, css }
 import server/scenarios
 import ./account { joined }
-import ./deciding { accept_now, ask_now }
-import ./disabled_donors { set_donor_disabled }
-import ./giving { april, june, offer_of }
-import ./goods { Details, change_good, rice, staff_with_rice }
+import ./goods { Details }
 import ./main { play }
+import ./testing/samples { april, june, rice }
+import ./testing/steps {
+  accept_now, ask_now, change_good, offer_of, set_donor_disabled, staff_with_rice,
+}
 
 with scenarios, test_tabs
 

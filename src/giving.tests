@@ -1,47 +1,19 @@
-// Scenes start on March 1, 2027, so gifts are used from April.
 import test_tabs { css, open_tab }
-import server/scenarios { TestClient, anonymous, wait }
-import ../share/amounts { Cost, Prices, Quantity }
-import ../share/months { Month }
+import server/scenarios { anonymous, wait }
+import ../share/amounts { Prices }
 import ./account { join_by_form, joined, signed_in }
-import ./board
-import ./deciding { accept_now, ask_now, let_a_month_pass, seen_by }
-import ./goods { Details, change_good, rice, staff_with_rice }
+import ./deciding
+import ./goods { Details }
 import ./main { play }
-import ./offers { Summary, headline }
+import ./offers
+import ./testing/readings { headline, summary_of }
+import ./testing/samples { april, june, may, rice }
+import ./testing/steps {
+  accept_now, ask_now, change_good, change_terms, item_of, offer_of, seen_by, staff_with_rice,
+}
+import ./testing/timing { let_a_month_pass }
 
 with scenarios
-
-pub const april = months.of(2027, 4)
-pub const may = months.of(2027, 5)
-pub const june = months.of(2027, 6)
-
-// The good as a donor's form would show it now.
-pub fn item_seen_by(client: TestClient, good_id: Str) -> Seen<Item> {
-  good = client.send(Server.board.wanted(good_id)).details
-  Seen.of(Item { good_id, name: good.name, unit: good.unit })
-}
-
-// The same, on the form for changing an offer.
-pub fn item_of(donor: TestClient, id: Str) -> Seen<Item> {
-  summary = donor.send(Server.offers.one(id)).summary
-  Seen.of(Item { good_id: summary.good_id, name: summary.good, unit: summary.unit })
-}
-
-pub fn offer_of(
-  donor: TestClient,
-  good_id: Str,
-  quantity: Quantity,
-  use_by: Month,
-  collection_cost: Cost = 0,
-) -> Text {
-  terms = Terms { quantity, use_by, collection_cost }
-  donor.send(Server.giving.make_offer(item_seen_by(donor, good_id), terms))
-}
-
-pub fn summary_of(client: TestClient, id: Str) -> Summary {
-  client.send(Server.offers.list()).first_where(it => it.id == id) else panic("it isn't listed")
-}
 
 test "an offer is valued, and only its donor and staff see it" {
   play(() => {
@@ -79,11 +51,6 @@ test "a good's unit can't change under an offer" {
     expect change_good(staff, rice_id, Details { ..rice(), unit: "tons" }) fails e
       and e.message == "Offers have been made in bags, so the unit can't change."
   })
-}
-
-pub fn change_terms(donor: TestClient, id: Str, terms: Terms) {
-  change = Edit.of(donor.send(Server.offers.one(id)).terms, terms)
-  _ = donor.send(Server.giving.revise(id, item_of(donor, id), change))
 }
 
 test "no term of an offer changes while its good is closed, even once it has lapsed" {

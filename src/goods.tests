@@ -1,32 +1,14 @@
 import test_tabs { css, open_tab }
-import server/scenarios { TestClient, anonymous, day, move_clock }
+import server/scenarios { anonymous, day, move_clock }
 import ./account { joined, signed_in }
 import ./board
 import ./main { play }
+import ./testing/samples { rice }
+import ./testing/steps { change_good, staff_with_rice }
 
 with scenarios
 
-pub fn rice() -> Details {
-  Details {
-    name: "Rice",
-    unit: "bags",
-    prices: Prices { unit_price: 4, storage_cost: 0.25 },
-    monthly_use: 100,
-  }
-}
-
 fn named(name: Str) -> Details { Details { ..rice(), name } }
-
-// Returns a member of staff, and the id of the rice that they've listed.
-pub fn staff_with_rice() -> (TestClient, Text) {
-  staff = signed_in("admin")
-  id = staff.send(Server.goods.add(rice()))
-  (staff, id)
-}
-
-pub fn change_good(staff: TestClient, id: Str, changed: Details) {
-  _ = staff.send(Server.goods.update(id, Edit.of(staff.send(Server.goods.details(id)), changed)))
-}
 
 test "staff list a good, after being told of a mistake" with test_tabs {
   play(() => {

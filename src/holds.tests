@@ -5,29 +5,24 @@ import server/scenarios { TestClient, anonymous, becomes_true, checkpoint, kill,
 import ../share/amounts { Money }
 import ./account { joined, signed_in }
 import ./board
-import ./deciding { accept_now, ask_now, let_a_month_pass, race, seen_by }
-import ./giving { april, item_of, june, offer_of, summary_of }
-import ./goods { Details, change_good, rice, staff_with_rice }
+import ./deciding
+import ./giving
+import ./goods { Details }
 import ./main { play }
 import ./offer { Terms }
-import ./offers { headline }
+import ./offers
+import ./testing/readings { headline, summary_of }
+import ./testing/samples { april, june, rice }
+import ./testing/steps {
+  Asked, accept_now, ask_now, change_good, item_of, offer_of, request_for_300, seen_by,
+}
+import ./testing/timing { let_a_month_pass, race }
 
 with scenarios
 
-pub data Request { staff: TestClient, ann: TestClient, rice_id: Text, id: Text }
-
-// Ann has offered 500 bags to use by June, with $40 to collect. Staff have asked for 300, which
-// would save $1,085.
-pub fn request_for_300() -> Request {
-  ((staff, rice_id), ann) = (staff_with_rice(), joined("ann"))
-  id = offer_of(ann, rice_id, 500, june, collection_cost: 40)
-  ask_now(staff, id, 300)
-  Request { staff, ann, rice_id, id }
-}
-
 test "a donor can't approve an amount that has become a loss" {
   play(() => {
-    Request { staff, ann, rice_id, id } = request_for_300()
+    Asked { staff, ann, rice_id, id } = request_for_300()
     approving = Server.giving.approve(seen_by(ann, id))
     accept_now(staff, offer_of(joined("bo"), rice_id, 300, june))
     _ = ann.post_call(approving)
@@ -56,7 +51,7 @@ fn approve_now(ann: TestClient, id: Str) -> (Int, Money) {
 
 test "a hold outlasts a restart, ends by itself when the other gift falls through, and sends no mail" {
   play(() => {
-    Request { staff, ann, rice_id, id } = request_for_300()
+    Asked { staff, ann, rice_id, id } = request_for_300()
     bos = offer_of(joined("bo"), rice_id, 300, june)
     wait(20s)
     since = checkpoint()
@@ -77,7 +72,7 @@ test "a hold outlasts a restart, ends by itself when the other gift falls throug
 
 test "asking again, even for the same number, sets the saving afresh and mails the donor" {
   play(() => {
-    Request { staff, ann, rice_id, id } = request_for_300()
+    Asked { staff, ann, rice_id, id } = request_for_300()
     accept_now(staff, offer_of(joined("bo"), rice_id, 100, april))
     expect_held(staff, ann, id, at: 610)
     wait(20s)
@@ -92,7 +87,7 @@ test "asking again, even for the same number, sets the saving afresh and mails t
 
 test "an edit of the good holds a request, and a greater saving is no hold" {
   play(() => {
-    Request { staff, ann, rice_id, id } = request_for_300()
+    Asked { staff, ann, rice_id, id } = request_for_300()
     change_good(staff, rice_id, Details { ..rice(), monthly_use: 50 })
     expect_held(staff, ann, id, at: 410)
     change_good(staff, rice_id, Details { ..rice(), monthly_use: 150 })
@@ -127,7 +122,7 @@ test "a held offer lapses like any other" {
 
 test "a hold stops no other move, even from a donor's screen that's from before it" {
   play(() => {
-    Request { staff, ann, rice_id, id } = request_for_300()
+    Asked { staff, ann, rice_id, id } = request_for_300()
     (before, terms) = (seen_by(ann, id), ann.send(Server.offers.one(id)).terms)
     accept_now(staff, offer_of(joined("bo"), rice_id, 300, june))
     (reply, stage) = match each(0..5) {
@@ -149,7 +144,7 @@ test "a hold stops no other move, even from a donor's screen that's from before 
 test "when an approval crosses with staff accepting a rival, just one of the two is agreed" {
   set_time_limit(5m)
   play(() => {
-    Request { staff, ann, rice_id, id } = request_for_300()
+    Asked { staff, ann, rice_id, id } = request_for_300()
     bos = offer_of(joined("bo"), rice_id, 300, june)
     seen = seen_by(staff, bos)
     expect seen.value.value?.saving == 1125
@@ -168,7 +163,7 @@ test "when an approval crosses with staff accepting a rival, just one of the two
 
 test "a donor whose screen is from before a hold is told of it, and can't approve" with test_tabs {
   play(() => {
-    Request { staff, ann, rice_id, id } = request_for_300()
+    Asked { staff, ann, rice_id, id } = request_for_300()
     bos = offer_of(joined("bo"), rice_id, 300, june)
     shop = ann.open_tab("/offers/{id}")
     shop.set_network(:late_request(2s))
@@ -193,7 +188,7 @@ test "a donor whose screen is from before a hold is told of it, and can't approv
 test "staff find a held request among those to decide, with both savings, and ask again"
     with test_tabs {
   play(() => {
-    Request { staff, ann, rice_id, id } = request_for_300()
+    Asked { staff, ann, rice_id, id } = request_for_300()
     accept_now(staff, offer_of(joined("bo"), rice_id, 100, april))
     office = staff.open_tab("/offers")
     expect office.texts(css("[role=tab]"))[..2] == ["To decide (1)", "With donors (0)"]

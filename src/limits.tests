@@ -1,15 +1,18 @@
 // A donor may make 100 offers in a day, and change each of them 20 times.
-import calls { Edit }
+import calls
 import tasks
 import test_tabs
 import server/scenarios { TestClient, hour, kill, move_clock, start }
 import ./account { joined }
-import ./deciding { accept_now, ask_now, seen_by }
-import ./giving { april, change_terms, item_seen_by, june, offer_of, summary_of }
-import ./goods { Details, rice, staff_with_rice }
+import ./deciding
+import ./giving
+import ./goods { Details }
 import ./main { play }
 import ./offer { Terms }
 import ./offers
+import ./testing/readings { summary_of }
+import ./testing/samples { april, june, rice }
+import ./testing/steps { ask_now, change_terms, item_seen_by, offer_of, seen_by, staff_with_rice }
 
 with scenarios
 

@@ -1,16 +1,19 @@
 import random
 import server/private_rows { Private }
 import server/scenarios {
-  Checkpoint, PeerResponse, checkpoint, kill, last_as_reply, listen_at, move_clock, set_peer, start,
-  wait, write,
+  PeerResponse, checkpoint, kill, last_as_reply, listen_at, move_clock, set_peer, start, wait,
+  write,
 }
 import ./account { joined }
-import ./deciding { accept_now, ask_now, seen_by }
-import ./giving { june, offer_of, summary_of }
-import ./goods { staff_with_rice }
-import ./holds { Request, request_for_300 }
+import ./deciding
+import ./giving
 import ./main { play }
 import ./offer { Event, Offer, Terms }
+import ./testing/readings { news_since, summary_of }
+import ./testing/samples { june }
+import ./testing/steps {
+  Asked, accept_now, ask_now, offer_of, request_for_300, seen_by, staff_with_rice,
+}
 
 test "a donor is mailed once about a request for less, and not about their own moves"
     with scenarios {
@@ -29,11 +32,6 @@ test "a donor is mailed once about a request for less, and not about their own m
       "https://app.example/offers/{id}",
     ]
   })
-}
-
-// The first line of each mail that has reached Ann.
-pub fn news_since(since: Checkpoint) -> List<Text> {
-  since.outgoing_calls("MAIL ann@example.com").map(it => Text(it.body.lines()[0]))
 }
 
 // The relay defers whatever mail these steps send.
@@ -74,7 +72,7 @@ test "a deferred request is dropped once there's later news of its offer" with s
 
 test "a deferred acceptance is dropped once the gift has fallen through" with scenarios {
   play(() => {
-    Request { staff, id, .. } = request_for_300()
+    Asked { staff, id, .. } = request_for_300()
     wait(20s)
     since = checkpoint()
     deferred(() => accept_now(staff, id))

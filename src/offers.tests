@@ -3,18 +3,18 @@
 import test_tabs { BrowserTab, css }
 import server/scenarios { becomes_true, checkpoint, wait }
 import ./account { joined, signed_in }
-import ./deciding { accept_now, ask_now, let_a_month_pass, seen_by }
-import ./giving { april, change_terms, june, offer_of, summary_of }
-import ./goods { Details, change_good, rice, staff_with_rice }
-import ./holds { Request, request_for_300 }
+import ./deciding
+import ./goods { Details }
 import ./main { play }
-import ./offer_mail { news_since }
-import ./pushing_back { december }
+import ./testing/readings { headline, news_since, summary_of }
+import ./testing/samples { april, december, june, rice }
+import ./testing/steps {
+  Asked, accept_now, ask_now, change_good, change_terms, offer_of, request_for_300, seen_by,
+  staff_with_rice,
+}
+import ./testing/timing { let_a_month_pass }
 
 with scenarios, test_tabs
-
-// The saving, the units used in time, and those left over.
-pub fn headline(tab: BrowserTab) -> List<Text> { tab.texts(css(".headline dd")) }
 
 test "an offer's screen shows what's left for it after an agreed gift" {
   play(() => {
@@ -176,7 +176,7 @@ test "a month later, a gift's chart starts where it did, and a lapsed offer can 
 
 test "a lapsed request is no rival and has no estimate, and staff can only decline it" {
   play(() => {
-    Request { rice_id, id, .. } = request_for_300()
+    Asked { rice_id, id, .. } = request_for_300()
     for _ in 0..3 { let_a_month_pass() }
     office = signed_in("admin").open_tab("/offers/{offer_of(joined("bo"), rice_id, 300, december)}")
     expect office.is_visible("Your decision") and office.count(css(".rivals")) == 0

@@ -2,35 +2,23 @@
 // $0.25 a month to store. The charity uses 100 bags a month.
 import test_tabs { BrowserTab, css }
 import server/scenarios { TestClient, anonymous, becomes_true, kill, start }
-import ../share/amounts { Cost, Money, Quantity }
-import ../share/months { Month }
+import ../share/amounts { Money }
+import ../share/months
 import ./account { joined, signed_in }
 import ./board
-import ./deciding { accept_now, ask_now, let_a_month_pass, seen_by }
-import ./giving { june, offer_of, summary_of }
-import ./goods { Details, change_good, rice, staff_with_rice }
+import ./deciding
+import ./giving
+import ./goods { Details }
 import ./main { play }
-import ./offers { headline }
+import ./offers
+import ./testing/readings { headline, summary_of }
+import ./testing/samples { august, december, july, june, rice, september_2028 }
+import ./testing/steps {
+  accept_now, ask_now, change_good, gift_from, offer_of, seen_by, staff_with_rice,
+}
+import ./testing/timing { let_a_month_pass }
 
 with scenarios, test_tabs
-
-pub const july = months.of(2027, 7)
-pub const august = months.of(2027, 8)
-pub const december = months.of(2027, 12)
-pub const september_2028 = months.of(2028, 9)
-
-pub fn gift_from(
-  staff: TestClient,
-  donor: TestClient,
-  good_id: Str,
-  quantity: Quantity,
-  use_by: Month,
-  collection_cost: Cost = 0,
-) -> Text {
-  id = offer_of(donor, good_id, quantity, use_by, collection_cost)
-  accept_now(staff, id)
-  id
-}
 
 // The units used, and the saving.
 fn worth(staff: TestClient, id: Str) -> (Int?, Money?) {

@@ -1,17 +1,21 @@
 // Which refusal comes first. Each test begins with a call that's wrong in several ways, and mends
 // them one at a time.
-import calls { Edit, Seen }
+import calls { Edit }
 import server/scenarios
 import ../share/amounts { Money }
 import ./account { signed_in }
-import ./deciding { accept_now, ask_now, let_a_month_pass, seen_by }
-import ./disabled_donors { set_donor_disabled }
-import ./giving { april, change_terms, item_of, june }
-import ./goods { Details, change_good, rice }
-import ./holds { Request, request_for_300 }
+import ./deciding
+import ./giving
+import ./goods { Details }
 import ./main { play }
 import ./offer { Terms }
 import ./offers
+import ./testing/samples { april, rice }
+import ./testing/steps {
+  Asked, accept_now, ask_now, change_good, change_terms, item_of, request_for_300, seen_by,
+  set_donor_disabled,
+}
+import ./testing/timing { let_a_month_pass }
 
 with scenarios
 
@@ -19,7 +23,7 @@ const too_soon = Terms { quantity: 300, use_by: april - 1 }
 
 test "a change is refused for its good's name, a stale form, a closed good, the limit, its date" {
   play(() => {
-    Request { staff, ann, rice_id, id } = request_for_300()
+    Asked { staff, ann, rice_id, id } = request_for_300()
     (old_item, old_standing) = (item_of(ann, id), seen_by(ann, id))
     (first, count) = (ann.send(Server.offers.one(id)).terms, each(19, 20))
     for cents in 0..count {
@@ -69,7 +73,7 @@ test "a change is refused for its good's name, a stale form, a closed good, the 
 
 test "a settled offer's change is refused because it's settled, even if its good is closed" {
   play(() => {
-    Request { staff, ann, rice_id, id } = request_for_300()
+    Asked { staff, ann, rice_id, id } = request_for_300()
     accept_now(staff, id)
     change_good(staff, rice_id, Details { ..rice(), is_open: false })
     (item, change) = (item_of(ann, id), Edit.of(ann.send(Server.offers.one(id)).terms, too_soon))

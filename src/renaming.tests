@@ -4,13 +4,14 @@ import test_tabs { BrowserTab, css }
 import server/scenarios { TestClient, becomes_true, wait }
 import ../share/amounts { Prices }
 import ./account { joined, sign_in_by_form, signed_in }
-import ./deciding { ask_now }
-import ./disabled_donors { set_donor_disabled }
-import ./giving { june, offer_of, summary_of }
-import ./goods { Details, change_good, rice }
-import ./holds { Request, request_for_300 }
+import ./goods { Details }
 import ./main { play }
 import ./offers
+import ./testing/readings { summary_of }
+import ./testing/samples { june, rice }
+import ./testing/steps {
+  Asked, ask_now, change_good, offer_of, request_for_300, set_donor_disabled,
+}
 
 with scenarios, test_tabs
 
@@ -199,7 +200,7 @@ test "once a name is changed back, only what was typed for it is put back" {
 
 test "if a good is renamed and closed, a donor is told of the name and then of the closing" {
   play(() => {
-    Request { staff, ann, rice_id, id } = request_for_300()
+    Asked { staff, ann, rice_id, id } = request_for_300()
     tab = ann.open_tab("/offers/{id}/edit")
     tab.type("How many bags", "300")
     expect tab.is_visible("Approve 300 bags")
@@ -216,7 +217,7 @@ test "if a good is renamed and closed, a donor is told of the name and then of t
 // site/src/renaming.stet says what a new field needs.
 test "every field on a donor's forms is guarded against a rename" {
   play(() => {
-    Request { ann, rice_id, id, .. } = request_for_300()
+    Asked { ann, rice_id, id, .. } = request_for_300()
     address: Text = each("/goods/{rice_id}/offer", "/offers/{id}/edit")
     tab = ann.open_tab(address)
     fields = tab.count(css("form.card :is(input, select, textarea)"))

@@ -2,11 +2,11 @@ import test_tabs { css }
 import server/scenarios
 import ../share/amounts { Prices }
 import ./account { joined }
-import ./deciding { accept_now, ask_now }
-import ./giving { april, june, may, offer_of, summary_of }
-import ./goods { Details, change_good, rice, staff_with_rice }
+import ./goods { Details }
 import ./main { play }
-import ./pushing_back { december }
+import ./testing/readings { summary_of }
+import ./testing/samples { april, december, june, may, rice }
+import ./testing/steps { accept_now, ask_now, change_good, offer_of, staff_with_rice }
 
 with scenarios, test_tabs
 

@@ -3,14 +3,18 @@ import test_tabs { css }
 import server/scenarios { TestClient, anonymous }
 import ../share/amounts { Prices }
 import ./account { joined, signed_in }
-import ./deciding { accept_now, ask_now, let_a_month_pass, seen_by }
-import ./giving { april, june, offer_of, summary_of }
-import ./goods { Details, change_good, rice, staff_with_rice }
+import ./deciding
+import ./giving
+import ./goods { Details }
 import ./main { play }
 import ./offers
 import ./board
 import ./plan { model_storage }
 import ./shelf { Stock, gift_of, model_of }
+import ./testing/readings { summary_of }
+import ./testing/samples { april, june, rice }
+import ./testing/steps { accept_now, ask_now, change_good, offer_of, seen_by, staff_with_rice }
+import ./testing/timing { let_a_month_pass }
 
 with scenarios
 

@@ -1,22 +1,17 @@
 import test_tabs { BrowserTab, css, open_tab }
-import server/scenarios { TestClient, anonymous, becomes_true }
+import server/scenarios { anonymous, becomes_true }
 import ./account { joined, signed_in }
-import ./deciding { let_a_month_pass, seen_by }
-import ./giving { june, offer_of }
-import ./goods { Details, change_good, rice, staff_with_rice }
+import ./deciding
+import ./goods { Details }
 import ./main { play }
 import ./plan { history_of }
-import ./pushing_back { august, december, gift_from, july, september_2028 }
 import ./shelf { Few, History, Steps, last_month, model_of }
+import ./testing/readings { rice_rows }
+import ./testing/samples { august, december, july, june, rice, september_2028 }
+import ./testing/steps { change_good, gift_from, offer_of, seen_by, staff_with_rice }
+import ./testing/timing { let_a_month_pass }
 
 with scenarios
-
-// The download's rows for rice, without the good's name and unit.
-pub fn rice_rows(staff: TestClient) -> List<Text> {
-  staff.get("/storeroom.csv").body.lines().filter_map(line => {
-    some((try line.strip_prefix("Rice,")).replace(",bags,", ","))
-  })
-}
 
 test "the plan buys this month, and then opens the soonest date first" {
   play(() => {

@@ -1,0 +1,23 @@
+// The months and the good that the tests' figures are worked out for.
+import ../../share/amounts { Prices }
+import ../../share/months
+import ../goods { Details }
+
+// A scene starts on March 1, 2027, so gifts are used from April.
+pub const april = months.of(2027, 4)
+pub const may = months.of(2027, 5)
+pub const june = months.of(2027, 6)
+pub const july = months.of(2027, 7)
+pub const august = months.of(2027, 8)
+pub const september = months.of(2027, 9)
+pub const december = months.of(2027, 12)
+pub const september_2028 = months.of(2028, 9)
+
+pub fn rice() -> Details {
+  Details {
+    name: "Rice",
+    unit: "bags",
+    prices: Prices { unit_price: 4, storage_cost: 0.25 },
+    monthly_use: 100,
+  }
+}
