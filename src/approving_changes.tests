@@ -11,7 +11,7 @@ import ./goods { Details }
 import ./main { play }
 import ./offer { Terms }
 import ./offers
-import ./testing/readings { headline, rice_rows, summary_of }
+import ./testing/readings { headline, outcome, rice_rows, summary_of }
 import ./testing/samples { april, december, june, may, rice, september }
 import ./testing/steps {
   Asked, accept_now, approve_with, ask_now, change_good, change_terms, gift_from, item_of, offer_of,
@@ -31,12 +31,6 @@ const not_at_once =
 const costs_more =
   "That's more to collect than the $40.00 that we saw when we asked, so staff will decide afresh."
 
-// The stage, the number that's shown as offered, and the saving.
-fn outcome(client: TestClient, id: Str) -> (Text, Int, Money?) {
-  summary = summary_of(client, id)
-  (summary.stage.name, summary.offered, summary.saving)
-}
-
 fn expect_untouched(ann: TestClient, id: Str) {
   review = ann.send(Server.offers.one(id))
   expect review.terms == offered and review.history.last()?.move == :ask(review.summary.quantity)
@@ -46,13 +40,13 @@ test "a gift that's approved with a change can't be changed again, and can arriv
   play(() => {
     Asked { staff, ann, id, .. } = request_for_300()
     approve_with(ann, id, asked_for)
-    expect outcome(staff, id) == ("agreed", 300, 1085)
+    expect outcome(staff, id) == "agreed: 300 used of 300 offered, saving 1085.00"
     expect change_terms(ann, id, from_bay_2) fails e
       and e.message == "This gift has already been agreed."
     expect approve_with(ann, id, each(from_bay_2, asked_for)) fails e
       and e.message == "This gift has already been agreed."
     staff.send(Server.deciding.set_received(seen_by(staff, id), true))
-    expect outcome(staff, id) == ("received", 300, 1085)
+    expect outcome(staff, id) == "received: 300 used of 300 offered, saving 1085.00"
   })
 }
 
@@ -60,7 +54,7 @@ test "a gift is planned by the date that was saved with its approval" {
   play(() => {
     Asked { staff, ann, rice_id, id } = request_for_300()
     approve_with(ann, id, Terms { ..asked_for, use_by: september })
-    expect outcome(staff, id) == ("agreed", 300, 1085)
+    expect outcome(staff, id) == "agreed: 300 used of 300 offered, saving 1085.00"
     expect rice_rows(staff).filter(it => it.contains(",ann,"))
       == [4, 5, 6].map(month => "2027-0{month},use,100,ann,2027-09")
     bos = summary_of(staff, offer_of(joined("bo"), rice_id, 300, june))
@@ -92,16 +86,16 @@ test "only the donor approves with a change, and only the number that's asked fo
 test "details that would save less than when staff asked are no approval, and go to staff" {
   play(() => {
     Asked { staff, ann, id, .. } = request_for_300()
-    (terms, cents) = each(
-      (Terms { ..asked_for, collection_cost: 40.01 }, 1084_99),
-      (Terms { ..asked_for, collection_cost: 5000 }, -3875_00),
-      (Terms { ..asked_for, use_by: may, collection_cost: 0 }, 725_00),
+    (terms, used, saving) = each(
+      (Terms { ..asked_for, collection_cost: 40.01 }, 300, "1084.99"),
+      (Terms { ..asked_for, collection_cost: 5000 }, 300, "-3875.00"),
+      (Terms { ..asked_for, use_by: may, collection_cost: 0 }, 200, "725.00"),
     )
 
     expect approve_with(ann, id, terms) fails e and e.message == not_at_once
     expect_untouched(ann, id)
     change_terms(ann, id, terms)
-    expect outcome(staff, id) == ("waiting", 300, Money.units(cents))
+    expect outcome(staff, id) == "waiting: {used} used of 300 offered, saving {saving}"
   })
 }
 
@@ -117,7 +111,7 @@ test "a change approves a request that's on hold only if it brings the saving ba
     }
 
     approve_with(ann, id, later)
-    expect outcome(staff, id) == ("agreed", 300, 1085)
+    expect outcome(staff, id) == "agreed: 300 used of 300 offered, saving 1085.00"
   })
 }
 
@@ -128,7 +122,7 @@ test "a later date doesn't revive a request that has lapsed" {
     (ann, fresher) = (signed_in("ann"), Terms { ..asked_for, use_by: december })
     expect approve_with(ann, id, fresher) fails e and e.message == not_at_once
     change_terms(ann, id, fresher)
-    expect outcome(ann, id) == ("waiting", 300, 1085)
+    expect outcome(ann, id) == "waiting: 300 used of 300 offered, saving 1085.00"
   })
 }
 
@@ -169,7 +163,7 @@ test "whatever refuses a change refuses one that approves, for the same reason" 
 
     expect_untouched(ann, id)
     ann.send(Server.giving.approve(seen))
-    expect outcome(staff, id) == ("agreed", 500, 1085)
+    expect outcome(staff, id) == "agreed: 300 used of 500 offered, saving 1085.00"
   })
 }
 
@@ -213,19 +207,17 @@ test "when an approval with a change crosses with a decision, just one of them s
       Edit.of(offered, from_bay_2),
     )
     (deciding, if_first) = each(
-      (Server.deciding.ask_for_less(seen_by(staff, id), 200), ("asked", 500, 735)),
-      (Server.deciding.accept(seen_by(staff, bos)), ("held", 500, -265)),
+      (
+        Server.deciding.ask_for_less(seen_by(staff, id), 200),
+        "asked: 200 used of 500 offered, saving 735.00",
+      ),
+      (Server.deciding.accept(seen_by(staff, bos)), "held: 0 used of 500 offered, saving -265.00"),
     )
 
     replies = race(i => if i == 0 { ann.post_call(approving) } else { staff.post_call(deciding) })
     expect replies.map(it => it.status()).sorted() == [200, 400]
-    (stage, quantity, dollars) = if replies[0].status() == 200 {
-      ("agreed", 300, 1100)
-    } else {
-      if_first
-    }
-
-    expect outcome(staff, id) == (stage, quantity, Money.units(dollars * 100))
+    approved = "agreed: 300 used of 300 offered, saving 1100.00"
+    expect outcome(staff, id) == if replies[0].status() == 200 { approved } else { if_first }
   })
 }
 
@@ -277,14 +269,14 @@ test "another number ends the request, and the one that was asked for then waits
     Asked { staff, ann, id, .. } = request_for_300()
     tab = form_with(ann, id, "299")
     tab.click("Save changes")
-    expect outcome(staff, id) == ("waiting", 299, 1081.50)
+    expect outcome(staff, id) == "waiting: 299 used of 299 offered, saving 1081.50"
 
     tab.click("Change offer")
     expect tab.texts(css("hgroup p"))
       == ["If you change your offer, staff will decide on it afresh."]
     tab.type("How many bags", "300")
     tab.click("Save changes")
-    expect outcome(staff, id) == ("waiting", 300, 1085)
+    expect outcome(staff, id) == "waiting: 300 used of 300 offered, saving 1085.00"
   })
 }
 
@@ -294,10 +286,10 @@ test "only the number that staff last asked for approves" with test_tabs {
     ask_now(staff, id, 200)
     if each(false, true) {
       form_with(ann, id, "200").click("Approve 200 bags")
-      expect outcome(staff, id) == ("agreed", 200, 735)
+      expect outcome(staff, id) == "agreed: 200 used of 200 offered, saving 735.00"
     } else {
       form_with(ann, id, "300").click("Save changes")
-      expect outcome(staff, id) == ("waiting", 300, 1085)
+      expect outcome(staff, id) == "waiting: 300 used of 300 offered, saving 1085.00"
     }
   })
 }
@@ -329,7 +321,7 @@ test "a closed good refuses the change as before, and the offer's page still app
     expect_untouched(ann, id)
     tab.click("Cancel")
     tab.click("Approve 300 bags")
-    expect outcome(staff, id) == ("agreed", 500, 1085)
+    expect outcome(staff, id) == "agreed: 300 used of 500 offered, saving 1085.00"
   })
 }
 
@@ -345,11 +337,11 @@ test "an offer's 20th change can approve, and its 21st can't" with test_tabs {
     tab = form_with(ann, id, "300")
     if earlier == 19 {
       tab.click("Approve 300 bags")
-      expect outcome(staff, id) == ("agreed", 300, 1085)
+      expect outcome(staff, id) == "agreed: 300 used of 300 offered, saving 1085.00"
     } else {
       tab.click("Save changes")
       expect tab.has_text(css("form"), "at most 20 times")
-      expect outcome(staff, id) == ("asked", 500, 1085)
+      expect outcome(staff, id) == "asked: 300 used of 500 offered, saving 1085.00"
     }
   })
 }
@@ -379,11 +371,11 @@ test "the button approves just while the details save as much, and the form says
     if each(false, true) {
       tab.type("Collection cost ($)", "25")
       tab.click("Approve 300 bags")
-      expect outcome(staff, id) == ("agreed", 300, 1085)
+      expect outcome(staff, id) == "agreed: 300 used of 300 offered, saving 1085.00"
     } else {
       tab.type("Collection cost ($)", "25.01")
       tab.click("Save changes")
-      expect outcome(staff, id) == ("waiting", 300, 1084.99)
+      expect outcome(staff, id) == "waiting: 300 used of 300 offered, saving 1084.99"
     }
   })
 }
@@ -393,18 +385,18 @@ test "a higher collection cost goes to staff, even if our price has since gone u
     Asked { staff, ann, rice_id, id } = request_for_300()
     dearer = Prices { unit_price: 8, storage_cost: 0.25 }
     change_good(staff, rice_id, Details { ..rice(), prices: dearer })
-    (cost, stage, cents) = each(
-      ("1240", "waiting", 1085_00),
-      ("40.01", "waiting", 2284_99),
-      ("40", "agreed", 2285_00),
-      ("25", "agreed", 2300_00),
+    (cost, stage, saving) = each(
+      ("1240", "waiting", "1085.00"),
+      ("40.01", "waiting", "2284.99"),
+      ("40", "agreed", "2285.00"),
+      ("25", "agreed", "2300.00"),
     )
 
     tab = form_with(ann, id, "300")
     tab.type("Collection cost ($)", cost)
     expect tab.is_visible(costs_more) == (stage == "waiting")
     tab.click(if stage == "waiting" { "Save changes" } else { "Approve 300 bags" })
-    expect outcome(staff, id) == (stage, 300, Money.units(cents))
+    expect outcome(staff, id) == "{stage}: 300 used of 300 offered, saving {saving}"
   })
 }
 
@@ -415,17 +407,17 @@ test "a later date doesn't make up for a higher collection cost" with test_tabs 
     ask_now(staff, id, 400)
     july = Terms { quantity: 400, use_by: june + 1, collection_cost: 440 }
     expect approve_with(ann, id, july) fails e and e.message == not_at_once
-    expect outcome(staff, id) == ("asked", 700, 1010)
+    expect outcome(staff, id) == "asked: 300 used of 700 offered, saving 1010.00"
 
     tab = form_with(ann, id, "400")
     tab.type("Use by the end of", "Jul 2027")
     if each(false, true) {
       tab.click("Approve 400 bags")
-      expect outcome(staff, id) == ("agreed", 400, 1410)
+      expect outcome(staff, id) == "agreed: 400 used of 400 offered, saving 1410.00"
     } else {
       tab.type("Collection cost ($)", "440")
       tab.click("Save changes")
-      expect outcome(staff, id) == ("waiting", 400, 1010)
+      expect outcome(staff, id) == "waiting: 400 used of 400 offered, saving 1010.00"
     }
   })
 }
@@ -434,9 +426,9 @@ test "the collection cost to beat is the one that staff saw when they last asked
   play(() => {
     Asked { staff, ann, id, .. } = request_for_300()
     change_terms(ann, id, Terms { ..offered, collection_cost: 100 })
-    expect outcome(staff, id) == ("waiting", 500, 875)
+    expect outcome(staff, id) == "waiting: 300 used of 500 offered, saving 875.00"
     ask_now(staff, id, 300)
-    expect outcome(staff, id) == ("asked", 500, 1025)
+    expect outcome(staff, id) == "asked: 300 used of 500 offered, saving 1025.00"
 
     tab = form_with(ann, id, "300")
     tab.type("Collection cost ($)", "100.01")
@@ -444,7 +436,7 @@ test "the collection cost to beat is the one that staff saw when they last asked
     expect tab.texts(css("form .warning")) == [costs_more.replace("$40.00", "$100.00")]
     tab.type("Collection cost ($)", "60")
     tab.click("Approve 300 bags")
-    expect outcome(staff, id) == ("agreed", 300, 1065)
+    expect outcome(staff, id) == "agreed: 300 used of 300 offered, saving 1065.00"
   })
 }
 
@@ -455,14 +447,14 @@ test "a request that's held by a dollar is approved by collecting for a dollar l
     _ = gift_from(staff, joined("bo"), rice_id, 100, april)
     dearer = Prices { unit_price: 6.37, storage_cost: 0.25 }
     change_good(staff, rice_id, Details { ..rice(), prices: dearer })
-    expect outcome(staff, id) == ("held", 500, 1084)
+    expect outcome(staff, id) == "held: 200 used of 500 offered, saving 1084.00"
 
     tab = form_with(ann, id, "300")
     tab.type("Collection cost ($)", "39.01")
     expect button(tab) == "Save changes"
     tab.type("Collection cost ($)", "39")
     tab.click("Approve 300 bags")
-    expect outcome(staff, id) == ("agreed", 300, 1085)
+    expect outcome(staff, id) == "agreed: 200 used of 300 offered, saving 1085.00"
   })
 }
 
@@ -473,7 +465,7 @@ test "a withdrawn offer's form can't approve the number that was asked for" with
     tab = form_with(ann, id, "300")
     tab.click("Save changes")
     expect tab.is_visible("This offer has been withdrawn.")
-    expect outcome(staff, id) == ("withdrawn", 500, none)
+    expect outcome(staff, id) == "withdrawn: 500 offered"
   })
 }
 
@@ -506,7 +498,7 @@ test "'Save changes' agrees nothing if staff ask for that number while it's on i
     tab.click("Approve 200 bags")
     expect tab.has_text(css("form"), "this has changed since you opened it")
     tab.click("Approve 200 bags")
-    expect outcome(staff, id) == ("agreed", 200, 735)
+    expect outcome(staff, id) == "agreed: 200 used of 200 offered, saving 735.00"
   })
 }
 
@@ -539,6 +531,6 @@ test "a form that's open follows a new request, and doesn't approve it by surpri
     expect tab.has_text(css("form"), "this has changed since you opened it")
     expect_untouched(ann, id)
     tab.click("Approve 200 bags")
-    expect outcome(staff, id) == ("agreed", 200, 735)
+    expect outcome(staff, id) == "agreed: 200 used of 200 offered, saving 735.00"
   })
 }

@@ -7,13 +7,14 @@ import ./goods { Details }
 import ./main { play }
 import ./offer { Terms }
 import ./offers
-import ./people { invited }
+import ./people { id_of, invited }
 import ./roles { Role }
 import ./savings
 import ./testing/readings { summary_of }
 import ./testing/samples { april, june, may, rice }
 import ./testing/steps {
-  accept_now, ask_now, change_good, item_of, item_seen_by, offer_of, seen_by, staff_with_rice,
+  Asked, accept_now, ask_now, change_good, item_of, item_seen_by, offer_of, request_for_300,
+  seen_by, staff_with_rice,
 }
 import ./testing/timing { let_a_month_pass, race }
 
@@ -37,9 +38,7 @@ test "gifts are credited in the order that they're agreed, and move up if one fa
 
 test "a donor can't approve a number that staff have replaced, or one of their own" {
   play(() => {
-    ((staff, rice_id), ann) = (staff_with_rice(), joined("ann"))
-    id = offer_of(ann, rice_id, 500, june)
-    ask_now(staff, id, 300)
+    Asked { staff, ann, id, .. } = request_for_300()
     behind = seen_by(ann, id)
     ask_now(staff, id, 200)
     forged = Seen.of(Standing { ..seen_by(ann, id).value, quantity: 201 })
@@ -54,10 +53,8 @@ test "a donor can't approve a number that staff have replaced, or one of their o
 
 test "each side can make only its own moves, and a stranger can make none" {
   play(() => {
-    ((staff, rice_id), (ann, ann_id), bo) = (staff_with_rice(), invited("ann"), joined("bo"))
-    id = offer_of(ann, rice_id, 500, june)
-    ask_now(staff, id, 300)
-    seen = seen_by(staff, id)
+    Asked { staff, ann, id, .. } = request_for_300()
+    (bo, seen) = (joined("bo"), seen_by(staff, id))
     for call in [
       Server.giving.approve(seen),
       Server.giving.keep_whole(seen),
@@ -72,7 +69,7 @@ test "each side can make only its own moves, and a stranger can make none" {
       (Role.donor, "You don't have permission to do that."),
       (Role.staff, "You can't decide on your own offer."),
     )
-    staff.send(Server.people.set_role(ann_id, role))
+    staff.send(Server.people.set_role(id_of(staff, "ann"), role))
     for call in [
       Server.deciding.accept(seen),
       Server.deciding.ask_for_less(seen, 5),
@@ -97,8 +94,8 @@ test "when two staff accept rival offers at once, one is told that the figures h
     expect replies.count(it => it.status() == 200) == 1
     expect replies.count(it => it.contains("What this offer would save has changed")) == 1
     for i, id in ids {
-      outcome = summary_of(ann, id)
-      expect (replies[i].status(), outcome.stage, outcome.used) is (200, :agreed, some(200))
+      after = summary_of(ann, id)
+      expect (replies[i].status(), after.stage, after.used) is (200, :agreed, some(200))
         | (400, :waiting, some(0))
     }
   })
@@ -107,17 +104,15 @@ test "when two staff accept rival offers at once, one is told that the figures h
 test "when an approval crosses with a new request, just one of them stands" {
   set_time_limit(5m)
   play(() => {
-    ((staff, rice_id), ann) = (staff_with_rice(), joined("ann"))
-    id = offer_of(ann, rice_id, 500, june)
-    ask_now(staff, id, 300)
+    Asked { staff, ann, id, .. } = request_for_300()
     approving = Server.giving.approve(seen_by(ann, id))
     asking = Server.deciding.ask_for_less(seen_by(staff, id), 200)
     replies = race(i => if i == 0 { ann.post_call(approving) } else { staff.post_call(asking) })
     expect replies.count(it => it.status() == 200) == 1
     expect replies.count(it => it.contains("This offer has changed since you saw it")) == 1
 
-    outcome = summary_of(ann, id)
-    expect (replies[0].status(), outcome.stage, outcome.quantity) is (200, :agreed, 300)
+    after = summary_of(ann, id)
+    expect (replies[0].status(), after.stage, after.quantity) is (200, :agreed, 300)
       | (400, :asked, 200)
   })
 }
@@ -155,12 +150,9 @@ test "when an acceptance crosses with new terms, staff aren't held to terms that
     replies = race(i => if i == 0 { staff.post_call(accepting) } else { ann.post_call(revising) })
     expect replies.count(it => it.status() == 200) == 1
 
-    outcome = ann.send(Server.offers.one(id))
-    expect (replies[0].status(), outcome.summary.stage, outcome.terms == free) is (
-      200,
-      :agreed,
-      true,
-    ) | (400, :waiting, false)
+    after = ann.send(Server.offers.one(id))
+    expect (replies[0].status(), after.summary.stage, after.terms == free) is (200, :agreed, true)
+      | (400, :waiting, false)
   })
 }
 
@@ -182,9 +174,7 @@ test "when a good's first offer crosses with a new unit, just one of them stands
 
 test "an approval is saved once, even if the server crashes or its disk fails" {
   play(() => {
-    ((staff, rice_id), ann) = (staff_with_rice(), joined("ann"))
-    id = offer_of(ann, rice_id, 500, june)
-    ask_now(staff, id, 300)
+    Asked { staff, ann, id, .. } = request_for_300()
     approving = Server.giving.approve(seen_by(ann, id))
     same_call = ann.with_header("idempotency-key", "approval")
     _ = simulate(() => same_call.post_call(approving))

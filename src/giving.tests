@@ -9,7 +9,8 @@ import ./offers
 import ./testing/readings { headline, summary_of }
 import ./testing/samples { april, june, may, rice }
 import ./testing/steps {
-  accept_now, ask_now, change_good, change_terms, item_of, offer_of, seen_by, staff_with_rice,
+  Asked, accept_now, ask_now, change_good, change_terms, item_of, offer_of, request_for_300,
+  seen_by, staff_with_rice,
 }
 import ./testing/timing { let_a_month_pass }
 
@@ -244,9 +245,7 @@ test "an offer is only ever of what the donor saw, whenever the good is edited" 
 
 test "changing an offer ends a request for less, but saving it as it was doesn't" with test_tabs {
   play(() => {
-    ((staff, rice_id), ann) = (staff_with_rice(), joined("ann"))
-    id = offer_of(ann, rice_id, 500, june)
-    ask_now(staff, id, 300)
+    Asked { ann, id, .. } = request_for_300()
     tab = ann.open_tab("/offers/{id}/edit")
     tab.click("Save changes")
     expect tab.is_visible("Needs your answer")
@@ -254,7 +253,7 @@ test "changing an offer ends a request for less, but saving it as it was doesn't
     tab.visit("/offers/{id}/edit")
     tab.type("Use by the end of", "Aug 2027")
     tab.click("Save changes")
-    expect tab.is_visible("With the charity") and headline(tab) == ["$1,750.00", "500", "0"]
+    expect tab.is_visible("With the charity") and headline(tab) == ["$1,710.00", "500", "0"]
   })
 }
 
@@ -280,9 +279,7 @@ test "staff can't change an offer, and nor can its donor once it's accepted" wit
 test "a donor is told why a closed good's offer can't change, and the request still stands"
     with test_tabs {
   play(() => {
-    ((staff, rice_id), ann) = (staff_with_rice(), joined("ann"))
-    id = offer_of(ann, rice_id, 500, june, collection_cost: 40)
-    ask_now(staff, id, 300)
+    Asked { staff, ann, rice_id, id } = request_for_300()
     change_good(staff, rice_id, Details { ..rice(), is_open: false })
     tab = ann.open_tab("/offers/{id}/edit")
     expect tab.is_visible("We're no longer taking offers of this, or changes to them.")

@@ -136,8 +136,8 @@ test "a hold stops no other move, even from a donor's screen that's from before 
       else => (staff.post_call(Server.deciding.decline(seen_by(staff, id))), "declined")
     }
 
-    outcome = summary_of(staff, id)
-    expect reply.status() == 200 and outcome.stage.name == stage and outcome.quantity == 500
+    after = summary_of(staff, id)
+    expect reply.status() == 200 and after.stage.name == stage and after.quantity == 500
   })
 }
 

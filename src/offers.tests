@@ -86,9 +86,7 @@ test "staff try a smaller amount and ask for it, and the donor approves" {
 
 test "a donor whose screen is behind is shown the new number, and nothing is agreed" {
   play(() => {
-    ((staff, rice_id), ann) = (staff_with_rice(), joined("ann"))
-    id = offer_of(ann, rice_id, 500, june)
-    ask_now(staff, id, 300)
+    Asked { staff, ann, id, .. } = request_for_300()
     shop = ann.open_tab("/offers/{id}")
     shop.set_network(:late_request(2s))
     shop.click("Approve 300 bags")
@@ -101,16 +99,14 @@ test "a donor whose screen is behind is shown the new number, and nothing is agr
 
 test "a donor insists on the whole offer, and staff accept it and follow it up" {
   play(() => {
-    ((staff, rice_id), ann) = (staff_with_rice(), joined("ann"))
-    id = offer_of(ann, rice_id, 500, june)
-    ask_now(staff, id, 300)
+    Asked { staff, ann, id, .. } = request_for_300()
     ann.open_tab("/offers/{id}").click("No, it has to be all 500")
     office = staff.open_tab("/offers/{id}")
     office.click("Accept")
-    expect headline(office) == ["$975.00", "300", "200"]
+    expect headline(office) == ["$935.00", "300", "200"]
     office.click("Accept all 500")
     office.click("It has arrived")
-    expect office.is_visible("500 bags received") and headline(office) == ["$975.00", "300", "200"]
+    expect office.is_visible("500 bags received") and headline(office) == ["$935.00", "300", "200"]
 
     office.click("It hasn't arrived yet")
     office.click("It fell through")

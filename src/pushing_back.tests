@@ -11,20 +11,15 @@ import ./giving
 import ./goods { Details }
 import ./main { play }
 import ./offers
-import ./testing/readings { headline, summary_of }
+import ./testing/readings { headline, outcome, summary_of }
 import ./testing/samples { august, december, july, june, rice, september_2028 }
 import ./testing/steps {
-  accept_now, ask_now, change_good, gift_from, offer_of, seen_by, staff_with_rice,
+  Asked, accept_now, ask_now, change_good, gift_from, offer_of, request_for_300, seen_by,
+  staff_with_rice,
 }
 import ./testing/timing { let_a_month_pass }
 
 with scenarios, test_tabs
-
-// The units used, and the saving.
-fn worth(staff: TestClient, id: Str) -> (Int?, Money?) {
-  summary = summary_of(staff, id)
-  (summary.used, summary.saving)
-}
 
 fn appeal_saving() -> Money { anonymous().send(Server.board.overview()).saving }
 
@@ -46,7 +41,7 @@ test "short-dated bags are all used, ahead of a gift that keeps its saving" {
   play(() => {
     ((staff, rice_id), ann) = (staff_with_rice(), joined("ann"))
     anns = gift_from(staff, ann, rice_id, 600, september_2028)
-    expect worth(staff, anns) == (600, 2025)
+    expect outcome(staff, anns) == "agreed: 600 used of 600 offered, saving 2025.00"
 
     shop = typed_offer(joined("bo"), rice_id, "250", "Jun 2027")
     shop.type("Collection cost ($)", "25")
@@ -71,7 +66,8 @@ test "short-dated bags are all used, ahead of a gift that keeps its saving" {
     // No plan or saving is saved, so this is also how data from before these rules opens.
     kill()
     start([])
-    expect worth(staff, anns) == (600, 2025) and appeal_saving() == 2575
+    expect outcome(staff, anns) == "agreed: 600 used of 600 offered, saving 2025.00"
+    expect appeal_saving() == 2575
     own = ann.open_tab("/offers/{anns}")
     expect chart(own) == "- - 50 100 100 100 100 100 50 - - -"
     expect working(own) == ["$2,400.00", "-$375.00", "$0.00", "$2,025.00"]
@@ -85,7 +81,8 @@ test "short-dated bags are all used, ahead of a gift that keeps its saving" {
 test "an offer gets only the months that an earlier gift can give up" {
   play(() => {
     (staff, rice_id) = staff_with_rice()
-    expect worth(staff, gift_from(staff, joined("ann"), rice_id, 400, august)) == (400, 1450)
+    expect outcome(staff, gift_from(staff, joined("ann"), rice_id, 400, august))
+      == "agreed: 400 used of 400 offered, saving 1450.00"
     office = staff.open_tab("/offers/{offer_of(joined("bo"), rice_id, 300, june)}")
     expect office.is_visible(
       "The best amount is 100 bags, which saves $300.00. The whole offer comes to $150.00."
@@ -133,24 +130,23 @@ test "a cut in monthly use replans what's left, and a gift that falls through wa
     (in_march, rice_id) = staff_with_rice()
     anns = gift_from(in_march, joined("ann"), rice_id, 600, december)
     bos = gift_from(in_march, joined("bo"), rice_id, 300, june)
-    expect worth(in_march, bos) == (300, 675)
+    expect outcome(in_march, bos) == "agreed: 300 used of 300 offered, saving 675.00"
     for _ in 0..2 { let_a_month_pass() }
     staff = signed_in("admin")
     change_good(staff, rice_id, Details { ..rice(), monthly_use: 50 })
-    expect worth(staff, anns) == (350, 700) and worth(staff, bos) == (200, 400)
+    expect outcome(staff, anns) == "agreed: 350 used of 600 offered, saving 700.00"
+    expect outcome(staff, bos) == "agreed: 200 used of 300 offered, saving 400.00"
     expect chart(staff.open_tab("/offers/{bos}")).starts_with("100 100 - -")
     expect chart(staff.open_tab("/offers/{anns}")) == "- - 50 50 50 50 50 50 50 - - -"
 
     staff.send(Server.deciding.cancel(seen_by(staff, bos)))
-    expect worth(staff, anns) == (550, 1625)
+    expect outcome(staff, anns) == "agreed: 550 used of 600 offered, saving 1625.00"
   })
 }
 
 test "a request that would now push a gift back is held, until staff ask again" {
   play(() => {
-    ((staff, rice_id), ann) = (staff_with_rice(), joined("ann"))
-    anns = offer_of(ann, rice_id, 500, june, collection_cost: 40)
-    ask_now(staff, anns, 300)
+    Asked { staff, ann, rice_id, id: anns } = request_for_300()
     bos = offer_of(joined("bo"), rice_id, 300, december)
     office = staff.open_tab("/offers/{bos}")
     expect office.texts(css(".rivals small")) == [
@@ -163,7 +159,8 @@ test "a request that would now push a gift back is held, until staff ask again" 
     expect held.stage is :held and held.saving == 860 and held.asked_saving == 1085
     ask_now(staff, anns, 300)
     ann.send(Server.giving.approve(seen_by(ann, anns)))
-    expect worth(staff, bos) == (300, 1125) and appeal_saving() == 1985
+    expect outcome(staff, bos) == "agreed: 300 used of 300 offered, saving 1125.00"
+    expect appeal_saving() == 1985
   })
 }
 

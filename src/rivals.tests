@@ -6,7 +6,9 @@ import ./goods { Details }
 import ./main { play }
 import ./testing/readings { summary_of }
 import ./testing/samples { april, december, june, may, rice }
-import ./testing/steps { accept_now, ask_now, change_good, offer_of, staff_with_rice }
+import ./testing/steps {
+  Asked, accept_now, ask_now, change_good, offer_of, request_for_300, staff_with_rice,
+}
 
 with scenarios, test_tabs
 
@@ -60,9 +62,7 @@ test "staff aren't warned of an offer that would lose less after this one" {
 // The request saves $1,085 when it's made, and the price of rice then changes.
 test "staff are told that accepting would put a request on hold just when it would" {
   play(() => {
-    ((staff, rice_id), ann) = (staff_with_rice(), joined("ann"))
-    request = offer_of(ann, rice_id, 500, june, collection_cost: 40)
-    ask_now(staff, request, 300)
+    Asked { staff, rice_id, id: anns, .. } = request_for_300()
     (cents, warning, stage) = each(
       (399, "You've asked for it, but that request is already on hold.", Stage.held),
       (
@@ -78,14 +78,13 @@ test "staff are told that accepting would put a request on hold just when it wou
     id = offer_of(joined("bo"), rice_id, 100, april)
     expect staff.open_tab("/offers/{id}").texts(css(".rivals .warning")) == [warning]
     accept_now(staff, id)
-    expect summary_of(staff, request).stage == stage
+    expect summary_of(staff, anns).stage == stage
   })
 }
 
 test "the warning about a request can be read in full" {
   play(() => {
-    ((staff, rice_id), ann) = (staff_with_rice(), joined("ann"))
-    ask_now(staff, offer_of(ann, rice_id, 500, june, collection_cost: 40), 300)
+    Asked { staff, rice_id, .. } = request_for_300()
     tab = staff.open_tab("/offers/{offer_of(joined("bo"), rice_id, 300, june)}")
     expect tab.count(css(".rivals .warning")) == 1
     expect not tab.overflows_horizontally(css(".rivals .warning"))

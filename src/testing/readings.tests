@@ -7,6 +7,17 @@ pub fn summary_of(client: TestClient, id: Str) -> Summary {
   client.send(Server.offers.list()).first_where(it => it.id == id) else panic("it isn't listed")
 }
 
+// An offer's stage and figures, as in "agreed: 300 used of 500 offered, saving 1085.00".
+pub fn outcome(client: TestClient, id: Str) -> Text {
+  Summary { stage, offered, used, saving, .. } = summary_of(client, id)
+  match (used, saving) {
+    (some(units), some(amount)) =>
+      "{stage.name}: {units} used of {offered} offered, saving {amount}"
+    (none, none) => "{stage.name}: {offered} offered"
+    else => panic("an offer has both figures or neither")
+  }
+}
+
 // The saving, the units used in time, and those left over.
 pub fn headline(tab: BrowserTab) -> List<Text> { tab.texts(css(".headline dd")) }
 
