@@ -3,7 +3,7 @@ import server/scenarios { anonymous, day, move_clock }
 import ./account { joined, signed_in }
 import ./board
 import ./main { play }
-import ./testing/samples { rice }
+import ./testing/samples { rice, saved_rice }
 import ./testing/steps { change_good, staff_with_rice }
 
 with scenarios
@@ -97,9 +97,7 @@ table Invisible | text: Str {
 // Each good's id is its name.
 fn listing(names: [Str]) -> State {
   var db = State {}
-  for name in names {
-    db.goods.insert(name, Good { name, unit: "bags", prices: rice().prices, monthly_use: 100 })
-  }
+  for name in names { db.goods.insert(name, Good { ..saved_rice(), name }) }
 
   db
 }

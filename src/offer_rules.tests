@@ -1,8 +1,10 @@
 // These tests break each rule on purpose, as no mutation does. Ann is the donor, Bo is another, and
 // Sam is on the staff.
 import ../share/amounts { Prices }
-import ./good { Good, Unit }
+import ./good { Good }
 import ./offer { Agreement, Event, Status, Terms }
+import ./testing/rules { rules_allow }
+import ./testing/samples { saved_rice }
 
 const next_month = months.of(1970, 2)
 
@@ -22,31 +24,24 @@ fn revised(offer: Offer, terms: Terms, times: Size = 1) -> Offer {
   Offer { ..offer, terms, history: offer.history + List.filled(times, change) }
 }
 
-fn rice_in(unit: Unit) -> Good {
-  Good { name: "Rice", unit, prices: Prices { unit_price: 4, storage_cost: 0 }, monthly_use: 100 }
+// Rice is listed, and is free to store. Offer "1" is Ann's, and any others are Bo's.
+fn with_offers(anns: Offer?, others: [Offer] = [], is_open: Bool = true) -> State {
+  var db = State {}
+  prices = Prices { unit_price: 4, storage_cost: 0 }
+  db.goods.insert("rice", Good { ..saved_rice(), prices, is_open })
+  if anns is some(offer) { db.offers.insert("1", Private("ann", offer)) }
+  for i, other in others { db.offers.insert("other {i}", Private("bo", other)) }
+  db
 }
 
-fn passes(
-  user_id: Str,
-  was: Offer?,
-  is_promoted: Bool = false,
-  others: [Offer] = [],
-  is_open: Bool = true,
-  make_edit: fn(edit State),
-) -> Bool {
-  role = if user_id == "sam" or is_promoted { Role.staff } else { Role.donor }
-  var before = State {}
-  before.goods.insert("rice", Good { ..rice_in("bags"), is_open })
-  if was is some(offer) { before.offers.insert("1", Private("ann", offer)) }
-  for i, other in others { before.offers.insert("other {i}", Private("bo", other)) }
-  var after = copy before, tx = saved_state.fake_tx(user_id, Moment.epoch(), role.rank())
-  make_edit(edit after)
-  saved_state.run_rules(before, after, edit tx)
-  tx.broken_rule is none
+fn role_of(user_id: Str) -> Role {
+  if user_id == "sam" { :staff } else { :donor }
 }
 
-fn may(user_id: Str, was: Offer?, now: Offer, is_promoted: Bool = false) -> Bool {
-  passes(user_id, was, is_promoted, db => db.offers.put("1", Private("ann", now)))
+// Whether this person may turn Ann's offer from `was` into `now`.
+fn may(user_id: Str, was: Offer?, now: Offer, others: [Offer] = [], is_open: Bool = true) -> Bool {
+  before = with_offers(was, others, is_open)
+  rules_allow(before, user_id, role_of(user_id), db => db.offers.put("1", Private("ann", now)))
 }
 
 test "an offer is made by its donor, and is never deleted or given away" {
@@ -54,8 +49,14 @@ test "an offer is made by its donor, and is never deleted or given away" {
   expect may("ann", none, waiting)
   expect not may("sam", none, waiting) and not may("ann", none, agreed(500))
   expect not may("ann", none, Offer { ..waiting, good_id: "gold", offered_as: none })
-  expect not passes(each("ann", "sam"), waiting, db => db.offers.remove("1"))
-  expect not passes("ann", waiting, db => db.offers.put("1", Private("bo", waiting)))
+  who = each("ann", "sam")
+  expect not rules_allow(with_offers(waiting), who, role_of(who), db => db.offers.remove("1"))
+  expect not rules_allow(
+    with_offers(waiting),
+    "ann",
+    :donor,
+    db => db.offers.put("1", Private("bo", waiting)),
+  )
 }
 
 test "a reduced quantity is agreed only by its donor, at the number that was asked for" {
@@ -70,7 +71,13 @@ test "staff accept an open offer whole, unless it's their own" {
   expect may("sam", offer_that_is(:waiting), agreed(500))
   expect not may("sam", offer_that_is(:waiting), agreed(499))
   expect not may("sam", offer_that_is(:withdrawn), agreed(500))
-  expect not may("ann", offer_that_is(:waiting), agreed(500), is_promoted: true)
+  before = with_offers(offer_that_is(:waiting))
+  expect not rules_allow(
+    before,
+    "ann",
+    :staff,
+    db => db.offers.put("1", Private("ann", agreed(500))),
+  )
 }
 
 test "only staff ask for less, and only the donor changes the terms" {
@@ -112,12 +119,7 @@ test "an approval with new terms keeps the rules on approvals, and those on chan
   expect not may("ann", lapsed, approved)
 
   expect not may("ann", asked, Offer { ..agreed(100), terms })
-  expect not passes(
-    "ann",
-    asked,
-    is_open: false,
-    db => db.offers.put("1", Private("ann", approved)),
-  )
+  expect not may("ann", asked, approved, is_open: false)
   times = each(19, 20)
   worn = revised(asked, asked.terms, times)
   expect may("ann", worn, revised(Offer { ..worn, status: approved.status }, terms))
@@ -149,11 +151,6 @@ test "nothing is agreed once it's too late to use, even by backdating it" {
   expect not may("sam", lapsed, Offer { ..lapsed, status: :agreed(agreement) })
 }
 
-fn may_accept_as(sequence: Str, others: [Offer]) -> Bool {
-  accepted = Private("ann", agreed(500, sequence))
-  passes("sam", offer_that_is(:waiting), others: others, db => db.offers.put("1", accepted))
-}
-
 test "a new agreement sorts after its good's earlier ones, even those that have arrived" {
   latest = Agreement { quantity: 500, first_month: next_month, sequence: "5" }
   others = [
@@ -162,13 +159,20 @@ test "a new agreement sorts after its good's earlier ones, even those that have 
     Offer { ..agreed(500, "9"), good_id: "beans" },
   ]
 
-  expect may_accept_as("6", others)
-  expect not may_accept_as(each("", "1", "3", "5"), others)
+  waiting = offer_that_is(:waiting)
+  expect may("sam", waiting, agreed(500, "6"), others)
+  expect not may("sam", waiting, agreed(500, each("", "1", "3", "5")), others)
 }
 
 test "a good's unit doesn't change once it has offers" {
-  expect passes("sam", none, db => db.goods.put("rice", rice_in("tons")))
-  expect not passes("sam", agreed(500), db => db.goods.put("rice", rice_in("tons")))
+  in_tons = Good { ..saved_rice(), unit: "tons" }
+  expect rules_allow(with_offers(none), "sam", :staff, db => db.goods.put("rice", in_tons))
+  expect not rules_allow(
+    with_offers(agreed(500)),
+    "sam",
+    :staff,
+    db => db.goods.put("rice", in_tons),
+  )
 }
 
 test "a request records what it would save, and an approval saves at least that" {
@@ -178,16 +182,14 @@ test "a request records what it would save, and an approval saves at least that"
     asked_saving: Money.units(each(0, 399_99, 400_01)),
   })
 
-  approved = Private("ann", agreed(200))
-  expect passes("ann", asked, db => db.offers.put("1", approved))
-  expect not passes("ann", asked, others: [agreed(1, "0")], db => db.offers.put("1", approved))
+  expect may("ann", asked, agreed(200))
+  expect not may("ann", asked, agreed(200), others: [agreed(1, "0")])
 }
 
 test "terms change only while the good is open, on the record, and at most 20 times" {
   waiting = offer_that_is(:waiting)
   terms = Terms { ..waiting.terms, quantity: 900 }
-  changed = Private("ann", revised(waiting, terms))
-  expect not passes("ann", waiting, is_open: false, db => db.offers.put("1", changed))
+  expect not may("ann", waiting, revised(waiting, terms), is_open: false)
   expect not may("ann", waiting, Offer { ..waiting, terms })
 
   times = each(19, 20, 2700)
@@ -199,7 +201,7 @@ test "terms change only while the good is open, on the record, and at most 20 ti
 test "a donor makes at most 100 offers in a day, and can't date one to another" {
   waiting = offer_that_is(:waiting)
   count = each(100, 101)
-  is_allowed = passes("ann", none, db => {
+  is_allowed = rules_allow(with_offers(none), "ann", :donor, db => {
     for i in 0..count { db.offers.put("{i}", Private("ann", waiting)) }
   })
 

@@ -1,10 +1,11 @@
 import ../share/outlook
-import ./shelf { Few, History, Several, Steps, Stock, gift_of, last_month, model_of, rice_at }
+import ./shelf { Few, History, Several, Steps, Stock, gift_of, last_month, model_of }
+import ./testing/samples { saved_rice }
 
 fn savings(plan: Plan) -> List<Text> { plan.credits.map(it => "{it.estimate.saving}") }
 
 test "a gift that pushes another back pays for that, and the other saves what it did" {
-  plan = Plan(rice_at(100), [gift_of(600, 1, 18), gift_of(250, 1, 3)], 1)
+  plan = Plan(saved_rice(), [gift_of(600, 1, 18), gift_of(250, 1, 3)], 1)
   expect savings(plan) == ["2025.00", "575.00"]
   expect plan.outlook(8, 3).map(it => Int(it.uncovered)) == [0, 50, 100]
 }
@@ -109,13 +110,13 @@ test "a new monthly use never changes a month that has begun" (
 }
 
 test "a monthly use that was saved while the clock ran ahead can't cost a gift its units" {
-  var good = rice_at(100)
+  var good = saved_rice()
   good.set_monthly_use(1, from: 3)
   before = Plan(good, [gift_of(200, 1, 4)], 1)
   expect savings(before.with_gift(gift_of(200, 1, 2))) == savings(before) + ["675.00"]
 }
 
 test "a gift whose date was given while the clock ran ahead has all of its months" {
-  plan = Plan(rice_at(100), [gift_of(9000, 1, 72)], 1)
+  plan = Plan(saved_rice(), [gift_of(9000, 1, 72)], 1)
   expect plan.placing_of("")?.uses.size == 72 and plan.whole_outlook().size == 72
 }

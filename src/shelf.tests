@@ -1,9 +1,4 @@
-import ../share/amounts { Prices }
-
-pub fn rice_at(monthly_use: Quantity) -> Good {
-  prices = Prices { unit_price: 4, storage_cost: 0.25 }
-  Good { name: "Rice", unit: "bags", prices, monthly_use }
-}
+import ./testing/samples { saved_rice }
 
 pub fn gift_of(quantity: Quantity, first_month: Month, use_by: Month) -> Gift {
   Gift { offer_id: "", quantity, first_month, use_by, collection_cost: 0 }
@@ -17,22 +12,22 @@ fn by_month(good: Good, gifts: [Gift]) -> List<Text> {
 
 test "a later gift begins where the first runs out, unless its date is sooner" {
   first = gift_of(160, 1, 4)
-  expect by_month(rice_at(100), [first, gift_of(500, 1, 4)]) == ["100 60 0 0", "0 40 100 100"]
-  expect by_month(rice_at(100), [first, gift_of(500, 1, 3)]) == ["0 0 60 100", "100 100 40 0"]
+  expect by_month(saved_rice(), [first, gift_of(500, 1, 4)]) == ["100 60 0 0", "0 40 100 100"]
+  expect by_month(saved_rice(), [first, gift_of(500, 1, 3)]) == ["0 0 60 100", "100 100 40 0"]
 }
 
 test "a gift is never pushed past its date" {
-  expect by_month(rice_at(100), [gift_of(350, 1, 4), gift_of(200, 1, 2), gift_of(9, 1, 1)])
+  expect by_month(saved_rice(), [gift_of(350, 1, 4), gift_of(200, 1, 2), gift_of(9, 1, 1)])
     == ["50 100 100 100", "50 0 0 0", "0 0 0 0"]
 }
 
 test "a gift gets no month before it was agreed, and none if its date has passed" {
-  expect by_month(rice_at(100), [gift_of(150, 3, 4), gift_of(100, 2, 1)])
+  expect by_month(saved_rice(), [gift_of(150, 3, 4), gift_of(100, 2, 1)])
     == ["0 0 100 50", "0 0 0 0"]
 }
 
 test "a change of monthly use leaves earlier months as they were" {
-  var good = rice_at(100)
+  var good = saved_rice()
   good.set_monthly_use(999, from: 2)
   good.set_monthly_use(30, from: 2)
   good.set_monthly_use(50, from: 4)
@@ -40,14 +35,14 @@ test "a change of monthly use leaves earlier months as they were" {
 }
 
 test "a rise in monthly use finds room for what was left over, but not in the months before it" {
-  var good = rice_at(100)
+  var good = saved_rice()
   good.set_monthly_use(200, from: 3)
   expect by_month(good, [gift_of(300, 1, 4), gift_of(300, 1, 3)]) == ["0 100 0 200", "100 0 200 0"]
 }
 
 test "after the clock is put back, a gift gets what's free in the months that were passed" {
   gifts = [gift_of(150, 1, 4), gift_of(100, 3, 4), gift_of(300, 2, 3)]
-  expect by_month(rice_at(100), gifts) == ["100 50 0 0", "0 0 0 100", "0 50 100 0"]
+  expect by_month(saved_rice(), gifts) == ["100 50 0 0", "0 0 0 100", "0 50 100 0"]
 }
 
 // ## A plain model
@@ -119,7 +114,10 @@ pub type Steps = List<Step> where it.size <= 16
 pub data History { good: Good, needs: List<Int>, gifts: List<Gift> = [], next_month: Month = 1 }
 
 pub fn History.new(monthly_use: Few) -> History {
-  History { good: rice_at(monthly_use), needs: List.filled(last_month, Int(monthly_use)) }
+  History {
+    good: Good { ..saved_rice(), monthly_use },
+    needs: List.filled(last_month, Int(monthly_use)),
+  }
 }
 
 pub fn History.take_step(edit self, step: Step) {

@@ -1,6 +1,7 @@
 // The months and the good that the tests' figures are worked out for.
 import ../../share/amounts { Prices }
 import ../../share/months
+import ../good { Good }
 import ../goods { Details }
 
 // A scene starts on March 1, 2027, so gifts are used from April.
@@ -13,11 +14,10 @@ pub const september = months.of(2027, 9)
 pub const december = months.of(2027, 12)
 pub const september_2028 = months.of(2028, 9)
 
-pub fn rice() -> Details {
-  Details {
-    name: "Rice",
-    unit: "bags",
-    prices: Prices { unit_price: 4, storage_cost: 0.25 },
-    monthly_use: 100,
-  }
+pub fn saved_rice() -> Good {
+  prices = Prices { unit_price: 4, storage_cost: 0.25 }
+  Good { name: "Rice", unit: "bags", prices, monthly_use: 100 }
 }
+
+// The same, as staff enter it.
+pub fn rice() -> Details { Details.of(saved_rice()) }
