@@ -1,6 +1,7 @@
 import ../share/outlook
-import ./shelf { Few, History, Several, Steps, Stock, gift_of, last_month, model_of }
-import ./testing/samples { saved_rice }
+import ./testing/histories { Few, History, Several, Steps, history_of, last_month }
+import ./testing/model { model_of, model_storage, units_by_month }
+import ./testing/samples { gift_of, saved_rice }
 
 fn savings(plan: Plan) -> List<Text> { plan.credits.map(it => "{it.estimate.saving}") }
 
@@ -10,43 +11,7 @@ test "a gift that pushes another back pays for that, and the other saves what it
   expect plan.outlook(8, 3).map(it => Int(it.uncovered)) == [0, 50, 100]
 }
 
-// ## Against the shelf's plain model
-
-// The unit-months that these gifts are stored for, with each one's number of units used kept as it
-// is.
-pub fn model_storage(needs: [Int], stocks: [Stock]) -> Int {
-  var waiting = 0, total = 0
-  for month, need in needs {
-    waiting += stocks.filter(it => it.gift.first_month == month).sum(it => it.used_in.size)
-    waiting -= min(waiting, need)
-    total += waiting
-    total += stocks.filter(it => it.gift.first_month <= month <= it.gift.use_by).sum(it => it.left)
-  }
-
-  total
-}
-
-// The unit-months that a gift really spends on the shelf.
-fn Stock.months_kept(self) -> Int {
-  @used_in.sum(month => month - @gift.first_month) + @left * (@gift.use_by - @gift.first_month + 1)
-}
-
-pub fn history_of(monthly_use: Few, steps: Steps) -> History {
-  var history = History(monthly_use)
-  for step in steps { history.take_step(step) }
-  for i, edit gift in history.gifts { gift.offer_id = "{i}" }
-
-  // A monthly use that's for a later month doesn't count yet.
-  known = history.needs[history.next_month]
-  for month in history.next_month..last_month { history.needs[month] = known }
-  history
-}
-
-fn units_by_month(stock: Stock) -> List<Units> {
-  List.filled_by(stock.gift.use_by - stock.gift.first_month + 1, i => {
-    Units(stock.used_in.count(it => it == stock.gift.first_month + i))
-  })
-}
+// ## Against the plain model
 
 test "each gift pays for the storage that it adds, so the savings add up to what's really saved" (
   monthly_use: Few,

@@ -1,8 +1,6 @@
-import ./testing/samples { saved_rice }
-
-pub fn gift_of(quantity: Quantity, first_month: Month, use_by: Month) -> Gift {
-  Gift { offer_id: "", quantity, first_month, use_by, collection_cost: 0 }
-}
+import ./testing/histories { Few, History, Steps, last_month }
+import ./testing/model { model_of }
+import ./testing/samples { gift_of, saved_rice }
 
 // What each gift supplies in months 1 to 4.
 fn by_month(good: Good, gifts: [Gift]) -> List<Text> {
@@ -45,94 +43,7 @@ test "after the clock is put back, a gift gets what's free in the months that we
   expect by_month(saved_rice(), gifts) == ["100 50 0 0", "0 0 0 100", "0 50 100 0"]
 }
 
-// ## A plain model
-
-// A gift's units that are still on the shelf, and the month in which each of the others was used.
-pub data Stock { gift: Gift, left: Int, used_in: List<Int> = [], to_use: Int = 0 }
-
-pub const last_month = 30
-
-// Whether all the units that are to be used fit in the months from this one, at this need.
-fn all_fit(stocks: [Stock], month: Int, need: Int) -> Bool {
-  stocks.all(last => {
-    due = stocks.sum(it => if it.gift.use_by <= last.gift.use_by { it.to_use } else { 0 })
-    due <= need * max(0, last.gift.use_by - month + 1)
-  })
-}
-
-// Follows each unit, and plans afresh every month from what was known by then. A gift that was
-// agreed after the clock was put back takes what's unmet in months that had been passed.
-pub fn model_of(needs: [Int], gifts: [Gift]) -> List<Stock> {
-  var stocks = List<Stock>(), unmet = needs.list()
-  for month, need in needs {
-    while gifts.get(stocks.size) is some(gift) and gift.first_month <= month {
-      var stock = Stock { gift, left: gift.quantity }
-      for passed in gift.first_month..month {
-        while passed <= gift.use_by and stock.left > 0 and unmet[passed] > 0 {
-          stock.used_in.push(passed)
-          stock.left -= 1
-          unmet[passed] -= 1
-        }
-      }
-
-      stocks.push(stock)
-    }
-
-    for edit stock in stocks { stock.to_use = 0 }
-    for i in 0..stocks.size {
-      // Each gift in turn takes more for as long as they all fit, by ever smaller steps.
-      var step = if month <= stocks[i].gift.use_by { stocks[i].left } else { 0 }
-      while step > 0 {
-        stocks[i].to_use += step
-        if stocks[i].to_use > stocks[i].left or not all_fit(stocks, month, need) {
-          stocks[i].to_use -= step
-          step /= 2
-        }
-      }
-    }
-
-    for i in List.filled_by(stocks.size, i => i).sorted_by(i => (stocks[i].gift.use_by, i)) {
-      for _ in 0..min(stocks[i].to_use, unmet[month]) {
-        stocks[i].used_in.push(month)
-        stocks[i].left -= 1
-        unmet[month] -= 1
-      }
-    }
-  }
-
-  stocks
-}
-
-pub type Few = Int where 1 <= it <= 12
-pub type Several = Int where 1 <= it <= 40
-
-// A gift of so many that keeps for so many months, a month passing, a new monthly use, or the clock
-// being put back to an earlier month.
-pub type Step = agree(Several, Few) | wait | set_use(Few) | put_back(Few)
-pub type Steps = List<Step> where it.size <= 16
-
-pub data History { good: Good, needs: List<Int>, gifts: List<Gift> = [], next_month: Month = 1 }
-
-pub fn History.new(monthly_use: Few) -> History {
-  History {
-    good: Good { ..saved_rice(), monthly_use },
-    needs: List.filled(last_month, Int(monthly_use)),
-  }
-}
-
-pub fn History.take_step(edit self, step: Step) {
-  match step {
-    :agree(quantity, months) =>
-      @gifts.push(gift_of(quantity, @next_month, @next_month + months - 1))
-    :wait => @next_month += 1
-    :put_back(month) => @next_month = min(@next_month, month)
-    :set_use(new_use) => {
-      if new_use == @good.monthly_use { return }  // Saving the listed figure again isn't a change.
-      @good.set_monthly_use(new_use, from: @next_month)
-      for month in @next_month..last_month { @needs[month] = new_use }
-    }
-  }
-}
+// ## Against the plain model
 
 test "a shelf matches a model that follows each unit" (monthly_use: Few, steps: Steps) {
   var history = History(monthly_use)

@@ -4,8 +4,9 @@ import ./account { joined, signed_in }
 import ./deciding
 import ./goods { Details }
 import ./main { play }
-import ./plan { history_of }
-import ./shelf { Few, History, Steps, last_month, model_of }
+import ./plan
+import ./testing/histories { Few, History, Steps, history_of, last_month }
+import ./testing/model { model_of }
 import ./testing/readings { rice_rows }
 import ./testing/samples { august, december, july, june, rice, september_2028 }
 import ./testing/steps { change_good, gift_from, offer_of, seen_by, staff_with_rice }
@@ -117,7 +118,7 @@ test "the download has every good, even a closed one, and no name runs as a form
   })
 }
 
-test "the plan matches the shelf's model, for as long as there's stock" (
+test "the plan matches the plain model, for as long as there's stock" (
   monthly_use: Few,
   steps: Steps,
 ) {

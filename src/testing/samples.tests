@@ -1,8 +1,9 @@
-// The months and the good that the tests' figures are worked out for.
-import ../../share/amounts { Prices }
-import ../../share/months
+// The months, the good and the gifts that the tests' figures are worked out for.
+import ../../share/amounts { Prices, Quantity }
+import ../../share/months { Month }
 import ../good { Good }
 import ../goods { Details }
+import ../plan { Gift }
 
 // A scene starts on March 1, 2027, so gifts are used from April.
 pub const april = months.of(2027, 4)
@@ -21,3 +22,7 @@ pub fn saved_rice() -> Good {
 
 // The same, as staff enter it.
 pub fn rice() -> Details { Details.of(saved_rice()) }
+
+pub fn gift_of(quantity: Quantity, first_month: Month, use_by: Month) -> Gift {
+  Gift { offer_id: "", quantity, first_month, use_by, collection_cost: 0 }
+}
