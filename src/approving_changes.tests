@@ -83,19 +83,35 @@ test "only the donor approves with a change, and only the number that's asked fo
   })
 }
 
-test "details that would save less than when staff asked are no approval, and go to staff" {
+// Ann can't approve with these terms, and saving them puts her offer back before staff.
+fn expect_goes_to_staff(asked: Asked, terms: Terms, as_valued: Str) {
+  Asked { staff, ann, id, .. } = asked
+  expect approve_with(ann, id, terms) fails e and e.message == not_at_once
+  expect_untouched(ann, id)
+  change_terms(ann, id, terms)
+  expect outcome(staff, id) == "waiting: {as_valued}"
+}
+
+test "a sooner date that would save less than when staff asked is no approval, and goes to staff" {
   play(() => {
-    Asked { staff, ann, id, .. } = request_for_300()
-    (terms, used, saving) = each(
-      (Terms { ..asked_for, collection_cost: 40.01 }, 300, "1084.99"),
-      (Terms { ..asked_for, collection_cost: 5000 }, 300, "-3875.00"),
-      (Terms { ..asked_for, use_by: may, collection_cost: 0 }, 200, "725.00"),
+    (use_by, as_valued) = each(
+      (may, "200 used of 300 offered, saving 725.00"),
+      (april, "100 used of 300 offered, saving 350.00"),
     )
 
-    expect approve_with(ann, id, terms) fails e and e.message == not_at_once
-    expect_untouched(ann, id)
-    change_terms(ann, id, terms)
-    expect outcome(staff, id) == "waiting: {used} used of 300 offered, saving {saving}"
+    terms = Terms { ..asked_for, use_by, collection_cost: 0 }
+    expect_goes_to_staff(request_for_300(), terms, as_valued)
+  })
+}
+
+test "a higher collection cost is no approval, and goes to staff" {
+  play(() => {
+    (terms, as_valued) = each(
+      (Terms { ..asked_for, collection_cost: 40.01 }, "300 used of 300 offered, saving 1084.99"),
+      (Terms { ..asked_for, collection_cost: 5000 }, "300 used of 300 offered, saving -3875.00"),
+    )
+
+    expect_goes_to_staff(request_for_300(), terms, as_valued)
   })
 }
 
@@ -308,7 +324,7 @@ test "the button has the offer's own number and unit, and Enter presses it" with
   })
 }
 
-test "a closed good refuses the change as before, and the offer's page still approves"
+test "a closed good refuses a change that would approve, and the offer's page still approves"
     with test_tabs {
   play(() => {
     Asked { staff, ann, rice_id, id } = request_for_300()

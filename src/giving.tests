@@ -45,15 +45,6 @@ test "an offer is refused if it's too late, from staff, or for something that is
   })
 }
 
-test "a good's unit can't change under an offer" {
-  play(() => {
-    (staff, rice_id) = staff_with_rice()
-    _ = offer_of(joined("ann"), rice_id, 10, may)
-    expect change_good(staff, rice_id, Details { ..rice(), unit: "tons" }) fails e
-      and e.message == "Offers have been made in bags, so the unit can't change."
-  })
-}
-
 test "no term of an offer changes while its good is closed, even once it has lapsed" {
   play(() => {
     ((staff, rice_id), ann) = (staff_with_rice(), joined("ann"))
@@ -193,57 +184,8 @@ test "an offer is made once, whatever the network does" with test_tabs {
   })
 }
 
-test "an offer that was typed in bags isn't saved in pallets" with test_tabs {
-  play(() => {
-    ((staff, rice_id), ann) = (staff_with_rice(), joined("ann"))
-    tab = ann.open_tab("/goods/{rice_id}/offer")
-    tab.type("How many bags", "500")
-    tab.type("Use by the end of", "Jun 2027")
-    tab.set_network(:late_request(2s))
-    tab.click("Send offer")
-    change_good(staff, rice_id, Details { ..rice(), unit: "pallets" })
-    wait(10s)
-    expect ann.send(Server.offers.list()).map(it => "{it.offered} {it.unit}") == []
-  })
-}
-
-test "an offer is only ever of what the donor saw, whenever the good is edited" with test_tabs {
-  set_time_limit(2m)
-  play(() => {
-    ((staff, rice_id), ann) = (staff_with_rice(), joined("ann"))
-    edited = Details {
-      ..rice(),
-      name: each("Rice", "Soap"),
-      unit: each("bags", "pallets"),
-      monthly_use: each(100, 80),
-    }
-
-    tab = ann.open_tab("/goods/{rice_id}/offer")
-    tab.type("How many bags", "500")
-    tab.type("Use by the end of", "Jun 2027")
-    is_on_its_way = each(false, true)
-    if is_on_its_way {
-      tab.set_network(:late_request(2s))
-      tab.click("Send offer")
-    }
-
-    change_good(staff, rice_id, edited)
-    wait(20s)
-    tab.set_network(:ok)
-    if not is_on_its_way { tab.click("Send offer") }
-
-    // If it's now something else, the donor is told once, and keeps what they typed.
-    if (edited.name, edited.unit) != ("Rice", "bags") {
-      expect ann.send(Server.offers.list()).is_empty() and tab.has_text(css("form"), "changed")
-      tab.click("Send offer")
-    }
-
-    expect ann.send(Server.offers.list()).map(it => "{it.offered} {it.unit} of {it.good}")
-      == ["500 {edited.unit} of {edited.name}"]
-  })
-}
-
-test "changing an offer ends a request for less, but saving it as it was doesn't" with test_tabs {
+test "changing an offer's date ends a request for less, but saving it as it was doesn't"
+    with test_tabs {
   play(() => {
     Asked { ann, id, .. } = request_for_300()
     tab = ann.open_tab("/offers/{id}/edit")

@@ -3,8 +3,8 @@ import server/scenarios { anonymous, day, move_clock }
 import ./account { joined, signed_in }
 import ./board
 import ./main { play }
-import ./testing/samples { rice, saved_rice }
-import ./testing/steps { change_good, staff_with_rice }
+import ./testing/samples { may, rice, saved_rice }
+import ./testing/steps { change_good, offer_of, staff_with_rice }
 
 with scenarios
 
@@ -161,6 +161,15 @@ test "a good that was saved beside its like can keep its name, but no third can 
   db = listing(["Cook's rice", twin])
   for name in ["Cook's rice", twin] { check_name_is_free(db, name, name) }
   expect check_name_is_free(db, "new", twin) fails _
+}
+
+test "a good's unit can't change under an offer" {
+  play(() => {
+    (staff, rice_id) = staff_with_rice()
+    _ = offer_of(joined("ann"), rice_id, 10, may)
+    expect change_good(staff, rice_id, Details { ..rice(), unit: "tons" }) fails e
+      and e.message == "Offers have been made in bags, so the unit can't change."
+  })
 }
 
 test "an edit from a screen that's behind doesn't undo a colleague's" {

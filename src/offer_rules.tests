@@ -114,6 +114,7 @@ test "an approval with new terms keeps the rules on approvals, and those on chan
   approved = revised(agreed(100), terms)
   expect may("ann", asked, approved)
   expect not may("ann", asked, revised(agreed(100), Terms { ..terms, collection_cost: 0.01 }))
+  expect not may("ann", asked, approved, others: [agreed(1, "0")])  // It would save $4 less.
 
   lapsed = Offer { ..asked, terms: Terms { ..asked.terms, use_by: next_month - 1 } }
   expect not may("ann", lapsed, approved)

@@ -10,7 +10,7 @@ import ./offers
 import ./testing/readings { summary_of }
 import ./testing/samples { june, rice }
 import ./testing/steps {
-  Asked, ask_now, change_good, offer_of, request_for_300, set_donor_disabled,
+  Asked, ask_now, change_good, offer_of, request_for_300, set_donor_disabled, staff_with_rice,
 }
 
 with scenarios, test_tabs
@@ -73,6 +73,56 @@ test "typing is put back after a new price, and one press sends it" {
     (ann, prices) = (joined("ann"), Prices { unit_price: 5, storage_cost: 0.25 })
     half_filled(ann, Details { ..small_bags(), prices }).click("Send offer")
     expect offers_of(ann) == ["300 of Rice, 5 lb save 1425.00"]
+  })
+}
+
+test "an offer that was typed in bags isn't saved in pallets" {
+  play(() => {
+    ((staff, rice_id), ann) = (staff_with_rice(), joined("ann"))
+    tab = ann.open_tab("/goods/{rice_id}/offer")
+    tab.type("How many bags", "500")
+    tab.type("Use by the end of", "Jun 2027")
+    tab.set_network(:late_request(2s))
+    tab.click("Send offer")
+    change_good(staff, rice_id, Details { ..rice(), unit: "pallets" })
+    wait(10s)
+    expect ann.send(Server.offers.list()).map(it => "{it.offered} {it.unit}") == []
+  })
+}
+
+test "an offer is only ever of what the donor saw, whenever the good is edited" {
+  set_time_limit(2m)
+  play(() => {
+    ((staff, rice_id), ann) = (staff_with_rice(), joined("ann"))
+    edited = Details {
+      ..rice(),
+      name: each("Rice", "Soap"),
+      unit: each("bags", "pallets"),
+      monthly_use: each(100, 80),
+    }
+
+    tab = ann.open_tab("/goods/{rice_id}/offer")
+    tab.type("How many bags", "500")
+    tab.type("Use by the end of", "Jun 2027")
+    is_on_its_way = each(false, true)
+    if is_on_its_way {
+      tab.set_network(:late_request(2s))
+      tab.click("Send offer")
+    }
+
+    change_good(staff, rice_id, edited)
+    wait(20s)
+    tab.set_network(:ok)
+    if not is_on_its_way { tab.click("Send offer") }
+
+    // If it's now something else, the donor is told once, and keeps what they typed.
+    if (edited.name, edited.unit) != ("Rice", "bags") {
+      expect ann.send(Server.offers.list()).is_empty() and tab.has_text(css("form"), "changed")
+      tab.click("Send offer")
+    }
+
+    expect ann.send(Server.offers.list()).map(it => "{it.offered} {it.unit} of {it.good}")
+      == ["500 {edited.unit} of {edited.name}"]
   })
 }
 

@@ -81,12 +81,3 @@ test "staff are told that accepting would put a request on hold just when it wou
     expect summary_of(staff, anns).stage == stage
   })
 }
-
-test "the warning about a request can be read in full" {
-  play(() => {
-    Asked { staff, rice_id, .. } = request_for_300()
-    tab = staff.open_tab("/offers/{offer_of(joined("bo"), rice_id, 300, june)}")
-    expect tab.count(css(".rivals .warning")) == 1
-    expect not tab.overflows_horizontally(css(".rivals .warning"))
-  })
-}

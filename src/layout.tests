@@ -1,4 +1,5 @@
-// These run in Chromium, since the simulated browser has no layout.
+// No words are cut off at any width. These run in Chromium, since the simulated browser has no
+// layout.
 import test_tabs { BrowserTab, css }
 import server/scenarios
 import ./account { joined }
@@ -6,7 +7,8 @@ import ./goods { Details }
 import ./main { play }
 import ./testing/samples { april, june, rice }
 import ./testing/steps {
-  accept_now, ask_now, change_good, offer_of, set_donor_disabled, staff_with_rice,
+  Asked, accept_now, ask_now, change_good, offer_of, request_for_300, set_donor_disabled,
+  staff_with_rice,
 }
 
 with scenarios, test_tabs
@@ -93,5 +95,14 @@ test "the form's button has room to approve a large number of a long unit" {
     // The footer is aligned to its end, so a button that's too wide sticks out at its start.
     expect tab.bounding_box(css("form .primary")).width
       <= tab.bounding_box(css("form footer")).width
+  })
+}
+
+test "the warning about a rival's request can be read in full" {
+  play(() => {
+    Asked { staff, rice_id, .. } = request_for_300()
+    tab = staff.open_tab("/offers/{offer_of(joined("bo"), rice_id, 300, june)}")
+    expect tab.count(css(".rivals .warning")) == 1
+    expect not tab.overflows_horizontally(css(".rivals .warning"))
   })
 }
