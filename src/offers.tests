@@ -2,10 +2,11 @@
 // The charity uses 100 bags a month.
 import test_tabs { BrowserTab, css }
 import server/scenarios { becomes_true, checkpoint, wait }
-import ./account { joined, signed_in }
+import ./account { joined, sign_in_by_form, signed_in }
 import ./deciding
 import ./goods { Details }
 import ./main { play }
+import ./people { invited }
 import ./testing/readings { headline, news_since, summary_of }
 import ./testing/samples { april, december, june, rice }
 import ./testing/steps {
@@ -144,6 +145,23 @@ test "staff who are watching an offer are stopped once if a colleague's decision
     office.click("Accept all 100")
     expect office.has_text(css("body"), "has changed since")
       and summary_of(ann, id).stage is :waiting
+    office.click("Accept all 100")
+    expect office.is_visible("100 bags agreed")
+  })
+}
+
+// README.md gives this limit.
+test "staff who sign in again see an offer's new terms, and their first press isn't stopped" {
+  play(() => {
+    ((admin, rice_id), (sam, sam_id), ann) =
+      (staff_with_rice(), invited("sam", :staff), joined("ann"))
+    id = offer_of(ann, rice_id, 100, april)
+    office = sam.open_tab("/offers/{id}")
+    for is_disabled in [true, false] { admin.send(Server.people.set_disabled(sam_id, is_disabled)) }
+    expect becomes_true(1m, () => office.is_visible("Your session has ended."))
+    change_terms(ann, id, Terms { quantity: 100, use_by: april, collection_cost: 90 })
+    sign_in_by_form(office, "sam", "a-password")
+    expect headline(office) == ["$310.00", "100", "0"]
     office.click("Accept all 100")
     expect office.is_visible("100 bags agreed")
   })
