@@ -60,7 +60,7 @@ export mutation make_offer(
   var made = Offer { good_id, terms, offered_as: access.good(db, good_id).name }
   event = Event { move: :propose(terms), message: "", user_id: user.id, at: tx.now }
   first_month = months.first_usable(tx.now)
-  facts = Facts { first_month, sequence: id, is_good_open: true, is_donor_disabled: false }
+  facts = Facts { first_month, sequence: "", is_good_open: true, is_donor_disabled: false }
   made.apply(event, facts, (_, _) => panic("a new offer has no request to value"))
   db.offers.insert(id, Private(user.id, made))
   id

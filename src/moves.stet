@@ -126,9 +126,11 @@ fn after_event(
     result.terms == was.terms and result.status is :agreed(made) and made.quantity == quantity
   }
 
+  // Finding a place in line reads all of the good's gifts, and only an agreement needs one.
+  would_agree = is_approving or event.move is :accept | :approve(_)
   facts = Facts {
     first_month: months.first_usable(event.at),
-    sequence: next_sequence(db, was.good_id, new_id),
+    sequence: if would_agree { next_sequence(db, was.good_id, new_id) } else { "" },
     is_good_open: access.good(db, was.good_id).is_open,
     is_donor_disabled,
   }

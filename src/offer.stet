@@ -106,7 +106,7 @@ pub fn Move.is_news(self) -> Bool { self is :accept | :ask(_) | :decline | :canc
 // What a move depends on, apart from the offer and what it would save.
 pub data Facts {
   first_month: Month,  // the first in which a gift that's agreed now could be used
-  sequence: Text,      // sorts after that of every earlier agreement
+  sequence: Text,      // if the move makes an agreement, this sorts after every earlier one's
   is_good_open: Bool,
   is_donor_disabled: Bool,
 }
